@@ -1,0 +1,92 @@
+// Reads a family from text, which has a line for each person:
+//
+//     Rosa, 1951, 1:74 2:85.5 7:49in, dress
+import unicode
+import ./family { Age, Height, Mark, Person, Year }
+
+pub table Problem | message: Str {
+  incomplete      | "expected a name, a birth year and heights, as in: Rosa, 1951, 2:86 7:123.5"
+  bad_name        | "a name can't be blank or hold control characters"
+  bad_year        | "expected a birth year from 1 to 9999"
+  bad_mark        | "expected AGE:HEIGHT, as in 7:123.5 or 7:48in, or the word dress"
+  bad_age         | "an age has to be a whole number from 1 to 18"
+  bad_height      | "a height has to be from 30 to 275 cm"
+  repeated_age    | "there are two heights for one age"
+  no_marks        | "each person needs at least one height"
+}
+
+pub type BadFamily = nobody | bad_line(number: Int, problem: Problem)
+
+pub fn BadFamily.message(self) -> Text {
+  match self {
+    :nobody => "there's nobody in this family"
+    :bad_line(number, problem) => "line {number}: {problem.message}"
+  }
+}
+
+pub fn parse(text: Str) -> List<Person> {
+  claim if succeeds { result.size > 0 }
+
+  var people = List<Person>()
+  for index, line in text.trim_prefix("\u{feff}").lines() {
+    content = unicode.trim(line)
+    if content.is_empty() or content.starts_with("#") { continue }
+    person = parse_person(content) catch problem { fail BadFamily.bad_line(index + 1, problem) }
+    people.push(person)
+  }
+
+  if people.is_empty() { fail BadFamily.nobody }
+  people
+}
+
+fn parse_person(line: Str) -> Person {
+  (name_field, some(after_name)) = line.cut(',') else fail Problem.incomplete
+  (year_field, some(details)) = after_name.cut(',') else fail Problem.incomplete
+  name = parse_name(name_field)
+  year = unicode.trim(year_field).parse_digits(10) else fail Problem.bad_year
+  born = Year.of(year) else fail Problem.bad_year
+
+  var marks = List<Mark>(), wears_dress = false
+  for word in unicode.words(details.replace(",", " ")) {
+    if word == "dress" {
+      wears_dress = true
+      continue
+    }
+
+    mark = parse_mark(word)
+    if marks.any(other => other.age == mark.age) { fail Problem.repeated_age }
+    marks.push(mark)
+  }
+
+  if marks.is_empty() { fail Problem.no_marks }
+  Person { name, born, marks: marks.sorted_by(mark => mark.age), wears_dress }
+}
+
+fn parse_name(field: Str) -> Text {
+  name = unicode.words(field).join(" ")
+  if name.is_empty() or name.chars.any(c => c is '\u{0}'..='\u{1f}' | '\u{7f}'..='\u{9f}') {
+    fail Problem.bad_name
+  }
+
+  name
+}
+
+fn parse_mark(word: Str) -> Mark {
+  (age_text, some(height_text)) = word.cut(':') else fail Problem.bad_mark
+  years = age_text.parse_digits(10) else fail Problem.bad_age
+  age = Age.of(years) else fail Problem.bad_age
+  Mark { age, height: parse_height(height_text) }
+}
+
+// Reads centimeters or inches, to the nearest millimeter.
+fn parse_height(text: Str) -> Height {
+  (digits, millimeters_per_unit) = if text.strip_suffix("in") is some(inches) {
+    (inches, 25.4)
+  } else {
+    (text.trim_suffix("cm"), 10.0)
+  }
+
+  amount = digits.to_float() else fail Problem.bad_mark
+  millimeters = (amount * millimeters_per_unit).round().to_int() else fail Problem.bad_height
+  Height.of(millimeters) else fail Problem.bad_height
+}

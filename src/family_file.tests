@@ -1,0 +1,58 @@
+import ./samples { AnyMarks, person }
+
+test "reads people, and skips comments and blank lines" {
+  text = "\u{feff}# Our door\r\n\r\n  Nana \t Rosa , 1951, 7:123.5 2:86cm, dress\r\nKit,2016,7:48in,8:50in"
+  rosa = Person { ..person("Nana Rosa", 1951, [(2, 860), (7, 1235)]), wears_dress: true }
+  expect parse(text) == [rosa, person("Kit", 2016, [(7, 1219), (8, 1270)])]
+}
+
+test "accepts the ends of each range" {
+  expect parse("A, 1, 1:30\nB, 9999, 18:275")
+    == [person("A", 1, [(1, 300)]), person("B", 9999, [(18, 2750)])]
+}
+
+test "says what's wrong, and on which line" {
+  mistakes: List<(Str, Problem)> = [
+    ("Ann", :incomplete),
+    ("Ann, 1950", :incomplete),
+    (" , 1950, 7:120", :bad_name),
+    ("A\u{1}nn, 1950, 7:120", :bad_name),
+    ("Ann, 0, 7:120", :bad_year),
+    ("Ann, soon, 7:120", :bad_year),
+    ("Ann, 1950, 120", :bad_mark),
+    ("Ann, 1950, 7:tall", :bad_mark),
+    ("Ann, 1950, 7:120,5", :bad_mark),
+    ("Ann, 1950, 0:50", :bad_age),
+    ("Ann, 1950, 19:170", :bad_age),
+    ("Ann, 1950, 7.5:120", :bad_age),
+    ("Ann, 1950, 7:1.2", :bad_height),
+    ("Ann, 1950, 7:29.9", :bad_height),
+    ("Ann, 1950, 7:275.1", :bad_height),
+    ("Ann, 1950, 7:1e300", :bad_height),
+    ("Ann, 1950, 7:120 7:121", :repeated_age),
+    ("Ann, 1950, dress", :no_marks),
+  ]
+  (line, problem) = mistakes[each(0..mistakes.size)]
+  failure = {
+    _ = parse("Kit, 2016, 7:120\n\n{line}")
+    "accepted"
+  } catch e {
+    e.message()
+  }
+
+  expect failure == "line 3: {problem.message}"
+}
+
+expect parse("# nobody\n") fails :nobody
+
+test "any marks read back to the millimeter" (marks: AnyMarks, born: Year) {
+  ann = marks.person("Ann", born)
+  words = ann.marks.reversed().map(mark => "{mark.age}:{mark.height / 10}.{mark.height % 10}")
+  expect parse("Ann, {born}, {words.join(" ")}") == [ann]
+}
+
+test "damaged text is read or refused, and never panics" (position: u8, new_byte: u8) {
+  var bytes = copy "Rosa, 1951, 1:74 2:85.5 7:49in, dress\nKit, 2016, 7:120cm".bytes
+  bytes[Int(position) % bytes.size] = new_byte
+  _ = parse(bytes.utf8_lossy()) catch _ { [] }
+}
