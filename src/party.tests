@@ -1,0 +1,39 @@
+import ./samples { AnyMarks, person }
+
+test "the eldest and the youngest stand together, nearest the doorframe" {
+  years = [1980, 2015, 1950, 2010, 1978]
+  party = Party(years.map(born => person("{born}", born, [(7, 1200)])))
+  expect party.row.map(child => child.born) == [1950, 2015, 1978, 2010, 1980]
+}
+
+test "everyone is in the row once" (marks: List<AnyMarks>, first: AnyMarks) {
+  var people = [first.person("first")] + List<Person>()
+  for index, each_marks in marks { people.push(each_marks.person("{index}", 2000 - index % 3)) }
+  row = Party(people).row
+  expect row.size == people.size and people.all(child => row.has(child))
+}
+
+test "the crown goes to the tallest, and stays put in a tie" {
+  party = Party([
+    person("Ann", 1950, [(1, 750), (2, 850), (3, 950), (4, 1030), (6, 1100)]),
+    person("Kit", 2010, [(1, 750), (2, 860), (3, 950), (4, 1020), (6, 1200)]),
+  ])
+  expect party.birthdays[..5].map(birthday => birthday.crowned) == [0, 1, 1, 0, 1]
+}
+
+test "the pencil works upward, and skips whoever missed the birthday" {
+  party = Party([
+    person("Ann", 1950, [(7, 1250)]),
+    person("Bo", 1980, [(6, 1100), (8, 1300)]),
+    person("Kit", 2010, [(7, 1190)]),
+  ])
+  expect party.birthday(7).measured.map(place => copy party.row[place].name) == ["Kit", "Ann"]
+  expect party.birthday(9).measured.is_empty()
+}
+
+test "only a close runner-up tries tiptoe" {
+  party =
+    Party([person("Ann", 1950, [(3, 950), (6, 1200)]), person("Kit", 2010, [(3, 940), (6, 1100)])])
+  expect party.birthday(3).on_tiptoe == 1 and party.birthday(6).on_tiptoe is none
+  expect Party([person("Ann", 1950, [(3, 950)])]).birthdays.all(day => day.on_tiptoe is none)
+}
