@@ -1,0 +1,125 @@
+// Plays a finished SVG as a browser would, so that tests can ask where things are at any tick. It
+// reads only the text, and shares no code with the program.
+
+pub data Element {
+  tag: Text,
+  attributes: Map<Text, Text>,
+  text: Text,
+  parent: Int?,
+  keys: List<Key>,
+}
+
+pub data Key { tick: Int, numbers: List<F64> }
+pub data Viewer { elements: List<Element>, ticks: Int }
+
+pub fn Viewer.new(svg: Str) -> Viewer {
+  var elements = List<Element>(), open = List<Int>(), ticks = 0
+  for piece in svg.split('<') {
+    (inside, some(text)) = piece.cut('>') else continue
+    if inside.starts_with("/") {
+      closed = open.pop() else panic("an end tag closes something")
+      expect "/{elements[closed].tag}" == inside
+      continue
+    }
+
+    element = Element {
+      tag: inside.cut(' ').0,
+      attributes: attributes_in(inside),
+      text,
+      parent: open.last(),
+      keys: [],
+    }
+
+    if element.tag.starts_with("animate") {
+      milliseconds = numbers_in(element.attribute("dur"))[0].to_int() else panic("dur is whole")
+      expect ticks == 0 or ticks * 80 == milliseconds
+      ticks = milliseconds / 80
+      edit animated = elements[open[open.size - 1]]
+      animated.keys = keys_of(element, ticks)
+      if element.attributes.has("calcMode") { animated.attributes["calcMode"] = "discrete" }
+    } else {
+      if not inside.ends_with("/") { open.push(elements.size) }
+      elements.push(element)
+    }
+  }
+
+  expect open.is_empty()
+  Viewer { elements, ticks }
+}
+
+fn attributes_in(tag: Str) -> Map<Text, Text> {
+  var attributes = Map<Text, Text>()
+  for pair in tag.split('\'').list().chunks(2) {
+    [before, value] = pair else continue
+    name = before.words().last() else panic("a value has a name")
+    attributes[name.trim_suffix("=")] = value
+  }
+
+  attributes
+}
+
+fn keys_of(animation: Element, ticks: Int) -> List<Key> {
+  times = numbers_in(animation.attribute("keyTimes"))
+  values = animation.attribute("values").split(';').list()
+  expect times.size == values.size and times[0] == 0.0 and times[times.size - 1] == 1.0
+  keys = List.filled_by(times.size, i => {
+    Key { tick: (times[i] * F64(ticks)).round().to_int_clamped(), numbers: numbers_in(values[i]) }
+  })
+
+  expect keys.map(key => key.tick).is_sorted()
+  keys
+}
+
+const separators = ascii_set_where(c => c is not '0'..='9' | '-' | '.')
+
+pub fn numbers_in(text: Str) -> List<F64> {
+  text.split_in(separators).filter_map(word => word.to_float())
+}
+
+pub fn Element.attribute(self, name: Str) -> Str {
+  @attributes.get(name) else panic("<{@tag}> has no {name}")
+}
+
+// Returns the numbers in the attribute that this element animates, if it animates any.
+pub fn Element.numbers(self, name: Str, tick: Int) -> List<F64> {
+  if @keys.is_empty() { return numbers_in(@attribute(name)) }
+  next = @keys.partition_point(key => key.tick <= tick)
+  from = @keys[next - 1]
+  if next == @keys.size or @attributes.has("calcMode") { return from.numbers }
+  to = @keys[next]
+  part = F64(tick - from.tick) / F64(to.tick - from.tick)
+  List.filled_by(from.numbers.size, i => from.numbers[i] + (to.numbers[i] - from.numbers[i]) * part)
+}
+
+pub fn Viewer.find(self, id: Str) -> Int? {
+  @elements.find_where(element => element.attributes.get("id") is some(own) and own == id)
+}
+
+pub fn Viewer.get(self, id: Str) -> Int { @find(id) else panic("nothing is called {id}") }
+
+// Returns where a point of an element is in the picture, with y going up from the floor.
+pub fn Viewer.locate(self, index: Int, tick: Int, point: (F64, F64) = (0.0, 0.0)) -> (F64, F64) {
+  element = @elements[index]
+  var moved = point
+  if element.attributes.get("transform") is some(transform) {
+    (x, y) = point
+    moved = match (transform.cut('(').0, element.numbers("transform", tick)[..]) {
+      ("translate", [right, down]) => (x + right, y + down)
+      ("scale", [both]) => (x * both, y * both)
+      ("scale", [wide, tall]) => (x * wide, y * tall)
+      ("rotate", [degrees]) => {
+        angle = degrees.to_radians()
+        (x * angle.cos() - y * angle.sin(), x * angle.sin() + y * angle.cos())
+      }
+      else => panic("the viewer doesn't know {transform}")
+    }
+  }
+
+  if element.parent is some(parent) { @locate(parent, tick, moved) } else { (moved.0, -moved.1) }
+}
+
+pub fn Viewer.opacity(self, index: Int, tick: Int) -> F64 {
+  element = @elements[index]
+  own = if element.attributes.has("opacity") { element.numbers("opacity", tick)[0] } else { 1.0 }
+  own * if element.parent is some(parent) { @opacity(parent, tick) } else { 1.0 }
+}
