@@ -1,0 +1,51 @@
+// These tests run the real main on a simulated machine.
+import server/scenarios { CommandResult, read_file, run_command, write_file }
+
+const two_people = "Rosa, 1951, 7:123.5\nKit, 2016, 7:119\n"
+
+fn with_tool(scene: fn()) {
+  scenarios.run(main, autostart: false, files: [("family", two_people)], scene)
+}
+
+fn refusal(message: Str) -> CommandResult {
+  CommandResult { exit_code: 2, stderr: "seven: {message}\n" }
+}
+
+test "draws a family from a file or from standard input, and prints or saves it" with scenarios {
+  svg = picture.draw(family_file.parse(two_people), 7)
+  with_tool(() => {
+    expect run_command("family") == CommandResult { stdout: svg }
+    expect run_command("- -o party.svg", input: two_people) == CommandResult {}
+    expect read_file("party.svg") == svg
+  })
+}
+
+test "invents a family if there's none" with scenarios {
+  svg = picture.draw(invented.family_of(3), 3)
+  with_tool(() => {
+    expect run_command("--seed 3") == CommandResult { stdout: svg }
+  })
+}
+
+test "refuses bad input, and writes nothing" with scenarios {
+  with_tool(() => {
+    expect run_command("absent") == refusal("\"absent\": no such file or folder")
+    expect run_command("- -o party.svg", input: "Rosa, 1951, 7:1.2")
+      == refusal("line 1: a height has to be from 30 to 275 cm")
+    expect run_command("-", input: "") == refusal("there's nobody in this family")
+    write_file("binary", [u8(255)])
+    expect run_command("binary") == refusal("the family isn't UTF-8 text")
+    expect run_command("family -o family")
+      == refusal("the picture would overwrite the family's file")
+    expect read_file("family") == two_people and read_file("party.svg") is none
+  })
+}
+
+test "says so if the picture can't be saved" with scenarios {
+  with_tool(() => {
+    expect run_command("family -o absent/party.svg") == CommandResult {
+      exit_code: 1,
+      stderr: "seven: \"absent/party.svg\": no such file or folder\n",
+    }
+  })
+}

@@ -1,0 +1,65 @@
+// Where everything is in the kitchen.
+//
+// The whole picture is in millimeters, so a height is its own coordinate, and there's no second
+// scale to disagree with. Heights go up from the floor, and are negated as they're written out. x
+// goes right from the edge of the marked post, so the children stand at negative x.
+import ./family { first_age, last_age }
+import ./party { Party }
+
+pub const table_height = 640
+pub const floor_depth = 130
+pub const post_width = 120
+pub const beam_height = 90
+
+const pair_spacing = 780
+const doorway_width = 820
+
+pub data Stage {
+  left: Int,
+  table_x: Int,
+  lane_width: Int,  // Each child has a lane on the marked post for their own marks.
+  door_left: Int,
+  door_right: Int,
+  right: Int,
+  lintel: Int,  // The top of the doorway. The frame goes on up, around a transom.
+  frame_top: Int,
+  ceiling: Int,
+}
+
+pub fn Stage.new(party: Party) -> Stage {
+  count = party.row.size
+  var tallest = 0
+  for child in party.row {
+    for age in first_age..=last_age { tallest = max(tallest, child.height_at(age)) }
+  }
+
+  shortest_grown =
+    party.row.map(child => child.height_at(last_age)).min() else panic("a party has guests")
+
+  // The doorway is too low for the grown-ups, but no lower than the tallest of them can stoop.
+  lintel = max(shortest_grown * 88 / 100, tallest * 77 / 100)
+  frame_top = max(tallest, 1750) + 130
+  lane_width = max(64, 300 / count)
+  door_left = lane_width * count
+  door_right = door_left + doorway_width
+  table_x = pair_x(count - 1) - if count % 2 == 0 { 830 } else { 620 }
+  Stage {
+    left: table_x - 520,
+    table_x,
+    lane_width,
+    door_left,
+    door_right,
+    right: door_right + post_width + 170,
+    lintel,
+    frame_top,
+    ceiling: frame_top + 700,
+  }
+}
+
+// Returns where this child's back meets their partner's.
+pub fn pair_x(place: Int) -> Int { -470 - place / 2 * pair_spacing }
+
+// Returns 1 for a child who faces right, toward the doorframe, and -1 for their partner.
+pub fn facing(place: Int) -> F64 {
+  if place % 2 == 0 { 1.0 } else { -1.0 }
+}
