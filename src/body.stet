@@ -63,8 +63,8 @@ fn Pose.leg(self, hip: Point, side: F64) -> Leg {
 fn Pose.arm(self, hip: Point, lean: F64, side: F64) -> Limb {
   shoulder = hip.along(lean, @torso_length() * 0.79).along(lean + 90.0, side * @girth() * 0.6)
 
-  // At rest, the arm behind goes back to find a partner's hand.
-  resting = if side > 0.0 { 152.0 } else { 196.0 }
+  // At rest, one hand reaches for a neighbor's, and the other goes back toward a partner's.
+  resting = if side > 0.0 { mix(142.0, 166.0, @maturity) } else { 189.0 }
   bearing = mix(resting, 180.0 - side * 156.0, @reach)
   hand = shoulder.along(bearing, @arm_length() * mix(0.92, 1.05, @reach))
   elbow =

@@ -10,7 +10,7 @@ pub const gold = "#f6c22e"
 
 // These are light enough to make a third color where two overlap, and neighbors differ the most.
 const children: List<Text> = [
-  "#ee5f5b", "#4aa8dc", "#eaa91e", "#3db5a2", "#e87fb6", "#8fb23e", "#9484dc", "#f0853c", "#6f93a8",
+  "#f2616a", "#58b0e6", "#eaa91e", "#3db5a2", "#e87fb6", "#8fb23e", "#9484dc", "#f0853c", "#6f93a8",
   "#b9805a",
 ]
 

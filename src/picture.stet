@@ -1,11 +1,15 @@
 // Prints the blocks one over another, to make the whole SVG.
 import markup
 import random
-import ./family { Person }
+import ./family { Person, last_age }
+import ./figure
+import ./growing
 import ./inks
 import ./kitchen
-import ./party { Party }
+import ./motion { Timeline }
+import ./party { Party, tick_ms }
 import ./stage { Stage, floor_depth }
+import ./wardrobe
 
 const margin = 80
 
@@ -15,7 +19,19 @@ pub fn draw(people: [Person], seed: Int) -> Text {
 
   party = Party(people)
   stage = Stage(party)
+  timeline = Timeline {
+    ticks: party.birthday(last_age).end,
+    tick_ms,
+    poster: party.birthday(7).end - 1,
+  }
+
   var rng = random.stream(seed, 1)
+
+  var figures = List<Html>()
+  for place, look in wardrobe.looks(party.row, edit rng) {
+    poses = List.filled_by(timeline.ticks, tick => growing.pose(party, place, tick))
+    figures.push(figure.draw("child-{place}", inks.of_child(place), look, poses, timeline))
+  }
 
   x = stage.left - margin
   y = -stage.ceiling - margin
@@ -27,6 +43,7 @@ pub fn draw(people: [Person], seed: Int) -> Text {
     <title>Everyone Is Seven Together</title>
     <rect x='{x}' y='{y}' width='{width}' height='{height}' fill='{inks.paper}'/>
     {kitchen.room(stage, edit rng)}
+    {figures}
     {kitchen.flecks(stage, edit rng)}
     </svg>
     """

@@ -1,0 +1,52 @@
+// How each child stands and stretches through the birthdays.
+import ./body { Pose }
+import ./family { Age, first_age, last_age, typical_height }
+import ./geometry { eased, mix, progress, swell }
+import ./party { Party, stretch_ticks }
+import ./stage
+
+// Returns the pose in which a child is measured.
+pub fn standing(party: Party, place: Int, age: Age) -> Pose {
+  in_row(place, F64(party.row[place].height_at(age)), maturity(age))
+}
+
+pub fn pose(party: Party, place: Int, tick: Int) -> Pose {
+  birthday = party.birthdays.last_where(day => day.start <= tick)
+    else return standing(party, place, first_age)
+  before = standing(party, place, max(birthday.age - 1, first_age))
+  after = standing(party, place, birthday.age)
+  stretched = progress(tick, birthday.stretch, stretch_ticks)
+  grown = eased(stretched * 1.3)
+  upright = in_row(
+    place,
+    mix(before.height, after.height, grown),
+    mix(before.maturity, after.maturity, grown),
+  )
+
+  // A child on tiptoe is always flat again by the time that the pencil starts.
+  waiting = birthday.stretch + stretch_ticks
+  cheating = if birthday.on_tiptoe == place {
+    swell(progress(tick, waiting, birthday.measuring - waiting))
+  } else {
+    0.0
+  }
+
+  Pose { ..upright, reach: swell(stretched), tiptoe: swell(stretched) * 0.7 + cheating }
+}
+
+// Partners stand close enough for their backs to overlap, so they move apart as they fill out.
+fn in_row(place: Int, height: F64, maturity_now: F64) -> Pose {
+  centered = Pose {
+    x: F64(stage.pair_x(place)),
+    facing: stage.facing(place),
+    height,
+    maturity: maturity_now,
+  }
+
+  Pose { ..centered, x: centered.x + centered.facing * centered.girth() * 0.84 }
+}
+
+fn maturity(age: Age) -> F64 {
+  F64(typical_height(age) - typical_height(first_age))
+    / F64(typical_height(last_age) - typical_height(first_age))
+}
