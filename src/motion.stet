@@ -49,6 +49,8 @@ fn Track.add_key(edit self, take key: Key) {
 
 // Returns `content` in a group that this track animates. An outline is a path, and has no content.
 pub fn Track.play(self, timeline: Timeline, content: Html = "") -> Html {
+  require @keys[@keys.size - 1].tick <= timeline.ticks
+
   poster = (@keys.last_where(key => key.tick <= timeline.poster) else @keys[0]).value
   animation = @animation(timeline)
   match @effect {

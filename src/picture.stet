@@ -6,6 +6,7 @@ import ./figure
 import ./growing
 import ./inks
 import ./kitchen
+import ./marks
 import ./motion { Timeline }
 import ./party { Party, tick_ms }
 import ./stage { Stage, floor_depth }
@@ -20,7 +21,7 @@ pub fn draw(people: [Person], seed: Int) -> Text {
   party = Party(people)
   stage = Stage(party)
   timeline = Timeline {
-    ticks: party.birthday(last_age).end,
+    ticks: party.birthday(last_age).end + 10,
     tick_ms,
     poster: party.birthday(7).end - 1,
   }
@@ -43,6 +44,7 @@ pub fn draw(people: [Person], seed: Int) -> Text {
     <title>Everyone Is Seven Together</title>
     <rect x='{x}' y='{y}' width='{width}' height='{height}' fill='{inks.paper}'/>
     {kitchen.room(stage, edit rng)}
+    {marks.draw(party, stage, timeline)}
     {figures}
     {kitchen.flecks(stage, edit rng)}
     </svg>

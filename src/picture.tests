@@ -24,10 +24,42 @@ fn expect_true_heights(party: Party, view: Viewer) {
   }
 }
 
+// Returns the points of a path, where they are in the picture.
+fn Viewer.points(self, index: Int, tick: Int) -> List<(F64, F64)> {
+  @elements[index].numbers("d", tick)
+    .chunks(2)
+    .map(pair => @locate(index, tick, (pair[0], pair[1])))
+}
+
+fn expect_heads_to_meet_marks(party: Party, view: Viewer) {
+  for place, child in party.row {
+    for day in party.birthdays {
+      found = view.find("mark-{place}-{day.age}")
+      measurement = child.marks.first_where(mark => mark.age == day.age)
+      expect (found is none) == (measurement is none)
+      (some(mark), some(measured)) = (found, measurement) else continue
+
+      expect view.opacity(mark, day.measuring) == 0.0 and view.opacity(mark, day.hop) == 1.0
+      expect view.opacity(mark, party.birthday(last_age).end - 1) == 1.0
+      head = view.locate(view.get("child-{place}-head"), day.hop)
+      ends = view.points(mark, day.hop)
+      level = view.points(view.get("level-{place}-{day.age}"), day.hop)
+      expect head.1 == F64(measured.height) and (ends + level).all(point => point.1 == head.1)
+      expect level[0].0 < head.0 and level[1] == ends[0]
+
+      // The pencil is at the end of the mark at the moment that it appears.
+      var appears = day.measuring
+      while view.opacity(mark, appears) == 0.0 { appears += 1 }
+      expect view.locate(view.get("pencil"), appears) == ends[1]
+    }
+  }
+}
+
 test "the rules hold for any family" (family: AnyFamily) {
   party = Party(family.people())
   view = Viewer(draw(family.people(), 7))
   expect_true_heights(party, view)
+  expect_heads_to_meet_marks(party, view)
 }
 
 test "partners stand back to back, each in an ink of their own" {

@@ -63,3 +63,5 @@ pub fn pair_x(place: Int) -> Int { -470 - place / 2 * pair_spacing }
 pub fn facing(place: Int) -> F64 {
   if place % 2 == 0 { 1.0 } else { -1.0 }
 }
+
+pub fn Stage.lane_x(self, place: Int) -> Int { place * @lane_width }

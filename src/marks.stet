@@ -1,0 +1,110 @@
+// The pencil, and the marks that it leaves on the doorframe.
+import markup
+import ./family { Age, Height }
+import ./geometry { Point }
+import ./growing
+import ./inks
+import ./motion { Timeline, Track }
+import ./party { Birthday, Party }
+import ./stage { Stage }
+
+// An age is written under its mark only if the lane has this much room there.
+const room_for_age = 50
+
+pub fn draw(party: Party, stage: Stage, timeline: Timeline) -> Html {
+  var parts = List<Html>()
+  for birthday in party.birthdays {
+    for nth, place in birthday.measured {
+      var drawn = Track(:fade, [0.0])
+      drawn.change(birthday.mark_time(nth), 1, [1.0])
+      parts.push(drawn.play(timeline, mark(party, stage, place, birthday.age)))
+
+      drawn.change(birthday.end, 2, [0.0])
+      parts.push(drawn.play(timeline, level_line(party, stage, place, birthday.age)))
+    }
+  }
+
+  """
+    <g fill='none' stroke-linecap='round' font-size='36' text-anchor='middle'>{parts}</g>
+    {pencil(party, stage, timeline)}
+    """
+}
+
+pub fn in_centimeters(height: Height) -> Text { "{height / 10}.{height % 10}" }
+
+fn measured_height(party: Party, place: Int, age: Age) -> Height {
+  party.row[place].mark_at(age) else panic("the plan only marks those who were measured")
+}
+
+// Returns the two ends of a mark.
+fn ends(party: Party, stage: Stage, place: Int, age: Age) -> (Point, Point) {
+  y = F64(measured_height(party, place, age))
+  (Point(F64(stage.lane_x(place) + 9), y), Point(F64(stage.lane_x(place + 1) - 9), y))
+}
+
+fn mark(party: Party, stage: Stage, place: Int, age: Age) -> Html {
+  child = party.row[place]
+  height = measured_height(party, place, age)
+  (left, right) = ends(party, stage, place, age)
+  line = "M{left.x} {-left.y}L{right.x} {-right.y}"
+  is_crowded =
+    child.marks.any(other => other.age != age and 0 <= height - other.height < room_for_age)
+  numeral: Html = if is_crowded {
+    ""
+  } else {
+    "<text x='{(left.x + right.x) / 2.0}' y='{39 - height}' fill='{inks.key}'>{age}</text>"
+  }
+
+  """
+    <title>{child.name} at {age}, in {child.born + age}: {in_centimeters(height)} cm</title>
+    <path id='mark-{place}-{age}' d='{line}' stroke='{inks.of_child(place)}' stroke-width='17'/>
+    <path d='{line}' stroke='{inks.key}' stroke-width='4'/>{numeral}
+    """
+}
+
+// Carries the top of a head across the room to its mark, as a book laid flat on it would.
+fn level_line(party: Party, stage: Stage, place: Int, age: Age) -> Html {
+  from = (growing.standing(party, place, age).x - 70.0).round()
+  (to, _) = ends(party, stage, place, age)
+  """
+    <path id='level-{place}-{age}' d='M{from} {-to.y}L{to.x} {-to.y}' stroke='{inks.of_child(place)}'
+      stroke-width='7' stroke-dasharray='140 16{" 14 16".repeat(4)}'/>
+    """
+}
+
+fn pencil(party: Party, stage: Stage, timeline: Timeline) -> Html {
+  var tip = Track(:move, hovering(party, stage, party.birthdays[0]).numbers())
+  var tilt = Track(:turn, [-14.0])
+  for birthday in party.birthdays {
+    tip.change(birthday.stretch, 6, hovering(party, stage, birthday).numbers())
+    if birthday.on_tiptoe is not none {
+      // It wags at whoever is cheating.
+      for nth, degrees in [-40.0, 8.0, -40.0, -14.0] {
+        tilt.change(birthday.measuring - 10 + 2 * nth, 2, [degrees])
+      }
+    }
+
+    for nth, place in birthday.measured {
+      (left, right) = ends(party, stage, place, birthday.age)
+      travel = if nth == 0 { 3 } else { 1 }
+      tip.change(birthday.mark_time(nth) - travel, travel, left.numbers())
+      tip.add(birthday.mark_time(nth) + 1, right.numbers())
+    }
+
+    tip.add(birthday.hop + 3, hovering(party, stage, birthday).numbers())
+  }
+
+  block: Html = """
+    <g id='pencil' stroke='{inks.key}' stroke-width='6' stroke-linejoin='round'>
+    <path d='M0 0L-20-62H20Z' fill='{inks.paper}'/><path d='M0 0L-7-22H7Z' fill='{inks.key}'/>
+    <path d='M-20-62V-250H20V-62Z' fill='{inks.gold}'/><path d='M0-62V-250' stroke-width='3'/>
+    <path d='M-20-250V-282Q0-304 20-282V-250Z' fill='{inks.red}'/>
+    </g>
+    """
+  tip.play(timeline, tilt.play(timeline, block))
+}
+
+// The pencil waits just above the tallest head, where there are no marks for it to hide.
+fn hovering(party: Party, stage: Stage, birthday: Birthday) -> Point {
+  Point(F64(stage.door_left / 2), F64(party.row[birthday.crowned].height_at(birthday.age) + 60))
+}
