@@ -8,6 +8,7 @@ import ./inks
 import ./kitchen
 import ./marks
 import ./motion { Timeline }
+import ./names
 import ./party { Party, tick_ms }
 import ./stage { Stage, floor_depth }
 import ./wardrobe
@@ -44,9 +45,11 @@ pub fn draw(people: [Person], seed: Int) -> Text {
     <title>Everyone Is Seven Together</title>
     <rect x='{x}' y='{y}' width='{width}' height='{height}' fill='{inks.paper}'/>
     {kitchen.room(stage, edit rng)}
+    {names.lanes(party, stage)}
     {marks.draw(party, stage, timeline)}
     {figures}
     {kitchen.flecks(stage, edit rng)}
+    {names.tags(party, stage, timeline)}
     </svg>
     """
   svg.xml() + "\n"

@@ -1,5 +1,5 @@
 // These tests play the finished SVG, and check what a viewer would see.
-import ./family { first_age }
+import ./family { Height }
 import ./samples { AnyMarks, person }
 import ./viewer { Viewer }
 
@@ -55,11 +55,46 @@ fn expect_heads_to_meet_marks(party: Party, view: Viewer) {
   }
 }
 
+// From the first marks to the last, everyone has one tag showing, which is clear of all the others.
+fn expect_readable_names(party: Party, view: Viewer) {
+  [left, top, width, _] =
+    viewer.numbers_in(view.elements[0].attribute("viewBox")) else panic("a box has four numbers")
+  tags = List.filled_by(
+    party.row.size,
+    place => party.birthdays.map(day => view.get("tag-{place}-{day.age}")),
+  )
+  for tick in party.birthdays[0].measuring..party.birthday(last_age).end {
+    var spans = List<(F64, F64)>()
+    for own in tags {
+      [showing] = own.filter(tag => view.opacity(tag, tick) > 0.0) else panic("one tag shows")
+      [_, _, upper_right, lower_right, _] =
+        view.points(showing, tick) else panic("a tag has five corners")
+      expect upper_right.0 < left + width and upper_right.1 < -top and lower_right.1 > 0.0
+      spans.push((lower_right.1, upper_right.1))
+    }
+
+    spans.sort_by(span => span.0)
+    for i in 1..spans.size { expect spans[i - 1].1 < spans[i].0 }
+  }
+}
+
 test "the rules hold for any family" (family: AnyFamily) {
   party = Party(family.people())
   view = Viewer(draw(family.people(), 7))
   expect_true_heights(party, view)
   expect_heads_to_meet_marks(party, view)
+  expect_readable_names(party, view)
+}
+
+test "thirty cousins of one height can all be read" {
+  height: Height = each(300, 1200, 2750)
+  people = List.filled_by(30, i => person("Cousin {i} with a very long name", 2000, [(7, height)]))
+  expect_readable_names(Party(people), Viewer(draw(people, 7)))
+}
+
+test "a name can't break the markup" {
+  svg = draw([person("<b>Jo & 'Al'\u{ffff}", 1950, [(7, 1250)])], 7)
+  expect svg.contains(">&lt;b&gt;Jo &amp; &#39;Al&#39;\u{fffd}</text>") and not svg.contains("<b>")
 }
 
 test "partners stand back to back, each in an ink of their own" {

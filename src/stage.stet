@@ -4,12 +4,15 @@
 // scale to disagree with. Heights go up from the floor, and are negated as they're written out. x
 // goes right from the edge of the marked post, so the children stand at negative x.
 import ./family { first_age, last_age }
+import ./lettering
 import ./party { Party }
 
 pub const table_height = 640
 pub const floor_depth = 130
 pub const post_width = 120
 pub const beam_height = 90
+pub const tag_pitch = 88
+pub const tag_font_size = 56
 
 const pair_spacing = 780
 const doorway_width = 820
@@ -20,6 +23,8 @@ pub data Stage {
   lane_width: Int,  // Each child has a lane on the marked post for their own marks.
   door_left: Int,
   door_right: Int,
+  tag_x: Int,
+  tag_width: Int,
   right: Int,
   lintel: Int,  // The top of the doorway. The frame goes on up, around a transom.
   frame_top: Int,
@@ -43,16 +48,25 @@ pub fn Stage.new(party: Party) -> Stage {
   door_left = lane_width * count
   door_right = door_left + doorway_width
   table_x = pair_x(count - 1) - if count % 2 == 0 { 830 } else { 620 }
+
+  // The room grows to hold the longest name, and the tallest stack of tags.
+  widest_name = party.row.map(child => lettering.width(child.name, tag_font_size)).max()
+    else panic("a party has guests")
+  tag_x = door_left + 110
+  tag_width = widest_name + 330
+  stack = count * tag_pitch
   Stage {
     left: table_x - 520,
     table_x,
     lane_width,
     door_left,
     door_right,
-    right: door_right + post_width + 170,
+    tag_x,
+    tag_width,
+    right: max(door_right + post_width + 170, tag_x + tag_width + 40),
     lintel,
     frame_top,
-    ceiling: frame_top + 700,
+    ceiling: max(frame_top + 700, max(tallest + stack / 2, stack) + tag_pitch),
   }
 }
 

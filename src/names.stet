@@ -1,0 +1,94 @@
+// Says whose mark is whose: a tag for each child beside the newest marks, and a name in each lane.
+import markup
+import ./inks
+import ./lettering
+import ./marks
+import ./motion { Timeline, Track }
+import ./party { Birthday, Party, stretch_ticks }
+import ./stage { Stage, tag_font_size, tag_pitch }
+
+const half_tag = tag_pitch / 2 - 5
+const lane_font_size = 46
+
+// A tag hangs at `middle`, as near to the child's `height` as the others let it.
+data Tag { place: Int, height: Int, middle: Int }
+
+// Returns a tag for everyone, from the shortest up.
+fn tags_at(party: Party, birthday: Birthday) -> List<Tag> {
+  heights = party.row.map(child => child.height_at(birthday.age))
+  places = List.filled_by(heights.size, place => place).sorted_by(place => heights[place])
+  middles = lettering.spread(places.map(place => heights[place]), tag_pitch, tag_pitch)
+  List.filled_by(places.size, nth => Tag {
+    place: places[nth],
+    height: heights[places[nth]],
+    middle: middles[nth],
+  })
+}
+
+// Each birthday has its own stack of tags. As the children grow, the stack slides to where the next
+// one hangs, and is then swapped for it. So two tags never have to pass through each other.
+pub fn tags(party: Party, stage: Stage, timeline: Timeline) -> Html {
+  var stacks = List<Html>()
+  for index, birthday in party.birthdays {
+    next = party.birthdays.get(index + 1)
+    later = tags_at(party, next else birthday)
+    var parts = List<Html>()
+    for nth, tag in tags_at(party, birthday) {
+      var slide = Track(:move, [F64(stage.tag_x), F64(-tag.middle)])
+      if next is some(day) {
+        slide.change(day.stretch, stretch_ticks - 2, [F64(stage.tag_x), F64(-later[nth].middle)])
+      }
+
+      parts.push(string(birthday, tag, stage, timeline))
+      parts.push(slide.play(timeline, label(party, birthday, tag.place, stage)))
+    }
+
+    var shown = Track(:switch, [0.0])
+    shown.add(birthday.measuring, [1.0])
+    if next is some(day) { shown.add(day.measuring, [0.0]) }
+    stacks.push(shown.play(timeline, Html.join(parts)))
+  }
+
+  "<g font-size='{tag_font_size}' fill='{inks.key}' stroke-linejoin='round'>{stacks}</g>"
+}
+
+fn label(party: Party, birthday: Birthday, place: Int, stage: Stage) -> Html {
+  child = party.row[place]
+  ink = inks.of_child(place)
+  reading = child.mark_at(birthday.age).map(height => "{marks.in_centimeters(height)} cm")
+  """
+    <path id='tag-{place}-{birthday.age}' fill='#fffaf0' stroke='{ink}' stroke-width='6'
+      d='M0 0L32 {-half_tag}L{stage.tag_width} {-half_tag}L{stage.tag_width} {half_tag}L32 {half_tag}Z'/>
+    <path d='M0 0L32 {-half_tag}H58V{half_tag}H32Z' fill='{ink}'/>
+    <text x='74' y='19'>{child.name}</text>
+    <text x='{stage.tag_width - 16}' y='17' text-anchor='end' font-size='46' font-weight='normal'>{reading else "no mark"}</text>
+    """
+}
+
+// Ties a tag to its mark, if it has one.
+fn string(birthday: Birthday, tag: Tag, stage: Stage, timeline: Timeline) -> Html {
+  nth = birthday.measured.find(tag.place) else return ""
+  var shown = Track(:fade, [0.0])
+  shown.change(birthday.mark_time(nth), 1, [1.0])
+  shown.change(birthday.end, 2, [0.0])
+  line: Html = """
+    <path d='M{stage.lane_x(tag.place + 1) - 9} {-tag.height}H{stage.door_left + 10}L{stage.tag_x} {-tag.middle}'
+      fill='none' stroke='{inks.of_child(tag.place)}' stroke-width='7'/>
+    """
+  shown.play(timeline, line)
+}
+
+// Writes each name up the foot of its lane, below the lowest mark and its age.
+pub fn lanes(party: Party, stage: Stage) -> Html {
+  var names = List<Html>()
+  for place, child in party.row {
+    lowest = child.marks.map(mark => Int(mark.height)).min() else panic("everyone has a mark")
+    name = lettering.shortened(child.name, lane_font_size, lowest - 150)
+    names.push("""
+      <g transform='translate({stage.lane_x(place) + stage.lane_width / 2} -40)'>
+      <circle r='20' fill='{inks.of_child(place)}'/><text transform='rotate(-90)' x='36' y='15'>{name}</text></g>
+      """)
+  }
+
+  "<g font-size='{lane_font_size}' fill='{inks.key}'>{names}</g>"
+}
