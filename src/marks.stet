@@ -8,8 +8,8 @@ import ./motion { Timeline, Track }
 import ./party { Birthday, Party }
 import ./stage { Stage }
 
-// An age is written under its mark only if the lane has this much room there.
-const room_for_age = 50
+// An age is written beside its mark only if no earlier mark is nearer than this.
+const room_for_age = 32
 
 pub fn draw(party: Party, stage: Stage, timeline: Timeline) -> Html {
   var parts = List<Html>()
@@ -25,7 +25,7 @@ pub fn draw(party: Party, stage: Stage, timeline: Timeline) -> Html {
   }
 
   """
-    <g fill='none' stroke-linecap='round' font-size='36' text-anchor='middle'>{parts}</g>
+    <g fill='none' stroke-linecap='round' font-size='32' text-anchor='middle'>{parts}</g>
     {pencil(party, stage, timeline)}
     """
 }
@@ -39,7 +39,7 @@ fn measured_height(party: Party, place: Int, age: Age) -> Height {
 // Returns the two ends of a mark.
 fn ends(party: Party, stage: Stage, place: Int, age: Age) -> (Point, Point) {
   y = F64(measured_height(party, place, age))
-  (Point(F64(stage.lane_x(place) + 9), y), Point(F64(stage.lane_x(place + 1) - 9), y))
+  (Point(F64(stage.lane_x(place) + 9), y), Point(F64(stage.mark_end(place)), y))
 }
 
 fn mark(party: Party, stage: Stage, place: Int, age: Age) -> Html {
@@ -48,11 +48,11 @@ fn mark(party: Party, stage: Stage, place: Int, age: Age) -> Html {
   (left, right) = ends(party, stage, place, age)
   line = "M{left.x} {-left.y}L{right.x} {-right.y}"
   is_crowded =
-    child.marks.any(other => other.age != age and 0 <= height - other.height < room_for_age)
+    child.marks.any(other => other.age < age and (height - other.height).abs() < room_for_age)
   numeral: Html = if is_crowded {
     ""
   } else {
-    "<text x='{(left.x + right.x) / 2.0}' y='{39 - height}' fill='{inks.key}'>{age}</text>"
+    "<text x='{right.x + 23.0}' y='{10 - height}' fill='{inks.key}'>{age}</text>"
   }
 
   """
@@ -68,7 +68,8 @@ fn level_line(party: Party, stage: Stage, place: Int, age: Age) -> Html {
   (to, _) = ends(party, stage, place, age)
   """
     <path id='level-{place}-{age}' d='M{from} {-to.y}L{to.x} {-to.y}' stroke='{inks.of_child(place)}'
-      stroke-width='7' stroke-dasharray='140 16{" 14 16".repeat(4)}'/>
+      stroke-width='8' stroke-dasharray='1 17'/>
+    <path d='M{from} {-to.y}h140' stroke='{inks.of_child(place)}' stroke-width='8'/>
     """
 }
 

@@ -72,7 +72,7 @@ fn string(birthday: Birthday, tag: Tag, stage: Stage, timeline: Timeline) -> Htm
   shown.change(birthday.mark_time(nth), 1, [1.0])
   shown.change(birthday.end, 2, [0.0])
   line: Html = """
-    <path d='M{stage.lane_x(tag.place + 1) - 9} {-tag.height}H{stage.door_left + 10}L{stage.tag_x} {-tag.middle}'
+    <path d='M{stage.mark_end(tag.place)} {-tag.height}H{stage.door_left + 10}L{stage.tag_x} {-tag.middle}'
       fill='none' stroke='{inks.of_child(tag.place)}' stroke-width='7'/>
     """
   shown.play(timeline, line)

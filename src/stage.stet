@@ -44,7 +44,7 @@ pub fn Stage.new(party: Party) -> Stage {
   // The doorway is too low for the grown-ups, but no lower than the tallest of them can stoop.
   lintel = max(shortest_grown * 88 / 100, tallest * 77 / 100)
   frame_top = max(tallest, 1750) + 130
-  lane_width = max(64, 300 / count)
+  lane_width = max(80, 300 / count)
   door_left = lane_width * count
   door_right = door_left + doorway_width
   table_x = pair_x(count - 1) - if count % 2 == 0 { 830 } else { 620 }
@@ -79,3 +79,6 @@ pub fn facing(place: Int) -> F64 {
 }
 
 pub fn Stage.lane_x(self, place: Int) -> Int { place * @lane_width }
+
+// A mark stops short of the next lane, to leave room for its age.
+pub fn Stage.mark_end(self, place: Int) -> Int { @lane_x(place + 1) - 42 }
