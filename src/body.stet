@@ -71,3 +71,6 @@ fn Pose.arm(self, hip: Point, lean: F64, side: F64) -> Limb {
     shoulder.toward(hand, 0.5).along(bearing + 90.0, @arm_length() * mix(0.17, side * 0.14, @reach))
   Limb { root: shoulder, joint: elbow, end: hand }
 }
+
+// Returns where a point of the skeleton is in the room.
+pub fn Pose.in_room(self, point: Point) -> Point { Point(@x + @facing * point.x, point.y) }

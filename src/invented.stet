@@ -11,12 +11,12 @@ table Role      | names: Str                                    | is_girl: Bool 
   grandson      | "Theo Kit Milo Sam Jun Leo Arlo Felix"        | false
 }
 
-// Returns four to six people, eldest first.
+// Returns four to six people, eldest first. It tries families until one makes a good story.
 pub fn family_of(seed: Int) -> List<Person> {
   var rng = random.new(seed)
   loop {
     people = any_family(edit rng)
-    if is_grandmothers_year(people) { return people }
+    if is_grandmothers_year(people) and crown_changes(people) >= 6 { return people }
   }
 }
 
@@ -25,6 +25,16 @@ fn is_grandmothers_year(people: [Person]) -> Bool {
   [grandmother, .., grandson] = people else return false
   hers = grandmother.height_at(7)
   hers >= grandson.height_at(7) + 50 and people[1..].all(other => other.height_at(7) < hers)
+}
+
+fn crown_changes(people: [Person]) -> Int {
+  var wearers = List<Int?>()
+  for age in first_age..=last_age {
+    wearers.push(people.find_max_by(person => person.height_at(age)))
+  }
+
+  wearers.dedup()
+  wearers.size - 1
 }
 
 fn any_family(edit rng: Rng) -> List<Person> {

@@ -1,6 +1,7 @@
 // Prints the blocks one over another, to make the whole SVG.
 import markup
 import random
+import ./crown
 import ./family { Person, last_age }
 import ./figure
 import ./growing
@@ -29,10 +30,13 @@ pub fn draw(people: [Person], seed: Int) -> Text {
 
   var rng = random.stream(seed, 1)
 
+  poses = List.filled_by(party.row.size, place => {
+    List.filled_by(timeline.ticks, tick => growing.pose(party, place, tick))
+  })
+
   var figures = List<Html>()
   for place, look in wardrobe.looks(party.row, edit rng) {
-    poses = List.filled_by(timeline.ticks, tick => growing.pose(party, place, tick))
-    figures.push(figure.draw("child-{place}", inks.of_child(place), look, poses, timeline))
+    figures.push(figure.draw("child-{place}", inks.of_child(place), look, poses[place], timeline))
   }
 
   x = stage.left - margin
@@ -48,6 +52,7 @@ pub fn draw(people: [Person], seed: Int) -> Text {
     {names.lanes(party, stage)}
     {marks.draw(party, stage, timeline)}
     {figures}
+    {crown.draw(party, stage, poses, timeline)}
     {kitchen.flecks(stage, edit rng)}
     {names.tags(party, stage, timeline)}
     </svg>

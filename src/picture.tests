@@ -78,11 +78,21 @@ fn expect_readable_names(party: Party, view: Viewer) {
   }
 }
 
+fn expect_the_tallest_crowned(party: Party, view: Viewer) {
+  for day in party.birthdays {
+    heads =
+      List.filled_by(party.row.size, place => view.locate(view.get("child-{place}-head"), day.end))
+    worn_at = view.locate(view.get("crown"), day.end)
+    expect heads.has(worn_at) and heads.all(head => head.1 <= worn_at.1)
+  }
+}
+
 test "the rules hold for any family" (family: AnyFamily) {
   party = Party(family.people())
   view = Viewer(draw(family.people(), 7))
   expect_true_heights(party, view)
   expect_heads_to_meet_marks(party, view)
+  expect_the_tallest_crowned(party, view)
   expect_readable_names(party, view)
 }
 
