@@ -1,6 +1,7 @@
 // Prints the blocks one over another, to make the whole SVG.
 import markup
 import random
+import ./cake
 import ./crown
 import ./family { Person, last_age }
 import ./figure
@@ -49,6 +50,7 @@ pub fn draw(people: [Person], seed: Int) -> Text {
     <title>Everyone Is Seven Together</title>
     <rect x='{x}' y='{y}' width='{width}' height='{height}' fill='{inks.paper}'/>
     {kitchen.room(stage, edit rng)}
+    {cake.draw(party, stage, timeline)}
     {names.lanes(party, stage)}
     {marks.draw(party, stage, timeline)}
     {figures}

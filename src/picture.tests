@@ -123,3 +123,21 @@ test "partners stand back to back, each in an ink of their own" {
   expect view.elements[view.get("child-0")].attribute("fill")
     != view.elements[view.get("child-1")].attribute("fill")
 }
+
+test "there's a candle for each year, and they flare at each birthday" {
+  people = [person("Ann", 1950, [(7, 1250)])]
+  view = Viewer(draw(people, 7))
+  for day in Party(people).birthdays {
+    calm = view.flame_heights(day.hop)
+    flaring = view.flame_heights(day.stretch)
+    expect calm.count(height => height > 0.0) == day.age
+    expect every nth in 0..day.age { flaring[nth] > 2.0 * calm[nth] }
+  }
+}
+
+fn Viewer.flame_heights(self, tick: Int) -> List<F64> {
+  List.filled_by(last_age, nth => {
+    flame = @get("flame-{nth}")
+    @locate(flame, tick, (0.0, -58.0)).1 - @locate(flame, tick).1
+  })
+}
