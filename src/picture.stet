@@ -13,6 +13,7 @@ import ./motion { Timeline }
 import ./names
 import ./party { Party, tick_ms }
 import ./stage { Stage, floor_depth }
+import ./trimmings { captions_depth }
 import ./wardrobe
 
 const margin = 80
@@ -43,13 +44,16 @@ pub fn draw(people: [Person], seed: Int) -> Text {
   x = stage.left - margin
   y = -stage.ceiling - margin
   width = stage.right + margin - x
-  height = floor_depth + margin - y
+  height = floor_depth + captions_depth + margin - y
   svg: Html = """
     <svg xmlns='http://www.w3.org/2000/svg' viewBox='{x} {y} {width} {height}'
       font-family='Georgia, Liberation Serif, serif' font-weight='bold'>
     <title>Everyone Is Seven Together</title>
     <rect x='{x}' y='{y}' width='{width}' height='{height}' fill='{inks.paper}'/>
     {kitchen.room(stage, edit rng)}
+    {trimmings.garlands(party, stage, timeline, edit rng)}
+    {trimmings.headline(party, stage, timeline)}
+    {trimmings.captions(party, timeline)}
     {cake.draw(party, stage, timeline)}
     {names.lanes(party, stage)}
     {marks.draw(party, stage, timeline)}

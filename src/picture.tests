@@ -141,3 +141,21 @@ fn Viewer.flame_heights(self, tick: Int) -> List<F64> {
     @locate(flame, tick, (0.0, -58.0)).1 - @locate(flame, tick).1
   })
 }
+
+test "everyone is seven together, each in their own year" {
+  people = [person("Ann", 1950, [(7, 1250)]), person("Kit", 2010, [(6, 1130)])]
+  words = Viewer(draw(people, 7)).words(Party(people).birthday(7).hop)
+  expect ["Everyone is", "seven", "1957", "2017", "125.0 cm", "no mark"].all(
+    word => words.has(word)
+  )
+  expect ["six", "eight", "1956", "2018", "113.0 cm"].all(word => not words.has(word))
+}
+
+fn Viewer.words(self, tick: Int) -> List<Text> {
+  var words = List<Text>()
+  for index, element in @elements {
+    if element.tag == "text" and @opacity(index, tick) > 0.0 { words.push(element.text) }
+  }
+
+  words
+}
