@@ -1,5 +1,6 @@
 // Turns a pose into the places of a figure's parts, at any age and height.
-import ./geometry { Point, mix }
+import math { pi, tau }
+import ./geometry { Point, eased, mix }
 
 pub data Pose {
   x: F64,
@@ -8,7 +9,17 @@ pub data Pose {
   maturity: F64,     // 0 has a toddler's proportions, and 1 a grown-up's.
   reach: F64 = 0.0,  // 1 has both arms overhead.
   tiptoe: F64 = 0.0,
+  stoop: F64 = 0.0,  // 1 is bent double.
+  gait: Gait = Gait {},
+  offer: F64 = 0.0,  // 1 holds the front hand up for someone to take.
+  grip: Grip? = none,
 }
+
+// `amount` is 0 for standing and 1 for walking, and a cycle is two steps.
+pub data Gait { amount: F64 = 0.0, step: F64 = 0.0, cycles: F64 = 0.0 }
+
+// Where the hand behind is holding something. It's exactly there when `firmness` is 1.
+pub data Grip { at: Point, firmness: F64 }
 
 // A limb is one curve from its root to its end, which bows toward `joint`.
 pub data Limb { root: Point, joint: Point, end: Point }
@@ -43,21 +54,48 @@ fn Pose.arm_length(self) -> F64 { @height * mix(0.33, 0.37, @maturity) }
 fn Pose.heel_lift(self) -> F64 { @tiptoe * @height * 0.045 }
 
 pub fn Pose.skeleton(self) -> Skeleton {
-  hip = Point(0.0, @leg_length() + @heel_lift())
-  lean = -3.0 * @reach
-  nod = -14.0 * @reach
+  bob = @gait.amount * (0.02 + 0.05 * (tau * @gait.cycles).cos().powi(2))
+  hip = Point(
+    -0.1 * @height * @stoop,
+    @leg_length() * (1.0 - bob) * (1.0 - 0.4 * @stoop) + @heel_lift(),
+  )
+  lean = 58.0 * @stoop - 2.0 * @reach
+  nod = 30.0 * @stoop - 9.0 * @reach
   head_top = hip.along(lean, @torso_length()).along(nod, @head_size())
   legs = [@leg(hip, -1.0), @leg(hip, 1.0)]
   Skeleton { hip, lean, head_top, nod, legs, arms: [@arm(hip, lean, -1.0), @arm(hip, lean, 1.0)] }
 }
 
+// Returns the least stoop that takes this figure under a beam, with room for its hair.
+pub fn Pose.stoop_to_clear(self, beam: F64) -> F64 {
+  for percent in 0..100 {
+    stoop = F64(percent) / 100.0
+    if Pose { ..self, stoop }.skeleton().head_top.y + 0.3 * @head_size() <= beam { return stoop }
+  }
+
+  panic("the doorway is built high enough for everyone to stoop through")
+}
+
 // `side` is 1 for the limb in front, and -1 for the one behind.
 fn Pose.leg(self, hip: Point, side: F64) -> Leg {
-  root = hip.shifted(side * @girth() * 0.42, 0.0)
-  footing = Point(side * @girth() * 0.46, 0.0)
+  apart = side * @girth() * mix(0.44, 0.2, @gait.amount)
+  root = hip.shifted(apart, 0.0)
+  footing = Point(apart, 0.0).toward(@footfall(side).shifted(apart, 0.0), @gait.amount)
   ankle = footing.shifted(0.0, @ankle_height() + @heel_lift())
   toe = footing.shifted(@height * mix(0.1, 0.07, @tiptoe), 0.0)
-  Leg { limb: Limb { root, joint: root.toward(ankle, 0.5), end: ankle }, toe }
+
+  // The knee takes up whatever length the leg has to spare.
+  spare = (@leg_length() - @ankle_height()).powi(2) - root.distance_to(ankle).powi(2)
+  knee = root.toward(ankle, 0.5).along(root.bearing_to(ankle) - 90.0, 0.7 * max(spare, 0.0).sqrt())
+  Leg { limb: Limb { root, joint: knee, end: ankle }, toe }
+}
+
+// For half of each cycle a foot is planted, and goes back as fast as the body goes on.
+fn Pose.footfall(self, side: F64) -> Point {
+  half_cycles = (2.0 * @gait.cycles + (1.0 - side) / 2.0).floor_mod(2.0)
+  if half_cycles < 1.0 { return Point(@gait.step * (0.5 - half_cycles), 0.0) }
+  swung = half_cycles - 1.0
+  Point(@gait.step * (eased(swung) - 0.5), 0.045 * @height * (pi * swung).sin())
 }
 
 fn Pose.arm(self, hip: Point, lean: F64, side: F64) -> Limb {
@@ -65,10 +103,18 @@ fn Pose.arm(self, hip: Point, lean: F64, side: F64) -> Limb {
 
   // At rest, one hand reaches for a neighbor's, and the other goes back toward a partner's.
   resting = if side > 0.0 { mix(142.0, 166.0, @maturity) } else { 189.0 }
-  bearing = mix(resting, 180.0 - side * 156.0, @reach)
-  hand = shoulder.along(bearing, @arm_length() * mix(0.92, 1.05, @reach))
-  elbow =
-    shoulder.toward(hand, 0.5).along(bearing + 90.0, @arm_length() * mix(0.17, side * 0.14, @reach))
+  swinging = 180.0 - side * (14.0 - 16.0 * (tau * @gait.cycles).cos())
+  raised = if side > 0.0 { max(@reach, @offer) } else { @reach }
+  bearing = mix(mix(resting, swinging, @gait.amount), if side > 0.0 { 32.0 } else { 350.0 }, raised)
+  free_hand = shoulder.along(bearing, @arm_length() * mix(0.92, 1.05, raised))
+  hand = if side < 0.0 and @grip is some(grip) {
+    free_hand.toward(grip.at, grip.firmness)
+  } else {
+    free_hand
+  }
+
+  elbow = shoulder.toward(hand, 0.5)
+    .along(shoulder.bearing_to(hand) + 90.0, @arm_length() * mix(0.17, side * 0.14, raised))
   Limb { root: shoulder, joint: elbow, end: hand }
 }
 
