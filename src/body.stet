@@ -54,7 +54,7 @@ fn Pose.arm_length(self) -> F64 { @height * mix(0.33, 0.37, @maturity) }
 fn Pose.heel_lift(self) -> F64 { @tiptoe * @height * 0.045 }
 
 pub fn Pose.skeleton(self) -> Skeleton {
-  bob = @gait.amount * (0.02 + 0.05 * (tau * @gait.cycles).cos().powi(2))
+  bob = @gait.amount * (0.004 + 0.055 * (tau * @gait.cycles).cos().powi(2))
   hip = Point(
     -0.1 * @height * @stoop,
     @leg_length() * (1.0 - bob) * (1.0 - 0.4 * @stoop) + @heel_lift(),

@@ -40,3 +40,5 @@ pub fn eased(part: F64) -> F64 {
 
 // Goes from 0 up to 1, lingers, and is back at 0 when `part` is 1.
 pub fn swell(part: F64) -> F64 { eased(1.1 * (pi * part).sin()) }
+
+pub fn Point.mirrored(self) -> Point { Point(-@x, @y) }

@@ -3,21 +3,22 @@ import ./body { Pose }
 import ./family { Age, first_age, last_age, typical_height }
 import ./geometry { eased, mix, progress, swell }
 import ./party { Party, stretch_ticks }
-import ./stage
+import ./stage { Stage, facing }
 
 // Returns the pose in which a child is measured.
-pub fn standing(party: Party, place: Int, age: Age) -> Pose {
-  in_row(place, F64(party.row[place].height_at(age)), maturity(age))
+pub fn standing(party: Party, stage: Stage, place: Int, age: Age) -> Pose {
+  in_row(stage, place, F64(party.row[place].height_at(age)), maturity(age))
 }
 
-pub fn pose(party: Party, place: Int, tick: Int) -> Pose {
+pub fn pose(party: Party, stage: Stage, place: Int, tick: Int) -> Pose {
   birthday = party.birthdays.last_where(day => day.start <= tick)
-    else return standing(party, place, first_age)
-  before = standing(party, place, max(birthday.age - 1, first_age))
-  after = standing(party, place, birthday.age)
+    else return standing(party, stage, place, first_age)
+  before = standing(party, stage, place, max(birthday.age - 1, first_age))
+  after = standing(party, stage, place, birthday.age)
   stretched = progress(tick, birthday.stretch, stretch_ticks)
   grown = eased(stretched * 1.3)
   upright = in_row(
+    stage,
     place,
     mix(before.height, after.height, grown),
     mix(before.maturity, after.maturity, grown),
@@ -35,10 +36,10 @@ pub fn pose(party: Party, place: Int, tick: Int) -> Pose {
 }
 
 // Partners stand close enough for their backs to overlap, so they move apart as they fill out.
-fn in_row(place: Int, height: F64, maturity_now: F64) -> Pose {
+fn in_row(stage: Stage, place: Int, height: F64, maturity_now: F64) -> Pose {
   centered = Pose {
     x: F64(stage.pair_x(place)),
-    facing: stage.facing(place),
+    facing: facing(place),
     height,
     maturity: maturity_now,
   }

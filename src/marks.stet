@@ -64,7 +64,7 @@ fn mark(party: Party, stage: Stage, place: Int, age: Age) -> Html {
 
 // Carries the top of a head across the room to its mark, as a book laid flat on it would.
 fn level_line(party: Party, stage: Stage, place: Int, age: Age) -> Html {
-  from = (growing.standing(party, place, age).x - 70.0).round()
+  from = (growing.standing(party, stage, place, age).x - 70.0).round()
   (to, _) = ends(party, stage, place, age)
   """
     <path id='level-{place}-{age}' d='M{from} {-to.y}L{to.x} {-to.y}' stroke='{inks.of_child(place)}'

@@ -3,18 +3,19 @@ import markup
 import random
 import ./cake
 import ./crown
-import ./family { Person, last_age }
+import ./family { Person }
 import ./figure
+import ./finale { Finale, Role }
 import ./growing
 import ./inks
 import ./kitchen
 import ./marks
-import ./motion { Timeline }
+import ./motion { Timeline, Track }
 import ./names
 import ./party { Party, tick_ms }
 import ./stage { Stage, floor_depth }
 import ./trimmings { captions_depth }
-import ./wardrobe
+import ./wardrobe { Look }
 
 const margin = 80
 
@@ -24,21 +25,24 @@ pub fn draw(people: [Person], seed: Int) -> Text {
 
   party = Party(people)
   stage = Stage(party)
-  timeline = Timeline {
-    ticks: party.birthday(last_age).end + 10,
-    tick_ms,
-    poster: party.birthday(7).end - 1,
-  }
-
+  finale = Finale(party, stage)
+  timeline = Timeline { ticks: finale.end, tick_ms, poster: party.birthday(7).end - 1 }
   var rng = random.stream(seed, 1)
 
   poses = List.filled_by(party.row.size, place => {
-    List.filled_by(timeline.ticks, tick => growing.pose(party, place, tick))
+    List.filled_by(timeline.ticks, tick => {
+      if tick < finale.start {
+        growing.pose(party, stage, place, tick)
+      } else {
+        finale.roles[place].child(stage, tick)
+      }
+    })
   })
 
   var figures = List<Html>()
   for place, look in wardrobe.looks(party.row, edit rng) {
     figures.push(figure.draw("child-{place}", inks.of_child(place), look, poses[place], timeline))
+    figures.push(leader(place, look, finale.roles[place], stage, timeline))
   }
 
   x = stage.left - margin
@@ -53,15 +57,28 @@ pub fn draw(people: [Person], seed: Int) -> Text {
     {kitchen.room(stage, edit rng)}
     {trimmings.garlands(party, stage, timeline, edit rng)}
     {trimmings.headline(party, stage, timeline)}
-    {trimmings.captions(party, timeline)}
+    {trimmings.captions(party, stage, timeline)}
     {cake.draw(party, stage, timeline)}
     {names.lanes(party, stage)}
     {marks.draw(party, stage, timeline)}
-    {figures}
+    <clipPath id='this-side'><rect x='{stage.left}' y='{y}' width='{stage.door_right - stage.left}' height='{height}'/></clipPath>
+    <g clip-path='url(#this-side)' style='mix-blend-mode:multiply'>{figures}</g>
     {crown.draw(party, stage, poses, timeline)}
     {kitchen.flecks(stage, edit rng)}
     {names.tags(party, stage, timeline)}
     </svg>
     """
   svg.xml() + "\n"
+}
+
+// The grown-up who leads a toddler in is switched off while they go back to wait behind the wall.
+fn leader(place: Int, look: Look, role: Role, stage: Stage, timeline: Timeline) -> Html {
+  waiting = role.waiting(stage)
+  onstage = List.filled_by(timeline.ticks, tick => role.leader(stage, tick))
+  shown = Track.sampled(timeline, :switch, tick => {
+    [if onstage[tick] is not none and onstage[tick + 1] is not none { 1.0 } else { 0.0 }]
+  })
+
+  poses = onstage.map(pose => pose else waiting)
+  shown.play(timeline, figure.draw("leader-{place}", inks.of_child(place), look, poses, timeline))
 }

@@ -1,5 +1,5 @@
 // These tests play the finished SVG, and check what a viewer would see.
-import ./family { Height }
+import ./family { Height, last_age }
 import ./samples { AnyMarks, person }
 import ./viewer { Viewer }
 
@@ -87,6 +87,52 @@ fn expect_the_tallest_crowned(party: Party, view: Viewer) {
   }
 }
 
+// Whoever can be seen moves without a jump, and keeps their head below the top of the doorway.
+fn expect_a_clear_passage(party: Party, view: Viewer) {
+  stage = Stage(party)
+  for place in 0..party.row.size {
+    for name in ["child", "leader"] {
+      head = view.get("{name}-{place}-head")
+      var was_seen_at: (F64, F64)? = none
+      for tick in party.birthday(last_age).end..=view.ticks {
+        top = view.locate(head, tick)
+        is_seen = view.opacity(head, tick) > 0.0 and F64(stage.left) < top.0 < F64(stage.door_right)
+        if is_seen and top.0 >= F64(stage.door_left) { expect top.1 < F64(stage.lintel) }
+        if was_seen_at is some(before) {
+          expect (top.0 - before.0).hypot(top.1 - before.1) < 80.0 + F64(stage.frame_top) / 5.0
+          expect view.opacity(head, tick) > 0.0
+        }
+
+        was_seen_at = if is_seen { top } else { none }
+      }
+    }
+  }
+}
+
+// From behind the wall to their place in the row, each toddler has their grown self by the hand.
+fn expect_toddlers_led_in(party: Party, view: Viewer) {
+  stage = Stage(party)
+  for place in 0..party.row.size {
+    toddler = view.get("child-{place}")
+    small_hand = view.get("child-{place}-arm-1") + 1
+    big_hand = view.get("leader-{place}-arm-0") + 1
+    feet = toddler + 1
+    var tick = Finale(party, stage).gone + 1
+    while view.opacity(big_hand, tick) == 0.0 { tick += 1 }
+    expect view.wrist(big_hand, tick).0 > F64(stage.door_right)
+    while view.locate(feet, tick) != view.locate(feet, 0) {
+      (small, big) = (view.wrist(small_hand, tick), view.wrist(big_hand, tick))
+      expect (small.0 - big.0).hypot(small.1 - big.1) < 3.0
+      tick += 1
+    }
+  }
+}
+
+fn Viewer.wrist(self, arm: Int, tick: Int) -> (F64, F64) {
+  outline = @points(arm, tick)
+  ((outline[2].0 + outline[5].0) / 2.0, (outline[2].1 + outline[5].1) / 2.0)
+}
+
 test "the rules hold for any family" (family: AnyFamily) {
   party = Party(family.people())
   view = Viewer(draw(family.people(), 7))
@@ -94,6 +140,8 @@ test "the rules hold for any family" (family: AnyFamily) {
   expect_heads_to_meet_marks(party, view)
   expect_the_tallest_crowned(party, view)
   expect_readable_names(party, view)
+  expect_a_clear_passage(party, view)
+  expect_toddlers_led_in(party, view)
 }
 
 test "thirty cousins of one height can all be read" {

@@ -20,6 +20,7 @@ const doorway_width = 820
 pub data Stage {
   left: Int,
   table_x: Int,
+  row_x: Int,       // Where the backs of the first pair meet.
   lane_width: Int,  // Each child has a lane on the marked post for their own marks.
   door_left: Int,
   door_right: Int,
@@ -47,7 +48,10 @@ pub fn Stage.new(party: Party) -> Stage {
   lane_width = max(80, 300 / count)
   door_left = lane_width * count
   door_right = door_left + doorway_width
-  table_x = pair_x(count - 1) - if count % 2 == 0 { 830 } else { 620 }
+
+  // The first in the row needs room to bend down before their head reaches the doorway.
+  row_x = min(-470, door_left - tallest / 2)
+  table_x = row_x - (count - 1) / 2 * pair_spacing - if count % 2 == 0 { 830 } else { 620 }
 
   // The room grows to hold the longest name, and the tallest stack of tags.
   widest_name = party.row.map(child => lettering.width(child.name, tag_font_size)).max()
@@ -58,6 +62,7 @@ pub fn Stage.new(party: Party) -> Stage {
   Stage {
     left: table_x - 520,
     table_x,
+    row_x,
     lane_width,
     door_left,
     door_right,
@@ -71,7 +76,7 @@ pub fn Stage.new(party: Party) -> Stage {
 }
 
 // Returns where this child's back meets their partner's.
-pub fn pair_x(place: Int) -> Int { -470 - place / 2 * pair_spacing }
+pub fn Stage.pair_x(self, place: Int) -> Int { @row_x - place / 2 * pair_spacing }
 
 // Returns 1 for a child who faces right, toward the doorframe, and -1 for their partner.
 pub fn facing(place: Int) -> F64 {

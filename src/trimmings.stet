@@ -6,7 +6,7 @@ import ./inks
 import ./lettering
 import ./motion { Timeline, Track }
 import ./party { Party }
-import ./stage { Stage, floor_depth }
+import ./stage { Stage, facing, floor_depth }
 
 pub const captions_depth = 170
 
@@ -44,13 +44,13 @@ pub fn headline(party: Party, stage: Stage, timeline: Timeline) -> Html {
 }
 
 // Under each child is their name, and the year in which they really had this birthday.
-pub fn captions(party: Party, timeline: Timeline) -> List<Html> {
+pub fn captions(party: Party, stage: Stage, timeline: Timeline) -> List<Html> {
   List.filled_by(party.row.size, place => {
     child = party.row[place]
     cues = party.birthdays.map(day => Cue { tick: day.start + 2, words: "{child.born + day.age}" })
     size =
       (caption_width * 100 / max(lettering.width(child.name, 100), 1)).clamp(44, caption_font_size)
-    faces_right = stage.facing(place) > 0.0
+    faces_right = facing(place) > 0.0
     """
       <g transform='translate({stage.pair_x(place) + if faces_right { 24 } else { -24 }} {floor_depth + 88})'
         text-anchor='{if faces_right { "start" } else { "end" }}' fill='{inks.key}'>
