@@ -2,6 +2,7 @@
 import markup
 import math { pi }
 import ./body { Pose }
+import ./finale { Finale }
 import ./geometry { Point, mix, progress }
 import ./inks
 import ./motion { Timeline, Track }
@@ -14,8 +15,15 @@ data Hop { start: Int, wearer: Int? }
 data Perch { base: Point, tilt: F64 }
 
 // `poses` has each child's pose at each tick.
-pub fn draw(party: Party, stage: Stage, poses: [List<Pose>], timeline: Timeline) -> Html {
-  hops = party.birthdays.map(day => Hop { start: day.hop, wearer: day.crowned })
+pub fn draw(
+  party: Party,
+  stage: Stage,
+  finale: Finale,
+  poses: [List<Pose>],
+  timeline: Timeline,
+) -> Html {
+  var hops = party.birthdays.map(day => Hop { start: day.hop, wearer: day.crowned })
+  hops.push(Hop { start: finale.start, wearer: none })
   perches = List.filled_by(timeline.ticks, tick => {
     latest =
       hops.find_last_where(hop => hop.start <= tick) else return perch(none, stage, poses, tick)

@@ -1,6 +1,7 @@
 // The pencil, and the marks that it leaves on the doorframe.
 import markup
 import ./family { Age, Height }
+import ./finale { Finale }
 import ./geometry { Point }
 import ./growing
 import ./inks
@@ -11,23 +12,35 @@ import ./stage { Stage }
 // An age is written beside its mark only if no earlier mark is nearer than this.
 const room_for_age = 32
 
-pub fn draw(party: Party, stage: Stage, timeline: Timeline) -> Html {
-  var parts = List<Html>()
+const pencil_length = 293
+const rubbing_ticks = 24
+
+pub fn draw(party: Party, stage: Stage, finale: Finale, timeline: Timeline) -> Html {
+  var levels = List<Html>(), parts = List<Html>()
   for birthday in party.birthdays {
     for nth, place in birthday.measured {
       var drawn = Track(:fade, [0.0])
       drawn.change(birthday.mark_time(nth), 1, [1.0])
-      parts.push(drawn.play(timeline, mark(party, stage, place, birthday.age)))
+      var level = copy drawn
+      level.change(birthday.end, 2, [0.0])
+      levels.push(level.play(timeline, level_line(party, stage, place, birthday.age)))
 
-      drawn.change(birthday.end, 2, [0.0])
-      parts.push(drawn.play(timeline, level_line(party, stage, place, birthday.age)))
+      drawn.change(rubbed_out_at(stage, finale, measured_height(party, place, birthday.age)), 2, [
+        0.0,
+      ])
+      parts.push(drawn.play(timeline, mark(party, stage, place, birthday.age)))
     }
   }
 
   """
-    <g fill='none' stroke-linecap='round' font-size='32' text-anchor='middle'>{parts}</g>
-    {pencil(party, stage, timeline)}
+    <g fill='none' stroke-linecap='round' font-size='32' text-anchor='middle'>{levels}{parts}</g>
+    {pencil(party, stage, finale, timeline)}
     """
+}
+
+// The eraser works down the whole post while the room is emptiest.
+fn rubbed_out_at(stage: Stage, finale: Finale, height: Int) -> Int {
+  finale.gone - rubbing_ticks * height / stage.frame_top + 10
 }
 
 pub fn in_centimeters(height: Height) -> Text { "{height / 10}.{height % 10}" }
@@ -73,7 +86,7 @@ fn level_line(party: Party, stage: Stage, place: Int, age: Age) -> Html {
     """
 }
 
-fn pencil(party: Party, stage: Stage, timeline: Timeline) -> Html {
+fn pencil(party: Party, stage: Stage, finale: Finale, timeline: Timeline) -> Html {
   var tip = Track(:move, hovering(party, stage, party.birthdays[0]).numbers())
   var tilt = Track(:turn, [-14.0])
   for birthday in party.birthdays {
@@ -94,6 +107,19 @@ fn pencil(party: Party, stage: Stage, timeline: Timeline) -> Html {
 
     tip.add(birthday.hop + 3, hovering(party, stage, birthday).numbers())
   }
+
+  // It turns over, rubs out the marks, and goes back to where it began.
+  rubbing = rubbed_out_at(stage, finale, stage.frame_top)
+  tilt.change(rubbing - 5, 5, [-180.0])
+  for stroke in 0..rubbing_ticks / 2 {
+    height = stage.frame_top - stage.frame_top * 2 * stroke / rubbing_ticks
+    over_eraser = Point(F64(stage.door_left * (stroke % 2)), F64(height + pencil_length))
+    travel = if stroke == 0 { 5 } else { 2 }
+    tip.change(rubbing + 2 * stroke - travel, travel, over_eraser.numbers())
+  }
+
+  tip.change(rubbing + rubbing_ticks, 6, hovering(party, stage, party.birthdays[0]).numbers())
+  tilt.change(rubbing + rubbing_ticks, 6, [-14.0])
 
   block: Html = """
     <g id='pencil' stroke='{inks.key}' stroke-width='6' stroke-linejoin='round'>

@@ -51,6 +51,9 @@ fn Track.add_key(edit self, take key: Key) {
 pub fn Track.play(self, timeline: Timeline, content: Html = "") -> Html {
   require @keys[@keys.size - 1].tick <= timeline.ticks
 
+  // Everything ends as it began, or it would jump when the loop starts again.
+  require @keys[@keys.size - 1].value == @keys[0].value
+
   poster = (@keys.last_where(key => key.tick <= timeline.poster) else @keys[0]).value
   animation = @animation(timeline)
   match @effect {
@@ -65,10 +68,14 @@ pub fn Track.play(self, timeline: Timeline, content: Html = "") -> Html {
 fn Track.animation(self, timeline: Timeline) -> Html {
   if @keys.all(key => key.value == @keys[0].value) { return "" }
 
-  var closed = copy self
-  closed.add_key(Key { tick: timeline.ticks, value: @keys[@keys.size - 1].value })
-  times = closed.keys.map(key => number(F64(key.tick) / F64(timeline.ticks), 6)).join(";")
-  values = closed.keys.map(key => copy key.value).join(";")
+  var times = "", values = ""
+  for key in @keys {
+    times.add("{number(F64(key.tick) / F64(timeline.ticks), 6)};")
+    values.add("{key.value};")
+  }
+
+  times.add("1")
+  values.add(@keys[0].value)
   opening = match @effect {
     :move => "animateTransform attributeName='transform' type='translate'"
     :turn => "animateTransform attributeName='transform' type='rotate'"

@@ -1,5 +1,6 @@
 // Says whose mark is whose: a tag for each child beside the newest marks, and a name in each lane.
 import markup
+import ./finale { Finale }
 import ./inks
 import ./lettering
 import ./marks
@@ -27,7 +28,7 @@ fn tags_at(party: Party, birthday: Birthday) -> List<Tag> {
 
 // Each birthday has its own stack of tags. As the children grow, the stack slides to where the next
 // one hangs, and is then swapped for it. So two tags never have to pass through each other.
-pub fn tags(party: Party, stage: Stage, timeline: Timeline) -> Html {
+pub fn tags(party: Party, stage: Stage, finale: Finale, timeline: Timeline) -> Html {
   var stacks = List<Html>()
   for index, birthday in party.birthdays {
     next = party.birthdays.get(index + 1)
@@ -39,17 +40,26 @@ pub fn tags(party: Party, stage: Stage, timeline: Timeline) -> Html {
         slide.change(day.stretch, stretch_ticks - 2, [F64(stage.tag_x), F64(-later[nth].middle)])
       }
 
+      slide.change(finale.gone, 1, [F64(stage.tag_x), F64(-tag.middle)])
+
       parts.push(string(birthday, tag, stage, timeline))
       parts.push(slide.play(timeline, label(party, birthday, tag.place, stage)))
     }
 
     var shown = Track(:switch, [0.0])
-    shown.add(birthday.measuring, [1.0])
-    if next is some(day) { shown.add(day.measuring, [0.0]) }
+    shown.add(if index == 0 { birthday.start } else { birthday.measuring }, [1.0])
+    shown.add(next?.measuring else finale.gone, [0.0])
     stacks.push(shown.play(timeline, Html.join(parts)))
   }
 
-  "<g font-size='{tag_font_size}' fill='{inks.key}' stroke-linejoin='round'>{stacks}</g>"
+  // The tags come down before anyone needs the doorway.
+  var hung = Track(:fade, [0.0])
+  hung.change(party.birthdays[0].measuring - 4, 4, [1.0])
+  hung.change(finale.start, 5, [0.0])
+  hung.play(
+    timeline,
+    "<g font-size='{tag_font_size}' fill='{inks.key}' stroke-linejoin='round'>{stacks}</g>",
+  )
 }
 
 fn label(party: Party, birthday: Birthday, place: Int, stage: Stage) -> Html {
@@ -72,8 +82,9 @@ fn string(birthday: Birthday, tag: Tag, stage: Stage, timeline: Timeline) -> Htm
   shown.change(birthday.mark_time(nth), 1, [1.0])
   shown.change(birthday.end, 2, [0.0])
   line: Html = """
-    <path d='M{stage.mark_end(tag.place)} {-tag.height}H{stage.door_left + 10}L{stage.tag_x} {-tag.middle}'
-      fill='none' stroke='{inks.of_child(tag.place)}' stroke-width='7'/>
+    <g fill='none' stroke='{inks.of_child(tag.place)}' stroke-width='7' stroke-linecap='round'>
+    <path d='M{stage.lane_x(tag.place + 1)} {-tag.height}H{stage.door_left}' stroke-dasharray='1 17'/>
+    <path d='M{stage.door_left} {-tag.height}h14L{stage.tag_x} {-tag.middle}'/></g>
     """
   shown.play(timeline, line)
 }

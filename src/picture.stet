@@ -56,16 +56,16 @@ pub fn draw(people: [Person], seed: Int) -> Text {
     <rect x='{x}' y='{y}' width='{width}' height='{height}' fill='{inks.paper}'/>
     {kitchen.room(stage, edit rng)}
     {trimmings.garlands(party, stage, timeline, edit rng)}
-    {trimmings.headline(party, stage, timeline)}
-    {trimmings.captions(party, stage, timeline)}
-    {cake.draw(party, stage, timeline)}
+    {trimmings.headline(party, stage, finale, timeline)}
+    {trimmings.captions(party, stage, finale, timeline)}
+    {cake.draw(party, stage, finale, timeline)}
     {names.lanes(party, stage)}
-    {marks.draw(party, stage, timeline)}
+    {marks.draw(party, stage, finale, timeline)}
     <clipPath id='this-side'><rect x='{stage.left}' y='{y}' width='{stage.door_right - stage.left}' height='{height}'/></clipPath>
     <g clip-path='url(#this-side)' style='mix-blend-mode:multiply'>{figures}</g>
-    {crown.draw(party, stage, poses, timeline)}
+    {crown.draw(party, stage, finale, poses, timeline)}
     {kitchen.flecks(stage, edit rng)}
-    {names.tags(party, stage, timeline)}
+    {names.tags(party, stage, finale, timeline)}
     </svg>
     """
   svg.xml() + "\n"

@@ -133,6 +133,15 @@ fn Viewer.wrist(self, arm: Int, tick: Int) -> (F64, F64) {
   ((outline[2].0 + outline[5].0) / 2.0, (outline[2].1 + outline[5].1) / 2.0)
 }
 
+// Everything is still, and just the same, on each side of the moment when the loop starts again.
+fn expect_a_closed_loop(view: Viewer) {
+  for element in view.elements {
+    if element.keys.is_empty() { continue }
+    at_start = element.numbers("", 0)
+    expect [1, view.ticks - 1, view.ticks].all(tick => element.numbers("", tick) == at_start)
+  }
+}
+
 test "the rules hold for any family" (family: AnyFamily) {
   party = Party(family.people())
   view = Viewer(draw(family.people(), 7))
@@ -142,6 +151,7 @@ test "the rules hold for any family" (family: AnyFamily) {
   expect_readable_names(party, view)
   expect_a_clear_passage(party, view)
   expect_toddlers_led_in(party, view)
+  expect_a_closed_loop(view)
 }
 
 test "thirty cousins of one height can all be read" {

@@ -2,6 +2,7 @@
 import markup
 import random { Rng }
 import ./family { first_age }
+import ./finale { Finale }
 import ./inks
 import ./lettering
 import ./motion { Timeline, Track }
@@ -32,9 +33,11 @@ fn in_turn(cues: [Cue], timeline: Timeline) -> List<Html> {
   })
 }
 
-pub fn headline(party: Party, stage: Stage, timeline: Timeline) -> Html {
-  cues =
+pub fn headline(party: Party, stage: Stage, finale: Finale, timeline: Timeline) -> Html {
+  var cues =
     party.birthdays.map(day => Cue { tick: day.start + 2, words: age_words[day.age - first_age] })
+  cues.push(Cue { tick: finale.start, words: "grown" })
+  cues.push(Cue { tick: finale.gone + 12, words: "small" })
   size = min(190, -stage.left / 13)
   """
     <g transform='translate({stage.left / 2 + size * 3 / 2} {-stage.frame_top - 200})' font-size='{size}'>
@@ -44,10 +47,12 @@ pub fn headline(party: Party, stage: Stage, timeline: Timeline) -> Html {
 }
 
 // Under each child is their name, and the year in which they really had this birthday.
-pub fn captions(party: Party, stage: Stage, timeline: Timeline) -> List<Html> {
+pub fn captions(party: Party, stage: Stage, finale: Finale, timeline: Timeline) -> List<Html> {
   List.filled_by(party.row.size, place => {
     child = party.row[place]
-    cues = party.birthdays.map(day => Cue { tick: day.start + 2, words: "{child.born + day.age}" })
+    var cues =
+      party.birthdays.map(day => Cue { tick: day.start + 2, words: "{child.born + day.age}" })
+    cues.push(Cue { tick: finale.gone + 12, words: "born {child.born}" })
     size =
       (caption_width * 100 / max(lettering.width(child.name, 100), 1)).clamp(44, caption_font_size)
     faces_right = facing(place) > 0.0
