@@ -25,7 +25,10 @@ pub fn Point.toward(self, other: Point, part: F64) -> Point {
 // Returns the coordinates as SVG wants them, with y going down.
 pub fn Point.numbers(self) -> List<F64> { [@x, -@y] }
 
-pub fn mix(from: F64, to: F64, part: F64) -> F64 { from + (to - from) * part }
+// Ends exactly on `to`, which the arithmetic alone can miss, so that the loop closes exactly.
+pub fn mix(from: F64, to: F64, part: F64) -> F64 {
+  if part == 1.0 { to } else { from + (to - from) * part }
+}
 
 // Returns how much of something that takes `ticks` from `start` has happened, from 0 to 1.
 pub fn progress(tick: Int, start: Int, ticks: Int) -> F64 {

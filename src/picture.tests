@@ -1,5 +1,6 @@
 // These tests play the finished SVG, and check what a viewer would see.
 import ./family { Height, last_age }
+import ./invented
 import ./samples { AnyMarks, person }
 import ./viewer { Viewer }
 
@@ -142,9 +143,9 @@ fn expect_a_closed_loop(view: Viewer) {
   }
 }
 
-test "the rules hold for any family" (family: AnyFamily) {
-  party = Party(family.people())
-  view = Viewer(draw(family.people(), 7))
+fn expect_the_rules(people: [Person], seed: Int) {
+  party = Party(people)
+  view = Viewer(draw(people, seed))
   expect_true_heights(party, view)
   expect_heads_to_meet_marks(party, view)
   expect_the_tallest_crowned(party, view)
@@ -152,6 +153,16 @@ test "the rules hold for any family" (family: AnyFamily) {
   expect_a_clear_passage(party, view)
   expect_toddlers_led_in(party, view)
   expect_a_closed_loop(view)
+}
+
+test "the rules hold for any family" (family: AnyFamily) {
+  set_time_limit(120s)
+  expect_the_rules(family.people(), 7)
+}
+
+test "the rules hold for invented families" {
+  seed = each(0..8)
+  expect_the_rules(invented.family_of(seed), seed)
 }
 
 test "thirty cousins of one height can all be read" {
@@ -216,4 +227,22 @@ fn Viewer.words(self, tick: Int) -> List<Text> {
   }
 
   words
+}
+
+// A walk once ended a rounding error short, which showed when a toddler's spot was on a half.
+test "a toddler ends the loop on the very spot where they began" {
+  heights: List<(Height, Height)> = [
+    (900, 1840),
+    (900, 1540),
+    (500, 1580),
+    (900, 1860),
+    (500, 1890),
+    (500, 1730),
+    (900, 1690),
+  ]
+  people = List.filled_by(heights.size, i => person("Cousin {i}", 1940 + i, [
+    (1, heights[i].0),
+    (18, heights[i].1),
+  ]))
+  expect_a_closed_loop(Viewer(draw(people, 7)))
 }
