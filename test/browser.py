@@ -1,0 +1,66 @@
+#!/usr/bin/env python3
+"""Plays the built program's picture in Chromium, and measures the real hair and the real lettering."""
+import html, json, os, re, shutil, subprocess, sys
+from xml.dom import minidom
+
+# There are enough people for every hairstyle, and their marks crowd.
+NAMES = ["Rosa", "WILHELMINA MAMMAW", "Zoë & <Jo>", "花子", "Женя", "Al", "Jean-Baptiste O'Hara"]
+AGES = [1, 7, 12, 18]
+TYPICAL = [750, 1215, 1500, 1700]
+family = "".join(
+    f"{name}, {1940 + 10 * i}, "
+    + " ".join(f"{age}:{(height + 3 * i) / 10}" for age, height in zip(AGES, TYPICAL))
+    + (", dress\n" if i < 4 else "\n")
+    for i, name in enumerate(NAMES)
+)
+svg = subprocess.run(
+    [os.environ["PROGRAM"], "-"], input=family.encode(), stdout=subprocess.PIPE, check=True
+).stdout.decode()
+minidom.parseString(svg)
+
+if not shutil.which("chromium"):
+    open(os.environ["SKIP_FILE"], "w").write("Chromium isn't installed")
+    sys.exit(0)
+
+MEASURE = """
+const svg = document.querySelector('svg'), found = [];
+svg.pauseAnimations();
+const box = element => {
+  const b = element.getBBox(), m = svg.getCTM().inverse().multiply(element.getCTM());
+  const p = new DOMPoint(b.x, b.y).matrixTransform(m);
+  const q = new DOMPoint(b.x + b.width, b.y + b.height).matrixTransform(m);
+  return {left: p.x, right: q.x, top: -p.y, bottom: -q.y};
+};
+for (const mark of svg.querySelectorAll('[id^=mark-]')) {
+  const [, place, age] = mark.id.split('-');
+  const fade = mark.parentNode.querySelector('animate');
+  const drawn = fade.getAttribute('values').split(';').indexOf('1');
+  svg.setCurrentTime(fade.getAttribute('keyTimes').split(';')[drawn] * fade.getSimpleDuration());
+  const tag = svg.getElementById(`tag-${place}-${age}`);
+  const [name, reading] = tag.parentNode.querySelectorAll('text');
+  found.push({
+    age: +age, name: name.textContent, head: box(svg.getElementById(`child-${place}-head`)),
+    mark: box(mark), tag: box(tag), name_box: box(name), reading: box(reading),
+  });
+}
+document.body.textContent = JSON.stringify(found);
+"""
+with open("page.html", "w", encoding="utf-8") as page:
+    # The animation's clock only starts once the page has loaded.
+    page.write(f"<meta charset=utf-8><body>{svg}<script>onload = () => setTimeout(() => {{{MEASURE}}})</script>")
+
+# The page holds nothing but this test's own picture, and Chromium's sandbox can't start as root.
+dom = subprocess.run(
+    ["chromium", "--headless", "--no-sandbox", "--user-data-dir=profile", "--virtual-time-budget=1000",
+     "--dump-dom", "page.html"],
+    capture_output=True, check=True, timeout=120,
+).stdout.decode()
+found = json.loads(html.unescape(re.search(r"<body>(.*)</body>", dom, re.S).group(1)))
+
+assert len(found) == len(NAMES) * len(AGES), len(found)
+for each in found:
+    height = TYPICAL[AGES.index(each["age"])] + 3 * NAMES.index(each["name"])
+    assert abs(each["mark"]["top"] - height) < 0.1, each
+    assert abs(each["head"]["top"] - height) < 0.1, each
+    name, reading, tag = each["name_box"], each["reading"], each["tag"]
+    assert tag["left"] < name["left"] < name["right"] < reading["left"] < reading["right"] < tag["right"], each
