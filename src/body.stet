@@ -103,7 +103,8 @@ fn Pose.arm(self, hip: Point, lean: F64, side: F64) -> Limb {
 
   // At rest, one hand reaches for a neighbor's, and the other goes back toward a partner's.
   resting = if side > 0.0 { mix(142.0, 166.0, @maturity) } else { 189.0 }
-  swinging = 180.0 - side * (14.0 - 16.0 * (tau * @gait.cycles).cos())
+  trailing = if side < 0.0 { 80.0 * @stoop } else { 0.0 }
+  swinging = 180.0 + trailing - side * (14.0 - 16.0 * (tau * @gait.cycles).cos())
   raised = if side > 0.0 { max(@reach, @offer) } else { @reach }
   bearing = mix(mix(resting, swinging, @gait.amount), if side > 0.0 { 32.0 } else { 350.0 }, raised)
   free_hand = shoulder.along(bearing, @arm_length() * mix(0.92, 1.05, raised))

@@ -108,7 +108,7 @@ fn pencil(party: Party, stage: Stage, finale: Finale, timeline: Timeline) -> Htm
     tip.add(birthday.hop + 3, hovering(party, stage, birthday).numbers())
   }
 
-  // It turns over, rubs out the marks, and goes back to where it began.
+  // It turns over, rubs out the marks, and keeps out of the way until the toddlers are in.
   rubbing = rubbed_out_at(stage, finale, stage.frame_top)
   tilt.change(rubbing - 5, 5, [-180.0])
   for stroke in 0..rubbing_ticks / 2 {
@@ -118,7 +118,12 @@ fn pencil(party: Party, stage: Stage, finale: Finale, timeline: Timeline) -> Htm
     tip.change(rubbing + 2 * stroke - travel, travel, over_eraser.numbers())
   }
 
-  tip.change(rubbing + rubbing_ticks, 6, hovering(party, stage, party.birthdays[0]).numbers())
+  tip.change(
+    rubbing + rubbing_ticks,
+    6,
+    Point(F64(stage.door_left / 2), F64(stage.frame_top - 60)).numbers(),
+  )
+  tip.change(finale.end - 10, 8, hovering(party, stage, party.birthdays[0]).numbers())
   tilt.change(rubbing + rubbing_ticks, 6, [-14.0])
 
   block: Html = """

@@ -87,7 +87,7 @@ pub fn clothes(outfit: Outfit) -> Html {
 }
 
 table clothes_shape(outfit: Outfit) -> Str {
-  :stripes or :dungarees => "M-9-96Q-27-94-28-74L-27 4Q0 22 27 4L28-74Q27-94 9-96Z"
+  :stripes or :dungarees => "M-9-96Q-27-94-28-74L-27 0C-27 22 27 22 27 0L28-74Q27-94 9-96Z"
   :coat                  => "M-9-96Q-26-94-27-74Q-28-30-41 22Q0 31 39 22Q28-30 27-74Q26-94 9-96Z"
   else                   => "M-9-96Q-25-94-26-76L-20-42Q-44-5-56 44Q0 60 52 44Q40-5 20-42L26-76Q25-94 9-96Z"
 }
