@@ -39,7 +39,17 @@ pub fn spread(wanted: [Int], pitch: Size, lowest: Int) -> List<Int> {
   claim every height in result { height >= lowest }
 
   var up = copy wanted, down = copy wanted
-  for i in 1..up.size { up[i] = max(up[i], up[i - 1] + pitch) }
-  for i in reverse 1..down.size { down[i - 1] = min(down[i - 1], down[i] - pitch) }
+  for i in 1..up.size {
+    invariant every j in 1..i { up[j] - up[j - 1] >= pitch }
+
+    up[i] = max(up[i], up[i - 1] + pitch)
+  }
+
+  for i in reverse 1..down.size {
+    invariant every j in i..down.size { down[j] - down[j - 1] >= pitch }
+
+    down[i - 1] = min(down[i - 1], down[i] - pitch)
+  }
+
   List.filled_by(wanted.size, i => max((up[i] + down[i]).floor_div(2), lowest + i * pitch))
 }
