@@ -58,6 +58,11 @@ fn plan(row: [Person], age: Age, previous: Birthday?) -> Birthday {
   claim 0 <= result.crowned < row.size
   claim every person in row { person.height_at(age) <= row[result.crowned].height_at(age) }
 
+  // Everyone who was measured at this age gets a mark, and nobody else does.
+  claim every place in 0..row.size {
+    result.measured.has(place) == row[place].marks.any(mark => mark.age == age)
+  }
+
   heights = row.map(person => person.height_at(age))
   crowned = tallest(heights, previous?.crowned)
   on_tiptoe = if age % 3 == 0 { rival(heights, crowned) } else { none }
