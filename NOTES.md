@@ -17,3 +17,20 @@
 5. No name on the doorframe covers another, however close the marks are.
 6. Nothing that I can see jumps when the loop starts again.
 7. Nobody walks through the top of the doorway, and no toddler is let go of on the way back.
+
+## Other rules
+- The eldest stands back to back with the youngest, nearest the doorframe, then the next eldest with
+  the next youngest, and so on. An odd one out stands alone at the end.
+- In a tie, the crown stays with its wearer if they're in it, and otherwise goes to whoever stands
+  nearest the doorframe.
+- Every third year, a runner-up within 3 cm of the crown tries tiptoe. It never affects a mark or
+  the crown.
+- On a missed birthday, a child's tag says "no mark", and no height is shown.
+- Heights are rounded to the millimeter, and always shown in centimeters. A height that's less than
+  an earlier one is drawn as it's given.
+- A tag always has the whole name. The copies under the feet and up the post may be shortened.
+- An age isn't written beside a mark that's very close to an earlier one of the same child's.
+- An invented family has four to six people. Grandmother wins the crown at seven, at least 5 cm
+  taller than her grandson, and the crown changes heads at least six times.
+- The same family and seed always make the same picture.
+- The picture is never saved over the family's file.
