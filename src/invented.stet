@@ -1,6 +1,7 @@
 // Makes up three generations of a family from a seed.
 import random { Rng }
 import ./family { Age, Height, Mark, Person, Year, first_age, last_age, typical_height }
+import ./party { Party }
 
 table Role      | names: Str                                    | is_girl: Bool {
   grandmother   | "Rosa Edith Hana Mabel Ines Olga Pearl Agnes" | true
@@ -27,12 +28,9 @@ fn is_grandmothers_year(people: [Person]) -> Bool {
   hers >= grandson.height_at(7) + 50 and people[1..].all(other => other.height_at(7) < hers)
 }
 
+// It asks the party, since who wears the crown in a tie depends on who wore it before.
 fn crown_changes(people: [Person]) -> Int {
-  var wearers = List<Int?>()
-  for age in first_age..=last_age {
-    wearers.push(people.find_max_by(person => person.height_at(age)))
-  }
-
+  var wearers = Party(people).birthdays.map(day => day.crowned)
   wearers.dedup()
   wearers.size - 1
 }

@@ -10,7 +10,23 @@ test "at seven, Grandmother is measured, and is taller than her grandson" (seed:
   grandson = people[people.size - 1]
   expect grandmother.wears_dress and not grandson.wears_dress
   expect grandson.born - grandmother.born >= 46
-  expect grandmother.mark_at(7) is some(hers) and grandson.mark_at(7) is some(his) and hers > his
+  expect grandmother.mark_at(7) is some(hers)
+    and grandson.mark_at(7) is some(his)
+    and hers >= his + 50
+  party = Party(people)
+  expect party.row[party.birthday(7).crowned] == grandmother
+}
+
+fn expect_a_busy_crown(seed: Int) {
+  days = Party(family_of(seed)).birthdays
+  expect List.filled_by(17, i => days[i].crowned != days[i + 1].crowned).count(moved => moved) >= 6
+}
+
+test "the crown changes heads at least six times" (seed: Int) { expect_a_busy_crown(seed) }
+
+// These seeds once counted a tie as a change of heads, and their crowns moved four or five times.
+test "a crown that stays put in a tie hasn't changed heads" {
+  expect_a_busy_crown(each(48, 73, 112, 115, 141))
 }
 
 test "invented children never shrink" (seed: Int) {
