@@ -22,9 +22,17 @@ Options is cli.Cli {
 
 type Failure = bad_input(Text) | not_written(Text)
 
+// Standard input can be the output's file too, as in `seven - -o family < family`. A terminal can
+// be both without losing anything.
+fn would_overwrite(family_path: Path?, out: Path) -> Bool {
+  saved = io.stat(out) else return false
+  input = io.stat(family_path else "/dev/stdin") else return false
+  saved.kind is :file and saved.is_same_file(input)
+}
+
 fn read_family(path: Path?, out: Path?) -> List<Person> {
-  if path is some(input) and out is some(output) {
-    is_same = io.is_same_file(input, output) catch e { fail Failure.bad_input("{e}") }
+  if out is some(output) {
+    is_same = would_overwrite(path, output) catch e { fail Failure.bad_input("{e}") }
     if is_same {
       fail Failure.bad_input("the picture would overwrite the family's file")
     }

@@ -49,3 +49,10 @@ test "says so if the picture can't be saved" with scenarios {
     }
   })
 }
+
+test "refuses a bad option, and draws nothing" with scenarios {
+  with_tool(() => {
+    result = run_command(each("--seed soon", "--tall", "family family"))
+    expect result.exit_code == 2 and result.stdout.is_empty() and not result.stderr.is_empty()
+  })
+}
