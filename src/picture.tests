@@ -137,10 +137,21 @@ fn Viewer.wrist(self, arm: Int, tick: Int) -> (F64, F64) {
 // Everything is still, and just the same, on each side of the moment when the loop starts again.
 fn expect_a_closed_loop(view: Viewer) {
   for element in view.elements {
-    if element.keys.is_empty() { continue }
-    at_start = element.numbers("", 0)
-    expect [1, view.ticks - 1, view.ticks].all(tick => element.numbers("", tick) == at_start)
+    animation = element.animation else continue
+    expect [1, view.ticks - 1, view.ticks].all(tick => animation.at(tick) == animation.at(0))
   }
+}
+
+// Without animation, the picture is the last moment of the seventh birthday, in every detail.
+fn expect_a_still_at_seven(party: Party, view: Viewer) {
+  still = view.still()
+  for index, element in view.elements {
+    animation = element.animation else continue
+    expect still.elements[index].numbers(animation.attribute, 0)
+      == animation.at(party.birthday(7).end - 1)
+  }
+
+  expect still.words(0).has("seven") and still.flame_heights(0).count(height => height > 0.0) == 7
 }
 
 fn expect_the_rules(people: [Person], seed: Int) {
@@ -153,6 +164,7 @@ fn expect_the_rules(people: [Person], seed: Int) {
   expect_a_clear_passage(party, view)
   expect_toddlers_led_in(party, view)
   expect_a_closed_loop(view)
+  expect_a_still_at_seven(party, view)
 }
 
 test "the rules hold for any family" (family: AnyFamily) {

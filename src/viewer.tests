@@ -6,9 +6,10 @@ pub data Element {
   attributes: Map<Text, Text>,
   text: Text,
   parent: Int?,
-  keys: List<Key>,
+  animation: Animation?,
 }
 
+pub data Animation { attribute: Text, is_discrete: Bool, keys: List<Key> }
 pub data Key { tick: Int, numbers: List<F64> }
 pub data Viewer { elements: List<Element>, ticks: Int }
 
@@ -27,7 +28,7 @@ pub fn Viewer.new(svg: Str) -> Viewer {
       attributes: attributes_in(inside),
       text,
       parent: open.last(),
-      keys: [],
+      animation: none,
     }
 
     if element.tag.starts_with("animate") {
@@ -35,8 +36,7 @@ pub fn Viewer.new(svg: Str) -> Viewer {
       expect ticks == 0 or ticks * 80 == milliseconds
       ticks = milliseconds / 80
       edit animated = elements[open[open.size - 1]]
-      animated.keys = keys_of(element, ticks)
-      if element.attributes.has("calcMode") { animated.attributes["calcMode"] = "discrete" }
+      animated.animation = animation_of(element, animated, ticks)
     } else {
       if not inside.ends_with("/") { open.push(elements.size) }
       elements.push(element)
@@ -56,6 +56,25 @@ fn attributes_in(tag: Str) -> Map<Text, Text> {
   }
 
   attributes
+}
+
+// Refuses any animation that a browser would play otherwise than this viewer does.
+fn animation_of(element: Element, target: Element, ticks: Int) -> Animation {
+  known = ["attributeName", "type", "calcMode", "dur", "repeatCount", "keyTimes", "values"]
+  expect element.attributes.all((name, _) => known.has(name))
+  expect element.attribute("repeatCount") == "indefinite"
+  expect element.attribute("dur").ends_with("ms")
+
+  attribute = element.attribute("attributeName")
+  expect target.animation is none and target.attributes.has(attribute)
+  expect element.tag == if attribute == "transform" { "animateTransform" } else { "animate" }
+  if attribute == "transform" {
+    expect element.attribute("type") == target.attribute("transform").cut('(').0
+  }
+
+  is_discrete = element.attributes.has("calcMode")
+  if is_discrete { expect element.attribute("calcMode") == "discrete" }
+  Animation { attribute, is_discrete, keys: keys_of(element, ticks) }
 }
 
 fn keys_of(animation: Element, ticks: Int) -> List<Key> {
@@ -80,15 +99,24 @@ pub fn Element.attribute(self, name: Str) -> Str {
   @attributes.get(name) else panic("<{@tag}> has no {name}")
 }
 
-// Returns the numbers in the attribute that this element animates, if it animates any.
+// Returns the numbers that an attribute holds at a tick.
 pub fn Element.numbers(self, name: Str, tick: Int) -> List<F64> {
-  if @keys.is_empty() { return numbers_in(@attribute(name)) }
+  if @animation is some(animation) and animation.attribute == name { return animation.at(tick) }
+  numbers_in(@attribute(name))
+}
+
+pub fn Animation.at(self, tick: Int) -> List<F64> {
   next = @keys.partition_point(key => key.tick <= tick)
   from = @keys[next - 1]
-  if next == @keys.size or @attributes.has("calcMode") { return from.numbers }
+  if next == @keys.size or @is_discrete { return from.numbers }
   to = @keys[next]
   part = F64(tick - from.tick) / F64(to.tick - from.tick)
   List.filled_by(from.numbers.size, i => from.numbers[i] + (to.numbers[i] - from.numbers[i]) * part)
+}
+
+// Returns what a viewer that can't animate would show, which is the same at every tick.
+pub fn Viewer.still(self) -> Viewer {
+  Viewer { elements: @elements.map(element => Element { ..element, animation: none }), ticks: 0 }
 }
 
 pub fn Viewer.find(self, id: Str) -> Int? {
