@@ -1,18 +1,9 @@
 // These tests play the finished SVG, and check what a viewer would see.
 import ./family { Height, last_age }
 import ./invented
-import ./samples { AnyMarks, person }
+import ./paths
+import ./samples { AnyFamily, person }
 import ./viewer { Viewer }
-
-// One to three people, with any marks at all.
-data AnyFamily { first: AnyMarks, second: AnyMarks?, third: AnyMarks? }
-
-fn AnyFamily.people(self) -> List<Person> {
-  var people: List<Person> = [@first.person("Ann", 1950)]
-  if @second is some(marks) { people.push(marks.person("Kit", 2010)) }
-  if @third is some(marks) { people.push(marks.person("Bo", 1980)) }
-  people
-}
 
 fn expect_true_heights(party: Party, view: Viewer) {
   for place, child in party.row {
@@ -23,13 +14,6 @@ fn expect_true_heights(party: Party, view: Viewer) {
       }
     }
   }
-}
-
-// Returns the points of a path, where they are in the picture.
-fn Viewer.points(self, index: Int, tick: Int) -> List<(F64, F64)> {
-  @elements[index].numbers("d", tick)
-    .chunks(2)
-    .map(pair => @locate(index, tick, (pair[0], pair[1])))
 }
 
 fn expect_heads_to_meet_marks(party: Party, view: Viewer) {
@@ -59,7 +43,7 @@ fn expect_heads_to_meet_marks(party: Party, view: Viewer) {
 // From the first marks to the last, everyone has one tag showing, which is clear of all the others.
 fn expect_readable_names(party: Party, view: Viewer) {
   [left, top, width, _] =
-    viewer.numbers_in(view.elements[0].attribute("viewBox")) else panic("a box has four numbers")
+    paths.numbers_in(view.elements[0].attribute("viewBox")) else panic("a box has four numbers")
   tags = List.filled_by(
     party.row.size,
     place => party.birthdays.map(day => view.get("tag-{place}-{day.age}")),

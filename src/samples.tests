@@ -1,5 +1,6 @@
 // People for tests to share.
 import ./family { Age, Height, Mark, Person, Year }
+import ./invented
 
 pub fn person(name: Str, born: Year, marks: [(Age, Height)]) -> Person {
   Person { name, born, marks: marks.map(((age, height)) => Mark { age, height }) }
@@ -12,4 +13,38 @@ pub fn AnyMarks.person(self, name: Str, born: Year = 1980) -> Person {
   var marks = ([@first] + @others).sorted_by(mark => mark.age)
   marks.dedup_by(mark => mark.age)
   Person { name, born, marks }
+}
+
+// One to three people, with any marks at all.
+pub data AnyFamily { first: AnyMarks, second: AnyMarks?, third: AnyMarks? }
+
+pub fn AnyFamily.people(self) -> List<Person> {
+  var people: List<Person> = [@first.person("Ann", 1950)]
+  if @second is some(marks) { people.push(marks.person("Kit", 2010)) }
+  if @third is some(marks) { people.push(marks.person("Bo", 1980)) }
+  people
+}
+
+// Families that a generated one is unlikely to be.
+pub type Sample = invented | alone | crowd | tiny_and_giant
+
+pub fn Sample.people(self) -> List<Person> {
+  match self {
+    :invented => invented.family_of(7)
+    :alone => [person("Ann", 1950, [(7, 1250)])]
+    // There are more of them than there are inks, and their marks tie or nearly do.
+    :crowd => List.filled_by(12, i => {
+      heights: [Height; 3] = [1200, 1201, 1215]
+      person("{i} cousins removed, with a long name", 1990 + i % 5, [
+        (1 + i % 2, 800),
+        (7, heights[i % 3]),
+        (17, 1700),
+        (18, 1705),
+      ])
+    })
+    :tiny_and_giant => [
+      person("Thumbelina", 1835, [(1, 300), (18, 300)]),
+      person("Robert", 1918, [(1, 1070), (8, 1830), (18, 2750)]),
+    ]
+  }
 }

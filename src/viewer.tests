@@ -1,5 +1,6 @@
 // Plays a finished SVG as a browser would, so that tests can ask where things are at any tick. It
 // reads only the text, and shares no code with the program.
+import ./paths { numbers_in }
 
 pub data Element {
   tag: Text,
@@ -89,12 +90,6 @@ fn keys_of(animation: Element, ticks: Int) -> List<Key> {
   keys
 }
 
-const separators = ascii_set_where(c => c is not '0'..='9' | '-' | '.')
-
-pub fn numbers_in(text: Str) -> List<F64> {
-  text.split_in(separators).filter_map(word => word.to_float())
-}
-
 pub fn Element.attribute(self, name: Str) -> Str {
   @attributes.get(name) else panic("<{@tag}> has no {name}")
 }
@@ -125,25 +120,76 @@ pub fn Viewer.find(self, id: Str) -> Int? {
 
 pub fn Viewer.get(self, id: Str) -> Int { @find(id) else panic("nothing is called {id}") }
 
+// Returns the elements of one kind that are inside this one, however deeply.
+pub fn Viewer.inside(self, outer: Int, tag: Str) -> List<Int> {
+  var found = List<Int>()
+  for index in outer + 1..@elements.size {
+    if (@elements[index].parent else -1) < outer { break }
+    if @elements[index].tag == tag { found.push(index) }
+  }
+
+  found
+}
+
+pub fn Viewer.parent(self, index: Int) -> Int {
+  @elements[index].parent else panic("that's the top")
+}
+
+// Returns an attribute such as `fill`, which an element takes from its groups if it has none.
+pub fn Viewer.inherited(self, index: Int, name: Str) -> Text {
+  element = @elements[index]
+  if element.attributes.get(name) is some(own) { return own }
+  if element.parent is some(parent) { @inherited(parent, name) } else { "" }
+}
+
 // Returns where a point of an element is in the picture, with y going up from the floor.
 pub fn Viewer.locate(self, index: Int, tick: Int, point: (F64, F64) = (0.0, 0.0)) -> (F64, F64) {
+  @locate_all(index, tick, [point])[0]
+}
+
+fn Viewer.locate_all(
+  self,
+  index: Int,
+  tick: Int,
+  take points: List<(F64, F64)>,
+) -> List<(F64, F64)> {
   element = @elements[index]
-  var moved = point
+  var moved = points
   if element.attributes.get("transform") is some(transform) {
-    (x, y) = point
     moved = match (transform.cut('(').0, element.numbers("transform", tick)[..]) {
-      ("translate", [right, down]) => (x + right, y + down)
-      ("scale", [both]) => (x * both, y * both)
-      ("scale", [wide, tall]) => (x * wide, y * tall)
+      ("translate", [right, down]) => moved.map(((x, y)) => (x + right, y + down))
+      ("scale", [both]) => moved.map(((x, y)) => (x * both, y * both))
+      ("scale", [wide, tall]) => moved.map(((x, y)) => (x * wide, y * tall))
       ("rotate", [degrees]) => {
-        angle = degrees.to_radians()
-        (x * angle.cos() - y * angle.sin(), x * angle.sin() + y * angle.cos())
+        (sin, cos) = (degrees.to_radians().sin(), degrees.to_radians().cos())
+        moved.map(((x, y)) => (x * cos - y * sin, x * sin + y * cos))
       }
       else => panic("the viewer doesn't know {transform}")
     }
   }
 
-  if element.parent is some(parent) { @locate(parent, tick, moved) } else { (moved.0, -moved.1) }
+  parent = element.parent else return moved.map(((x, y)) => (x, -y))
+  @locate_all(parent, tick, moved)
+}
+
+// Returns points along a path, where they are in the picture. A straight line gives just its ends.
+pub fn Viewer.outline(self, index: Int, tick: Int) -> List<(F64, F64)> {
+  element = @elements[index]
+  @locate_all(index, tick, paths.traced(element.attribute("d"), element.numbers("d", tick)))
+}
+
+// Returns where the numbers in a path are in the picture, including a curve's control points.
+pub fn Viewer.points(self, index: Int, tick: Int) -> List<(F64, F64)> {
+  pairs = @elements[index].numbers("d", tick).chunks(2).map(pair => (pair[0], pair[1]))
+  @locate_all(index, tick, pairs)
+}
+
+// Returns a point of some text, in ems along its line and up from its baseline.
+pub fn Viewer.in_text(self, index: Int, tick: Int, along: F64 = 0.0, up: F64 = 0.0) -> (F64, F64) {
+  em = numbers_in(@inherited(index, "font-size"))[0]
+  [x, y] = ["x", "y"].map(name => numbers_in(@elements[index].attributes.get(name) else "0")[0])
+    else panic("that's two numbers")
+  @locate(index, tick, (x + along * em, y - up * em))
 }
 
 pub fn Viewer.opacity(self, index: Int, tick: Int) -> F64 {

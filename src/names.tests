@@ -1,0 +1,124 @@
+// These tests play the finished SVG, and check that a reader could tell whose mark is whose.
+import ./family { Person }
+import ./picture
+import ./samples { AnyFamily, Sample }
+import ./viewer { Viewer }
+
+fn Viewer.ink(self, place: Int) -> Text { @inherited(@get("child-{place}"), "fill") }
+
+// A tag says whose it is and what they measured, and the tags hang in the order of the heads.
+fn expect_true_tags(party: Party, view: Viewer) {
+  for day in party.birthdays {
+    var heads_and_tags = List<(F64, F64)>()
+    for place, child in party.row {
+      tag = view.get("tag-{place}-{day.age}")
+      expect view.opacity(tag, day.hop) == 1.0 and view.inherited(tag, "stroke") == view.ink(place)
+
+      texts = view.inside(view.parent(tag), "text")
+      reading = child.marks
+        .first_where(mark => mark.age == day.age)
+        .map(mark => "{(F64(mark.height) / 10.0).to_fixed(1)} cm")
+      expect texts.map(text => copy view.elements[text].text)
+        == [child.name, reading else "no mark"]
+
+      [tip, top, _, _, bottom] = view.points(tag, day.hop) else panic("a tag has five corners")
+      for text in texts {
+        expect bottom.1 < view.in_text(text, day.hop, up: -0.25).1
+        expect view.in_text(text, day.hop, up: 0.8).1 < top.1
+      }
+
+      heads_and_tags.push((view.locate(view.get("child-{place}-head"), day.hop).1, tip.1))
+    }
+
+    expect heads_and_tags.sorted_by(((_, tag)) => tag).map(((head, _)) => head).is_sorted()
+  }
+}
+
+// Whenever a string shows, it runs from the height of its child's head to the tip of their own tag.
+fn expect_strings_to_own_tags(party: Party, view: Viewer) {
+  lines = view.inside(0, "path").filter(path => view.inherited(path, "fill") == "none")
+  for place, child in party.row {
+    head = view.get("child-{place}-head")
+    tags = party.birthdays.map(day => view.get("tag-{place}-{day.age}"))
+    ink = view.ink(place)
+    own = lines.filter(line => view.inherited(line, "stroke") == ink)
+    strings = own.filter(line => view.outline(line, 0).last()?.0 == view.locate(tags[0], 0).0)
+    expect strings.size == child.marks.size
+
+    for nth, string in strings {
+      points = view.outline(string, 0)
+      for tick in 0..view.ticks {
+        if view.opacity(string, tick) == 0.0 { continue }
+        [tag] = tags.filter(tag => view.opacity(tag, tick) > 0.0) else panic("one tag shows")
+        expect points[0].1 == view.locate(head, tick).1
+        expect points.last() == view.outline(tag, tick)[0]
+      }
+
+      // A dotted line carries it the rest of the way, across the lanes from just past the mark.
+      age = child.marks[nth].age
+      tick = party.birthday(age).hop
+      mark_end = view.outline(view.get("mark-{place}-{age}"), tick)[1]
+      expect view.opacity(string, tick) == 1.0
+      expect own.any(line => {
+        ends = view.outline(line, tick)
+        view.opacity(line, tick) == 1.0
+          and ends.last() == points[0]
+          and ends[0].1 == mark_end.1
+          and 0.0 <= ends[0].0 - mark_end.0 < 50.0
+      })
+    }
+  }
+}
+
+fn is_copy_of(name: Str, written: Str) -> Bool {
+  written == name
+    or (written.strip_suffix("…") is some(kept) and not kept.is_empty() and name.starts_with(kept))
+}
+
+// Each name runs up the post under its own child's marks, beside a dot of their ink, and is clear
+// of the names on either side.
+fn expect_a_lane_for_each_name(party: Party, view: Viewer) {
+  names = view.inside(0, "text").filter(text => {
+    view.in_text(text, 0, along: 1.0).1 > view.in_text(text, 0).1
+  })
+
+  expect names.size == party.row.size
+  var taken_up_to = 0.0
+  for place, child in party.row {
+    name = names[place]
+    expect is_copy_of(child.name, view.elements[name].text) and view.opacity(name, 0) == 1.0
+    expect view.inside(view.parent(name), "circle").map(dot => view.inherited(dot, "fill"))
+      == [view.ink(place)]
+
+    (left, foot) = view.in_text(name, 0, up: 1.0)
+    right = view.in_text(name, 0, up: -0.25).0
+    expect taken_up_to < left < right < F64(Stage(party).door_left)
+    taken_up_to = right
+
+    ems = F64(lettering.width(view.elements[name].text, 100)) / 100.0
+    top = view.in_text(name, 0, along: ems).1
+    for mark in child.marks {
+      [from, to] =
+        view.outline(view.get("mark-{place}-{mark.age}"), 0) else panic("a mark is straight")
+      expect from.0 < right and left < to.0 and 0.0 < foot < top < from.1 - 20.0
+    }
+  }
+}
+
+fn expect_true_names(people: [Person]) {
+  party = Party(people)
+  view = Viewer(picture.draw(people, 7))
+  expect_true_tags(party, view)
+  expect_strings_to_own_tags(party, view)
+  expect_a_lane_for_each_name(party, view)
+}
+
+test "every name leads to its own marks, in any family" (family: AnyFamily) {
+  set_time_limit(120s)
+  expect_true_names(family.people())
+}
+
+test "every name leads to its own marks, in the sample families" {
+  set_time_limit(120s)
+  expect_true_names(each(Sample.all).people())
+}
