@@ -113,11 +113,6 @@ fn expect_toddlers_led_in(party: Party, view: Viewer) {
   }
 }
 
-fn Viewer.wrist(self, arm: Int, tick: Int) -> (F64, F64) {
-  outline = @points(arm, tick)
-  ((outline[2].0 + outline[5].0) / 2.0, (outline[2].1 + outline[5].1) / 2.0)
-}
-
 // Everything is still, and just the same, on each side of the moment when the loop starts again.
 fn expect_a_closed_loop(view: Viewer) {
   for element in view.elements {

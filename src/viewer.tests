@@ -184,6 +184,16 @@ pub fn Viewer.points(self, index: Int, tick: Int) -> List<(F64, F64)> {
   @locate_all(index, tick, pairs)
 }
 
+// Returns points all round the shapes in a group, such as a whole figure.
+pub fn Viewer.silhouette(self, group: Int, tick: Int) -> List<(F64, F64)> {
+  @inside(group, "path").flat_map(path => @outline(path, tick))
+}
+
+pub fn Viewer.wrist(self, arm: Int, tick: Int) -> (F64, F64) {
+  outline = @points(arm, tick)
+  ((outline[2].0 + outline[5].0) / 2.0, (outline[2].1 + outline[5].1) / 2.0)
+}
+
 // Returns a point of some text, in ems along its line and up from its baseline.
 pub fn Viewer.in_text(self, index: Int, tick: Int, along: F64 = 0.0, up: F64 = 0.0) -> (F64, F64) {
   em = numbers_in(@inherited(index, "font-size"))[0]
