@@ -30,7 +30,9 @@
   an earlier one is drawn as it's given.
 - A tag always has the whole name. The copies under the feet and up the post may be shortened.
 - An age isn't written beside a mark that's very close to an earlier one of the same child's.
+- Every grown-up ducks through the doorway. It's always high enough for the toddlers to walk through
+  upright, even in a family whose heights shrink.
 - An invented family has four to six people. Grandmother wins the crown at seven, at least 5 cm
   taller than her grandson, and the crown changes heads at least six times.
 - The same family and seed always make the same picture.
-- The picture is never saved over the family's file.
+- The picture is never saved over the family's file, even if that was given as standard input.

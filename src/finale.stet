@@ -45,7 +45,6 @@ pub type Role {
   grown: Pose,
   toddler: Pose,
   grown_stoop: F64,
-  toddler_stoop: F64,
   leaving: Walk,
   following: Walk,
   leading: Walk,
@@ -80,7 +79,6 @@ pub fn Finale.new(party: Party, stage: Stage) -> Finale {
       grown: grown[place],
       toddler: toddlers[place],
       grown_stoop: max(grown[place].stoop_to_clear(F64(stage.lintel)), least_stoop),
-      toddler_stoop: toddlers[place].stoop_to_clear(F64(stage.lintel)),
       leaving: leaving[place],
       following: Walk { start: enters, from: hidden + behind, to: toddlers[place].x },
       leading: Walk {
@@ -105,22 +103,17 @@ fn offered_hand(toddler: Pose) -> Point { Pose { ..toddler, offer: 1.0 }.skeleto
 
 // Returns the pose of the figure that grew up, and comes back as a toddler.
 pub fn Role.child(self, stage: Stage, tick: Int) -> Pose {
-  if tick >= @following.start { return @follower(stage, tick) }
+  if tick >= @following.start { return @follower(tick) }
   walking = @leaving.pose(@grown, tick)
   turned = eased(progress(tick, @leaving.start - turn_ticks, turn_ticks))
   stoop = @grown_stoop * turned * in_doorway(stage, walking.x + 0.4 * walking.height)
   Pose { ..walking, facing: mix(@grown.facing, 1.0, turned), stoop }
 }
 
-fn Role.follower(self, stage: Stage, tick: Int) -> Pose {
+fn Role.follower(self, tick: Int) -> Pose {
   walking = @following.pose(@toddler, tick)
   turned = eased(progress(tick, @following.end() + release_ticks, turn_ticks))
-  Pose {
-    ..walking,
-    facing: mix(-1.0, @toddler.facing, turned),
-    stoop: @toddler_stoop * walking.gait.amount * in_doorway(stage, walking.x),
-    offer: @holding(tick),
-  }
+  Pose { ..walking, facing: mix(-1.0, @toddler.facing, turned), offer: @holding(tick) }
 }
 
 // Returns the pose of the grown-up who leads the toddler in, or none while they're offstage.
@@ -131,7 +124,7 @@ pub fn Role.leader(self, stage: Stage, tick: Int) -> Pose? {
 
   // Once the toddler is in place, the hand comes away with the grown-up.
   held = min(tick, @following.end())
-  toddler = @follower(stage, held)
+  toddler = @follower(held)
   hand = toddler.in_room(toddler.skeleton().arms[1].end)
   grip = Grip { at: Point(hand.x - @leading.x(held), hand.y).mirrored(), firmness: @holding(tick) }
   Pose { ..walking, stoop: max(ducking, 0.15 * @holding(tick)), grip }

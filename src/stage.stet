@@ -41,10 +41,13 @@ pub fn Stage.new(party: Party) -> Stage {
 
   shortest_grown =
     party.row.map(child => child.height_at(last_age)).min() else panic("a party has guests")
+  tallest_toddler =
+    party.row.map(child => child.height_at(first_age)).max() else panic("a party has guests")
 
   // The doorway is too low for the grown-ups, but no lower than the tallest of them can stoop.
-  lintel = max(shortest_grown * 88 / 100, tallest * 77 / 100)
-  frame_top = max(tallest, 1750) + 130
+  // Toddlers walk through it upright, with a hand in the air.
+  lintel = max(max(shortest_grown * 88 / 100, tallest * 77 / 100), tallest_toddler * 110 / 100)
+  frame_top = max(max(tallest, lintel), 1750) + 130
   lane_width = max(80, 300 / count)
   door_left = lane_width * count
   door_right = door_left + doorway_width

@@ -207,3 +207,20 @@ pub fn Viewer.opacity(self, index: Int, tick: Int) -> F64 {
   own = if element.attributes.has("opacity") { element.numbers("opacity", tick)[0] } else { 1.0 }
   own * if element.parent is some(parent) { @opacity(parent, tick) } else { 1.0 }
 }
+
+// Returns whether any of these points of an element is left uncut by the clips around it.
+pub fn Viewer.shows_any(self, index: Int, points: [(F64, F64)]) -> Bool {
+  element = @elements[index]
+  var left = copy points
+  if element.attributes.get("clip-path") is some(url) {
+    clip = @get(url.trim_prefix("url(#").trim_suffix(")"))
+    [rect] = @inside(clip, "rect") else panic("the viewer only knows a clip of one rectangle")
+    [x, y, width, height] = ["x", "y", "width", "height"].map(
+      name => @elements[rect].numbers(name, 0)[0]
+    ) else panic("that's four numbers")
+    (low, high) = (@locate(index, 0, (x, y + height)), @locate(index, 0, (x + width, y)))
+    left.retain(point => low.0 < point.0 < high.0 and low.1 < point.1 < high.1)
+  }
+
+  if element.parent is some(parent) { @shows_any(parent, left) } else { not left.is_empty() }
+}

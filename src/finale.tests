@@ -1,0 +1,126 @@
+// These tests play the finished SVG, and follow the whole of each figure out of the room and back.
+import ./family { Height, Person }
+import ./picture
+import ./samples { AnyFamily, Sample, person }
+import ./viewer { Viewer }
+
+// One figure at one tick. It's `in_view` unless the wall or the picture's edge hides all of it.
+data Frame {
+  is_on: Bool,
+  in_view: Bool,
+  x: F64,
+  head_top: F64,
+  head_size: F64,
+  outline: List<(F64, F64)>,
+}
+
+fn Frame.is_seen(self) -> Bool { @is_on and @in_view }
+
+// Returns a figure's frames from the last birthday until the loop starts again.
+fn Viewer.follow(self, party: Party, id: Str) -> List<Frame> {
+  (whole, head) = (@get(id), @get("{id}-head"))
+  start = party.birthday(last_age).end
+  List.filled_by(@ticks + 1 - start, nth => {
+    tick = start + nth
+    outline = @silhouette(whole, tick)
+    Frame {
+      is_on: @opacity(whole, tick) > 0.0,
+      in_view: @shows_any(whole, outline),
+      x: @locate(whole + 1, tick).0,
+      head_top: @locate(head, tick).1,
+      head_size: @elements[@parent(head)].numbers("transform", tick)[1],
+      outline,
+    }
+  })
+}
+
+// The doorway is drawn where the other checks take it to be, and the wall beyond it is what hides
+// people. Anyone in the room or the doorway can be seen.
+fn expect_a_wall_beyond_the_door(stage: Stage, view: Viewer) {
+  (left, right, top) = (F64(stage.door_left), F64(stage.door_right), F64(stage.lintel))
+  opening = [(left, 0.0), (left, top), (right, top), (right, 0.0), (left, 0.0)]
+  expect view.inside(0, "path").any(path => {
+    view.inherited(path, "fill") == "#fbe6a8" and view.outline(path, 0) == opening
+  })
+
+  child = view.get("child-0")
+  for y in [0.0, F64(stage.frame_top)] {
+    edges = [F64(stage.left) - 1.0, F64(stage.left) + 1.0, right - 1.0, right + 1.0]
+    expect edges.map(x => view.shows_any(child, [(x, y)])) == [false, true, true, false]
+  }
+}
+
+// Nobody is seen to appear, vanish, leap or change their size.
+fn expect_no_magic_in_view(frames: [Frame]) {
+  for i in 1..frames.size {
+    (before, after) = (frames[i - 1], frames[i])
+    if before.is_on != after.is_on { expect not after.in_view }
+    if before.is_on and (before.in_view or after.in_view) {
+      expect after.head_size == before.head_size and (after.x - before.x).abs() <= 81.0
+    }
+  }
+}
+
+// No hair, back or hand touches the top of the doorway.
+fn expect_headroom(stage: Stage, frames: [Frame]) {
+  for frame in frames.filter(frame => frame.is_on) {
+    for (x, y) in frame.outline {
+      if F64(stage.door_left) <= x <= F64(stage.door_right) { expect y < F64(stage.lintel) }
+    }
+  }
+}
+
+// A grown-up's head is well below their height as they pass the middle of the doorway.
+fn expect_a_stoop(stage: Stage, height: Int, frames: [Frame]) {
+  middle = F64(stage.door_left + stage.door_right) / 2.0
+  passing = frames.first_where(frame => frame.is_on and (frame.x - middle).abs() <= 41.0)
+  expect passing is some(frame) and frame.head_top < 0.95 * F64(height)
+}
+
+fn sightings(frames: [Frame]) -> List<Bool> {
+  var seen = frames.map(frame => frame.is_seen())
+  seen.dedup()
+  seen
+}
+
+fn expect_a_true_procession(people: [Person]) {
+  party = Party(people)
+  stage = Stage(party)
+  view = Viewer(picture.draw(people, 7))
+  expect_a_wall_beyond_the_door(stage, view)
+  for place, person in party.row {
+    child = view.follow(party, "child-{place}")
+    leader = view.follow(party, "leader-{place}")
+    for frames in [child, leader] {
+      expect_no_magic_in_view(frames)
+      expect_headroom(stage, frames)
+      expect_a_stoop(stage, person.height_at(last_age), frames)
+    }
+
+    // Each goes out and comes back once. Their grown self passes through once, at their full size.
+    expect sightings(child) == [true, false, true] and sightings(leader) == [false, true, false]
+    expect leader.all(frame => frame.head_size == child[0].head_size)
+  }
+}
+
+test "the wall hides every change, and everyone clears the doorway, in any family" (
+  family: AnyFamily,
+) {
+  set_time_limit(120s)
+  expect_a_true_procession(family.people())
+}
+
+test "the wall hides every change, and everyone clears the doorway, in the sample families" {
+  set_time_limit(120s)
+  expect_a_true_procession(each(Sample.all).people())
+}
+
+// Heights that shrink are drawn as they're given. Such a toddler once hit the top of the doorway.
+test "the procession works for the tallest and the shortest, at either end of childhood" {
+  set_time_limit(120s)
+  toddler: Height = each(300, 318, 760, 1700, 2750)
+  grown: Height = each(300, 640, 2750)
+  var people: List<Person> = [person("Ann", 1950, [(1, toddler), (18, grown)])]
+  if each(false, true) { people.push(person("Kit", 2010, [(each(1, 18), 300)])) }
+  expect_a_true_procession(people)
+}
