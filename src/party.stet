@@ -27,10 +27,61 @@ pub data Birthday {
   on_tiptoe: Int?,
 }
 
-pub data Party { row: List<Person>, birthdays: List<Birthday> }
+pub type Party { pub readonly row: List<Person>, pub readonly birthdays: List<Birthday> }
+  claim @row.size > 0 and @birthdays.size == last_age
+  claim every nth, day in @birthdays { day.age == first_age + nth }
+  claim every day in @birthdays {
+    crowns_the_tallest(@row, day) and marks_the_measured(@row, day)
+  }
+  claim breaks_ties_fairly(@row, @birthdays[0], none)
+  claim every nth in 1..@birthdays.size {
+    breaks_ties_fairly(@row, @birthdays[nth], @birthdays[nth - 1].crowned)
+  }
+
+// Nobody is taller than the one who gets the crown.
+spec fn crowns_the_tallest(row: [Person], day: Birthday) -> Bool {
+  0 <= day.crowned < row.size and every person in row {
+    person.height_at(day.age) <= row[day.crowned].height_at(day.age)
+  }
+}
+
+// In a tie, the crown stays with its holder, or else goes to whoever is nearest the doorframe.
+spec fn breaks_ties_fairly(row: [Person], day: Birthday, holder: Int?) -> Bool {
+  0 <= day.crowned < row.size
+    and (holder == day.crowned or every place, person in row {
+      if place == holder or place < day.crowned {
+        person.height_at(day.age) < row[day.crowned].height_at(day.age)
+      }
+    })
+}
+
+// Everyone who was measured at this age gets one mark, and nobody else gets any.
+spec fn marks_the_measured(row: [Person], day: Birthday) -> Bool {
+  (every place in day.measured { 0 <= place < row.size }) and every place, person in row {
+    day.measured.count_of(place)
+      == if person.marks.any(mark => mark.age == day.age) { 1 } else { 0 }
+  }
+}
+
+// The first of each pair is the eldest of those who are left, and the second is the youngest.
+spec fn pairs_eldest_with_youngest(row: [Person]) -> Bool {
+  every later in 0..row.size {
+    every place in 0..later {
+      if place % 2 == 0 {
+        row[place].born <= row[later].born
+      } else {
+        row[place].born >= row[later].born
+      }
+    }
+  }
+}
 
 pub fn Party.new(people: [Person]) -> Party {
   require people.size > 0
+
+  // Everyone who was invited stands in the row, with their own marks.
+  claim result.row.size == people.size and every person in people { result.row.has(person) }
+  claim pairs_eldest_with_youngest(result.row)
 
   row = line_up(people)
   var birthdays = List<Birthday>()
@@ -38,29 +89,40 @@ pub fn Party.new(people: [Person]) -> Party {
   Party { row, birthdays }
 }
 
-pub fn Party.birthday(self, age: Age) -> read Birthday { @birthdays[age - first_age] }
+pub fn Party.birthday(self, age: Age) -> read Birthday {
+  claim result.age == age
+
+  @birthdays[age - first_age]
+}
 
 // Returns the tick at which the pencil starts the nth mark of this birthday.
 pub fn Birthday.mark_time(self, nth: Int) -> Int { @measuring + nth * ticks_per_mark }
 
 // Pairs the eldest with the youngest, then the next eldest with the next youngest, and so on.
 fn line_up(people: [Person]) -> List<Person> {
+  claim result.size == people.size and every person in people { result.has(person) }
+  claim pairs_eldest_with_youngest(result)
+
   by_birth = people.sorted_by(person => person.born)
-  List.filled_by(by_birth.size, place => {
+  row = List.filled_by(by_birth.size, place => {
     copy by_birth[if place % 2 == 0 { place / 2 } else { by_birth.size - 1 - place / 2 }]
   })
+
+  prove every nth, person in by_birth { row[min(2 * nth, 2 * (row.size - 1 - nth) + 1)] == person }
+  row
 }
 
 fn plan(row: [Person], age: Age, previous: Birthday?) -> Birthday {
   require row.size > 0
+  claim result.age == age and crowns_the_tallest(row, result) and marks_the_measured(row, result)
+  claim breaks_ties_fairly(row, result, previous?.crowned)
 
-  // Nobody is taller than the one who gets the crown.
-  claim 0 <= result.crowned < row.size
-  claim every person in row { person.height_at(age) <= row[result.crowned].height_at(age) }
-
-  // Everyone who was measured at this age gets a mark, and nobody else does.
-  claim every place in 0..row.size {
-    result.measured.has(place) == row[place].marks.any(mark => mark.age == age)
+  // Tiptoe is only tried every third year, by someone else who's within 3 cm of the crown.
+  claim if result.on_tiptoe is some(place) {
+    age % 3 == 0
+      and 0 <= place < row.size
+      and place != result.crowned
+      and row[place].height_at(age) >= row[result.crowned].height_at(age) - 30
   }
 
   heights = row.map(person => person.height_at(age))
@@ -80,7 +142,7 @@ fn measured_at(row: [Person], age: Age) -> List<Int> {
   // The pencil marks everyone who was measured at this age, and nobody else.
   claim every place in result { 0 <= place < row.size }
   claim every place in 0..row.size {
-    result.has(place) == row[place].marks.any(mark => mark.age == age)
+    result.count_of(place) == if row[place].marks.any(mark => mark.age == age) { 1 } else { 0 }
   }
 
   var places = List<Int>()
@@ -99,6 +161,9 @@ fn tallest(heights: [Int], holder: Int?) -> Int {
   claim if holder is some(place) and 0 <= place < heights.size and result != place {
     heights[result] > heights[place]
   }
+
+  // If it does move, it goes to the first of those who tie.
+  claim result == holder or every place in 0..result { heights[place] < heights[result] }
 
   var best = if holder is some(place) and 0 <= place < heights.size { place } else { 0 }
   for place, height in heights {

@@ -1,3 +1,4 @@
+import ./family { Height }
 import ./samples { AnyMarks, person }
 
 test "the eldest and the youngest stand together, nearest the doorframe" {
@@ -36,4 +37,15 @@ test "only a close runner-up tries tiptoe" {
     Party([person("Ann", 1950, [(3, 950), (6, 1200)]), person("Kit", 2010, [(3, 940), (6, 1100)])])
   expect party.birthday(3).on_tiptoe == 1 and party.birthday(6).on_tiptoe is none
   expect Party([person("Ann", 1950, [(3, 950)])]).birthdays.all(day => day.on_tiptoe is none)
+}
+
+test "tiptoe is for a runner-up within 3 cm, and doesn't win the crown" {
+  short_by = each(0, 30, 31)
+  height = Height.of(1200 - short_by) else panic("that's a human height")
+  day = Party([
+    person("Ann", 1950, [(5, 1190), (6, 1200)]),
+    person("Bo", 1980, [(6, 1160)]),
+    person("Kit", 2010, [(6, height)]),
+  ]).birthday(6)
+  expect day.crowned == 0 and day.on_tiptoe == if short_by <= 30 { 1 } else { none }
 }
