@@ -16,6 +16,20 @@ data Tag { place: Int, height: Int, middle: Int }
 
 // Returns a tag for everyone, from the shortest up.
 fn tags_at(party: Party, birthday: Birthday) -> List<Tag> {
+  // Everyone has one tag, and it's for their own height.
+  claim result.size == party.row.size
+  claim every place in 0..party.row.size { result.any(tag => tag.place == place) }
+  claim every tag in result {
+    0 <= tag.place < party.row.size and tag.height == party.row[tag.place].height_at(birthday.age)
+  }
+
+  // There's a gap under each tag, and a taller child's hangs higher, so no strings cross.
+  claim every tag in result { tag.middle > half_tag }
+  claim every nth in 1..result.size {
+    result[nth].middle - half_tag > result[nth - 1].middle + half_tag
+      and result[nth].height >= result[nth - 1].height
+  }
+
   heights = party.row.map(child => child.height_at(birthday.age))
   places = List.filled_by(heights.size, place => place).sorted_by(place => heights[place])
   middles = lettering.spread(places.map(place => heights[place]), tag_pitch, tag_pitch)

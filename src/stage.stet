@@ -3,7 +3,7 @@
 // The whole picture is in millimeters, so a height is its own coordinate, and there's no second
 // scale to disagree with. Heights go up from the floor, and are negated as they're written out. x
 // goes right from the edge of the marked post, so the children stand at negative x.
-import ./family { first_age, last_age }
+import ./family { Age, first_age, last_age }
 import ./lettering
 import ./party { Party }
 
@@ -33,6 +33,24 @@ pub data Stage {
 }
 
 pub fn Stage.new(party: Party) -> Stage {
+  // Everyone has a lane of their own on the post, with room for their marks and their name.
+  claim every place in 0..party.row.size {
+    0
+        <= result.lane_x(place)
+        < result.mark_end(place)
+        < result.lane_x(place + 1)
+        <= result.door_left
+      and result.lane_x(place + 1) - result.lane_x(place) >= 80
+  }
+
+  // Nobody outgrows the post, and the beam is within the frame and above every toddler.
+  claim every child in party.row {
+    every age: Age { child.height_at(age) < result.frame_top }
+  }
+
+  claim result.lintel + beam_height < result.frame_top
+  claim every child in party.row { child.height_at(first_age) < result.lintel }
+
   count = party.row.size
   var tallest = 0
   for child in party.row {
