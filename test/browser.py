@@ -29,7 +29,7 @@ const box = element => {
   const b = element.getBBox(), m = svg.getCTM().inverse().multiply(element.getCTM());
   const p = new DOMPoint(b.x, b.y).matrixTransform(m);
   const q = new DOMPoint(b.x + b.width, b.y + b.height).matrixTransform(m);
-  return {left: p.x, right: q.x, top: -p.y, bottom: -q.y};
+  return {left: Math.min(p.x, q.x), right: Math.max(p.x, q.x), top: -Math.min(p.y, q.y), bottom: -Math.max(p.y, q.y)};
 };
 for (const mark of svg.querySelectorAll('[id^=mark-]')) {
   const [, place, age] = mark.id.split('-');
@@ -43,7 +43,9 @@ for (const mark of svg.querySelectorAll('[id^=mark-]')) {
     mark: box(mark), tag: box(tag), name_box: box(name), reading: box(reading),
   });
 }
-document.body.textContent = JSON.stringify(found);
+const lanes = [...svg.querySelectorAll('text[transform]')].map(box);
+const captions = [...svg.querySelectorAll('g[text-anchor] > text:first-child')].map(box);
+document.body.textContent = JSON.stringify({found, lanes, captions});
 """
 with open("page.html", "w", encoding="utf-8") as page:
     # The animation's clock only starts once the page has loaded.
@@ -55,7 +57,8 @@ dom = subprocess.run(
      "--dump-dom", "page.html"],
     capture_output=True, check=True, timeout=120,
 ).stdout.decode()
-found = json.loads(html.unescape(re.search(r"<body>(.*)</body>", dom, re.S).group(1)))
+measured = json.loads(html.unescape(re.search(r"<body>(.*)</body>", dom, re.S).group(1)))
+found, lanes, captions = measured["found"], measured["lanes"], measured["captions"]
 
 assert len(found) == len(NAMES) * len(AGES), len(found)
 for each in found:
@@ -64,3 +67,10 @@ for each in found:
     assert abs(each["head"]["top"] - height) < 0.1, each
     name, reading, tag = each["name_box"], each["reading"], each["tag"]
     assert tag["left"] < name["left"] < name["right"] < reading["left"] < reading["right"] < tag["right"], each
+
+# No name up the post or under the feet touches another, and those up the post stop below the marks.
+for names in lanes, captions:
+    assert len(names) == len(NAMES), names
+    names.sort(key=lambda name: name["left"])
+    assert all(one["right"] < other["left"] for one, other in zip(names, names[1:])), names
+assert all(0 < name["bottom"] < name["top"] < TYPICAL[0] - 20 for name in lanes), lanes
