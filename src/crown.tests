@@ -1,0 +1,46 @@
+// These tests play the finished SVG, and follow the crown from head to head.
+import ./family { Person }
+import ./paths
+import ./picture
+import ./samples { AnyFamily, Sample }
+import ./viewer { Viewer }
+
+fn expect_a_hopping_crown(people: [Person]) {
+  party = Party(people)
+  view = Viewer(picture.draw(people, 7))
+  crown = view.get("crown")
+  picture_top = -paths.numbers_in(view.elements[0].attribute("viewBox"))[1]
+  for nth, day in party.birthdays {
+    // It's in the air for a few ticks, above the straight way from where it was to where it lands.
+    landing = day.hop + 6
+    (from, to) = (view.locate(crown, day.hop), view.locate(crown, landing))
+    for tick in day.hop + 1..landing {
+      (x, y) = view.locate(crown, tick)
+      part = F64(tick - day.hop) / 6.0
+      expect (x - (from.0 + (to.0 - from.0) * part)).abs() <= 2.0
+      expect y > from.1 + (to.1 - from.1) * part + 50.0
+    }
+
+    // Then it rides on the winner's head, through the next stretch, until the next hop.
+    head = view.get("child-{day.crowned}-head")
+    for tick in landing..=(party.birthdays.get(nth + 1)?.hop else day.end) {
+      (worn_at, top) = (view.locate(crown, tick), view.locate(head, tick))
+      expect (worn_at.0 - top.0).abs() <= 1.0 and worn_at.1 == top.1
+    }
+  }
+
+  for tick in 0..view.ticks {
+    expect view.opacity(crown, tick) == 1.0
+    expect view.silhouette(crown, tick).all(point => point.1 < picture_top)
+  }
+}
+
+test "the crown hops to each year's winner and stays there, in any family" (family: AnyFamily) {
+  set_time_limit(120s)
+  expect_a_hopping_crown(family.people())
+}
+
+test "the crown hops to each year's winner and stays there, in the sample families" {
+  set_time_limit(120s)
+  expect_a_hopping_crown(each(Sample.all).people())
+}
