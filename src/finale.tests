@@ -9,6 +9,7 @@ data Frame {
   is_on: Bool,
   in_view: Bool,
   x: F64,
+  faces_right: Bool,
   head_top: F64,
   head_size: F64,
   outline: List<(F64, F64)>,
@@ -27,6 +28,7 @@ fn Viewer.follow(self, party: Party, id: Str) -> List<Frame> {
       is_on: @opacity(whole, tick) > 0.0,
       in_view: @shows_any(whole, outline),
       x: @locate(whole + 1, tick).0,
+      faces_right: @locate(head, tick, (1.0, 0.0)).0 > @locate(head, tick).0,
       head_top: @locate(head, tick).1,
       head_size: @elements[@parent(head)].numbers("transform", tick)[1],
       outline,
@@ -57,6 +59,25 @@ fn expect_no_magic_in_view(frames: [Frame]) {
     if before.is_on != after.is_on { expect not after.in_view }
     if before.is_on and (before.in_view or after.in_view) {
       expect after.head_size == before.head_size and (after.x - before.x).abs() <= 81.0
+    }
+  }
+}
+
+fn expect_nobody_to_walk_backward(frames: [Frame]) {
+  for i in 1..frames.size {
+    (before, after) = (frames[i - 1], frames[i])
+    if before.is_seen() and after.x != before.x {
+      expect before.faces_right == (after.x > before.x)
+    }
+  }
+}
+
+// The tags hang across the doorway, so they have to be down before anyone reaches it.
+fn expect_no_tags_in_the_way(party: Party, stage: Stage, view: Viewer, frames: [Frame]) {
+  tags = party.birthdays.map(day => view.get("tag-0-{day.age}"))
+  for nth, frame in frames {
+    if frame.is_seen() and frame.outline.any(point => point.0 > F64(stage.door_left)) {
+      expect tags.all(tag => view.opacity(tag, party.birthday(last_age).end + nth) == 0.0)
     }
   }
 }
@@ -93,6 +114,8 @@ fn expect_a_true_procession(people: [Person]) {
     leader = view.follow(party, "leader-{place}")
     for frames in [child, leader] {
       expect_no_magic_in_view(frames)
+      expect_nobody_to_walk_backward(frames)
+      expect_no_tags_in_the_way(party, stage, view, frames)
       expect_headroom(stage, frames)
       expect_a_stoop(stage, person.height_at(last_age), frames)
     }

@@ -75,13 +75,14 @@ fn is_copy_of(name: Str, written: Str) -> Bool {
     or (written.strip_suffix("…") is some(kept) and not kept.is_empty() and name.starts_with(kept))
 }
 
+fn Viewer.upright_texts(self) -> List<Int> {
+  @inside(0, "text").filter(text => @in_text(text, 0, along: 1.0).1 > @in_text(text, 0).1)
+}
+
 // Each name runs up the post under its own child's marks, beside a dot of their ink, and is clear
 // of the names on either side.
 fn expect_a_lane_for_each_name(party: Party, view: Viewer) {
-  names = view.inside(0, "text").filter(text => {
-    view.in_text(text, 0, along: 1.0).1 > view.in_text(text, 0).1
-  })
-
+  names = view.upright_texts()
   expect names.size == party.row.size
   var taken_up_to = 0.0
   for place, child in party.row {
@@ -105,12 +106,23 @@ fn expect_a_lane_for_each_name(party: Party, view: Viewer) {
   }
 }
 
+// The tags are printed last, and the names up the post after the wood, so neither is painted over.
+fn expect_names_on_top(view: Viewer) {
+  var all_tags = view.get("tag-0-1")
+  while view.parent(all_tags) != 0 { all_tags = view.parent(all_tags) }
+  expect view.elements[all_tags + 1..].all(element => element.parent != 0)
+
+  last_plank = view.inside(0, "path").last_where(path => view.inherited(path, "fill") == inks.wood)
+  expect last_plank is some(plank) and view.upright_texts().all(name => name > plank)
+}
+
 fn expect_true_names(people: [Person]) {
   party = Party(people)
   view = Viewer(picture.draw(people, 7))
   expect_true_tags(party, view)
   expect_strings_to_own_tags(party, view)
   expect_a_lane_for_each_name(party, view)
+  expect_names_on_top(view)
 }
 
 test "every name leads to its own marks, in any family" (family: AnyFamily) {

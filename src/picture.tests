@@ -162,6 +162,41 @@ test "thirty cousins of one height can all be read" {
   expect_readable_names(Party(people), Viewer(draw(people, 7)))
 }
 
+test "heights are measured from the floor that's drawn" {
+  view = Viewer(draw([person("Ann", 1950, [(7, 1250)])], 7))
+  floor = view.inside(0, "path").first_where(path => view.inherited(path, "fill") == "url(#tiles)")
+  expect floor is some(tiles) and view.outline(tiles, 0).map(point => point.1).max_by(y => y) == 0.0
+}
+
+test "the seed chooses the styles, and the family chooses who wears a dress" {
+  ann = Person { ..person("Ann", 1950, [(7, 1250)]), wears_dress: true }
+  people = [ann, person("Kit", 2010, [(7, 1190)])]
+  var first_heads = Set<List<Text>>()
+  for seed in 0..6 {
+    view = Viewer(draw(people, seed))
+    first_heads.add(view.shapes("child-0-head"))
+    for place, child in people {
+      shapes = view.shapes("child-{place}")
+      hairs = wardrobe.Hair.all.filter(hair => is_among(wardrobe.head(hair), shapes))
+      outfits = wardrobe.Outfit.all.filter(outfit => is_among(wardrobe.clothes(outfit), shapes))
+      expect hairs.map(hair => hair is :bob | :braid | :ponytail | :bun) == [child.wears_dress]
+      expect outfits.map(outfit => outfit is :spotted_dress | :pinafore | :pleated_dress)
+        == [child.wears_dress]
+      expect view.shapes("leader-{place}-head") == view.shapes("child-{place}-head")
+    }
+  }
+
+  expect first_heads.size > 1
+}
+
+fn Viewer.shapes(self, id: Str) -> List<Text> {
+  @inside(@get(id), "path").map(path => "{@elements[path].attribute("d")}")
+}
+
+fn is_among(block: Html, shapes: [Text]) -> Bool {
+  Viewer("<g id='block'>{block.xml()}</g>").shapes("block").all(shape => shapes.has(shape))
+}
+
 test "a name can't break the markup" {
   svg = draw([person("<b>Jo & 'Al'\u{ffff}", 1950, [(7, 1250)])], 7)
   expect svg.contains(">&lt;b&gt;Jo &amp; &#39;Al&#39;\u{fffd}</text>") and not svg.contains("<b>")
