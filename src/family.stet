@@ -115,11 +115,7 @@ pub proof fn grows_steadily(person: Person, nth: Int, younger: Age, older: Age) 
 
   before = person.marks[nth - 1]
   after = person.marks[nth]
-  if before.age < younger and older < after.age {
-    prove person.height_at(younger) == bridged(before, after, younger)
-    prove person.height_at(older) == bridged(before, after, older)
-    bridge_is_steady(before, after, younger, older)
-  }
+  if before.age < younger and older < after.age { bridge_is_steady(before, after, younger, older) }
 }
 
 proof fn bridge_is_steady(before: Mark, after: Mark, younger: Age, older: Age) {
