@@ -21,6 +21,7 @@
 ## Other rules
 - The eldest stands back to back with the youngest, nearest the doorframe, then the next eldest with
   the next youngest, and so on. An odd one out stands alone at the end.
+- The crown hops once the year's marks are made. Until then, last year's winner keeps it.
 - In a tie, the crown stays with its wearer if they're in it, and otherwise goes to whoever stands
   nearest the doorframe.
 - Every third year, a runner-up within 3 cm of the crown tries tiptoe. It never affects a mark or
