@@ -22,6 +22,10 @@ for name in family.txt ./family.txt soft.txt hard.txt; do
   refused - -o "$name" <> family.txt
 done
 
+# Printing is no different, if the shell has pointed standard output at the family's file.
+refused family.txt >> family.txt
+refused family.txt 1<> family.txt
+
 # Any other file can be saved, whether it's new or not.
 "$PROGRAM" family.txt > expected.svg
 "$PROGRAM" - -o party.svg < family.txt
