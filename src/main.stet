@@ -25,11 +25,12 @@ type Failure = bad_input(Text) | not_written(Text)
 // There's no other way for a file to be changed.
 claim never uses files except [io.stat, io.reader_or_stdin, io.Reader.read_all, io.save_or_print]
 claim never uses io.save_or_print except [run]
+claim never uses Stdout except [io.save_or_print, cli.read, cli.report]
 
 // Standard input can be the output's file too, as in `seven - -o family < family`. A terminal can
 // be both without losing anything.
-fn would_overwrite(family_path: Path?, out: Path) -> Bool {
-  saved = io.stat(out) else return false
+fn would_overwrite(family_path: Path?, out: Path?) -> Bool {
+  saved = io.stat(out else return false) else return false
   input = io.stat(family_path else "/dev/stdin") else return false
   saved.kind is :file and saved.is_same_file(input)
 }
@@ -48,11 +49,10 @@ fn read_family(path: Path?, out: Path?) -> List<Person> {
 }
 
 fn run(options: Options) {
-  // If there's a family's file, the picture is only saved where that file was found not to be.
+  // If there's a family's file, the picture is only saved or printed where that file was found not
+  // to be.
   claim before io.save_or_print(target, _) {
-    if options.family is some(file) and target is some(path) {
-      would_overwrite(file.path(), path) returned false
-    }
+    if options.family is some(file) { would_overwrite(file.path(), target) returned false }
   }
 
   out = options.out?.path()

@@ -20,11 +20,14 @@ for name in family.txt ./family.txt soft.txt hard.txt; do
   refused "$name" -o family.txt
   refused - -o "$name" < family.txt
   refused - -o "$name" <> family.txt
-done
 
-# Printing is no different, if the shell has pointed standard output at the family's file.
-refused family.txt >> family.txt
-refused family.txt 1<> family.txt
+  # Printing is no different, if the shell has pointed standard output at the family's file.
+  for source in family.txt -; do
+    refused "$source" < family.txt >> "$name"
+    refused "$source" < family.txt 1<> "$name"
+    refused "$source" -o /dev/stdout < family.txt >> "$name"
+  done
+done
 
 # Any other file can be saved, whether it's new or not.
 "$PROGRAM" family.txt > expected.svg
@@ -34,3 +37,9 @@ cat family.txt | "$PROGRAM" - -o party.svg
 cmp party.svg expected.svg
 "$PROGRAM" - -o original.txt < family.txt
 cmp original.txt expected.svg
+
+# Any other standard output can be printed to.
+"$PROGRAM" - < family.txt > party.svg
+cmp party.svg expected.svg
+"$PROGRAM" - < family.txt | cmp - expected.svg
+"$PROGRAM" family.txt > /dev/null
