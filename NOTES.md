@@ -36,4 +36,6 @@
 - An invented family has four to six people. Grandmother wins the crown at seven, at least 5 cm
   taller than her grandson, and the crown changes heads at least six times.
 - The same family and seed always make the same picture.
-- The picture is never saved over the family's file, even if that was given as standard input.
+- The picture is never saved or printed into the family's file, even if that's standard input or
+  standard output. A pipe hides which file it came from, and a shell's `>` empties the file before
+  the program starts.

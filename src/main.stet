@@ -27,20 +27,18 @@ claim never uses files except [io.stat, io.reader_or_stdin, io.Reader.read_all, 
 claim never uses io.save_or_print except [run]
 claim never uses Stdout except [io.save_or_print, cli.read, cli.report]
 
-// Standard input can be the output's file too, as in `seven - -o family < family`. A terminal can
-// be both without losing anything.
+// Either can be a standard stream, as in `seven - -o family < family` or `seven family >> family`.
+// A terminal can be both without losing anything.
 fn would_overwrite(family_path: Path?, out: Path?) -> Bool {
-  saved = io.stat(out else return false) else return false
+  saved = io.stat(out else "/dev/stdout") else return false
   input = io.stat(family_path else "/dev/stdin") else return false
   saved.kind is :file and saved.is_same_file(input)
 }
 
 fn read_family(path: Path?, out: Path?) -> List<Person> {
-  if out is some(output) {
-    is_same = would_overwrite(path, output) catch e { fail Failure.bad_input("{e}") }
-    if is_same {
-      fail Failure.bad_input("the picture would overwrite the family's file")
-    }
+  is_same = would_overwrite(path, out) catch e { fail Failure.bad_input("{e}") }
+  if is_same {
+    fail Failure.bad_input("the picture would overwrite the family's file")
   }
 
   bytes = io.reader_or_stdin(path).read_all() catch e { fail Failure.bad_input("{e}") }
