@@ -56,3 +56,14 @@ test "refuses a bad option, and draws nothing" with scenarios {
     expect result.exit_code == 2 and result.stdout.is_empty() and not result.stderr.is_empty()
   })
 }
+
+// The check for overwriting looks at the output first, and once blamed the family if it couldn't.
+test "an output that can't even be looked at isn't the family's fault" with scenarios {
+  name = "x".repeat(300)
+  with_tool(() => {
+    expect run_command("family -o {name}") == CommandResult {
+      exit_code: 1,
+      stderr: "seven: \"{name}\": the path or the operation is invalid\n",
+    }
+  })
+}
