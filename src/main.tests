@@ -1,5 +1,5 @@
 // These tests run the real main on a simulated machine.
-import server/scenarios { CommandResult, read_file, run_command, write_file }
+import server/scenarios { CommandResult, main_host, read_file, run_command, write_file }
 
 const two_people = "Rosa, 1951, 7:123.5\nKit, 2016, 7:119\n"
 
@@ -65,5 +65,39 @@ test "an output that can't even be looked at isn't the family's fault" with scen
       exit_code: 1,
       stderr: "seven: \"{name}\": the path or the operation is invalid\n",
     }
+  })
+}
+
+// Paths that can't be read or written, each for a reason of its own.
+fn unusable_paths() -> List<Text> {
+  write_file("folder/inside", "")
+  write_file("locked", two_people)
+  main_host().edit_disk(disk => { disk.denied = ["locked"] })
+  ["absent/file", "family/file", "family/", "folder", "locked", "x".repeat(300)]
+}
+
+test "whatever is wrong with the output, the exit code is 1" with scenarios {
+  with_tool(() => {
+    for path in unusable_paths() {
+      for source in ["", "family", "-"] {
+        result = run_command("{source} -o {path}", input: two_people)
+        expect result.exit_code == 1 and result.stderr.starts_with("seven: \"{path}\": ")
+      }
+    }
+  })
+}
+
+test "whatever is wrong with the family's file, the exit code is 2" with scenarios {
+  with_tool(() => {
+    write_file("old.svg", "old")
+    for path in unusable_paths() {
+      for output in ["", "-o new.svg", "-o old.svg"] {
+        result = run_command("{path} {output}")
+        expect result.exit_code == 2 and result.stderr.starts_with("seven: \"{path}\": ")
+        expect result.stdout.is_empty()
+      }
+    }
+
+    expect read_file("old.svg") == "old" and read_file("new.svg") is none
   })
 }
