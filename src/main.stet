@@ -30,14 +30,14 @@ claim never uses Stdout except [io.save_or_print, cli.read, cli.report]
 // Either can be a standard stream, as in `seven - -o family < family` or `seven family >> family`.
 // A terminal can be both without losing anything.
 fn would_overwrite(family_path: Path?, out: Path?) -> Bool {
-  saved = io.stat(out else "/dev/stdout") else return false
-  input = io.stat(family_path else "/dev/stdin") else return false
-  saved.kind is :file and saved.is_same_file(input)
+  output = io.stat(out else "/dev/stdout") catch e { fail Failure.not_written("{e}") }
+  saved = output else return false
+  input = io.stat(family_path else "/dev/stdin") catch e { fail Failure.bad_input("{e}") }
+  saved.kind is :file and input is some(source) and saved.is_same_file(source)
 }
 
 fn read_family(path: Path?, out: Path?) -> List<Person> {
-  is_same = would_overwrite(path, out) catch e { fail Failure.bad_input("{e}") }
-  if is_same {
+  if would_overwrite(path, out) {
     fail Failure.bad_input("the picture would overwrite the family's file")
   }
 

@@ -57,7 +57,6 @@ test "refuses a bad option, and draws nothing" with scenarios {
   })
 }
 
-// The check for overwriting looks at the output first, and once blamed the family if it couldn't.
 test "an output that can't even be looked at isn't the family's fault" with scenarios {
   name = "x".repeat(300)
   with_tool(() => {
