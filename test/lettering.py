@@ -1,0 +1,51 @@
+#!/usr/bin/env python3
+"""Has Chromium set odd names in its real fonts, and checks that each copy keeps to its own room."""
+import html, json, os, re, shutil, subprocess, sys
+
+if not shutil.which("chromium"):
+    open(os.environ["SKIP_FILE"], "w").write("Chromium isn't installed")
+    sys.exit(0)
+
+
+def evaluated(expression, body=""):
+    """Returns the value of some JavaScript in a page."""
+    with open("page.html", "w", encoding="utf-8") as page:
+        page.write(f"<meta charset=utf-8><body>{body}<script>document.body.textContent = JSON.stringify({expression})</script>")
+    # The page holds nothing but this test's own pictures, and Chromium's sandbox can't start as root.
+    dom = subprocess.run(
+        ["chromium", "--headless", "--no-sandbox", "--user-data-dir=profile", "--dump-dom", "page.html"],
+        capture_output=True, check=True, timeout=120,
+    ).stdout.decode()
+    return json.loads(html.unescape(re.search(r"<body>(.*)</body>", dom, re.S).group(1)))
+
+
+def still_picture(name):
+    """Draws someone alone, so that no longer name can make their tag wider."""
+    svg = subprocess.run(
+        [os.environ["PROGRAM"], "-"], input=f"{name}, 1950, 1:75 7:128.8".encode(),
+        stdout=subprocess.PIPE, check=True,
+    ).stdout.decode()
+    return re.sub("<animate[^>]*>", "", svg)
+
+
+MEASURE = """[...document.querySelectorAll('svg')].map(svg => {
+  const end = text => text.getBBox().x + text.getBBox().width;
+  const [tag, reading] = svg.querySelector('#tag-0-7').parentNode.querySelectorAll('text');
+  return {
+    name: tag.textContent, before_reading: reading.getBBox().x - end(tag),
+    up_the_post: 40 + end(svg.querySelector('text[transform]')),
+    from_back: 24 + end(svg.querySelector('g[text-anchor] > text:first-child')),
+  };
+})"""
+
+names = ["Ann ❤️❤️❤️❤️❤️", "Ann 1️⃣2️⃣3️⃣4️⃣", "ᙱᙲᙳᙴ"]
+
+measured = evaluated(MEASURE, "".join(map(still_picture, names)))
+assert [each["name"] for each in measured] == names
+
+# A name stops before the height on its tag, below the first mark, and by halfway to the next pair.
+spilled = [
+    each for each in measured
+    if not (each["before_reading"] > 0 and each["up_the_post"] < 750 - 20 and each["from_back"] <= 780 / 2)
+]
+assert not spilled, f"{len(spilled)} of {len(names)} names spill: {spilled}"
