@@ -1,6 +1,6 @@
 #!/usr/bin/env python3
 """Has Chromium set odd names in its real fonts, and checks that each copy keeps to its own room."""
-import html, json, os, re, shutil, subprocess, sys
+import html, json, os, re, shutil, subprocess, sys, unicodedata
 
 if not shutil.which("chromium"):
     open(os.environ["SKIP_FILE"], "w").write("Chromium isn't installed")
@@ -28,6 +28,22 @@ def still_picture(name):
     return re.sub("<animate[^>]*>", "", svg)
 
 
+def widest_of_each_kind():
+    """Returns the widest character of each category, and for letters, of each script too."""
+    codes = [*range(0x21, 0x3400), *range(0xA000, 0xAC10), *range(0xF900, 0xFFFD), *range(0x1D400, 0x1FB00)]
+    chars = [c for c in map(chr, codes) if unicodedata.category(c)[0] in "LMNPS" and c != ","]
+    widths = evaluated(f"""(pen => {{
+      pen.font = 'bold 100px Georgia, Liberation Serif, serif';
+      return {list(map(ord, chars))}.map(code => pen.measureText('a' + String.fromCodePoint(code)).width);
+    }})(document.createElement('canvas').getContext('2d'))""")
+    widest = {}
+    for _, char in sorted(zip(widths, chars)):
+        category = unicodedata.category(char)
+        script = unicodedata.name(char, "?").split()[0] if category in ("Lu", "Ll", "Lo") else ""
+        widest[category, script] = char
+    return list(widest.values())
+
+
 MEASURE = """[...document.querySelectorAll('svg')].map(svg => {
   const end = text => text.getBBox().x + text.getBBox().width;
   const [tag, reading] = svg.querySelector('#tag-0-7').parentNode.querySelectorAll('text');
@@ -39,6 +55,7 @@ MEASURE = """[...document.querySelectorAll('svg')].map(svg => {
 })"""
 
 names = ["Ann ❤️❤️❤️❤️❤️", "Ann 1️⃣2️⃣3️⃣4️⃣", "ᙱᙲᙳᙴ"]
+names += ["A" + char * 20 for char in widest_of_each_kind() + list("Wmœшщω…")]
 
 measured = evaluated(MEASURE, "".join(map(still_picture, names)))
 assert [each["name"] for each in measured] == names
