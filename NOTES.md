@@ -30,6 +30,8 @@
 - Heights are rounded to the millimeter, and always shown in centimeters. A height that's less than
   an earlier one is drawn as it's given.
 - A tag always has the whole name. The copies under the feet and up the post may be shortened.
+- A name is stretched or squeezed to fit its room if it has symbols, or a script other than Latin,
+  Greek, Cyrillic, Hebrew, Chinese, Japanese or Korean. So is one with a rare letter of those.
 - An age isn't written beside a mark that's very close to an earlier one of the same child's.
 - Every grown-up ducks through the doorway. It's always high enough for the toddlers to walk through
   upright, even in a family whose heights shrink.

@@ -3,17 +3,36 @@
 import unicode
 
 pub fn width(text: Str, font_size: Int) -> Int {
-  (text.char_list().sum(c => hundredths_of_em(c)) * font_size).ceil_div(100)
+  (unicode.graphemes(text).list().sum(letter => hundredths_of_em(letter)) * font_size).ceil_div(100)
 }
 
-fn hundredths_of_em(c: Char) -> Int {
-  match c {
+// An emoji, or a letter that's as wide as one, may be made of several characters.
+fn hundredths_of_em(letter: Str) -> Int {
+  columns = unicode.display_width(letter)
+  if columns > 1 { return 135 }
+  first = letter.chars.first() else panic("a letter has a character")
+  match first {
     ' ' | 'i' | 'j' | 'l' | '.' | '\'' => 38
     'f' | 'r' | 't' | 'I' | '-' => 52
+    'ш' | 'щ' | '…' => 100
     'm' | 'w' | 'M' | 'W' | '@' | '%' => 115
     'a'..='z' | '0'..='9' => 68
     '!'..='~' => 92
-    else => if unicode.is_upper(c) { 115 } else { min(80 * unicode.char_width(c), 135) }
+    else => if unicode.is_upper(first) { 115 } else { 80 * columns }
+  }
+}
+
+// Returns the width that the viewer has to stretch or squeeze this text to, as SVG's `textLength`,
+// or none if the guess can be trusted. Other scripts and symbols come from fonts of any width.
+pub fn forced_width(text: Str, font_size: Int) -> Int? {
+  if unicode.nfc(text).chars.all(c => is_familiar(c)) { none } else { width(text, font_size) }
+}
+
+fn is_familiar(c: Char) -> Bool {
+  match c {
+    ' '..='ſ' | 'Ơ'..='ư' | 'Ș'..='ț' | 'Ạ'..='ỹ' | '’' | '…' => true  // Latin
+    'Ά'..='ώ' | 'Ѐ'..='џ' | '\u{5d0}'..='\u{5ea}' => true  // Greek, Cyrillic and Hebrew
+    else => unicode.char_width(c) == 2  // Chinese, Japanese, Korean and most emoji
   }
 }
 

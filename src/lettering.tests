@@ -11,5 +11,20 @@ test "a crowd spreads both ways, but not through the floor" {
 test "a name is only shortened if it must be, and never inside a letter" {
   expect shortened("Rosa", 50, 200) == "Rosa"
   expect shortened("Rosalind", 50, 200) == "Rosa…"
-  expect shortened("Zoe\u{308}lla-Marie", 50, 160) == "Zoe\u{308}…"
+  expect shortened("Zoe\u{308}lla-Marie", 50, 170) == "Zoe\u{308}…"
+}
+
+test "an emoji is as wide as one emoji, however it's spelled" {
+  emoji = each("👵", "👵🏽", "❤\u{fe0f}", "1\u{fe0f}\u{20e3}", "🇬🇧", "👩\u{200d}👧")
+  expect width(emoji, 100) == 135
+}
+
+test "a name is only stretched or squeezed if its width can't be guessed" {
+  for name in ["Rosa", "Zoë", "Zoe\u{308}", "Nguyễn", "O’Hara…", "Женя", "Ζωή", "花子", "Nana 👵🏽"] {
+    expect forced_width(name, 50) is none
+  }
+
+  for name in ["Ann ❤\u{fe0f}", "கண்ணன்", "ᖃᐅᒪᔪᖅ", "𝓜𝓸𝓶"] {
+    expect forced_width(name, 50) == width(name, 50)
+  }
 }

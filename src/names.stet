@@ -84,7 +84,7 @@ fn label(party: Party, birthday: Birthday, place: Int, stage: Stage) -> Html {
     <path id='tag-{place}-{birthday.age}' fill='#fffaf0' stroke='{ink}' stroke-width='6'
       d='M0 0L32 {-half_tag}L{stage.tag_width} {-half_tag}L{stage.tag_width} {half_tag}L32 {half_tag}Z'/>
     <path d='M0 0L32 {-half_tag}H58V{half_tag}H32Z' fill='{ink}'/>
-    <text x='74' y='19'>{child.name}</text>
+    <text x='74' y='19' textLength='{lettering.forced_width(child.name, tag_font_size)}' lengthAdjust='spacingAndGlyphs'>{child.name}</text>
     <text x='{stage.tag_width - 16}' y='17' text-anchor='end' font-size='46' font-weight='normal'>{reading else "no mark"}</text>
     """
 }
@@ -111,7 +111,8 @@ pub fn lanes(party: Party, stage: Stage) -> Html {
     name = lettering.shortened(child.name, lane_font_size, lowest - 150)
     names.push("""
       <g transform='translate({stage.lane_x(place) + stage.lane_width / 2} -40)'>
-      <circle r='20' fill='{inks.of_child(place)}'/><text transform='rotate(-90)' x='36' y='15'>{name}</text></g>
+      <circle r='20' fill='{inks.of_child(place)}'/><text transform='rotate(-90)' x='36' y='15'
+        textLength='{lettering.forced_width(name, lane_font_size)}' lengthAdjust='spacingAndGlyphs'>{name}</text></g>
       """)
   }
 

@@ -55,11 +55,12 @@ pub fn captions(party: Party, stage: Stage, finale: Finale, timeline: Timeline) 
     cues.push(Cue { tick: finale.gone + 12, words: "born {child.born}" })
     size =
       (caption_width * 100 / max(lettering.width(child.name, 100), 1)).clamp(44, caption_font_size)
+    name = lettering.shortened(child.name, size, caption_width)
     faces_right = facing(place) > 0.0
     """
       <g transform='translate({stage.pair_x(place) + if faces_right { 24 } else { -24 }} {floor_depth + 88})'
         text-anchor='{if faces_right { "start" } else { "end" }}' fill='{inks.key}'>
-      <text font-size='{size}'>{lettering.shortened(child.name, size, caption_width)}</text>
+      <text font-size='{size}' textLength='{lettering.forced_width(name, size)}' lengthAdjust='spacingAndGlyphs'>{name}</text>
       <path d='M0 24h{if faces_right { 130 } else { -130 }}' stroke='{inks.of_child(place)}' stroke-width='16'/>
       <g transform='translate(0 92)' font-size='58' font-weight='normal'>{in_turn(cues, timeline)}</g></g>
       """
