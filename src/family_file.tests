@@ -43,6 +43,12 @@ test "says what's wrong, and on which line" {
   expect failure == "line 3: {problem.message}"
 }
 
+test "a name that can't be seen is blank" {
+  name = each("\u{200b}", "\u{feff}", "\u{ad}", "\u{3164}", "\u{200e} \u{200f}")
+  expect parse("Kit, 2016, 7:120\n{name}, 1950, 7:120") fails :bad_line(2, :bad_name)
+  expect parse("A{name}nn, 1950, 7:120")[0].name == "A{name}nn"
+}
+
 expect parse("# nobody\n") fails :nobody
 
 test "any marks read back to the millimeter" (marks: AnyMarks, born: Year) {
