@@ -64,7 +64,8 @@ fn parse_person(line: Str) -> Person {
 
 fn parse_name(field: Str) -> Text {
   name = unicode.words(field).join(" ")
-  if name.is_empty() or name.chars.any(c => c is '\u{0}'..='\u{1f}' | '\u{7f}'..='\u{9f}') {
+  is_blank = name.chars.all(c => c == ' ' or unicode.is_default_ignorable(c))
+  if is_blank or name.chars.any(c => c is '\u{0}'..='\u{1f}' | '\u{7f}'..='\u{9f}') {
     fail Problem.bad_name
   }
 
