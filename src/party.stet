@@ -33,6 +33,7 @@ pub type Party { pub readonly row: List<Person>, pub readonly birthdays: List<Bi
   claim every day in @birthdays {
     crowns_the_tallest(@row, day) and marks_the_measured(@row, day)
   }
+  claim every day in @birthdays { tempts_the_runner_up(@row, day) }
   claim breaks_ties_fairly(@row, @birthdays[0], none)
   claim every nth in 1..@birthdays.size {
     breaks_ties_fairly(@row, @birthdays[nth], @birthdays[nth - 1].crowned)
@@ -53,6 +54,25 @@ spec fn breaks_ties_fairly(row: [Person], day: Birthday, holder: Int?) -> Bool {
         person.height_at(day.age) < row[day.crowned].height_at(day.age)
       }
     })
+}
+
+// Every third year, the runner-up tries tiptoe if they're within 3 cm of the crown. Nobody else
+// ever does.
+spec fn tempts_the_runner_up(row: [Person], day: Birthday) -> Bool {
+  0 <= day.crowned < row.size
+    and if day.on_tiptoe is some(cheat) {
+      day.age % 3 == 0
+        and 0 <= cheat < row.size
+        and cheat != day.crowned
+        and row[cheat].height_at(day.age) >= row[day.crowned].height_at(day.age) - 30
+        and every place, person in row {
+          place == day.crowned or person.height_at(day.age) <= row[cheat].height_at(day.age)
+        }
+    } else {
+      day.age % 3 != 0 or every place, person in row {
+        place == day.crowned or person.height_at(day.age) < row[day.crowned].height_at(day.age) - 30
+      }
+    }
 }
 
 // Everyone who was measured at this age gets one mark, and nobody else gets any.
@@ -116,14 +136,7 @@ fn plan(row: [Person], age: Age, previous: Birthday?) -> Birthday {
   require row.size > 0
   claim result.age == age and crowns_the_tallest(row, result) and marks_the_measured(row, result)
   claim breaks_ties_fairly(row, result, previous?.crowned)
-
-  // Tiptoe is only tried every third year, by someone else who's within 3 cm of the crown.
-  claim if result.on_tiptoe is some(place) {
-    age % 3 == 0
-      and 0 <= place < row.size
-      and place != result.crowned
-      and row[place].height_at(age) >= row[result.crowned].height_at(age) - 30
-  }
+  claim tempts_the_runner_up(row, result)
 
   heights = row.map(person => person.height_at(age))
   crowned = tallest(heights, previous?.crowned)
