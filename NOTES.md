@@ -6,14 +6,20 @@
 - The spec doesn't say what happens before someone's first mark or after their last, as for a
   grandson who is only nine. They follow a typical growth curve from that mark, and get no marks.
 - The spec doesn't say whether someone who missed a birthday can win its crown. They can, since
-  the crown would look wrong on a shorter head.
+  the crown would look wrong on a shorter head. So a guess can beat a measurement: a girl last
+  measured at 13, at 162.5 cm, is drawn 176.2 cm at 18, and takes the crown from a measured 175.
+- Should a height that's far below an earlier one be refused? It's drawn as given, with no warning,
+  so the forgotten `in` of `6:46in 7:49.5 8:51in` makes a seven-year-old 49.5 cm tall.
+- Should `-o` refuse to replace a file that isn't a picture? It only protects the file that the family
+  is read from, so `seven -o family.txt` and `cat family.txt | seven - -o family.txt` both replace it.
+- Should there be a largest family? There's none, and 500 people make 1.3 GB in over two minutes.
 
 ## What must always hold
 1. When I'm measured, the top of my head is level with my own mark, and everyone's marks are on one
    scale.
 2. I get a mark for each birthday that I was measured on, and for no other.
 3. Across birthdays that I missed, I grow steadily from one real mark to the next.
-4. Nobody is taller than the one who wears the crown.
+4. Nobody is taller than the one whom the crown hops to.
 5. No name on the doorframe covers another, however close the marks are.
 6. Nothing that I can see jumps when the loop starts again.
 7. Nobody walks through the top of the doorway, and no toddler is let go of on the way back.
