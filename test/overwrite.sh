@@ -43,3 +43,18 @@ cmp original.txt expected.svg
 cmp party.svg expected.svg
 "$PROGRAM" - < family.txt | cmp - expected.svg
 "$PROGRAM" family.txt > /dev/null
+
+# The standard streams work even if their files can't be looked up, as when a path is too long.
+python3 - <<'END'
+import os, subprocess
+family, expected = open("family.txt", "rb").read(), open("expected.svg", "rb").read()
+for _ in range(25):
+    os.mkdir("d" * 200)
+    os.chdir("d" * 200)
+with open("family.txt", "w+b", buffering=0) as source, open("party.svg", "wb") as output:
+    source.write(family)
+    source.seek(0)
+    subprocess.run([os.environ["PROGRAM"], "-"], stdin=source, stdout=output, cwd="/", check=True)
+assert open("party.svg", "rb").read() == expected
+END
+rm -r ddd*
