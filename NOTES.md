@@ -46,4 +46,4 @@
 - The same family and seed always make the same picture.
 - The picture is never saved or printed into the family's file, even if that's standard input or
   standard output. A pipe hides which file it came from, and a shell's `>` empties the file before
-  the program starts.
+  the program starts. If the two can't be compared, printing goes ahead, and `-o` is refused.

@@ -28,12 +28,20 @@ claim never uses io.save_or_print except [run]
 claim never uses Stdout except [io.save_or_print, cli.read, cli.report]
 
 // Either can be a standard stream, as in `seven - -o family < family` or `seven family >> family`.
-// A terminal can be both without losing anything.
 fn would_overwrite(family_path: Path?, out: Path?) -> Bool {
-  output = io.stat(out else "/dev/stdout") catch e { fail Failure.not_written("{e}") }
+  source: Path = family_path else "/dev/stdin"
+  if out is some(target) { return is_one_file(source, target) }
+
+  // Standard output is already open, so a file that can't be looked up is no reason not to print.
+  is_one_file(source, "/dev/stdout") catch _ { false }
+}
+
+// A terminal can be both without losing anything, so it doesn't count.
+fn is_one_file(source: Path, target: Path) -> Bool {
+  output = io.stat(target) catch e { fail Failure.not_written("{e}") }
   saved = output else return false
-  input = io.stat(family_path else "/dev/stdin") catch e { fail Failure.bad_input("{e}") }
-  saved.kind is :file and input is some(source) and saved.is_same_file(source)
+  input = io.stat(source) catch e { fail Failure.bad_input("{e}") }
+  saved.kind is :file and input is some(family) and saved.is_same_file(family)
 }
 
 fn read_family(path: Path?, out: Path?) -> List<Person> {
