@@ -41,6 +41,21 @@ test "refuses bad input, and writes nothing" with scenarios {
   })
 }
 
+fn not_a_picture(name: Str) -> CommandResult {
+  refusal("\"{name}\" isn't a picture, so it wasn't replaced")
+}
+
+test "a file of heights isn't replaced, even if the family comes from elsewhere" with scenarios {
+  heights = "Rosa, 1951, 2:86 7:123.5\n"
+  with_tool(() => {
+    write_file("family.txt", heights)
+    expect run_command("-o family.txt") == not_a_picture("family.txt")
+    expect run_command("- -o family.txt", input: heights) == not_a_picture("family.txt")
+    expect read_file("family.txt") == heights
+    expect run_command("family.txt -o party.svg") == CommandResult {}
+  })
+}
+
 test "says so if the picture can't be saved" with scenarios {
   with_tool(() => {
     expect run_command("family -o absent/party.svg") == CommandResult {
