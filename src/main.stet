@@ -22,6 +22,30 @@ Options is cli.Cli {
 
 type Failure = bad_input(Text) | not_written(Text)
 
+// Writing to one of these is printing, and replaces no file, wherever the shell has pointed it.
+const standard_streams: List<Text> = [
+  "/dev/stdout", "/dev/fd/1", "/proc/self/fd/1", "/dev/stderr", "/dev/fd/2", "/proc/self/fd/2",
+]
+
+// Nothing is saved over an ordinary file, unless it was seen to be empty or to start with `<svg`.
+claim before io.save_or_print(out, _) {
+  if out is some(target) {
+    standard_streams.has(target.display()) or has_nothing_to_lose(target) or is_picture(target)
+  }
+}
+
+spec fn has_nothing_to_lose(target: Path) -> Bool {
+  any io.stat(path) returned found {
+    path == target and if found is some(file) { file.kind is not :file or file.size == 0 }
+  }
+}
+
+spec fn is_picture(target: Path) -> Bool {
+  any io.File.read_exact(file, at, _) returned some(start) {
+    file.name == target.display() and at == 0 and start == "<svg".bytes
+  }
+}
+
 // There's no other way for a file to be changed.
 claim never uses files except [io.stat, io.reader_or_stdin, io.Reader.read_all, io.save_or_print]
 claim never uses io.save_or_print except [run]

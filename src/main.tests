@@ -1,4 +1,5 @@
 // These tests run the real main on a simulated machine.
+import file_details
 import server/scenarios { CommandResult, main_host, read_file, run_command, write_file }
 
 const two_people = "Rosa, 1951, 7:123.5\nKit, 2016, 7:119\n"
@@ -53,6 +54,38 @@ test "a file of heights isn't replaced, even if the family comes from elsewhere"
     expect run_command("- -o family.txt", input: heights) == not_a_picture("family.txt")
     expect read_file("family.txt") == heights
     expect run_command("family.txt -o party.svg") == CommandResult {}
+  })
+}
+
+test "only an empty file or a picture is replaced, whatever it's called" with scenarios {
+  replaceable = ["", "<svg", "<svg xmlns='http://www.w3.org/2000/svg'/>\n"]
+  others = ["\n", "<sv", "<svG>", " <svg>", "\u{feff}<svg>", "<?xml?><svg>", "\u{0}".repeat(9)]
+  contents = each(replaceable[..] + others)
+  source = each("", "family", "-")
+  name = each("old.svg", "old.txt")
+  with_tool(() => {
+    write_file(name, contents)
+    result = run_command("{source} -o {name}", input: two_people)
+    if replaceable.has(contents) {
+      expect result == CommandResult {}
+      expect read_file(name) is some(saved) and saved.ends_with("</svg>\n")
+    } else {
+      expect result == not_a_picture(name) and read_file(name) == contents
+    }
+  })
+}
+
+test "a file that can't be read is left alone, though it could be replaced" with scenarios {
+  contents = each(two_people, "<svg/>")
+  with_tool(() => {
+    write_file("unreadable", contents)
+    main_host().edit_disk(disk => {
+      with Fs, Disk, FileInfo, FileControl = edit disk { file_details.chmod("unreadable", 0o200) }
+    })
+
+    expect run_command("-o unreadable")
+      == CommandResult { exit_code: 1, stderr: "seven: \"unreadable\": access is denied\n" }
+    expect read_file("unreadable") == contents
   })
 }
 

@@ -1,5 +1,5 @@
 #!/bin/sh
-# Tries to save the picture over the family's file, by the routes that only a real system has.
+# Tries to save the picture over a file of heights, by the routes that only a real system has.
 set -e
 
 echo "Rosa, 1951, 7:123.5" > family.txt
@@ -29,14 +29,52 @@ for name in family.txt ./family.txt soft.txt hard.txt; do
   done
 done
 
-# Any other file can be saved, whether it's new or not.
+# A file that isn't a picture is kept, by any of its names, wherever the family comes from.
+kept() {
+  code=0
+  cat family.txt | "$PROGRAM" "$@" -o "$name" 2> message.txt || code=$?
+  test "$code" -eq 2
+  test "$(cat message.txt)" = "seven: \"$name\" isn't a picture, so it wasn't replaced"
+  cmp family.txt original.txt
+  cmp "$name" original.txt
+}
+
+mkdir elsewhere
+ln -s ../soft.txt elsewhere/link.svg
+for name in family.txt soft.txt hard.txt elsewhere/link.svg; do
+  kept
+  kept -
+  kept original.txt
+  kept >> family.txt
+done
+
+# A new file, an empty one or a picture can be saved, and so can a link to one.
 "$PROGRAM" family.txt > expected.svg
 "$PROGRAM" - -o party.svg < family.txt
 cmp party.svg expected.svg
 cat family.txt | "$PROGRAM" - -o party.svg
 cmp party.svg expected.svg
-"$PROGRAM" - -o original.txt < family.txt
-cmp original.txt expected.svg
+: > empty.txt
+echo "<svg/>" > old.svg
+for name in new.svg empty.txt old.svg; do
+  ln -s "../$name" "elsewhere/$name"
+  "$PROGRAM" - -o "elsewhere/$name" < family.txt
+  cmp "$name" expected.svg
+done
+
+# Devices and pipes are written without being read.
+"$PROGRAM" family.txt -o /dev/null
+"$PROGRAM" family.txt -o /dev/stdout | cmp - expected.svg
+mkfifo pipe
+timeout 60 "$PROGRAM" family.txt -o pipe &
+timeout 60 cmp pipe expected.svg
+wait $!
+
+# Naming a standard stream is printing, so it can add to a file that isn't a picture.
+echo "<body>" > page.html
+"$PROGRAM" family.txt -o /dev/stdout >> page.html
+"$PROGRAM" family.txt -o /dev/stderr 2>> page.html
+echo "<body>" | cat - expected.svg expected.svg | cmp - page.html
 
 # Any other standard output can be printed to.
 "$PROGRAM" - < family.txt > party.svg
