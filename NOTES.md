@@ -10,8 +10,9 @@
   measured at 13, at 162.5 cm, is drawn 176.2 cm at 18, and takes the crown from a measured 175.
 - Should a height that's far below an earlier one be refused? It's drawn as given, with no warning,
   so the forgotten `in` of `6:46in 7:49.5 8:51in` makes a seven-year-old 49.5 cm tall.
-- Should `-o` refuse to replace a file that isn't a picture? It only protects the file that the family
-  is read from, so `seven -o family.txt` and `cat family.txt | seven - -o family.txt` both replace it.
+- Is `-o /dev/stdout` printing, or a link to a file? It's taken as printing, and so is `/dev/stderr`,
+  by those names or as descriptors 1 and 2 in `/dev/fd` and `/proc/self/fd`. So it can add to a file
+  that isn't a picture after a shell's `>>`, or write over one after `1<>`, as printing can.
 - Should there be a largest family? There's none, and 500 people make 1.3 GB in over two minutes.
 
 ## What must always hold
@@ -23,6 +24,7 @@
 5. No name on the doorframe covers another, however close the marks are.
 6. Nothing that I can see jumps when the loop starts again.
 7. Nobody walks through the top of the doorway, and no toddler is let go of on the way back.
+8. Saving with `-o` never destroys a file that isn't a picture.
 
 ## Other rules
 - The eldest stands back to back with the youngest, nearest the doorframe, then the next eldest with

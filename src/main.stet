@@ -47,7 +47,15 @@ spec fn is_picture(target: Path) -> Bool {
 }
 
 // There's no other way for a file to be changed.
-claim never uses files except [io.stat, io.reader_or_stdin, io.Reader.read_all, io.save_or_print]
+claim never uses files except [
+  io.stat,
+  io.open,
+  io.File.read_exact,
+  io.reader_or_stdin,
+  io.Reader.read_all,
+  io.save_or_print,
+]
+
 claim never uses io.save_or_print except [run]
 claim never uses Stdout except [io.save_or_print, cli.read, cli.report]
 
@@ -66,6 +74,14 @@ fn is_one_file(source: Path, target: Path) -> Bool {
   saved = output else return false
   input = io.stat(source) catch e { fail Failure.bad_input("{e}") }
   saved.kind is :file and input is some(family) and saved.is_same_file(family)
+}
+
+// Only an ordinary file is read, since a pipe or a device might never answer.
+fn may_save_to(target: Path) -> Bool {
+  if standard_streams.has(target.display()) { return true }
+  existing = io.stat(target) else return true
+  if existing.kind is not :file or existing.size == 0 { return true }
+  io.open(target).read_exact(0, 4) is some(start) and start == "<svg".bytes
 }
 
 fn read_family(path: Path?, out: Path?) -> List<Person> {
@@ -93,6 +109,15 @@ fn run(options: Options) {
   }
 
   svg = picture.draw(people, options.seed)
+
+  // Drawing can take minutes, so the output is looked at afterwards, just before it's replaced.
+  if out is some(target) {
+    is_allowed = may_save_to(target) catch e { fail Failure.not_written("{e}") }
+    if not is_allowed {
+      fail Failure.bad_input("\"{target}\" isn't a picture, so it wasn't replaced")
+    }
+  }
+
   io.save_or_print(out, add => add(svg)) catch e { fail Failure.not_written("{e}") }
 }
 
