@@ -42,6 +42,24 @@ test "refuses bad input, and writes nothing" with scenarios {
   })
 }
 
+test "a forgotten `in` is refused, and a short height with a unit is believed" with scenarios {
+  with_tool(() => {
+    for family in [
+      "Kit, 2017, 6:46in 7:49.5 8:51in\n",
+      "Rosa, 1951, 1:37.5 7:60.8\nKit, 2017, 1:76 7:60.7\n",
+      "Kit, 2017, 1:37.4",
+      "Kit, 2017, 1:29",
+    ] {
+      result = run_command("- -o party.svg", input: family)
+      expect result.exit_code == 2 and result.stderr.contains("write `in` or `cm`")
+      expect read_file("party.svg") is none
+    }
+
+    believed = "Grandma Margaret, 1946, 1:37.5 7:60.8, dress\nGrandpa William, 1944, 6:46in 7:49.5cm 8:51in\n"
+    expect run_command("- -o party.svg", input: believed) == CommandResult {}
+  })
+}
+
 fn not_a_picture(name: Str) -> CommandResult {
   refusal("\"{name}\" isn't a picture, so it wasn't replaced")
 }
