@@ -11,6 +11,7 @@ pub table Problem | message: Str {
   bad_mark        | "expected AGE:HEIGHT, as in 7:123.5 or 7:48in, or the word dress"
   bad_age         | "an age has to be a whole number from 1 to 18"
   bad_height      | "a height has to be from 30 to 275 cm"
+  needs_unit      | "that's very short for this age, so write `in` or `cm` after it"
   repeated_age    | "there are two heights for one age"
   no_marks        | "each person needs at least one height"
 }

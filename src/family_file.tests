@@ -51,6 +51,32 @@ test "a name that can't be seen is blank" {
 
 expect parse("# nobody\n") fails :nobody
 
+// The least that needs no unit at each age, in millimeters. It's half a typical child's height.
+const least_without_unit = [
+  375, 433, 475, 510, 545, 578, 608, 638, 665, 693, 720, 750, 783, 810, 830, 840, 846, 849,
+]
+
+fn outcome(word: Str) -> Text {
+  "{parse("Ann, 1950, {word}")[0].marks[0].height} mm" catch e {
+    if e is :bad_line(1, problem) { problem.name } else { e.message() }
+  }
+}
+
+test "at every age, a height under half a typical child's needs a unit, and no other does" {
+  age = each(1..=18)
+  for hundredths in 0..=27_600 {
+    word = "{age}:{hundredths / 100}.{(hundredths % 100).zero_pad(2)}"
+    millimeters = (hundredths + 5) / 10
+    believed = if 300 <= millimeters <= 2750 { "{millimeters} mm" } else { "bad_height" }
+    expect outcome("{word}cm") == believed
+    expect outcome(word)
+      == if millimeters < least_without_unit[age - 1] { "needs_unit" } else { believed }
+  }
+
+  expect outcome("{age}:12in") == "305 mm" and outcome("{age}:11in") == "bad_height"
+  expect outcome("{age}:-120") == "needs_unit" and outcome("{age}:-1e300") == "needs_unit"
+}
+
 test "any marks read back to the millimeter" (marks: AnyMarks, born: Year) {
   ann = marks.person("Ann", born)
   words = ann.marks.reversed().map(mark => "{mark.age}:{mark.height / 10}.{mark.height % 10}")
