@@ -8,8 +8,6 @@
 - The spec doesn't say whether someone who missed a birthday can win its crown. They can, since
   the crown would look wrong on a shorter head. So a guess can beat a measurement: a girl last
   measured at 13, at 162.5 cm, is drawn 176.2 cm at 18, and takes the crown from a measured 175.
-- Should a height that's far below an earlier one be refused? It's drawn as given, with no warning,
-  so the forgotten `in` of `6:46in 7:49.5 8:51in` makes a seven-year-old 49.5 cm tall.
 - Is `-o /dev/stdout` printing, or a link to a file? It's taken as printing, and so is `/dev/stderr`,
   by those names or as descriptors 1 and 2 in `/dev/fd` and `/proc/self/fd`. So it can add to a file
   that isn't a picture after a shell's `>>`, or write over one after `1<>`, as printing can.
@@ -35,8 +33,8 @@
 - Every third year, a runner-up within 3 cm of the crown tries tiptoe. It never affects a mark or
   the crown.
 - On a missed birthday, a child's tag says "no mark", and no height is shown.
-- Heights are rounded to the millimeter, and always shown in centimeters. A height that's less than
-  an earlier one is drawn as it's given.
+- Heights are rounded to the millimeter, and always shown in centimeters. One that's accepted is
+  drawn as it's given, even if it's less than an earlier one.
 - A tag always has the whole name. The copies under the feet and up the post may be shortened.
 - A name is stretched or squeezed to fit its room if it has symbols, or a script other than Latin,
   Greek, Cyrillic, Hebrew, Chinese, Japanese or Korean. So is one with a rare letter of those.

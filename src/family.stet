@@ -18,7 +18,8 @@ pub data Person { name: Text, born: Year, marks: List<Mark>, wears_dress: Bool =
       every j in 0..i { marks[j].age < marks[i].age }
     }
 
-// The height of a typical child, in millimeters. It only lends its shape to missed birthdays.
+// The height of a typical child, in millimeters. It lends its shape to missed birthdays, and shows
+// up a height whose unit was forgotten.
 pub table typical_height(age: Age) -> Int {
   1  => 750
   2  => 865

@@ -2,7 +2,7 @@
 //
 //     Rosa, 1951, 1:74 2:85.5 7:49in, dress
 import unicode
-import ./family { Age, Height, Mark, Person, Year }
+import ./family { Age, Height, Mark, Person, Year, typical_height }
 
 pub table Problem | message: Str {
   incomplete      | "expected a name, a birth year and heights, as in: Rosa, 1951, 2:86 7:123.5"
@@ -77,11 +77,11 @@ fn parse_mark(word: Str) -> Mark {
   (age_text, some(height_text)) = word.cut(':') else fail Problem.bad_mark
   years = age_text.parse_digits(10) else fail Problem.bad_age
   age = Age.of(years) else fail Problem.bad_age
-  Mark { age, height: parse_height(height_text) }
+  Mark { age, height: parse_height(height_text, age) }
 }
 
 // Reads centimeters or inches, to the nearest millimeter.
-fn parse_height(text: Str) -> Height {
+fn parse_height(text: Str, age: Age) -> Height {
   (digits, millimeters_per_unit) = if text.strip_suffix("in") is some(inches) {
     (inches, 25.4)
   } else {
@@ -89,6 +89,12 @@ fn parse_height(text: Str) -> Height {
   }
 
   amount = digits.to_float() else fail Problem.bad_mark
-  millimeters = (amount * millimeters_per_unit).round().to_int() else fail Problem.bad_height
+  rounded = (amount * millimeters_per_unit).round()
+
+  // A bare number that's this small is most likely in inches.
+  has_unit = digits != text
+  if not has_unit and rounded < F64(typical_height(age)) / 2.0 { fail Problem.needs_unit }
+
+  millimeters = rounded.to_int() else fail Problem.bad_height
   Height.of(millimeters) else fail Problem.bad_height
 }

@@ -7,7 +7,7 @@ test "reads people, and skips comments and blank lines" {
 }
 
 test "accepts the ends of each range" {
-  expect parse("A, 1, 1:30\nB, 9999, 18:275")
+  expect parse("A, 1, 1:30cm\nB, 9999, 18:275")
     == [person("A", 1, [(1, 300)]), person("B", 9999, [(18, 2750)])]
 }
 
@@ -25,8 +25,10 @@ test "says what's wrong, and on which line" {
     ("Ann, 1950, 0:50", :bad_age),
     ("Ann, 1950, 19:170", :bad_age),
     ("Ann, 1950, 7.5:120", :bad_age),
-    ("Ann, 1950, 7:1.2", :bad_height),
-    ("Ann, 1950, 7:29.9", :bad_height),
+    ("Ann, 1950, 7:1.2", :needs_unit),
+    ("Ann, 1950, 7:29.9", :needs_unit),
+    ("Ann, 1950, 7:1.2cm", :bad_height),
+    ("Ann, 1950, 7:29.9cm", :bad_height),
     ("Ann, 1950, 7:275.1", :bad_height),
     ("Ann, 1950, 7:1e300", :bad_height),
     ("Ann, 1950, 7:120 7:121", :repeated_age),
@@ -79,7 +81,7 @@ test "at every age, a height under half a typical child's needs a unit, and no o
 
 test "any marks read back to the millimeter" (marks: AnyMarks, born: Year) {
   ann = marks.person("Ann", born)
-  words = ann.marks.reversed().map(mark => "{mark.age}:{mark.height / 10}.{mark.height % 10}")
+  words = ann.marks.reversed().map(mark => "{mark.age}:{mark.height / 10}.{mark.height % 10}cm")
   expect parse("Ann, {born}, {words.join(" ")}") == [ann]
 }
 
