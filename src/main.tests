@@ -60,6 +60,23 @@ test "a forgotten `in` is refused, and a short height with a unit is believed" w
   })
 }
 
+test "a refusal quotes the word that's wrong" with scenarios {
+  with_tool(() => {
+    needs_unit = "that's very short for this age, so write `in` or `cm` after it"
+    expect run_command("-", input: "Kit, 2017, 6:46in 7:49.5 8:51in\n")
+      == refusal("line 1: \"7:49.5\": {needs_unit}")
+    expect run_command("-", input: "Rosa, 1951, 1:37.5 7:60.8\nKit, 2017, 1:76 7:60.7\n")
+      == refusal("line 2: \"7:60.7\": {needs_unit}")
+    expect run_command("-", input: "Rosa, 1951, 5:109 6:115 7:121 6:127.5 9:133\n")
+      == refusal("line 1: \"6:127.5\": there are two heights for one age")
+    expect run_command("-", input: "Rosa, l951, 7:121\n")
+      == refusal("line 1: \"l951\": expected a birth year from 1 to 9999")
+    expect run_command("-", input: "Rosa, 1951, 7:4'1\"\n") == refusal(
+      "line 1: \"7:4'1\"\": expected AGE:HEIGHT, as in 7:123.5 or 7:48in, or the word dress"
+    )
+  })
+}
+
 fn not_a_picture(name: Str) -> CommandResult {
   refusal("\"{name}\" isn't a picture, so it wasn't replaced")
 }
