@@ -45,6 +45,57 @@ test "says what's wrong, and on which line" {
   expect failure == "line 3: {problem.message}"
 }
 
+fn refusal_of(text: Str) -> Text {
+  _ = parse(text) catch e { return e.message() }
+  "accepted"
+}
+
+test "a bad height is quoted whole and as it was typed, wherever it is on a full line" {
+  word = each(
+    "120",
+    "Dress",
+    ":",
+    "7:",
+    ":120",
+    "7:tall",
+    "7:120:5",
+    "7:48IN",
+    "7:4'1\"",
+    "7：120",
+    "0:50",
+    "019:170",
+    "7.5:120",
+    "07:+49.50",
+    "7:029.9cm",
+    "7:109in",
+    "7:1E300",
+    "01:75.00",
+  )
+  separator = each(" ", ",", " ,\t")
+  for place in 1..=18 {
+    var words = List.filled_by(18, nth => "{nth + 1}:100")
+    words.insert(place, word)
+    expect refusal_of("# Our door\nAnn, 1950, {words.join(separator)}")
+      .starts_with("line 2: \"{word}\": ")
+  }
+}
+
+test "a bad birth year is quoted whole and as it was typed" {
+  year = each("", "0", "0000", "10000", "99999999999999999999", "-5", "19 50", "1950?", "7:120")
+  expect refusal_of("# Our door\nAnn,\t{year} , 7:120").starts_with("line 2: \"{year}\": ")
+}
+
+test "whatever damage spoils one word, the refusal quotes that word" (nth: u8, at: u8, c: Char) {
+  var words: List<Text> = ["1951", "1:74", "2:85.5", "7:49in", "8:130cm"]
+  damaged = Int(nth) % words.size
+  words[damaged].insert(Int(at) % words[damaged].size, "{c}")
+
+  // A space or a comma would make two words of it.
+  if c.is_space() or c == ',' { return }
+  message = refusal_of("Rosa, {words.join(", ")}")
+  expect message == "accepted" or message.starts_with("line 1: \"{words[damaged]}\": ")
+}
+
 test "a name that can't be seen is blank" {
   name = each("\u{200b}", "\u{feff}", "\u{ad}", "\u{3164}", "\u{200e} \u{200f}")
   expect parse("Kit, 2016, 7:120\n{name}, 1950, 7:120") fails :bad_line(2, :bad_name)
