@@ -35,6 +35,9 @@
 - On a missed birthday, a child's tag says "no mark", and no height is shown.
 - Heights are rounded to the millimeter, and always shown in centimeters. One that's accepted is
   drawn as it's given, even if it's less than an earlier one.
+- The refusal of a birth year or a height gives its line, and quotes the whole word as it was typed,
+  with any control characters escaped. For a repeated age, that's the second word. A comma ends a
+  word, so of `7:120,5` it's the `5` that's quoted.
 - A tag always has the whole name. The copies under the feet and up the post may be shortened.
 - A name is stretched or squeezed to fit its room if it has symbols, or a script other than Latin,
   Greek, Cyrillic, Hebrew, Chinese, Japanese or Korean. So is one with a rare letter of those.

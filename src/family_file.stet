@@ -4,24 +4,31 @@
 import unicode
 import ./family { Age, Height, Mark, Person, Year, typical_height }
 
-pub table Problem | message: Str {
-  incomplete      | "expected a name, a birth year and heights, as in: Rosa, 1951, 2:86 7:123.5"
-  bad_name        | "a name can't be blank or hold control characters"
-  bad_year        | "expected a birth year from 1 to 9999"
-  bad_mark        | "expected AGE:HEIGHT, as in 7:123.5 or 7:48in, or the word dress"
-  bad_age         | "an age has to be a whole number from 1 to 18"
-  bad_height      | "a height has to be from 30 to 275 cm"
-  needs_unit      | "that's very short for this age, so write `in` or `cm` after it"
-  repeated_age    | "there are two heights for one age"
-  no_marks        | "each person needs at least one height"
+pub table LineProblem | message: Str {
+  incomplete          | "expected a name, a birth year and heights, as in: Rosa, 1951, 2:86 7:123.5"
+  bad_name            | "a name can't be blank or hold control characters"
+  no_marks            | "each person needs at least one height"
 }
 
-pub type BadFamily = nobody | bad_line(number: Int, problem: Problem)
+pub table WordProblem | message: Str {
+  bad_year            | "expected a birth year from 1 to 9999"
+  bad_mark            | "expected AGE:HEIGHT, as in 7:123.5 or 7:48in, or the word dress"
+  bad_age             | "an age has to be a whole number from 1 to 18"
+  bad_height          | "a height has to be from 30 to 275 cm"
+  needs_unit          | "that's very short for this age, so write `in` or `cm` after it"
+  repeated_age        | "there are two heights for one age"
+}
+
+// A word's problem can't be reported without the word, as it was typed.
+pub data BadWord { word: Text, problem: WordProblem }
+
+pub type BadFamily = nobody | bad_line(number: Int, LineProblem) | bad_word(line: Int, BadWord)
 
 pub fn BadFamily.message(self) -> Text {
   match self {
     :nobody => "there's nobody in this family"
     :bad_line(number, problem) => "line {number}: {problem.message}"
+    :bad_word(line, bad) => "line {line}: \"{bad.word}\": {bad.problem.message}"
   }
 }
 
@@ -32,7 +39,13 @@ pub fn parse(text: Str) -> List<Person> {
   for index, line in text.trim_prefix("\u{feff}").lines() {
     content = unicode.trim(line)
     if content.is_empty() or content.starts_with("#") { continue }
-    person = parse_person(content) catch problem { fail BadFamily.bad_line(index + 1, problem) }
+    person = parse_person(content) catch e {
+      match e {
+        LineProblem(problem) => fail BadFamily.bad_line(index + 1, problem)
+        BadWord(bad) => fail BadFamily.bad_word(index + 1, bad)
+      }
+    }
+
     people.push(person)
   }
 
@@ -41,11 +54,10 @@ pub fn parse(text: Str) -> List<Person> {
 }
 
 fn parse_person(line: Str) -> Person {
-  (name_field, some(after_name)) = line.cut(',') else fail Problem.incomplete
-  (year_field, some(details)) = after_name.cut(',') else fail Problem.incomplete
+  (name_field, some(after_name)) = line.cut(',') else fail LineProblem.incomplete
+  (year_field, some(details)) = after_name.cut(',') else fail LineProblem.incomplete
   name = parse_name(name_field)
-  year = unicode.trim(year_field).parse_digits(10) else fail Problem.bad_year
-  born = Year.of(year) else fail Problem.bad_year
+  born = parse_year(unicode.trim(year_field))
 
   var marks = List<Mark>(), wears_dress = false
   for word in unicode.words(details.replace(",", " ")) {
@@ -54,12 +66,12 @@ fn parse_person(line: Str) -> Person {
       continue
     }
 
-    mark = parse_mark(word)
-    if marks.any(other => other.age == mark.age) { fail Problem.repeated_age }
+    mark = parse_mark(word) catch problem { fail BadWord { word, problem } }
+    if marks.any(other => other.age == mark.age) { fail BadWord { word, problem: :repeated_age } }
     marks.push(mark)
   }
 
-  if marks.is_empty() { fail Problem.no_marks }
+  if marks.is_empty() { fail LineProblem.no_marks }
   Person { name, born, marks: marks.sorted_by(mark => mark.age), wears_dress }
 }
 
@@ -67,16 +79,21 @@ fn parse_name(field: Str) -> Text {
   name = unicode.words(field).join(" ")
   is_blank = name.chars.all(c => c == ' ' or unicode.is_default_ignorable(c))
   if is_blank or name.chars.any(c => c is '\u{0}'..='\u{1f}' | '\u{7f}'..='\u{9f}') {
-    fail Problem.bad_name
+    fail LineProblem.bad_name
   }
 
   name
 }
 
+fn parse_year(word: Str) -> Year {
+  year = word.parse_digits(10) else fail BadWord { word, problem: :bad_year }
+  Year.of(year) else fail BadWord { word, problem: :bad_year }
+}
+
 fn parse_mark(word: Str) -> Mark {
-  (age_text, some(height_text)) = word.cut(':') else fail Problem.bad_mark
-  years = age_text.parse_digits(10) else fail Problem.bad_age
-  age = Age.of(years) else fail Problem.bad_age
+  (age_text, some(height_text)) = word.cut(':') else fail WordProblem.bad_mark
+  years = age_text.parse_digits(10) else fail WordProblem.bad_age
+  age = Age.of(years) else fail WordProblem.bad_age
   Mark { age, height: parse_height(height_text, age) }
 }
 
@@ -88,13 +105,13 @@ fn parse_height(text: Str, age: Age) -> Height {
     (text.trim_suffix("cm"), 10.0)
   }
 
-  amount = digits.to_float() else fail Problem.bad_mark
+  amount = digits.to_float() else fail WordProblem.bad_mark
   rounded = (amount * millimeters_per_unit).round()
 
   // A bare number that's this small is most likely in inches.
   has_unit = digits != text
-  if not has_unit and rounded < F64(typical_height(age)) / 2.0 { fail Problem.needs_unit }
+  if not has_unit and rounded < F64(typical_height(age)) / 2.0 { fail WordProblem.needs_unit }
 
-  millimeters = rounded.to_int() else fail Problem.bad_height
-  Height.of(millimeters) else fail Problem.bad_height
+  millimeters = rounded.to_int() else fail WordProblem.bad_height
+  Height.of(millimeters) else fail WordProblem.bad_height
 }

@@ -11,43 +11,43 @@ test "accepts the ends of each range" {
     == [person("A", 1, [(1, 300)]), person("B", 9999, [(18, 2750)])]
 }
 
+fn refusal_of(text: Str) -> Text {
+  _ = parse(text) catch e { return e.message() }
+  "accepted"
+}
+
 test "says what's wrong, and on which line" {
-  mistakes: List<(Str, Problem)> = [
+  mistakes: List<(Str, LineProblem)> = [
     ("Ann", :incomplete),
     ("Ann, 1950", :incomplete),
     (" , 1950, 7:120", :bad_name),
     ("A\u{1}nn, 1950, 7:120", :bad_name),
-    ("Ann, 0, 7:120", :bad_year),
-    ("Ann, soon, 7:120", :bad_year),
-    ("Ann, 1950, 120", :bad_mark),
-    ("Ann, 1950, 7:tall", :bad_mark),
-    ("Ann, 1950, 7:120,5", :bad_mark),
-    ("Ann, 1950, 0:50", :bad_age),
-    ("Ann, 1950, 19:170", :bad_age),
-    ("Ann, 1950, 7.5:120", :bad_age),
-    ("Ann, 1950, 7:1.2", :needs_unit),
-    ("Ann, 1950, 7:29.9", :needs_unit),
-    ("Ann, 1950, 7:1.2cm", :bad_height),
-    ("Ann, 1950, 7:29.9cm", :bad_height),
-    ("Ann, 1950, 7:275.1", :bad_height),
-    ("Ann, 1950, 7:1e300", :bad_height),
-    ("Ann, 1950, 7:120 7:121", :repeated_age),
     ("Ann, 1950, dress", :no_marks),
   ]
   (line, problem) = mistakes[each(0..mistakes.size)]
-  failure = {
-    _ = parse("Kit, 2016, 7:120\n\n{line}")
-    "accepted"
-  } catch e {
-    e.message()
-  }
-
-  expect failure == "line 3: {problem.message}"
+  expect refusal_of("Kit, 2016, 7:120\n\n{line}") == "line 3: {problem.message}"
 }
 
-fn refusal_of(text: Str) -> Text {
-  _ = parse(text) catch e { return e.message() }
-  "accepted"
+test "says what's wrong with a word, and on which line" {
+  mistakes: List<(Str, Str, WordProblem)> = [
+    ("Ann, 0, 7:120", "0", :bad_year),
+    ("Ann, soon, 7:120", "soon", :bad_year),
+    ("Ann, 1950, 120", "120", :bad_mark),
+    ("Ann, 1950, 7:tall", "7:tall", :bad_mark),
+    ("Ann, 1950, 7:120,5", "5", :bad_mark),
+    ("Ann, 1950, 0:50", "0:50", :bad_age),
+    ("Ann, 1950, 19:170", "19:170", :bad_age),
+    ("Ann, 1950, 7.5:120", "7.5:120", :bad_age),
+    ("Ann, 1950, 7:1.2", "7:1.2", :needs_unit),
+    ("Ann, 1950, 7:29.9", "7:29.9", :needs_unit),
+    ("Ann, 1950, 7:1.2cm", "7:1.2cm", :bad_height),
+    ("Ann, 1950, 7:29.9cm", "7:29.9cm", :bad_height),
+    ("Ann, 1950, 7:275.1", "7:275.1", :bad_height),
+    ("Ann, 1950, 7:1e300", "7:1e300", :bad_height),
+    ("Ann, 1950, 7:120 7:121", "7:121", :repeated_age),
+  ]
+  (line, word, problem) = mistakes[each(0..mistakes.size)]
+  expect refusal_of("Kit, 2016, 7:120\n\n{line}") == "line 3: \"{word}\": {problem.message}"
 }
 
 test "a bad height is quoted whole and as it was typed, wherever it is on a full line" {
@@ -111,7 +111,7 @@ const least_without_unit = [
 
 fn outcome(word: Str) -> Text {
   "{parse("Ann, 1950, {word}")[0].marks[0].height} mm" catch e {
-    if e is :bad_line(1, problem) { problem.name } else { e.message() }
+    if e is :bad_word(1, bad) { bad.problem.name } else { e.message() }
   }
 }
 

@@ -32,7 +32,7 @@ test "refuses bad input, and writes nothing" with scenarios {
   with_tool(() => {
     expect run_command("absent") == refusal("\"absent\": no such file or folder")
     expect run_command("- -o party.svg", input: "Rosa, 1951, 7:1.2cm")
-      == refusal("line 1: a height has to be from 30 to 275 cm")
+      == refusal("line 1: \"7:1.2cm\": a height has to be from 30 to 275 cm")
     expect run_command("-", input: "") == refusal("there's nobody in this family")
     write_file("binary", [u8(255)])
     expect run_command("binary") == refusal("the family isn't UTF-8 text")
