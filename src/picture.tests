@@ -1,5 +1,6 @@
 // These tests play the finished SVG, and check what a viewer would see.
 import ./family { Height, last_age }
+import ./family_file
 import ./invented
 import ./paths
 import ./samples { AnyFamily, person }
@@ -244,6 +245,18 @@ test "everyone is seven together, each in their own year" {
     word => words.has(word)
   )
   expect ["six", "eight", "1956", "2018", "113.0 cm"].all(word => not words.has(word))
+}
+
+test "once the headline says eight, no tag gives a height at seven" {
+  people = family_file.parse("""
+    Nana Rosa, 1951, 2:34in 4:41in 5:44in 7:49.5in 8:51.5in 11:58in 13:62.5in 16:64in, dress
+    Grandpa Joe, 1952, 3:96 6:115 7:120.5 10:136 14:160 15:170 18:179
+    Miriam, 1979, 1:75 2:87 3:95.5 4:101 5:108 6:115 7:120.5 9:137 10:144 12:156 14:164 17:167, dress
+    Uncle Ben, 1982, 1:77 2:86 4:103 7:122 8:127 12:149 13:158 16:176 18:181
+    Kit, 2017, 1:76 2:88.5 3:97 4:103 5:109 6:114 7:119 8:125.5 9:131
+    """)
+  words = Viewer(draw(people, 7)).words(23_000 / tick_ms)
+  expect words.has("eight") and not words.has("125.7 cm")
 }
 
 fn Viewer.words(self, tick: Int) -> List<Text> {
