@@ -6,6 +6,11 @@ import ./viewer { Viewer }
 
 fn Viewer.ink(self, place: Int) -> Text { @inherited(@get("child-{place}"), "fill") }
 
+fn reading_at(child: Person, age: Int) -> Text {
+  mark = child.marks.first_where(mark => mark.age == age) else return "no mark"
+  "{(F64(mark.height) / 10.0).to_fixed(1)} cm"
+}
+
 // A tag says whose it is and what they measured, and the tags hang in the order of the heads.
 fn expect_true_tags(party: Party, view: Viewer) {
   for day in party.birthdays {
@@ -15,11 +20,8 @@ fn expect_true_tags(party: Party, view: Viewer) {
       expect view.opacity(tag, day.hop) == 1.0 and view.inherited(tag, "stroke") == view.ink(place)
 
       texts = view.inside(view.parent(tag), "text")
-      reading = child.marks
-        .first_where(mark => mark.age == day.age)
-        .map(mark => "{(F64(mark.height) / 10.0).to_fixed(1)} cm")
       expect texts.map(text => copy view.elements[text].text)
-        == [child.name, reading else "no mark"]
+        == [child.name, reading_at(child, day.age)]
 
       [tip, top, _, _, bottom] = view.points(tag, day.hop) else panic("a tag has five corners")
       for text in texts {
@@ -31,6 +33,27 @@ fn expect_true_tags(party: Party, view: Viewer) {
     }
 
     expect heads_and_tags.sorted_by(((_, tag)) => tag).map(((head, _)) => head).is_sorted()
+  }
+}
+
+// All round the loop, a tag that shows has its name up, and any reading on it is for the age in the
+// headline. That reading is there from the measuring to the end of the birthday.
+fn expect_tags_to_agree_with_the_headline(party: Party, view: Viewer) {
+  ages = "one two three four five six seven eight nine ten eleven twelve thirteen fourteen fifteen "
+    + "sixteen seventeen eighteen"
+  texts = view.inside(0, "text")
+  for nth, word in ages.words().list() {
+    day = party.birthdays[nth]
+    [headline] = texts.filter(text => view.elements[text].text == word) else panic("it's said once")
+    for place in 0..party.row.size {
+      tag = view.get("tag-{place}-{day.age}")
+      [name, reading] = view.inside(view.parent(tag), "text") else panic("a tag has two parts")
+      for tick in 0..view.ticks {
+        expect view.opacity(name, tick) == view.opacity(tag, tick)
+        if view.opacity(reading, tick) > 0.0 { expect view.opacity(headline, tick) == 1.0 }
+        if day.measuring <= tick < day.end { expect view.opacity(reading, tick) == 1.0 }
+      }
+    }
   }
 }
 
@@ -120,6 +143,7 @@ fn expect_true_names(people: [Person]) {
   party = Party(people)
   view = Viewer(picture.draw(people, 7))
   expect_true_tags(party, view)
+  expect_tags_to_agree_with_the_headline(party, view)
   expect_strings_to_own_tags(party, view)
   expect_a_lane_for_each_name(party, view)
   expect_names_on_top(view)
