@@ -23,6 +23,7 @@
 6. Nothing that I can see jumps when the loop starts again.
 7. Nobody walks through the top of the doorway, and no toddler is let go of on the way back.
 8. Saving with `-o` never destroys a file that isn't a picture.
+9. A height on a tag is always for the age in the headline.
 
 ## Other rules
 - The eldest stands back to back with the youngest, nearest the doorframe, then the next eldest with
@@ -33,6 +34,8 @@
 - Every third year, a runner-up within 3 cm of the crown tries tiptoe. It never affects a mark or
   the crown.
 - On a missed birthday, a child's tag says "no mark", and no height is shown.
+- When the headline moves on, even to "grown", the tags keep their names, but their heights and
+  "no mark" are blank until the next measuring.
 - Heights are rounded to the millimeter, and always shown in centimeters. One that's accepted is
   drawn as it's given, even if it's less than an earlier one.
 - The refusal of a birth year or a height gives its line, and quotes the whole word as it was typed,

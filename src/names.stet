@@ -1,5 +1,6 @@
 // Says whose mark is whose: a tag for each child beside the newest marks, and a name in each lane.
 import markup
+import ./family { Person }
 import ./finale { Finale }
 import ./inks
 import ./lettering
@@ -47,6 +48,12 @@ pub fn tags(party: Party, stage: Stage, finale: Finale, timeline: Timeline) -> H
   for index, birthday in party.birthdays {
     next = party.birthdays.get(index + 1)
     later = tags_at(party, next else birthday)
+
+    // The names stay up until the swap, but the readings go as soon as the headline moves on.
+    var in_headline = Track(:switch, [0.0])
+    in_headline.add(birthday.announcement(), [1.0])
+    in_headline.add(next?.announcement() else finale.start, [0.0])
+
     var parts = List<Html>()
     for nth, tag in tags_at(party, birthday) {
       var slide = Track(:move, [F64(stage.tag_x), F64(-tag.middle)])
@@ -57,7 +64,8 @@ pub fn tags(party: Party, stage: Stage, finale: Finale, timeline: Timeline) -> H
       slide.change(finale.gone, 1, [F64(stage.tag_x), F64(-tag.middle)])
 
       parts.push(string(birthday, tag, stage, timeline))
-      parts.push(slide.play(timeline, label(party, birthday, tag.place, stage)))
+      height = in_headline.play(timeline, reading(party.row[tag.place], birthday, stage))
+      parts.push(slide.play(timeline, "{label(party, birthday, tag.place, stage)}{height}"))
     }
 
     var shown = Track(:switch, [0.0])
@@ -79,13 +87,18 @@ pub fn tags(party: Party, stage: Stage, finale: Finale, timeline: Timeline) -> H
 fn label(party: Party, birthday: Birthday, place: Int, stage: Stage) -> Html {
   child = party.row[place]
   ink = inks.of_child(place)
-  reading = child.mark_at(birthday.age).map(height => "{marks.in_centimeters(height)} cm")
   """
     <path id='tag-{place}-{birthday.age}' fill='#fffaf0' stroke='{ink}' stroke-width='6'
       d='M0 0L32 {-half_tag}L{stage.tag_width} {-half_tag}L{stage.tag_width} {half_tag}L32 {half_tag}Z'/>
     <path d='M0 0L32 {-half_tag}H58V{half_tag}H32Z' fill='{ink}'/>
     <text x='74' y='19' textLength='{lettering.forced_width(child.name, tag_font_size)}' lengthAdjust='spacingAndGlyphs'>{child.name}</text>
-    <text x='{stage.tag_width - 16}' y='17' text-anchor='end' font-size='46' font-weight='normal'>{reading else "no mark"}</text>
+    """
+}
+
+fn reading(child: Person, birthday: Birthday, stage: Stage) -> Html {
+  height = child.mark_at(birthday.age).map(mark => "{marks.in_centimeters(mark)} cm")
+  """
+    <text x='{stage.tag_width - 16}' y='17' text-anchor='end' font-size='46' font-weight='normal'>{height else "no mark"}</text>
     """
 }
 

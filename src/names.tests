@@ -1,5 +1,4 @@
 // These tests play the finished SVG, and check that a reader could tell whose mark is whose.
-import ./family { Person }
 import ./picture
 import ./samples { AnyFamily, Sample }
 import ./viewer { Viewer }

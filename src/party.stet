@@ -115,6 +115,9 @@ pub fn Party.birthday(self, age: Age) -> read Birthday {
   @birthdays[age - first_age]
 }
 
+// Returns the tick from which everything that's written speaks of this age.
+pub fn Birthday.announcement(self) -> Int { @start + 2 }
+
 // Returns the tick at which the pencil starts the nth mark of this birthday.
 pub fn Birthday.mark_time(self, nth: Int) -> Int { @measuring + nth * ticks_per_mark }
 

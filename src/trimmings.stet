@@ -34,8 +34,11 @@ fn in_turn(cues: [Cue], timeline: Timeline) -> List<Html> {
 }
 
 pub fn headline(party: Party, stage: Stage, finale: Finale, timeline: Timeline) -> Html {
-  var cues =
-    party.birthdays.map(day => Cue { tick: day.start + 2, words: age_words[day.age - first_age] })
+  var cues = party.birthdays.map(day => Cue {
+    tick: day.announcement(),
+    words: age_words[day.age - first_age],
+  })
+
   cues.push(Cue { tick: finale.start, words: "grown" })
   cues.push(Cue { tick: finale.gone + 12, words: "small" })
   size = min(190, -stage.left / 13)
@@ -51,7 +54,7 @@ pub fn captions(party: Party, stage: Stage, finale: Finale, timeline: Timeline) 
   List.filled_by(party.row.size, place => {
     child = party.row[place]
     var cues =
-      party.birthdays.map(day => Cue { tick: day.start + 2, words: "{child.born + day.age}" })
+      party.birthdays.map(day => Cue { tick: day.announcement(), words: "{child.born + day.age}" })
     cues.push(Cue { tick: finale.gone + 12, words: "born {child.born}" })
     size =
       (caption_width * 100 / max(lettering.width(child.name, 100), 1)).clamp(44, caption_font_size)
