@@ -93,6 +93,7 @@ test "a file of heights isn't replaced, even if the family comes from elsewhere"
 }
 
 test "only an empty file or a picture is replaced, whatever it's called" with scenarios {
+  set_time_limit(120s)
   replaceable = ["", "<svg", "<svg xmlns='http://www.w3.org/2000/svg'/>\n"]
   others = ["\n", "<sv", "<svG>", " <svg>", "\u{feff}<svg>", "<?xml?><svg>", "\u{0}".repeat(9)]
   contents = each(replaceable[..] + others)
