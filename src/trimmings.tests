@@ -1,6 +1,6 @@
 // These tests play the finished SVG, and read the headline and the captions.
 import ./picture
-import ./samples { Sample }
+import ./samples { Sample, person }
 import ./viewer { Viewer }
 
 // Returns the text that shows at a tick, with its baseline between two heights.
@@ -50,4 +50,15 @@ test "under each child is their own name, and the year of this birthday" {
         or (name.strip_suffix("…") is some(kept) and kept.size > 3 and child.name.starts_with(kept))
     }
   }
+}
+
+test "Grandma Margaret and Grandpa William are written whole under their feet" {
+  people = [
+    person("Grandma Margaret", 1946, [(1, 375), (7, 608)]),
+    person("Grandpa William", 1944, [(6, 1168), (7, 495), (8, 1295)]),
+  ]
+  view = Viewer(picture.draw(people, 7)).still()
+  captions = view.texts_between(-1000, -floor_depth, 0)
+  expect captions.map(text => copy view.elements[text].text).join(" ")
+    == "Grandpa William 1951 Grandma Margaret 1953"
 }
