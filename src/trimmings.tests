@@ -1,4 +1,7 @@
 // These tests play the finished SVG, and read the headline and the captions.
+import unicode
+import ./family { Person }
+import ./paths
 import ./picture
 import ./samples { Sample, person }
 import ./viewer { Viewer }
@@ -26,13 +29,74 @@ test "the headline gives everyone's age at each birthday" {
   expect headlines == ages.words().map(age => "Everyone is {age}")
 }
 
-test "under each child is their own name, and the year of this birthday" {
-  set_time_limit(120s)
-  people = each(Sample.all).people()
+// A name has this much room, and is never written smaller than this.
+const name_room = 365
+const least_size = 44
+
+fn fits(line: Str) -> Bool { lettering.width(line, least_size) <= name_room }
+
+// A line is whole if it can be, and otherwise has as much as fits before its ellipsis.
+fn is_written_as(wanted: Str, line: Str) -> Bool {
+  if fits(wanted) { return line == wanted }
+  kept = line.strip_suffix("…") else return false
+  rest = wanted.strip_prefix(kept) else return false
+  kept.size > 3 and not fits("{kept}{unicode.graphemes(rest).first() else ""}…")
+}
+
+// A name is broken at a space only if it doesn't fit, and is cut only if no break makes it fit.
+fn expect_all_that_fits(name: Str, lines: [Text]) {
+  words = name.words().list()
+  breaks = List.filled_by(words.size - 1, nth => {
+    (words[..nth + 1].join(" "), words[nth + 1..].join(" "))
+  })
+
+  if fits(name) or breaks.is_empty() {
+    expect lines is [line] and is_written_as(name, line)
+    return
+  }
+
+  [upper, lower] = lines else panic("{name} needs two lines")
+  expect breaks.any(((first, rest)) => is_written_as(first, upper) and is_written_as(rest, lower))
+  if fits(words[0]) { expect name.starts_with("{upper} ") }
+  if breaks.any(((first, rest)) => fits(first) and fits(rest)) { expect "{upper} {lower}" == name }
+}
+
+data Area { left: F64, right: F64, bottom: F64, top: F64 }
+
+// Returns the room that a caption's line may take, with its accents and descenders.
+fn Viewer.area(self, text: Int) -> Area {
+  ems = F64(lettering.width(@elements[text].text, 100)) / 100.0
+  from = if @inherited(text, "text-anchor") == "end" { -ems } else { 0.0 }
+  (left, bottom) = @in_text(text, 0, along: from, up: -0.22)
+  (right, top) = @in_text(text, 0, along: from + ems, up: 0.92)
+  Area { left, right, bottom, top }
+}
+
+// Every line is below the floor, inside the picture and clear of all the others.
+fn expect_clear_captions(view: Viewer, captions: [Int]) {
+  [x, y, width, height] =
+    paths.numbers_in(view.elements[0].attribute("viewBox")) else panic("a box has four numbers")
+  areas = captions.map(text => view.area(text))
+  for nth, area in areas {
+    expect paths.numbers_in(view.inherited(captions[nth], "font-size"))[0] >= F64(least_size)
+    expect x < area.left and area.right < x + width
+    expect -(y + height) < area.bottom and area.top < F64(-floor_depth)
+    expect areas[..nth].all(other => {
+      other.right < area.left
+        or area.right < other.left
+        or other.top < area.bottom
+        or area.top < other.bottom
+    })
+  }
+}
+
+fn expect_true_captions(people: [Person]) {
   party = Party(people)
   view = Viewer(picture.draw(people, 7))
+  expect_clear_captions(view, view.texts_between(-1000, -floor_depth, 0))
   for day in party.birthdays {
-    captions = view.texts_between(-floor_depth - captions_depth - 80, -floor_depth, day.hop)
+    captions = view.texts_between(-1000, -floor_depth, day.hop)
+    expect_clear_captions(view, captions)
     for place, child in party.row {
       // A caption starts behind its child's feet, and runs the way that they face.
       head = view.get("child-{place}-head")
@@ -43,13 +107,46 @@ test "under each child is their own name, and the year of this birthday" {
           and (view.in_text(text, 0).0 - x).abs() < 300.0
       })
 
-      [name, year] =
-        own.map(text => copy view.elements[text].text) else panic("a caption has two lines")
-      expect year == "{child.born + day.age}"
-      expect name == child.name
-        or (name.strip_suffix("…") is some(kept) and kept.size > 3 and child.name.starts_with(kept))
+      lines =
+        own.sorted_by(text => -view.in_text(text, 0).1).map(text => copy view.elements[text].text)
+      expect lines.last() == "{child.born + day.age}"
+      expect_all_that_fits(child.name, lines[..lines.size - 1])
     }
   }
+}
+
+test "under each child is their own name, and the year of this birthday" {
+  set_time_limit(120s)
+  expect_true_captions(each(Sample.all).people())
+}
+
+const name_parts: List<Text> = [
+  "Jo",
+  "de",
+  "Mary",
+  "Great",
+  "Grandma",
+  "Margaret",
+  "William",
+  "Bartholomew",
+  "WILHELMINA",
+  "Featherstonehaugh",
+  "Zoe\u{308}",
+  "花子",
+  "👵🏽",
+  "கண்ணன்",
+]
+
+data AnyName { first: u8, others: List<u8> }
+
+fn AnyName.text(self) -> Text {
+  ([@first] + @others).map(part => copy name_parts[Int(part) % name_parts.size]).join(" ")
+}
+
+// Of three in a row, two stand back to back, and the third faces the second.
+test "any names are as whole as two lines allow" (first: AnyName, second: AnyName, third: AnyName) {
+  set_time_limit(120s)
+  expect_true_captions([first, second, third].map(name => person(name.text(), 1950, [(7, 1250)])))
 }
 
 test "Grandma Margaret and Grandpa William are written whole under their feet" {

@@ -4,7 +4,8 @@ import html, json, os, re, shutil, subprocess, sys
 from xml.dom import minidom
 
 # There are enough people for every hairstyle, and their marks crowd.
-NAMES = ["Rosa", "WILHELMINA MAMMAW", "Zoë & <Jo>", "花子", "Женя", "Al", "Jean-Baptiste O'Hara"]
+NAMES = ["Rosa", "WILHELMINA MAMMAW", "Zoë & <Jo>", "花子", "Женя", "Al", "Jean-Baptiste O'Hara",
+         "Grandma Margaret", "Grandpa William"]
 AGES = [1, 7, 12, 18]
 TYPICAL = [750, 1215, 1500, 1700]
 family = "".join(
@@ -44,8 +45,15 @@ for (const mark of svg.querySelectorAll('[id^=mark-]')) {
   });
 }
 const lanes = [...svg.querySelectorAll('text[transform]')].map(box);
-const captions = [...svg.querySelectorAll('g[text-anchor] > text:first-child')].map(box);
-document.body.textContent = JSON.stringify({found, lanes, captions});
+const captions = [...svg.querySelectorAll('g[text-anchor][transform]')].map(caption => {
+  const lines = [...caption.querySelectorAll(':scope > text')];
+  return {
+    name: lines.map(line => line.textContent).join(' '),
+    boxes: [...lines, ...caption.querySelectorAll(':scope > path, :scope > g')].map(box),
+  };
+});
+const bottom = -svg.viewBox.baseVal.y - svg.viewBox.baseVal.height;
+document.body.textContent = JSON.stringify({found, lanes, captions, bottom});
 """
 with open("page.html", "w", encoding="utf-8") as page:
     # The animation's clock only starts once the page has loaded.
@@ -68,9 +76,22 @@ for each in found:
     name, reading, tag = each["name_box"], each["reading"], each["tag"]
     assert tag["left"] < name["left"] < name["right"] < reading["left"] < reading["right"] < tag["right"], each
 
-# No name up the post or under the feet touches another, and those up the post stop below the marks.
-for names in lanes, captions:
-    assert len(names) == len(NAMES), names
-    names.sort(key=lambda name: name["left"])
-    assert all(one["right"] < other["left"] for one, other in zip(names, names[1:])), names
+# No name up the post touches another, and they stop below the marks.
+assert len(lanes) == len(NAMES), lanes
+lanes.sort(key=lambda name: name["left"])
+assert all(one["right"] < other["left"] for one, other in zip(lanes, lanes[1:])), lanes
 assert all(0 < name["bottom"] < name["top"] < TYPICAL[0] - 20 for name in lanes), lanes
+
+# Under the feet, a name's lines, its rule and its years are stacked between the floor and the edge.
+assert len(captions) == len(NAMES), captions
+assert {"Grandma Margaret", "Grandpa William"} <= {caption["name"] for caption in captions}, captions
+for caption in captions:
+    levels = [-130] + [box[edge] for box in caption["boxes"] for edge in ("top", "bottom")] + [measured["bottom"]]
+    assert levels == sorted(levels, reverse=True), caption
+
+# And no caption touches another.
+spans = sorted(
+    (min(box["left"] for box in caption["boxes"]), max(box["right"] for box in caption["boxes"]))
+    for caption in captions
+)
+assert all(one[1] < other[0] for one, other in zip(spans, spans[1:])), spans

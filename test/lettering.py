@@ -50,11 +50,11 @@ MEASURE = """[...document.querySelectorAll('svg')].map(svg => {
   return {
     name: tag.textContent, before_reading: reading.getBBox().x - end(tag),
     up_the_post: 40 + end(svg.querySelector('text[transform]')),
-    from_back: 24 + end(svg.querySelector('g[text-anchor] > text:first-child')),
+    from_back: 24 + Math.max(...[...svg.querySelectorAll('g[text-anchor] > text')].map(end)),
   };
 })"""
 
-names = ["Ann ❤️❤️❤️❤️❤️", "Ann 1️⃣2️⃣3️⃣4️⃣", "ᙱᙲᙳᙴ"]
+names = ["Ann ❤️❤️❤️❤️❤️", "Ann 1️⃣2️⃣3️⃣4️⃣", "ᙱᙲᙳᙴ", "Grandma ᙱᙲᙳᙴᙱᙲᙳᙴ", "ᙱᙲᙳᙴᙱᙲᙳᙴ Margaret"]
 names += ["A" + char * 20 for char in widest_of_each_kind() + list("Wmœшщω…")]
 
 measured = evaluated(MEASURE, "".join(map(still_picture, names)))
