@@ -57,7 +57,10 @@ MEASURE = """[...document.querySelectorAll('svg')].map(svg => {
 names = ["Ann ❤️❤️❤️❤️❤️", "Ann 1️⃣2️⃣3️⃣4️⃣", "ᙱᙲᙳᙴ", "Grandma ᙱᙲᙳᙴᙱᙲᙳᙴ", "ᙱᙲᙳᙴᙱᙲᙳᙴ Margaret"]
 names += ["A" + char * 20 for char in widest_of_each_kind() + list("Wmœшщω…")]
 
-measured = evaluated(MEASURE, "".join(map(still_picture, names)))
+# Chromium rounds a glyph's box out to whole pixels, so a pixel has to be well under a millimeter.
+ENLARGED = "<style>svg { width: 16000px }</style>"
+
+measured = evaluated(MEASURE, ENLARGED + "".join(map(still_picture, names)))
 assert [each["name"] for each in measured] == names
 
 # A name stops before the height on its tag, below the first mark, and by halfway to the next pair.
