@@ -19,7 +19,7 @@
 2. I get a mark for each birthday that I was measured on, and for no other.
 3. Across birthdays that I missed, I grow steadily from one real mark to the next.
 4. Nobody is taller than the one whom the crown hops to.
-5. No name on the doorframe covers another, however close the marks are.
+5. No name covers another, on the doorframe or under the feet, however close the marks are.
 6. Nothing that I can see jumps when the loop starts again.
 7. Nobody walks through the top of the doorway, and no toddler is let go of on the way back.
 8. Saving with `-o` never destroys a file that isn't a picture.
@@ -41,7 +41,10 @@
 - The refusal of a birth year or a height gives its line, and quotes the whole word as it was typed,
   with any control characters escaped. For a repeated age, that's the second word. A comma ends a
   word, so of `7:120,5` it's the `5` that's quoted.
-- A tag always has the whole name. The copies under the feet and up the post may be shortened.
+- A tag always has the whole name. The copy up the post may be shortened.
+- Under the feet, a name that doesn't fit at the smallest size is broken onto two lines, at a space,
+  with as many words as fit on the first. Only a line that still doesn't fit is shortened. The
+  picture is then one line taller, and everyone's year moves down.
 - A name is stretched or squeezed to fit its room if it has symbols, or a script other than Latin,
   Greek, Cyrillic, Hebrew, Chinese, Japanese or Korean. So is one with a rare letter of those.
 - An age isn't written beside a mark that's very close to an earlier one of the same child's.

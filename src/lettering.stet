@@ -48,6 +48,16 @@ pub fn shortened(text: Str, font_size: Int, room: Int) -> Text {
   "{kept}…"
 }
 
+// Returns the text as one line if it fits or has no space. Otherwise the first line takes as many
+// words as fit, or at least one, and a second takes the rest. Either may still be too long.
+pub fn broken(text: Str, font_size: Int, room: Int) -> List<Text> {
+  words = text.split(' ').list()
+  if words.size == 1 or width(text, font_size) <= room { return [text] }
+  var taken = 1
+  while width(words[..taken + 1].join(" "), font_size) <= room { taken += 1 }
+  [words[..taken].join(" "), words[taken..].join(" ")]
+}
+
 // Returns a height for each label, given the ones that they want, from the lowest up. A crowd
 // spreads out evenly both ways, since this averages pushing them all up with pushing them all down.
 pub fn spread(wanted: [Int], pitch: Size, lowest: Int) -> List<Int> {

@@ -14,6 +14,13 @@ test "a name is only shortened if it must be, and never inside a letter" {
   expect shortened("Zoe\u{308}lla-Marie", 50, 170) == "Zoe\u{308}…"
 }
 
+test "a name is only broken if it must be, at the last space that leaves the first line fitting" {
+  expect broken("Al Jo", 50, 200) == ["Al Jo"]
+  expect broken("Al Jo Lee", 50, 200) == ["Al Jo", "Lee"]
+  expect broken("Rosalind Al Jo", 50, 200) == ["Rosalind", "Al Jo"]
+  expect broken("Rosalind-Jo", 50, 200) == ["Rosalind-Jo"]
+}
+
 test "an emoji is as wide as one emoji, however it's spelled" {
   emoji = each("👵", "👵🏽", "❤\u{fe0f}", "1\u{fe0f}\u{20e3}", "🇬🇧", "👩\u{200d}👧")
   expect width(emoji, 100) == 135

@@ -14,7 +14,7 @@ import ./motion { Timeline, Track }
 import ./names
 import ./party { Party, tick_ms }
 import ./stage { Stage, floor_depth }
-import ./trimmings { captions_depth }
+import ./trimmings
 import ./wardrobe { Look }
 
 const margin = 80
@@ -48,7 +48,7 @@ pub fn draw(people: [Person], seed: Int) -> Text {
   x = stage.left - margin
   y = -stage.ceiling - margin
   width = stage.right + margin - x
-  height = floor_depth + captions_depth + margin - y
+  height = floor_depth + trimmings.captions_depth(party) + margin - y
   svg: Html = """
     <svg xmlns='http://www.w3.org/2000/svg' viewBox='{x} {y} {width} {height}'
       font-family='Georgia, Liberation Serif, serif' font-weight='bold'>

@@ -9,9 +9,9 @@ import ./motion { Timeline, Track }
 import ./party { Party }
 import ./stage { Stage, facing, floor_depth }
 
-pub const captions_depth = 170
-
+const least_caption_font_size = 44
 const caption_font_size = 62
+const caption_line_pitch = 72
 const caption_width = 365
 
 const age_words: List<Text> = [
@@ -49,23 +49,44 @@ pub fn headline(party: Party, stage: Stage, finale: Finale, timeline: Timeline) 
     """
 }
 
+fn name_lines(name: Str) -> List<Text> {
+  lettering.broken(name, least_caption_font_size, caption_width)
+}
+
+// The captions all move down if any name takes a second line, so that the years stay level.
+pub fn captions_depth(party: Party) -> Int {
+  170 + if party.row.any(child => name_lines(child.name).size > 1) { caption_line_pitch } else { 0 }
+}
+
 // Under each child is their name, and the year in which they really had this birthday.
 pub fn captions(party: Party, stage: Stage, finale: Finale, timeline: Timeline) -> List<Html> {
+  baseline = floor_depth + captions_depth(party) - 82
   List.filled_by(party.row.size, place => {
     child = party.row[place]
     var cues =
       party.birthdays.map(day => Cue { tick: day.announcement(), words: "{child.born + day.age}" })
     cues.push(Cue { tick: finale.gone + 12, words: "born {child.born}" })
-    size =
-      (caption_width * 100 / max(lettering.width(child.name, 100), 1)).clamp(44, caption_font_size)
-    name = lettering.shortened(child.name, size, caption_width)
     faces_right = facing(place) > 0.0
     """
-      <g transform='translate({stage.pair_x(place) + if faces_right { 24 } else { -24 }} {floor_depth + 88})'
+      <g transform='translate({stage.pair_x(place) + if faces_right { 24 } else { -24 }} {baseline})'
         text-anchor='{if faces_right { "start" } else { "end" }}' fill='{inks.key}'>
-      <text font-size='{size}' textLength='{lettering.forced_width(name, size)}' lengthAdjust='spacingAndGlyphs'>{name}</text>
+      {caption_name(child.name)}
       <path d='M0 24h{if faces_right { 130 } else { -130 }}' stroke='{inks.of_child(place)}' stroke-width='16'/>
       <g transform='translate(0 92)' font-size='58' font-weight='normal'>{in_turn(cues, timeline)}</g></g>
+      """
+  })
+}
+
+// Writes a name as large as its widest line allows, with its last line on the baseline.
+fn caption_name(name: Str) -> List<Html> {
+  lines = name_lines(name)
+  widest = lines.map(line => lettering.width(line, 100)).max() else panic("a name has a line")
+  size = (caption_width * 100 / max(widest, 1)).clamp(least_caption_font_size, caption_font_size)
+  List.filled_by(lines.size, nth => {
+    line = lettering.shortened(lines[nth], size, caption_width)
+    """
+      <text y='{(nth + 1 - lines.size) * caption_line_pitch}' font-size='{size}'
+        textLength='{lettering.forced_width(line, size)}' lengthAdjust='spacingAndGlyphs'>{line}</text>
       """
   })
 }
