@@ -2,6 +2,7 @@
 import ./picture
 import ./samples { AnyFamily, Sample }
 import ./viewer { Viewer }
+import ./family_file
 
 fn Viewer.ink(self, place: Int) -> Text { @inherited(@get("child-{place}"), "fill") }
 
@@ -156,4 +157,22 @@ test "every name leads to its own marks, in any family" (family: AnyFamily) {
 test "every name leads to its own marks, in the sample families" {
   set_time_limit(120s)
   expect_true_names(each(Sample.all).people())
+}
+
+// Returns how high the middle of each tag hangs at seven, from the lowest up.
+fn middles_at_seven(people: [Person]) -> List<F64> {
+  view = Viewer(picture.draw(people, 7))
+  tick = Party(people).birthday(7).hop
+  List
+    .filled_by(people.size, place => {
+      [_, top, _, _, bottom] =
+        view.points(view.get("tag-{place}-7"), tick) else panic("a tag has five corners")
+      (top.1 + bottom.1) / 2.0
+    })
+    .sorted_by(middle => middle)
+}
+
+test "tags with room hang level with their children's heads" {
+  people = family_file.parse("Ann, 1950, 7:140\nBo, 1980, 7:120\nCy, 2015, 7:100\n")
+  expect middles_at_seven(people) == [1000.0, 1200.0, 1400.0]
 }
