@@ -176,3 +176,11 @@ test "tags with room hang level with their children's heads" {
   people = family_file.parse("Ann, 1950, 7:140\nBo, 1980, 7:120\nCy, 2015, 7:100\n")
   expect middles_at_seven(people) == [1000.0, 1200.0, 1400.0]
 }
+
+test "a tag that clears a crowd hangs level, though the crowd is near" {
+  crowd = "Ann, 1950, 7:120\nBo, 1980, 7:120\nCy, 2015, 7:120\n"
+  expect middles_at_seven(family_file.parse("{crowd}Di, 2016, 7:140"))
+    == [1112.0, 1200.0, 1288.0, 1400.0]
+  expect middles_at_seven(family_file.parse("{crowd}Di, 2016, 7:100"))
+    == [1000.0, 1112.0, 1200.0, 1288.0]
+}
