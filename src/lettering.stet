@@ -58,6 +58,28 @@ pub fn broken(text: Str, font_size: Int, room: Int) -> List<Text> {
   [words[..taken].join(" "), words[taken..].join(" ")]
 }
 
+// A label is only too high if it rests on the one below or is as low as any may go, and is only too
+// low if it touches the one above.
+pub spec fn moves_only_when_pushed(wanted: [Int], hung: [Int], pitch: Int, lowest: Int) -> Bool {
+  hung.size == wanted.size and every i in 0..hung.size {
+    (hung[i] <= wanted[i] or hung[i] == if i == 0 { lowest } else { hung[i - 1] + pitch })
+      and (hung[i] >= wanted[i] or (i + 1 < hung.size and hung[i + 1] == hung[i] + pitch))
+  }
+}
+
+// However far a label is moved, one in the same unbroken stack is moved as far the other way, to
+// within a millimeter. But a stack that can go no lower may be moved further up than down.
+pub spec fn spreads_evenly(wanted: [Int], hung: [Int], pitch: Int, lowest: Int) -> Bool {
+  hung.size == wanted.size and every i in 0..hung.size {
+    (any j in 0..hung.size {
+      hung[j] - j * pitch == hung[i] - i * pitch and hung[j] - wanted[j] >= wanted[i] - hung[i] - 1
+    })
+      and (hung[i] == lowest + i * pitch or any j in 0..hung.size {
+        hung[j] - j * pitch == hung[i] - i * pitch and wanted[j] - hung[j] >= hung[i] - wanted[i]
+      })
+  }
+}
+
 // Returns a height for each label, given the ones that they want, from the lowest up. A crowd
 // spreads out evenly both ways, since this averages pushing them all up with pushing them all down.
 pub fn spread(wanted: [Int], pitch: Size, lowest: Int) -> List<Int> {
@@ -66,6 +88,9 @@ pub fn spread(wanted: [Int], pitch: Size, lowest: Int) -> List<Int> {
   // No label covers another, or sinks too low.
   claim every i in 1..result.size { result[i] - result[i - 1] >= pitch }
   claim every height in result { height >= lowest }
+
+  claim moves_only_when_pushed(wanted, result, pitch, lowest)
+  claim spreads_evenly(wanted, result, pitch, lowest)
 
   var up = copy wanted, down = copy wanted
   for i in 1..up.size {

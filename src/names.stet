@@ -31,6 +31,13 @@ fn tags_at(party: Party, birthday: Birthday) -> List<Tag> {
       and result[nth].height >= result[nth - 1].height
   }
 
+  // A tag is level with its child's head, unless other tags or the floor are in the way, and a
+  // crowd spreads evenly both ways.
+  spec heads = result.map(tag => tag.height)
+  spec hung = result.map(tag => tag.middle)
+  claim lettering.moves_only_when_pushed(heads, hung, tag_pitch, tag_pitch)
+  claim lettering.spreads_evenly(heads, hung, tag_pitch, tag_pitch)
+
   heights = party.row.map(child => child.height_at(birthday.age))
   places = List.filled_by(heights.size, place => place).sorted_by(place => heights[place])
   middles = lettering.spread(places.map(place => heights[place]), tag_pitch, tag_pitch)

@@ -11,6 +11,25 @@ fn reading_at(child: Person, age: Int) -> Text {
   "{(F64(mark.height) / 10.0).to_fixed(1)} cm"
 }
 
+// Tags touch when their middles are this far apart, and the lowest hangs this far above the floor.
+const touching = 88.0
+
+// Takes the heights of heads and of their tags, from the lowest up. A stack of tags that touch is
+// moved as far up as down, unless it stands on the floor, so a tag that's alone isn't moved at all.
+fn expect_tags_near_heads(heads_and_tags: [(F64, F64)]) {
+  var moves = List<F64>(), is_on_floor = heads_and_tags[0].1 == touching
+  for nth, (head, tag) in heads_and_tags {
+    moves.push(tag - head)
+    if heads_and_tags.get(nth + 1)?.1 == tag + touching { continue }
+    sorted = moves.sorted_by(move => move)
+    excess = sorted[0] + sorted[sorted.size - 1]
+    expect excess >= -1.0 and moves[moves.size - 1] >= 0.0
+    if not is_on_floor { expect excess <= 0.0 and moves[0] <= 0.0 }
+    moves.clear()
+    is_on_floor = false
+  }
+}
+
 // A tag says whose it is and what they measured, and the tags hang in the order of the heads.
 fn expect_true_tags(party: Party, view: Viewer) {
   for day in party.birthdays {
@@ -32,7 +51,9 @@ fn expect_true_tags(party: Party, view: Viewer) {
       heads_and_tags.push((view.locate(view.get("child-{place}-head"), day.hop).1, tip.1))
     }
 
-    expect heads_and_tags.sorted_by(((_, tag)) => tag).map(((head, _)) => head).is_sorted()
+    heads_and_tags.sort_by(((_, tag)) => tag)
+    expect heads_and_tags.map(((head, _)) => head).is_sorted()
+    expect_tags_near_heads(heads_and_tags)
   }
 }
 
