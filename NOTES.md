@@ -33,6 +33,9 @@
   nearest the doorframe.
 - Every third year, a runner-up within 3 cm of the crown tries tiptoe. It never affects a mark or
   the crown.
+- A tag hangs level with its child's head, unless other tags or the floor are in the way. A crowd
+  spreads evenly both ways: the tag that's moved furthest up goes as far as the one that's moved
+  furthest down.
 - On a missed birthday, a child's tag says "no mark", and no height is shown.
 - When the headline moves on, even to "grown", the tags keep their names, but their heights and
   "no mark" are blank until the next measuring.

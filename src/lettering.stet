@@ -80,8 +80,7 @@ pub spec fn spreads_evenly(wanted: [Int], hung: [Int], pitch: Int, lowest: Int) 
   }
 }
 
-// Returns a height for each label, given the ones that they want, from the lowest up. A crowd
-// spreads out evenly both ways, since this averages pushing them all up with pushing them all down.
+// Returns a height for each label, given the ones that they want, from the lowest up.
 pub fn spread(wanted: [Int], pitch: Size, lowest: Int) -> List<Int> {
   claim result.size == wanted.size
 
@@ -92,18 +91,60 @@ pub fn spread(wanted: [Int], pitch: Size, lowest: Int) -> List<Int> {
   claim moves_only_when_pushed(wanted, result, pitch, lowest)
   claim spreads_evenly(wanted, result, pitch, lowest)
 
-  var up = copy wanted, down = copy wanted
-  for i in 1..up.size {
-    invariant every j in 1..i { up[j] - up[j - 1] >= pitch }
+  // A label's base is its height less a pitch for each label below. So labels touch if their bases
+  // are equal, and would overlap if the upper one's were lower.
+  crowds = gathered(List.filled_by(wanted.size, i => wanted[i] - i * pitch))
+  List.filled_by(wanted.size, i => max(crowds[i].base(), lowest) + i * pitch)
+}
 
-    up[i] = max(up[i], up[i - 1] + pitch)
+// The labels in `first..end` share one base, midway between the extremes of those that they want.
+data Crowd { first: Int, end: Int, low: Int, high: Int }
+
+fn Crowd.base(self) -> Int { (@low + @high).floor_div(2) }
+
+// A crowd holds together because its first label is pushed down, and its last is pushed up.
+spec fn is_crowd(crowd: Crowd, bases: [Int]) -> Bool {
+  0 <= crowd.first < crowd.end <= bases.size
+    and bases[crowd.end - 1] <= crowd.base() <= bases[crowd.first]
+    and (every i in crowd.first..crowd.end { crowd.low <= bases[i] <= crowd.high })
+    and (any i in crowd.first..crowd.end { bases[i] == crowd.low })
+    and (any i in crowd.first..crowd.end { bases[i] == crowd.high })
+}
+
+spec fn are_gathered(crowds: [Crowd], bases: [Int]) -> Bool {
+  (every i in 1..crowds.size { crowds[i - 1].base() <= crowds[i].base() })
+    and every i, crowd in crowds {
+      is_crowd(crowd, bases)
+        and crowd.first <= i < crowd.end <= crowds.size
+        and every j in crowd.first..crowd.end { crowds[j] == crowd }
+    }
+}
+
+// Returns each label's crowd. A label starts alone, and joins any crowds below that are in its way.
+fn gathered(bases: [Int]) -> List<Crowd> {
+  claim result.size == bases.size and are_gathered(result, bases)
+
+  var crowds = List<Crowd>()
+  for nth, base in bases {
+    invariant crowds.size == nth and are_gathered(crowds, bases)
+
+    var crowd = Crowd { first: nth, end: nth + 1, low: base, high: base }
+    while crowds.last() is some(below) and below.base() > crowd.base() {
+      invariant crowd.first == crowds.size and crowd.end == nth + 1
+      invariant is_crowd(crowd, bases) and are_gathered(crowds, bases)
+
+      crowd = Crowd {
+        first: below.first,
+        end: crowd.end,
+        low: min(below.low, crowd.low),
+        high: max(below.high, crowd.high),
+      }
+
+      crowds.truncate(crowd.first)
+    }
+
+    crowds.grow_to(crowd.end, crowd)
   }
 
-  for i in reverse 1..down.size {
-    invariant every j in i..down.size { down[j] - down[j - 1] >= pitch }
-
-    down[i - 1] = min(down[i - 1], down[i] - pitch)
-  }
-
-  List.filled_by(wanted.size, i => max((up[i] + down[i]).floor_div(2), lowest + i * pitch))
+  crowds
 }

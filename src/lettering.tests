@@ -8,6 +8,11 @@ test "a crowd spreads both ways, but not through the floor" {
   expect spread([50, 50, 50], 100, 40) == [40, 140, 240]
 }
 
+test "two crowds are spread as one only if they're in each other's way" {
+  expect spread([500, 500, 710, 710], 100, 0) == [450, 550, 660, 760]
+  expect spread([500, 500, 680, 680], 100, 0) == [440, 540, 640, 740]
+}
+
 test "a name is only shortened if it must be, and never inside a letter" {
   expect shortened("Rosa", 50, 200) == "Rosa"
   expect shortened("Rosalind", 50, 200) == "Rosa…"
