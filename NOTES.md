@@ -1,17 +1,9 @@
 # Notes
 
 ## Open questions
-- The spec doesn't say when childhood ends. The party keeps the birthdays from 1 to 18, and a height
-  at any other age is refused.
-- The spec doesn't say what happens before someone's first mark or after their last, as for a
-  grandson who is only nine. They follow a typical growth curve from that mark, and get no marks.
-- The spec doesn't say whether someone who missed a birthday can win its crown. They can, since
-  the crown would look wrong on a shorter head. So a guess can beat a measurement: a girl last
-  measured at 13, at 162.5 cm, is drawn 176.2 cm at 18, and takes the crown from a measured 175.
 - Is `-o /dev/stdout` printing, or a link to a file? It's taken as printing, and so is `/dev/stderr`,
   by those names or as descriptors 1 and 2 in `/dev/fd` and `/proc/self/fd`. So it can add to a file
   that isn't a picture after a shell's `>>`, or write over one after `1<>`, as printing can.
-- Should there be a largest family? There's none, and 500 people make 1.3 GB in over two minutes.
 
 ## What must always hold
 1. When I'm measured, the top of my head is level with my own mark, and everyone's marks are on one
@@ -26,6 +18,11 @@
 9. A height on a tag is always for the age in the headline.
 
 ## Other rules
+- The birthdays run from 1 to 18, and a height at any other age is refused.
+- Before their first mark and after their last, people follow the typical child's curve, in
+  proportion to the nearest mark, and get no marks.
+- A guessed height can win the crown, even from a measured one.
+- There's no largest family.
 - The eldest stands back to back with the youngest, nearest the doorframe, then the next eldest with
   the next youngest, and so on. An odd one out stands alone at the end.
 - The crown hops once the year's marks are made. Until then, last year's winner keeps it.

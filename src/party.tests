@@ -22,6 +22,16 @@ test "the crown goes to the tallest, and stays put in a tie" {
   expect party.birthdays[..5].map(birthday => birthday.crowned) == [0, 1, 1, 0, 1]
 }
 
+test "a baby with one mark can win the crown on guesses, from someone who was measured" {
+  party = Party([
+    person("Ann", 1950, [(1, 830), (7, 1300), (18, 1800)]),
+    person("Baby", 2025, [(1, 820)]),
+  ])
+  expect party.row[1].height_at(7) == 1328 and party.row[1].height_at(18) == 1855
+  expect party.birthday(1).crowned == 0
+  expect party.birthday(7).crowned == 1 and party.birthday(18).crowned == 1
+}
+
 test "the pencil works upward, and skips whoever missed the birthday" {
   party = Party([
     person("Ann", 1950, [(7, 1250)]),
