@@ -126,6 +126,7 @@ fn gathered(bases: [Int]) -> List<Crowd> {
 
   var crowds = List<Crowd>()
   for nth, base in bases {
+    // The labels so far are gathered as if there were no others.
     invariant crowds.size == nth and are_gathered(crowds, bases)
 
     var crowd = Crowd { first: nth, end: nth + 1, low: base, high: base }
