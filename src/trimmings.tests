@@ -137,7 +137,8 @@ const name_parts: List<Text> = [
   "கண்ணன்",
 ]
 
-data AnyName { first: u8, others: List<u8> }
+// Twenty words are far more than two lines hold, and few enough to try every break.
+data AnyName { first: u8, others: List<u8> } where others.size < 20
 
 fn AnyName.text(self) -> Text {
   ([@first] + @others).map(part => copy name_parts[Int(part) % name_parts.size]).join(" ")
@@ -147,6 +148,14 @@ fn AnyName.text(self) -> Text {
 test "any names are as whole as two lines allow" (first: AnyName, second: AnyName, third: AnyName) {
   set_time_limit(120s)
   expect_true_captions([first, second, third].map(name => person(name.text(), 1950, [(7, 1250)])))
+}
+
+test "a name of thousands of words still takes two lines" {
+  people = [person("👵🏽" + " கண்ணன்".repeat(5000), 1950, [(7, 1250)])]
+  view = Viewer(picture.draw(people, 7)).still()
+  captions = view.texts_between(-1000, -floor_depth, 0)
+  expect_clear_captions(view, captions)
+  expect captions.map(text => copy view.elements[text].text) == ["👵🏽 கண்ணன்", "கண்ணன் கண்ணன் …", "1957"]
 }
 
 test "Grandma Margaret and Grandpa William are written whole under their feet" {
