@@ -1,31 +1,51 @@
 # Notes
 
 ## Open questions
-- Is `-o /dev/stdout` printing, or a link to a file? It's taken as printing, and so is `/dev/stderr`,
-  by those names or as descriptors 1 and 2 in `/dev/fd` and `/proc/self/fd`. So it can add to a file
-  that isn't a picture after a shell's `>>`, or write over one after `1<>`, as printing can.
+None.
 
 ## What must always hold
 1. When I'm measured, the top of my head is level with my own mark, and everyone's marks are on one
    scale.
-2. I get a mark for each birthday that I was measured on, and for no other.
-3. Across birthdays that I missed, I grow steadily from one real mark to the next.
+2. I get a mark for each age that I was measured at, and for no other.
+3. Across ages that I missed, I grow steadily from one real mark to the next.
 4. Nobody is taller than the one whom the crown hops to.
 5. No name covers another, on the doorframe or under the feet, however close the marks are.
 6. Nothing that I can see jumps when the loop starts again.
 7. Nobody walks through the top of the doorway, and no toddler is let go of on the way back.
 8. Saving with `-o` never destroys a file that isn't a picture.
 9. A height on a tag is always for the age in the headline.
+10. Whenever the pencil makes a mark, everyone is that age, and the child's head is level with it.
+11. A height at an age makes the same picture, however either is written.
+12. With `--inches`, a height that I typed in eighths of an inch is shown unchanged.
 
 ## Other rules
-- The birthdays run from 1 to 18, and a height at any other age is refused.
+- Ages are whole months, from exactly 1 to exactly 18, and a height at any other age is refused. So
+  is a second mark at one age, however it's written.
+- People turn a month older on their birth's day of each month, or on the last day of a month that's
+  too short. A dated mark takes its age from the nearest such day, the earlier in a tie. It needs a
+  birth date, and a day that doesn't exist is refused.
+- Feet are whole, and inches after them are under 12. `ft` goes with `in`, and `'` with `"`. A
+  fraction comes after whole inches and a hyphen, and is below one.
+- Between birthdays, the typical child's curve runs straight, month by month. Missed ages are bridged
+  from the nearest marks on either side, of any kind. The rule for a forgotten unit uses this curve.
 - Before their first mark and after their last, people follow the typical child's curve, in
   proportion to the nearest mark, and get no marks.
+- The party stops, in order, at each age between birthdays at which anyone was measured. Everyone
+  grows to it and stands flat, with no flare, stretch or tiptoe, and the years under the feet stay.
+- The headline there says "Everyone is seven and 5 months", or "and 1 month". If the longest one
+  wouldn't fit in the picture, the headline is smaller all round the loop.
+- A tick between birthdays is shorter than a birthday's, and has no numeral. Its hover text is like
+  "Rosa at 7 and 5 months: 125.7 cm".
+- Between birthdays, those who were measured show their heights for at least 0.8 seconds, and the
+  others' tags have only names.
+- The still picture is the seventh birthday, with the marks made by then.
 - A guessed height can win the crown, even from a measured one.
 - There's no largest family.
 - The eldest stands back to back with the youngest, nearest the doorframe, then the next eldest with
-  the next youngest, and so on. An odd one out stands alone at the end.
-- The crown hops once the year's marks are made. Until then, last year's winner keeps it.
+  the next youngest, and so on. An odd one out stands alone at the end. Birth dates decide who's
+  eldest, and a bare year counts as 1 January.
+- The crown hops once a birthday's marks are made. Until then, last year's winner keeps it, even if
+  they're overtaken between birthdays.
 - In a tie, the crown stays with its wearer if they're in it, and otherwise goes to whoever stands
   nearest the doorframe.
 - Every third year, a runner-up within 3 cm of the crown tries tiptoe. It never affects a mark or
@@ -36,18 +56,20 @@
 - On a missed birthday, a child's tag says "no mark", and no height is shown.
 - When the headline moves on, even to "grown", the tags keep their names, but their heights and
   "no mark" are blank until the next measuring.
-- Heights are rounded to the millimeter, and always shown in centimeters. One that's accepted is
-  drawn as it's given, even if it's less than an earlier one.
-- The refusal of a birth year or a height gives its line, and quotes the whole word as it was typed,
-  with any control characters escaped. For a repeated age, that's the second word. A comma ends a
-  word, so of `7:120,5` it's the `5` that's quoted.
+- Heights are rounded to the millimeter, halves up. They're shown in centimeters, or with `--inches`
+  to the nearest eighth of an inch, as `4' 0⅞"`. One that's accepted is drawn as it's given, even if
+  it's less than an earlier one.
+- The refusal of a birth, an age, a date or a height gives its line, and quotes the whole word as it
+  was typed, with any control characters escaped. For a repeated age, that's the second word. A comma
+  ends a word, so of `7:120,5` it's the `5` that's quoted.
 - A tag always has the whole name. The copy up the post may be shortened.
 - Under the feet, a name that doesn't fit at the smallest size is broken onto two lines, at a space,
   with as many words as fit on the first. Only a line that still doesn't fit is shortened. The
   picture is then one line taller, and everyone's year moves down.
 - A name is stretched or squeezed to fit its room if it has symbols, or a script other than Latin,
   Greek, Cyrillic, Hebrew, Chinese, Japanese or Korean. So is one with a rare letter of those.
-- An age isn't written beside a mark that's very close to an earlier one of the same child's.
+- An age isn't written beside a birthday's mark that's very close to an earlier birthday's of the
+  same child's. A tick between birthdays never crowds it out.
 - Every grown-up ducks through the doorway. It's always high enough for the toddlers to walk through
   upright, even in a family whose heights shrink.
 - An invented family has four to six people. Grandmother wins the crown at seven, at least 5 cm
@@ -56,3 +78,6 @@
 - The picture is never saved or printed into the family's file, even if that's standard input or
   standard output. A pipe hides which file it came from, and a shell's `>` empties the file before
   the program starts. If the two can't be compared, printing goes ahead, and `-o` is refused.
+- `-o /dev/stdout` is printing, and so is `/dev/stderr`, by those names or as descriptors 1 and 2 in
+  `/dev/fd` and `/proc/self/fd`. So it can add to a file that isn't a picture after a shell's `>>`,
+  or write over one after `1<>`, as printing can.
