@@ -1,4 +1,6 @@
 // These tests play the finished SVG, and check what a viewer would see.
+import codec
+import sha256
 import ./family { Height, last_age }
 import ./family_file
 import ./invented
@@ -284,4 +286,19 @@ test "a toddler ends the loop on the very spot where they began" {
     (18, heights[i].1),
   ]))
   expect_a_closed_loop(Viewer(draw(people, 7)))
+}
+
+fn fingerprint(svg: Str) -> Text { codec.hex(sha256.sha256(svg)[..8]) }
+
+// These were taken before ages had months. They change with any edit to the drawing, so only take
+// new ones when every family's picture is meant to change.
+test "a family that was only measured on birthdays keeps its picture, byte for byte" {
+  three = family_file.parse("""
+    Nana Rosa, 1951, 2:34in 7:49.5in 8:52.5in 16:64in, dress
+    Joe, 1951, 3:96 6:+115 07:1.205e2 17:178 18:179cm
+    Kit, 2017, 1:76 2:88.55
+    """)
+  expect fingerprint(draw(three, 7)) == "cd642054bbb45b49"
+  expect fingerprint(draw(family_file.parse("Ann, 1950, 7:125"), 7)) == "9ea503788941f819"
+  expect fingerprint(draw(invented.family_of(3), 3)) == "4af9570d7530fab9"
 }
