@@ -3,6 +3,7 @@
 //     Rosa, 1951, 1:74 2:85.5 7:49in, dress
 import unicode
 import ./family { Age, Height, Mark, Person, Year, typical_height }
+import ./inches
 
 pub table LineProblem | message: Str {
   incomplete          | "expected a name, a birth year and heights, as in: Rosa, 1951, 2:86 7:123.5"
@@ -14,6 +15,7 @@ pub table WordProblem | message: Str {
   bad_year            | "expected a birth year from 1 to 9999"
   bad_mark            | "expected AGE:HEIGHT, as in 7:123.5 or 7:48in, or the word dress"
   bad_age             | "an age has to be a whole number from 1 to 18"
+  bad_inches          | "expected a height like 49.5in, 4ft or 4'1-1/2\", with inches under 12 after feet"
   bad_height          | "a height has to be from 30 to 275 cm"
   needs_unit          | "that's very short for this age, so write `in` or `cm` after it"
   repeated_age        | "there are two heights for one age"
@@ -99,17 +101,15 @@ fn parse_mark(word: Str) -> Mark {
 
 // Reads centimeters or inches, to the nearest millimeter.
 fn parse_height(text: Str, age: Age) -> Height {
-  (digits, millimeters_per_unit) = if text.strip_suffix("in") is some(inches) {
-    (inches, 25.4)
+  rounded = if inches.ends_in_unit(text) {
+    inches.read_millimeters(text) else fail WordProblem.bad_inches
   } else {
-    (text.trim_suffix("cm"), 10.0)
+    centimeters = text.trim_suffix("cm").to_float() else fail WordProblem.bad_mark
+    (centimeters * 10.0).round()
   }
 
-  amount = digits.to_float() else fail WordProblem.bad_mark
-  rounded = (amount * millimeters_per_unit).round()
-
   // A bare number that's this small is most likely in inches.
-  has_unit = digits != text
+  has_unit = inches.ends_in_unit(text) or text.ends_with("cm")
   if not has_unit and rounded < F64(typical_height(age)) / 2.0 { fail WordProblem.needs_unit }
 
   millimeters = rounded.to_int() else fail WordProblem.bad_height

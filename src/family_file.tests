@@ -6,6 +6,11 @@ test "reads people, and skips comments and blank lines" {
   expect parse(text) == [rosa, person("Kit", 2016, [(7, 1219), (8, 1270)])]
 }
 
+test "reads feet and inches, and believes them however short" {
+  expect parse("Ann, 1950, 6:3'11\" 7:4ft 8:4ft2.5in 9:52-1/2in 13:5' 17:20\" 18:1'")
+    == parse("Ann, 1950, 6:119.4 7:121.9 8:128.3 9:133.4 13:152.4 17:50.8cm 18:30.5cm")
+}
+
 test "accepts the ends of each range" {
   expect parse("A, 1, 1:30cm\nB, 9999, 18:275")
     == [person("A", 1, [(1, 300)]), person("B", 9999, [(18, 2750)])]
@@ -38,6 +43,8 @@ test "says what's wrong with a word, and on which line" {
     ("Ann, 1950, 0:50", "0:50", :bad_age),
     ("Ann, 1950, 19:170", "19:170", :bad_age),
     ("Ann, 1950, 7.5:120", "7.5:120", :bad_age),
+    ("Joe, 1952, 7:3ft11-15/16in 12:4ft12in", "12:4ft12in", :bad_inches),
+    ("Ann, 1950, 7:10ft", "7:10ft", :bad_height),
     ("Ann, 1950, 7:1.2", "7:1.2", :needs_unit),
     ("Ann, 1950, 7:29.9", "7:29.9", :needs_unit),
     ("Ann, 1950, 7:1.2cm", "7:1.2cm", :bad_height),
@@ -60,7 +67,7 @@ test "a bad height is quoted whole and as it was typed, wherever it is on a full
     "7:tall",
     "7:120:5",
     "7:48IN",
-    "7:4'1\"",
+    "7:4'1",
     "7：120",
     "0:50",
     "019:170",

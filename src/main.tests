@@ -71,9 +71,11 @@ test "a refusal quotes the word that's wrong" with scenarios {
       == refusal("line 1: \"6:127.5\": there are two heights for one age")
     expect run_command("-", input: "Rosa, l951, 7:121\n")
       == refusal("line 1: \"l951\": expected a birth year from 1 to 9999")
-    expect run_command("-", input: "Rosa, 1951, 7:4'1\"\n") == refusal(
-      "line 1: \"7:4'1\"\": expected AGE:HEIGHT, as in 7:123.5 or 7:48in, or the word dress"
+    expect run_command("-", input: "Rosa, 1951, 7:4'1\n") == refusal(
+      "line 1: \"7:4'1\": expected AGE:HEIGHT, as in 7:123.5 or 7:48in, or the word dress"
     )
+    expect run_command("- -o party.svg", input: "Joe, 1952, 7:3ft11-15/16in 12:4ft12in\n")
+      == refusal("line 1: \"12:4ft12in\": {family_file.WordProblem.bad_inches.message}")
   })
 }
 
