@@ -1,7 +1,10 @@
 // Heights in feet and inches.
+import ./family { Height }
 
 // What follows the feet, and what follows the inches.
 const notations: List<(Text, Text)> = [("ft", "in"), ("'", "\"")]
+
+const eighth_signs: List<Text> = ["", "⅛", "¼", "⅜", "½", "⅝", "¾", "⅞"]
 
 pub fn ends_in_unit(text: Str) -> Bool {
   notations.any(((foot, inch)) => text.ends_with(foot) or text.ends_with(inch))
@@ -43,4 +46,23 @@ fn from_inches(text: Str) -> F64? {
   // Counting in whole tenths of a millimeter is exact, so a half can't come out just under.
   tenths = numerator.mul_div(254, denominator, :floor) else panic("it's less than an inch")
   ((F64(whole) * 254.0 + F64(tenths)) / 10.0).round()
+}
+
+// Writes a height to the nearest eighth of an inch, as in 4' 1½".
+pub fn written(height: Height) -> Text {
+  eighths = nearest_eighths(height)
+  whole = eighths / 8
+  "{whole / 12}' {whole % 12}{eighth_signs[eighths % 8]}\""
+}
+
+// An eighth of an inch is 3,175 micrometers.
+fn nearest_eighths(height: Height) -> Int {
+  claim 2 * (result * 3175 - height * 1000).abs() < 3175
+
+  // A height that was typed in eighths comes back unchanged, though it's kept in millimeters.
+  claim every typed: Int {
+    if -500 <= typed * 3175 - height * 1000 <= 500 { result == typed }
+  }
+
+  (height * 80 + 127) / 254
 }

@@ -81,3 +81,33 @@ test "huge numbers don't overflow" {
     expect (read_millimeters(text) else F64.infinity()) > 2750.0
   }
 }
+
+test written {
+  1219 => "4' 0\""
+  1240 => "4' 0⅞\""
+  1257 => "4' 1½\""
+  1217 => "3' 11⅞\""
+  1218 => "4' 0\""
+  300  => "0' 11¾\""
+  2750 => "9' 0¼\""
+}
+
+test "every height that's typed in eighths is written unchanged" {
+  parts = [
+    ("", ""),
+    ("-1/8", "⅛"),
+    ("-1/4", "¼"),
+    ("-3/8", "⅜"),
+    (".5", "½"),
+    ("-5/8", "⅝"),
+    ("-6/8", "¾"),
+    (".875", "⅞"),
+  ]
+  for eighths in 95..=866 {
+    (typed, shown) = parts[eighths % 8]
+    for text in spellings(eighths / 8, typed) {
+      height = read_millimeters(text)?.to_int() else panic("{text} is a height")
+      expect written(height) == "{eighths / 96}' {eighths % 96 / 8}{shown}\""
+    }
+  }
+}

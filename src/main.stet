@@ -1,4 +1,4 @@
-// seven [FAMILY] [--seed N] [--out FILE]
+// seven [FAMILY] [--seed N] [--inches] [--out FILE]
 import cli
 import io
 import system
@@ -13,11 +13,12 @@ import ./picture
 data Options {
   family: cli.FileOrDash?,
   seed: Int = 7,   // chooses the clothes, and the family if none is given
+  inches: Bool,    // show heights in feet and inches
   out: cli.File?,  // save the picture here instead of printing it
 }
 
 Options is cli.Cli {
-  family as "FAMILY", seed as "-s --seed N", out as "-o --out FILE"
+  family as "FAMILY", seed as "-s --seed N", inches as "--inches", out as "-o --out FILE"
 }
 
 type Failure = bad_input(Text) | not_written(Text)
@@ -108,7 +109,7 @@ fn run(options: Options) {
     invented.family_of(options.seed)
   }
 
-  svg = picture.draw(people, options.seed)
+  svg = picture.draw(people, options.seed, if options.inches { :inches } else { :centimeters })
 
   // Drawing can take minutes, so the output is looked at afterwards, just before it's replaced.
   if out is some(target) {

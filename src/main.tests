@@ -28,6 +28,17 @@ test "invents a family if there's none" with scenarios {
   })
 }
 
+test "--inches changes every height that's shown, and nothing else" with scenarios {
+  in_centimeters = picture.draw(family_file.parse(two_people), 7)
+  svg = in_centimeters
+    .replace("123.5 cm", "4&#39; 0⅝&quot;")
+    .replace("119.0 cm", "3&#39; 10⅞&quot;")
+  expect svg.count("0⅝") == 2 and not svg.contains(" cm")
+  with_tool(() => {
+    expect run_command("family --inches") == CommandResult { stdout: svg }
+  })
+}
+
 test "refuses bad input, and writes nothing" with scenarios {
   with_tool(() => {
     expect run_command("absent") == refusal("\"absent\": no such file or folder")

@@ -4,6 +4,7 @@ import ./family { Age, Height }
 import ./finale { Finale }
 import ./geometry { Point }
 import ./growing
+import ./inches
 import ./inks
 import ./motion { Timeline, Track }
 import ./party { Birthday, Party }
@@ -15,7 +16,17 @@ const room_for_age = 32
 const pencil_length = 293
 const rubbing_ticks = 24
 
-pub fn draw(party: Party, stage: Stage, finale: Finale, timeline: Timeline) -> Html {
+// How heights are shown.
+pub type Unit = centimeters | inches
+
+pub fn Unit.write(self, height: Height) -> Text {
+  match self {
+    :centimeters => "{height / 10}.{height % 10} cm"
+    :inches => inches.written(height)
+  }
+}
+
+pub fn draw(party: Party, stage: Stage, finale: Finale, timeline: Timeline, unit: Unit) -> Html {
   var levels = List<Html>(), parts = List<Html>()
   for birthday in party.birthdays {
     for nth, place in birthday.measured {
@@ -28,7 +39,7 @@ pub fn draw(party: Party, stage: Stage, finale: Finale, timeline: Timeline) -> H
       drawn.change(rubbed_out_at(stage, finale, measured_height(party, place, birthday.age)), 2, [
         0.0,
       ])
-      parts.push(drawn.play(timeline, mark(party, stage, place, birthday.age)))
+      parts.push(drawn.play(timeline, mark(party, stage, place, birthday.age, unit)))
     }
   }
 
@@ -43,8 +54,6 @@ fn rubbed_out_at(stage: Stage, finale: Finale, height: Int) -> Int {
   finale.gone - rubbing_ticks * height / stage.frame_top + 10
 }
 
-pub fn in_centimeters(height: Height) -> Text { "{height / 10}.{height % 10}" }
-
 fn measured_height(party: Party, place: Int, age: Age) -> Height {
   party.row[place].mark_at(age) else panic("the plan only marks those who were measured")
 }
@@ -55,7 +64,7 @@ fn ends(party: Party, stage: Stage, place: Int, age: Age) -> (Point, Point) {
   (Point(F64(stage.lane_x(place) + 9), y), Point(F64(stage.mark_end(place)), y))
 }
 
-fn mark(party: Party, stage: Stage, place: Int, age: Age) -> Html {
+fn mark(party: Party, stage: Stage, place: Int, age: Age, unit: Unit) -> Html {
   child = party.row[place]
   height = measured_height(party, place, age)
   (left, right) = ends(party, stage, place, age)
@@ -69,7 +78,7 @@ fn mark(party: Party, stage: Stage, place: Int, age: Age) -> Html {
   }
 
   """
-    <title>{child.name} at {age}, in {child.born + age}: {in_centimeters(height)} cm</title>
+    <title>{child.name} at {age}, in {child.born + age}: {unit.write(height)}</title>
     <path id='mark-{place}-{age}' d='{line}' stroke='{inks.of_child(place)}' stroke-width='17'/>
     <path d='{line}' stroke='{inks.key}' stroke-width='4'/>{numeral}
     """

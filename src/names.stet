@@ -4,7 +4,7 @@ import ./family { Person }
 import ./finale { Finale }
 import ./inks
 import ./lettering
-import ./marks
+import ./marks { Unit }
 import ./motion { Timeline, Track }
 import ./party { Birthday, Party, stretch_ticks }
 import ./stage { Stage, tag_font_size, tag_pitch }
@@ -50,7 +50,7 @@ fn tags_at(party: Party, birthday: Birthday) -> List<Tag> {
 
 // Each birthday has its own stack of tags. As the children grow, the stack slides to where the next
 // one hangs, and is then swapped for it. So two tags never have to pass through each other.
-pub fn tags(party: Party, stage: Stage, finale: Finale, timeline: Timeline) -> Html {
+pub fn tags(party: Party, stage: Stage, finale: Finale, timeline: Timeline, unit: Unit) -> Html {
   var stacks = List<Html>()
   for index, birthday in party.birthdays {
     next = party.birthdays.get(index + 1)
@@ -71,7 +71,7 @@ pub fn tags(party: Party, stage: Stage, finale: Finale, timeline: Timeline) -> H
       slide.change(finale.gone, 1, [F64(stage.tag_x), F64(-tag.middle)])
 
       parts.push(string(birthday, tag, stage, timeline))
-      height = in_headline.play(timeline, reading(party.row[tag.place], birthday, stage))
+      height = in_headline.play(timeline, reading(party.row[tag.place], birthday, stage, unit))
       parts.push(slide.play(timeline, "{label(party, birthday, tag.place, stage)}{height}"))
     }
 
@@ -102,8 +102,8 @@ fn label(party: Party, birthday: Birthday, place: Int, stage: Stage) -> Html {
     """
 }
 
-fn reading(child: Person, birthday: Birthday, stage: Stage) -> Html {
-  height = child.mark_at(birthday.age).map(mark => "{marks.in_centimeters(mark)} cm")
+fn reading(child: Person, birthday: Birthday, stage: Stage, unit: Unit) -> Html {
+  height = child.mark_at(birthday.age).map(mark => unit.write(mark))
   """
     <text x='{stage.tag_width - 16}' y='17' text-anchor='end' font-size='46' font-weight='normal'>{height else "no mark"}</text>
     """

@@ -9,7 +9,7 @@ import ./finale { Finale, Role }
 import ./growing
 import ./inks
 import ./kitchen
-import ./marks
+import ./marks { Unit }
 import ./motion { Timeline, Track }
 import ./names
 import ./party { Party, tick_ms }
@@ -20,7 +20,7 @@ import ./wardrobe { Look }
 const margin = 80
 
 // The seed chooses whatever the family doesn't, such as clothes and the grain of the wood.
-pub fn draw(people: [Person], seed: Int) -> Text {
+pub fn draw(people: [Person], seed: Int, unit: Unit = :centimeters) -> Text {
   require people.size > 0
 
   party = Party(people)
@@ -60,12 +60,12 @@ pub fn draw(people: [Person], seed: Int) -> Text {
     {trimmings.captions(party, stage, finale, timeline)}
     {cake.draw(party, stage, finale, timeline)}
     {names.lanes(party, stage)}
-    {marks.draw(party, stage, finale, timeline)}
+    {marks.draw(party, stage, finale, timeline, unit)}
     <clipPath id='this-side'><rect x='{stage.left}' y='{y}' width='{stage.door_right - stage.left}' height='{height}'/></clipPath>
     <g clip-path='url(#this-side)' style='mix-blend-mode:multiply'>{figures}</g>
     {crown.draw(party, stage, finale, poses, timeline)}
     {kitchen.flecks(stage, edit rng)}
-    {names.tags(party, stage, finale, timeline)}
+    {names.tags(party, stage, finale, timeline, unit)}
     </svg>
     """
   svg.xml() + "\n"
