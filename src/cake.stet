@@ -1,6 +1,6 @@
 // The cake, which gains a candle at each birthday.
 import markup
-import ./family { last_age }
+import ./family { last_birthday }
 import ./finale { Finale }
 import ./inks
 import ./motion { Timeline, Track }
@@ -11,7 +11,7 @@ const icing_height = 270
 const candle_height = 120
 
 pub fn draw(party: Party, stage: Stage, finale: Finale, timeline: Timeline) -> Html {
-  candles = List.filled_by(last_age, nth => candle(party, finale, nth, timeline))
+  candles = List.filled_by(last_birthday, nth => candle(party, finale, nth, timeline))
   """
     <g transform='translate({stage.table_x} {-table_height})' stroke='{inks.key}' stroke-width='7' stroke-linejoin='round'>
     <g transform='translate(0 {-icing_height - candle_height})'>{glow(party, timeline)}</g>
@@ -31,15 +31,15 @@ fn candle(party: Party, finale: Finale, nth: Int, timeline: Timeline) -> Html {
   var flame = Track(:scale, [1.0, 1.0])
   size.change(party.birthdays[nth].start, 2, [1.0])
   for day in party.birthdays[nth..] {
-    position.change(day.start, 2, [candle_x(nth, day.age), 0.0])
-    flame.change(day.start, 3, [1.7, 2.7 + 0.35 * F64((nth + day.age) % 3)])
-    flame.add(day.start + 6, [1.5, 2.9 - 0.4 * F64((nth + day.age) % 3)])
+    position.change(day.start, 2, [candle_x(nth, day.age.years()), 0.0])
+    flame.change(day.start, 3, [1.7, 2.7 + 0.35 * F64((nth + day.age.years()) % 3)])
+    flame.add(day.start + 6, [1.5, 2.9 - 0.4 * F64((nth + day.age.years()) % 3)])
     flame.add(day.start + 11, [1.0, 1.0])
   }
 
   // They burn down one by one as the grown-ups leave.
-  size.change(finale.start + last_age - nth, 4, [0.0])
-  position.change(finale.start + last_age + 4, 1, [candle_x(nth, nth + 1), 0.0])
+  size.change(finale.start + last_birthday - nth, 4, [0.0])
+  position.change(finale.start + last_birthday + 4, 1, [candle_x(nth, nth + 1), 0.0])
 
   fire: Html = """
     <path id='flame-{nth}' d='M0 0C-24-8-14-34 0-58C14-34 24-8 0 0Z' fill='{inks.gold}' stroke='{inks.red}' stroke-width='4'/>

@@ -1,9 +1,31 @@
-// The people on one doorframe, and how tall each of them is on every birthday.
+// The people on one doorframe, and how tall each of them is at every age.
 
-pub const first_age = 1
-pub const last_age = 18
+pub const first_birthday = 1
+pub const last_birthday = 18
 
-pub type Age = Int where first_age <= it <= last_age
+pub type Years = Int where first_birthday <= it <= last_birthday
+
+// An age is counted in months.
+pub type Age = distinct Int where 12 <= it <= 216
+
+pub const first_age: Age = aged(first_birthday)
+pub const last_age: Age = aged(last_birthday)
+
+pub fn aged(years: Years, months: Int = 0) -> Age { Age(12 * years + months) }
+
+pub fn Age.years(self) -> Years { Int(self) / 12 }
+
+pub fn Age.months_since_birthday(self) -> Int { Int(self) % 12 }
+
+pub fn Age.is_birthday(self) -> Bool { @months_since_birthday() == 0 }
+
+// An age prints as it's typed: 7 or 7y5m.
+pub Age is Shown {
+  fn text(self) -> Text {
+    if @is_birthday() { "{@years()}" } else { "{@years()}y{@months_since_birthday()}m" }
+  }
+}
+
 pub type Year = Int where 1 <= it <= 9999
 
 // A measured height in millimeters. Nobody has ever stood outside this range, so a number that's
@@ -18,9 +40,9 @@ pub data Person { name: Text, born: Year, marks: List<Mark>, wears_dress: Bool =
       every j in 0..i { marks[j].age < marks[i].age }
     }
 
-// The height of a typical child, in millimeters. It lends its shape to missed birthdays, and shows
+// The height of a typical child, in millimeters. It lends its shape to missed ages, and shows
 // up a height whose unit was forgotten.
-pub table typical_height(age: Age) -> Int {
+pub table typical_height(years: Years) -> Int {
   1  => 750
   2  => 865
   3  => 950
@@ -42,11 +64,29 @@ pub table typical_height(age: Age) -> Int {
 }
 
 // A typical child grows every year, but never by more than 12 cm, so the curve has no cliff in it.
-claim every age: Age {
-  if age > first_age { 0 < typical_height(age) - typical_height(age - 1) <= 120 }
+claim every years: Years {
+  if years > first_birthday { 0 < typical_height(years) - typical_height(years - 1) <= 120 }
 }
 
-// Returns the height that was measured on this birthday, or none if it was missed.
+// Returns a typical child's height at any age. It's in twelfths of a millimeter, so that the curve
+// runs exactly straight from one birthday to the next.
+pub fn typical_twelfths(age: Age) -> Int {
+  at_birthday = typical_height(age.years())
+  if age.is_birthday() { return 12 * at_birthday }
+  12 * at_birthday + age.months_since_birthday() * (typical_height(age.years() + 1) - at_birthday)
+}
+
+// The curve meets every birthday's height, and each month adds a twelfth of that year's growth.
+claim every years: Years { typical_twelfths(aged(years)) == 12 * typical_height(years) }
+
+claim every age: Age {
+  if age < last_age {
+    typical_twelfths(age + 1) - typical_twelfths(age)
+      == typical_height(age.years() + 1) - typical_height(age.years())
+  }
+}
+
+// Returns the height that was measured at this age, or none if it was missed.
 pub fn Person.mark_at(self, age: Age) -> Height? {
   claim (result is not none) == @marks.any(mark => mark.age == age)
   claim every mark in @marks {
@@ -56,7 +96,7 @@ pub fn Person.mark_at(self, age: Age) -> Height? {
   @marks.first_where(mark => mark.age == age)?.height
 }
 
-// Returns how tall this person stands on a birthday, whether or not anyone measured them.
+// Returns how tall this person stands at an age, whether or not anyone measured them.
 pub fn Person.height_at(self, age: Age) -> Int {
   // They stand exactly as tall as their mark.
   claim every mark in @marks {
@@ -95,8 +135,8 @@ spec fn is_between(height: Int, one: Int, other: Int) -> Bool {
 
 // The part of the gap that they've grown is the part that a typical child has.
 spec fn is_on_curve(height: Int, age: Age, before: Mark, after: Mark) -> Bool {
-  typical_so_far = typical_height(age) - typical_height(before.age)
-  typical_in_all = typical_height(after.age) - typical_height(before.age)
+  typical_so_far = typical_twelfths(age) - typical_twelfths(before.age)
+  typical_in_all = typical_twelfths(after.age) - typical_twelfths(before.age)
   error =
     (height - before.height) * typical_in_all - (after.height - before.height) * typical_so_far
   -typical_in_all < error < typical_in_all
@@ -104,8 +144,8 @@ spec fn is_on_curve(height: Int, age: Age, before: Mark, after: Mark) -> Bool {
 
 spec fn is_in_proportion(height: Int, age: Age, mark: Mark) -> Bool {
   0
-    <= mark.height * typical_height(age) - height * typical_height(mark.age)
-    < typical_height(mark.age)
+    <= mark.height * typical_twelfths(age) - height * typical_twelfths(mark.age)
+    < typical_twelfths(mark.age)
 }
 
 // Between two marks, nobody grows and then shrinks again, or the other way round.
@@ -125,9 +165,9 @@ proof fn bridge_is_steady(before: Mark, after: Mark, younger: Age, older: Age) {
 
   share_is_steady(
     after.height - before.height,
-    typical_height(younger) - typical_height(before.age),
-    typical_height(older) - typical_height(before.age),
-    typical_height(after.age) - typical_height(before.age),
+    typical_twelfths(younger) - typical_twelfths(before.age),
+    typical_twelfths(older) - typical_twelfths(before.age),
+    typical_twelfths(after.age) - typical_twelfths(before.age),
   )
 }
 
@@ -142,12 +182,12 @@ fn bridged(before: Mark, after: Mark, age: Age) -> Int {
   require before.age < age < after.age
   claim is_between(result, before.height, after.height)
 
-  so_far = typical_height(age) - typical_height(before.age)
-  in_all = typical_height(after.age) - typical_height(before.age)
+  so_far = typical_twelfths(age) - typical_twelfths(before.age)
+  in_all = typical_twelfths(after.age) - typical_twelfths(before.age)
   before.height + (after.height - before.height) * so_far / in_all
 }
 
 // Beyond their marks, a person stays as tall for their age as they were at the nearest one.
 fn extended(nearest: Mark, age: Age) -> Int {
-  nearest.height * typical_height(age) / typical_height(nearest.age)
+  nearest.height * typical_twelfths(age) / typical_twelfths(nearest.age)
 }

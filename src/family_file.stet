@@ -2,7 +2,7 @@
 //
 //     Rosa, 1951, 1:74 2:85.5 7:49in, dress
 import unicode
-import ./family { Age, Height, Mark, Person, Year, typical_height }
+import ./family { Age, Height, Mark, Person, Year, Years, aged, typical_twelfths }
 import ./inches
 
 pub table LineProblem | message: Str {
@@ -95,7 +95,7 @@ fn parse_year(word: Str) -> Year {
 fn parse_mark(word: Str) -> Mark {
   (age_text, some(height_text)) = word.cut(':') else fail WordProblem.bad_mark
   years = age_text.parse_digits(10) else fail WordProblem.bad_age
-  age = Age.of(years) else fail WordProblem.bad_age
+  age = aged(Years.of(years) else fail WordProblem.bad_age)
   Mark { age, height: parse_height(height_text, age) }
 }
 
@@ -110,7 +110,7 @@ fn parse_height(text: Str, age: Age) -> Height {
 
   // A bare number that's this small is most likely in inches.
   has_unit = inches.ends_in_unit(text) or text.ends_with("cm")
-  if not has_unit and rounded < F64(typical_height(age)) / 2.0 { fail WordProblem.needs_unit }
+  if not has_unit and rounded < F64(typical_twelfths(age)) / 24.0 { fail WordProblem.needs_unit }
 
   millimeters = rounded.to_int() else fail WordProblem.bad_height
   Height.of(millimeters) else fail WordProblem.bad_height

@@ -4,7 +4,7 @@
 // just as it began. The grown-up who leads it in is a second figure, who walks on out of the
 // picture.
 import ./body { Gait, Grip, Pose }
-import ./family { first_age, last_age }
+import ./family { first_age, last_age, last_birthday }
 import ./geometry { Point, eased, mix, progress }
 import ./growing
 import ./party { Party, hop_ticks }
@@ -58,7 +58,7 @@ pub data Finale {
 }
 
 pub fn Finale.new(party: Party, stage: Stage) -> Finale {
-  start = party.birthday(last_age).end + 10
+  start = party.birthday(last_birthday).end + 10
   count = party.row.size
   grown = List.filled_by(count, place => growing.standing(party, stage, place, last_age))
   toddlers = List.filled_by(count, place => growing.standing(party, stage, place, first_age))

@@ -20,7 +20,7 @@ fn Frame.is_seen(self) -> Bool { @is_on and @in_view }
 // Returns a figure's frames from the last birthday until the loop starts again.
 fn Viewer.follow(self, party: Party, id: Str) -> List<Frame> {
   (whole, head) = (@get(id), @get("{id}-head"))
-  start = party.birthday(last_age).end
+  start = party.birthday(last_birthday).end
   List.filled_by(@ticks + 1 - start, nth => {
     tick = start + nth
     outline = @silhouette(whole, tick)
@@ -77,7 +77,7 @@ fn expect_no_tags_in_the_way(party: Party, stage: Stage, view: Viewer, frames: [
   tags = party.birthdays.map(day => view.get("tag-0-{day.age}"))
   for nth, frame in frames {
     if frame.is_seen() and frame.outline.any(point => point.0 > F64(stage.door_left)) {
-      expect tags.all(tag => view.opacity(tag, party.birthday(last_age).end + nth) == 0.0)
+      expect tags.all(tag => view.opacity(tag, party.birthday(last_birthday).end + nth) == 0.0)
     }
   }
 }

@@ -1,6 +1,6 @@
 // How each child stands and stretches through the birthdays.
 import ./body { Pose }
-import ./family { Age, first_age, last_age, typical_height }
+import ./family { Age, first_age, last_age, typical_twelfths }
 import ./geometry { eased, mix, progress, swell }
 import ./party { Party, stretch_ticks }
 import ./stage { Stage, facing }
@@ -13,7 +13,7 @@ pub fn standing(party: Party, stage: Stage, place: Int, age: Age) -> Pose {
 pub fn pose(party: Party, stage: Stage, place: Int, tick: Int) -> Pose {
   birthday = party.birthdays.last_where(day => day.start <= tick)
     else return standing(party, stage, place, first_age)
-  before = standing(party, stage, place, max(birthday.age - 1, first_age))
+  before = standing(party, stage, place, max(birthday.age - 12, first_age))
   after = standing(party, stage, place, birthday.age)
   stretched = progress(tick, birthday.stretch, stretch_ticks)
   grown = eased(stretched * 1.3)
@@ -48,6 +48,6 @@ fn in_row(stage: Stage, place: Int, height: F64, maturity_now: F64) -> Pose {
 }
 
 fn maturity(age: Age) -> F64 {
-  F64(typical_height(age) - typical_height(first_age))
-    / F64(typical_height(last_age) - typical_height(first_age))
+  F64(typical_twelfths(age) - typical_twelfths(first_age))
+    / F64(typical_twelfths(last_age) - typical_twelfths(first_age))
 }

@@ -1,5 +1,5 @@
 // These tests play the finished SVG, and watch the children stretch and grow.
-import ./family { Person }
+import ./family { Person, aged }
 import ./party { Birthday }
 import ./picture
 import ./samples { AnyFamily, Sample, person }
@@ -37,7 +37,7 @@ fn expect_smooth_growth(party: Party, view: Viewer) {
   for place, person in party.row {
     child = view.child(place)
     for day in party.birthdays {
-      from = F64(person.height_at(max(day.age - 1, 1)))
+      from = F64(person.height_at(max(day.age - 12, first_age)))
       to = F64(person.height_at(day.age))
       slack = 0.004 * max(from, to) + 2.0
       expect view.stature(child, day.start) == from and view.stature(child, day.measuring) == to
@@ -115,6 +115,6 @@ test "a close runner-up is seen on tiptoe, and nobody else is" {
   people = [person("Ann", 1950, [(3, 950), (6, 1200)]), person("Kit", 2010, [(3, 940), (6, 1100)])]
   view = Viewer(picture.draw(people, 7))
   for day in Party(people).birthdays {
-    expect view.cheats(2, day) == if day.age == 3 { [1] } else { [] }
+    expect view.cheats(2, day) == if day.age == aged(3) { [1] } else { [] }
   }
 }

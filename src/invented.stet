@@ -1,6 +1,8 @@
 // Makes up three generations of a family from a seed.
 import random { Rng }
-import ./family { Age, Height, Mark, Person, Year, first_age, last_age, typical_height }
+import ./family {
+  Height, Mark, Person, Year, Years, aged, first_birthday, last_birthday, typical_height,
+}
 import ./party { Party }
 
 table Role      | names: Str                                    | is_girl: Bool {
@@ -24,8 +26,9 @@ pub fn family_of(seed: Int) -> List<Person> {
 // At seven, Grandmother has to win the crown, and be plainly taller than her grandson.
 fn is_grandmothers_year(people: [Person]) -> Bool {
   [grandmother, .., grandson] = people else return false
-  hers = grandmother.height_at(7)
-  hers >= grandson.height_at(7) + 50 and people[1..].all(other => other.height_at(7) < hers)
+  hers = grandmother.height_at(aged(7))
+  hers >= grandson.height_at(aged(7)) + 50
+    and people[1..].all(other => other.height_at(aged(7)) < hers)
 }
 
 // It asks the party, since who wears the crown in a tie depends on who wore it before.
@@ -50,15 +53,18 @@ fn any_family(edit rng: Rng) -> List<Person> {
 
 // Everyone grows by fits and starts, so that the crown changes heads.
 fn childhood(edit rng: Rng, role: Role) -> List<Mark> {
-  var marks = List<Mark>(), height = typical_height(first_age) + rng.between(-25, 25)
-  for age in first_age..=last_age {
-    if age > first_age {
+  var marks = List<Mark>(), height = typical_height(first_birthday) + rng.between(-25, 25)
+  for age in first_birthday..=last_birthday {
+    if age > first_birthday {
       usual = typical_height(age) - typical_height(age - 1) + spurt(age, role.is_girl)
       height += usual * rng.between(55, 145) / 100
     }
 
-    if age == first_age or age == 7 or rng.chance(0.82) {
-      marks.push(Mark { age, height: Height.of(height) else panic("that's a human height") })
+    if age == first_birthday or age == 7 or rng.chance(0.82) {
+      marks.push(Mark {
+        age: aged(age),
+        height: Height.of(height) else panic("that's a human height"),
+      })
     }
   }
 
@@ -66,7 +72,7 @@ fn childhood(edit rng: Rng, role: Role) -> List<Mark> {
 }
 
 // The millimeters that a year adds to typical growth. Girls shoot up sooner, and stop sooner.
-table spurt(age: Age, is_girl: Bool) -> Int {
+table spurt(age: Years, is_girl: Bool) -> Int {
   10..=12 | true  => 12
   13..=15 | true  => -24
   10..=12 | false => -4

@@ -10,8 +10,8 @@ test "at seven, Grandmother is measured, and is taller than her grandson" (seed:
   grandson = people[people.size - 1]
   expect grandmother.wears_dress and not grandson.wears_dress
   expect grandson.born - grandmother.born >= 46
-  expect grandmother.mark_at(7) is some(hers)
-    and grandson.mark_at(7) is some(his)
+  expect grandmother.mark_at(aged(7)) is some(hers)
+    and grandson.mark_at(aged(7)) is some(his)
     and hers >= his + 50
   party = Party(people)
   expect party.row[party.birthday(7).crowned] == grandmother
@@ -34,5 +34,5 @@ test "invented children never shrink" (seed: Int) {
 }
 
 test "some birthdays are missed" {
-  expect family_of(7).any(person => person.marks.size < last_age)
+  expect family_of(7).any(person => person.marks.size < last_birthday)
 }

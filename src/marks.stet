@@ -78,7 +78,7 @@ fn mark(party: Party, stage: Stage, place: Int, age: Age, unit: Unit) -> Html {
   }
 
   """
-    <title>{child.name} at {age}, in {child.born + age}: {unit.write(height)}</title>
+    <title>{child.name} at {age}, in {child.born + age.years()}: {unit.write(height)}</title>
     <path id='mark-{place}-{age}' d='{line}' stroke='{inks.of_child(place)}' stroke-width='17'/>
     <path d='{line}' stroke='{inks.key}' stroke-width='4'/>{numeral}
     """

@@ -1,5 +1,5 @@
 // These tests play the finished SVG, and read the marks on the doorframe.
-import ./family { Person, last_age }
+import ./family { Person, last_birthday }
 import ./picture
 import ./samples { AnyFamily, Sample, person }
 import ./viewer { Viewer }
@@ -19,8 +19,9 @@ fn expect_own_inks_and_ages(party: Party, view: Viewer) {
       expect view.inherited(mark, "stroke") == ink
       expect view.inside(view.parent(level), "path")
         .all(line => view.inherited(line, "stroke") == ink)
-      expect view.texts_with(mark, "title")
-        == ["{child.name} at {age}, in {child.born + age}: {(height / 10.0).to_fixed(1)} cm"]
+      expect view.texts_with(mark, "title") == [
+        "{child.name} at {age}, in {child.born + age.years()}: {(height / 10.0).to_fixed(1)} cm",
+      ]
 
       has_room = child.marks[..nth].all(earlier => (F64(earlier.height) - height).abs() >= 32.0)
       expect view.texts_with(mark, "text") == if has_room { ["{age}"] } else { [] }
@@ -54,11 +55,11 @@ fn expect_marks_to_stay(party: Party, view: Viewer) {
   for place, child in party.row {
     head = view.get("child-{place}-head")
     for measured in child.marks {
-      day = party.birthday(measured.age)
+      day = party.birthday(measured.age.years())
       mark = view.get("mark-{place}-{day.age}")
       level = view.get("level-{place}-{day.age}")
       expect view.opacity(level, day.hop) == 1.0
-      for tick in 0..party.birthday(last_age).end {
+      for tick in 0..party.birthday(last_birthday).end {
         if tick <= day.measuring { expect view.opacity(mark, tick) == 0.0 }
         if tick >= day.hop { expect view.opacity(mark, tick) == 1.0 }
         if view.opacity(level, tick) > 0.0 {

@@ -1,4 +1,5 @@
 // These tests play the finished SVG, and check that a reader could tell whose mark is whose.
+import ./family { Age }
 import ./picture
 import ./samples { AnyFamily, Sample }
 import ./viewer { Viewer }
@@ -6,7 +7,7 @@ import ./family_file
 
 fn Viewer.ink(self, place: Int) -> Text { @inherited(@get("child-{place}"), "fill") }
 
-fn reading_at(child: Person, age: Int) -> Text {
+fn reading_at(child: Person, age: Age) -> Text {
   mark = child.marks.first_where(mark => mark.age == age) else return "no mark"
   "{(F64(mark.height) / 10.0).to_fixed(1)} cm"
 }
@@ -100,7 +101,7 @@ fn expect_strings_to_own_tags(party: Party, view: Viewer) {
 
       // A dotted line carries it the rest of the way, across the lanes from just past the mark.
       age = child.marks[nth].age
-      tick = party.birthday(age).hop
+      tick = party.birthday(age.years()).hop
       mark_end = view.outline(view.get("mark-{place}-{age}"), tick)[1]
       expect view.opacity(string, tick) == 1.0
       expect own.any(line => {

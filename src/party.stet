@@ -1,5 +1,5 @@
 // Decides who stands with whom, who wins the crown, and when each part of a birthday happens.
-import ./family { Age, Person, first_age, last_age }
+import ./family { Age, Person, Years, aged, first_birthday, last_birthday }
 
 // All times are counted in ticks from the start of the loop.
 pub const tick_ms = 80
@@ -28,8 +28,8 @@ pub data Birthday {
 }
 
 pub type Party { pub readonly row: List<Person>, pub readonly birthdays: List<Birthday> }
-  claim @row.size > 0 and @birthdays.size == last_age
-  claim every nth, day in @birthdays { day.age == first_age + nth }
+  claim @row.size > 0 and @birthdays.size == last_birthday
+  claim every nth, day in @birthdays { day.age == aged(first_birthday + nth) }
   claim every day in @birthdays {
     crowns_the_tallest(@row, day) and marks_the_measured(@row, day)
   }
@@ -61,7 +61,7 @@ spec fn breaks_ties_fairly(row: [Person], day: Birthday, holder: Int?) -> Bool {
 spec fn tempts_the_runner_up(row: [Person], day: Birthday) -> Bool {
   0 <= day.crowned < row.size
     and if day.on_tiptoe is some(cheat) {
-      day.age % 3 == 0
+      day.age.years() % 3 == 0
         and 0 <= cheat < row.size
         and cheat != day.crowned
         and row[cheat].height_at(day.age) >= row[day.crowned].height_at(day.age) - 30
@@ -69,7 +69,7 @@ spec fn tempts_the_runner_up(row: [Person], day: Birthday) -> Bool {
           place == day.crowned or person.height_at(day.age) <= row[cheat].height_at(day.age)
         }
     } else {
-      day.age % 3 != 0 or every place, person in row {
+      day.age.years() % 3 != 0 or every place, person in row {
         place == day.crowned or person.height_at(day.age) < row[day.crowned].height_at(day.age) - 30
       }
     }
@@ -105,14 +105,17 @@ pub fn Party.new(people: [Person]) -> Party {
 
   row = line_up(people)
   var birthdays = List<Birthday>()
-  for age in first_age..=last_age { birthdays.push(plan(row, age, birthdays.last())) }
+  for years in first_birthday..=last_birthday {
+    birthdays.push(plan(row, aged(years), birthdays.last()))
+  }
+
   Party { row, birthdays }
 }
 
-pub fn Party.birthday(self, age: Age) -> read Birthday {
-  claim result.age == age
+pub fn Party.birthday(self, years: Years) -> read Birthday {
+  claim result.age == aged(years)
 
-  @birthdays[age - first_age]
+  @birthdays[years - first_birthday]
 }
 
 // Returns the tick from which everything that's written speaks of this age.
@@ -143,14 +146,14 @@ fn plan(row: [Person], age: Age, previous: Birthday?) -> Birthday {
 
   heights = row.map(person => person.height_at(age))
   crowned = tallest(heights, previous?.crowned)
-  on_tiptoe = if age % 3 == 0 { rival(heights, crowned) } else { none }
+  on_tiptoe = if age.years() % 3 == 0 { rival(heights, crowned) } else { none }
   measured = measured_at(row, age).sorted_by(place => heights[place])
 
   start = previous?.end else opening_ticks
   stretch = start + flare_ticks
   measuring = stretch + stretch_ticks + if on_tiptoe is none { 0 } else { tiptoe_ticks }
   hop = measuring + measured.size * ticks_per_mark
-  end = hop + hop_ticks + if age == 7 { 30 } else { 5 }
+  end = hop + hop_ticks + if age == aged(7) { 30 } else { 5 }
   Birthday { age, start, stretch, measuring, hop, end, measured, crowned, on_tiptoe }
 }
 

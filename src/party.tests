@@ -27,7 +27,7 @@ test "a baby with one mark can win the crown on guesses, from someone who was me
     person("Ann", 1950, [(1, 830), (7, 1300), (18, 1800)]),
     person("Baby", 2025, [(1, 820)]),
   ])
-  expect party.row[1].height_at(7) == 1328 and party.row[1].height_at(18) == 1855
+  expect party.row[1].height_at(aged(7)) == 1328 and party.row[1].height_at(aged(18)) == 1855
   expect party.birthday(1).crowned == 0
   expect party.birthday(7).crowned == 1 and party.birthday(18).crowned == 1
 }

@@ -1,7 +1,7 @@
 // These tests play the finished SVG, and check what a viewer would see.
 import codec
 import sha256
-import ./family { Height, last_age }
+import ./family { Height, last_birthday }
 import ./family_file
 import ./invented
 import ./paths
@@ -28,7 +28,7 @@ fn expect_heads_to_meet_marks(party: Party, view: Viewer) {
       (some(mark), some(measured)) = (found, measurement) else continue
 
       expect view.opacity(mark, day.measuring) == 0.0 and view.opacity(mark, day.hop) == 1.0
-      expect view.opacity(mark, party.birthday(last_age).end - 1) == 1.0
+      expect view.opacity(mark, party.birthday(last_birthday).end - 1) == 1.0
       head = view.locate(view.get("child-{place}-head"), day.hop)
       ends = view.points(mark, day.hop)
       level = view.points(view.get("level-{place}-{day.age}"), day.hop)
@@ -51,7 +51,7 @@ fn expect_readable_names(party: Party, view: Viewer) {
     party.row.size,
     place => party.birthdays.map(day => view.get("tag-{place}-{day.age}")),
   )
-  for tick in party.birthdays[0].measuring..party.birthday(last_age).end {
+  for tick in party.birthdays[0].measuring..party.birthday(last_birthday).end {
     var spans = List<(F64, F64)>()
     for own in tags {
       [showing] = own.filter(tag => view.opacity(tag, tick) > 0.0) else panic("one tag shows")
@@ -82,7 +82,7 @@ fn expect_a_clear_passage(party: Party, view: Viewer) {
     for name in ["child", "leader"] {
       head = view.get("{name}-{place}-head")
       var was_seen_at: (F64, F64)? = none
-      for tick in party.birthday(last_age).end..=view.ticks {
+      for tick in party.birthday(last_birthday).end..=view.ticks {
         top = view.locate(head, tick)
         is_seen = view.opacity(head, tick) > 0.0 and F64(stage.left) < top.0 < F64(stage.door_right)
         if is_seen and top.0 >= F64(stage.door_left) { expect top.1 < F64(stage.lintel) }
@@ -228,13 +228,13 @@ test "there's a candle for each year, and they flare at each birthday" {
   for day in Party(people).birthdays {
     calm = view.flame_heights(day.hop)
     flaring = view.flame_heights(day.stretch)
-    expect calm.count(height => height > 0.0) == day.age
-    expect every nth in 0..day.age { flaring[nth] > 2.0 * calm[nth] }
+    expect calm.count(height => height > 0.0) == day.age.years()
+    expect every nth in 0..day.age.years() { flaring[nth] > 2.0 * calm[nth] }
   }
 }
 
 fn Viewer.flame_heights(self, tick: Int) -> List<F64> {
-  List.filled_by(last_age, nth => {
+  List.filled_by(last_birthday, nth => {
     flame = @get("flame-{nth}")
     @locate(flame, tick, (0.0, -58.0)).1 - @locate(flame, tick).1
   })

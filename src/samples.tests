@@ -1,16 +1,20 @@
 // People for tests to share.
-import ./family { Age, Height, Mark, Person, Year }
+import ./family { Height, Mark, Person, Year, Years, aged }
 import ./invented
 
-pub fn person(name: Str, born: Year, marks: [(Age, Height)]) -> Person {
-  Person { name, born, marks: marks.map(((age, height)) => Mark { age, height }) }
+pub fn person(name: Str, born: Year, marks: [(Years, Height)]) -> Person {
+  Person { name, born, marks: marks.map(((years, height)) => Mark { age: aged(years), height }) }
 }
 
+pub data AnyMark { years: Years, height: Height }
+
+fn AnyMark.mark(self) -> Mark { Mark { age: aged(@years), height: @height } }
+
 // Marks that a test can generate: at least one, at any ages and heights, even shrinking ones.
-pub data AnyMarks { first: Mark, others: List<Mark> }
+pub data AnyMarks { first: AnyMark, others: List<AnyMark> }
 
 pub fn AnyMarks.person(self, name: Str, born: Year = 1980) -> Person {
-  var marks = ([@first] + @others).sorted_by(mark => mark.age)
+  var marks = ([@first] + @others).map(drawn => drawn.mark()).sorted_by(mark => mark.age)
   marks.dedup_by(mark => mark.age)
   Person { name, born, marks }
 }

@@ -1,7 +1,7 @@
 // The garlands, the headline that gives everyone's age, and the captions that give their years.
 import markup
 import random { Rng }
-import ./family { first_age }
+import ./family { first_birthday }
 import ./finale { Finale }
 import ./inks
 import ./lettering
@@ -36,7 +36,7 @@ fn in_turn(cues: [Cue], timeline: Timeline) -> List<Html> {
 pub fn headline(party: Party, stage: Stage, finale: Finale, timeline: Timeline) -> Html {
   var cues = party.birthdays.map(day => Cue {
     tick: day.announcement(),
-    words: age_words[day.age - first_age],
+    words: age_words[day.age.years() - first_birthday],
   })
 
   cues.push(Cue { tick: finale.start, words: "grown" })
@@ -63,8 +63,11 @@ pub fn captions(party: Party, stage: Stage, finale: Finale, timeline: Timeline) 
   baseline = floor_depth + captions_depth(party) - 82
   List.filled_by(party.row.size, place => {
     child = party.row[place]
-    var cues =
-      party.birthdays.map(day => Cue { tick: day.announcement(), words: "{child.born + day.age}" })
+    var cues = party.birthdays.map(day => Cue {
+      tick: day.announcement(),
+      words: "{child.born + day.age.years()}",
+    })
+
     cues.push(Cue { tick: finale.gone + 12, words: "born {child.born}" })
     faces_right = facing(place) > 0.0
     """
