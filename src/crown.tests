@@ -12,18 +12,18 @@ fn expect_a_hopping_crown(people: [Person]) {
   picture_top = -paths.numbers_in(view.elements[0].attribute("viewBox"))[1]
   for nth, day in party.birthdays {
     // It's in the air for a few ticks, above the straight way from where it was to where it lands.
-    landing = day.hop + 6
-    (from, to) = (view.locate(crown, day.hop), view.locate(crown, landing))
-    for tick in day.hop + 1..landing {
+    landing = day.marked + 6
+    (from, to) = (view.locate(crown, day.marked), view.locate(crown, landing))
+    for tick in day.marked + 1..landing {
       (x, y) = view.locate(crown, tick)
-      part = F64(tick - day.hop) / 6.0
+      part = F64(tick - day.marked) / 6.0
       expect (x - (from.0 + (to.0 - from.0) * part)).abs() <= 2.0
       expect y > from.1 + (to.1 - from.1) * part + 50.0
     }
 
     // Then it rides on the winner's head, through the next stretch, until the next hop.
     head = view.get("child-{day.crowned}-head")
-    for tick in landing..=(party.birthdays.get(nth + 1)?.hop else day.end) {
+    for tick in landing..=(party.birthdays.get(nth + 1)?.marked else day.end) {
       (worn_at, top) = (view.locate(crown, tick), view.locate(head, tick))
       expect (worn_at.0 - top.0).abs() <= 1.0 and worn_at.1 == top.1
     }

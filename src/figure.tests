@@ -67,9 +67,9 @@ test "partners overlap at every birthday, so there's a new color to see" {
   view = Viewer(picture.draw(people, 7))
   for day in Party(people).birthdays {
     for place in 1..people.size by 2 {
-      partner = view.silhouette(view.get("child-{place - 1}"), day.hop)
+      partner = view.silhouette(view.get("child-{place - 1}"), day.marked)
       expect view.inside(view.get("child-{place}"), "path").any(path => {
-        outline = view.outline(path, day.hop)
+        outline = view.outline(path, day.marked)
         outline.first() == outline.last() and partner.any(point => encloses(outline, point))
       })
     }

@@ -2,7 +2,7 @@
 import ./body { Pose }
 import ./family { Age, first_age, last_age, typical_twelfths }
 import ./geometry { eased, mix, progress, swell }
-import ./party { Party, stretch_ticks }
+import ./party { Party, growth_ticks }
 import ./stage { Stage, facing }
 
 // Returns the pose in which a child is measured.
@@ -15,7 +15,7 @@ pub fn pose(party: Party, stage: Stage, place: Int, tick: Int) -> Pose {
     else return standing(party, stage, place, first_age)
   before = standing(party, stage, place, max(birthday.age - 12, first_age))
   after = standing(party, stage, place, birthday.age)
-  stretched = progress(tick, birthday.stretch, stretch_ticks)
+  stretched = progress(tick, birthday.growth, growth_ticks)
   grown = eased(stretched * 1.3)
   upright = in_row(
     stage,
@@ -25,7 +25,7 @@ pub fn pose(party: Party, stage: Stage, place: Int, tick: Int) -> Pose {
   )
 
   // A child on tiptoe is always flat again by the time that the pencil starts.
-  waiting = birthday.stretch + stretch_ticks
+  waiting = birthday.growth + growth_ticks
   cheating = if birthday.on_tiptoe == place {
     swell(progress(tick, waiting, birthday.measuring - waiting))
   } else {

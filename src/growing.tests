@@ -1,6 +1,6 @@
 // These tests play the finished SVG, and watch the children stretch and grow.
 import ./family { Person, aged }
-import ./party { Birthday }
+import ./party { Stop }
 import ./picture
 import ./samples { AnyFamily, Sample, person }
 import ./viewer { Viewer }
@@ -71,7 +71,7 @@ fn expect_fair_measuring(party: Party, view: Viewer) {
         expect view.hands_above_chin(child, tick) == 0 and view.heel(child, tick) == 0.0
       }
 
-      heights = view.silhouette(child.whole, day.hop).map(point => point.1)
+      heights = view.silhouette(child.whole, day.marked).map(point => point.1)
       expect heights.min_by(y => y) == 0.0
         and heights.max_by(y => y) == F64(person.height_at(day.age))
     }
@@ -102,7 +102,7 @@ test "no hairstyle stands above the top of the head" {
 }
 
 // Returns the places of those who are up on their toes while their arms are down.
-fn Viewer.cheats(self, count: Int, day: Birthday) -> List<Int> {
+fn Viewer.cheats(self, count: Int, day: Stop) -> List<Int> {
   List.filled_by(count, place => place).filter(place => {
     child = @child(place)
     any tick in day.start..day.end {

@@ -7,7 +7,7 @@ import ./growing
 import ./inches
 import ./inks
 import ./motion { Timeline, Track }
-import ./party { Birthday, Party }
+import ./party { Stop, Party }
 import ./stage { Stage }
 
 // An age is written beside its mark only if no earlier mark is nearer than this.
@@ -99,7 +99,7 @@ fn pencil(party: Party, stage: Stage, finale: Finale, timeline: Timeline) -> Htm
   var tip = Track(:move, hovering(party, stage, party.birthdays[0]).numbers())
   var tilt = Track(:turn, [-14.0])
   for birthday in party.birthdays {
-    tip.change(birthday.stretch, 6, hovering(party, stage, birthday).numbers())
+    tip.change(birthday.growth, 6, hovering(party, stage, birthday).numbers())
     if birthday.on_tiptoe is not none {
       // It wags at whoever is cheating.
       for nth, degrees in [-40.0, 8.0, -40.0, -14.0] {
@@ -114,7 +114,7 @@ fn pencil(party: Party, stage: Stage, finale: Finale, timeline: Timeline) -> Htm
       tip.add(birthday.mark_time(nth) + 1, right.numbers())
     }
 
-    tip.add(birthday.hop + 3, hovering(party, stage, birthday).numbers())
+    tip.add(birthday.marked + 3, hovering(party, stage, birthday).numbers())
   }
 
   // It turns over, rubs out the marks, and keeps out of the way until the toddlers are in.
@@ -146,6 +146,6 @@ fn pencil(party: Party, stage: Stage, finale: Finale, timeline: Timeline) -> Htm
 }
 
 // The pencil waits just above the tallest head, where there are no marks for it to hide.
-fn hovering(party: Party, stage: Stage, birthday: Birthday) -> Point {
+fn hovering(party: Party, stage: Stage, birthday: Stop) -> Point {
   Point(F64(stage.door_left / 2), F64(party.row[birthday.crowned].height_at(birthday.age) + 60))
 }

@@ -58,10 +58,10 @@ fn expect_marks_to_stay(party: Party, view: Viewer) {
       day = party.birthday(measured.age.years())
       mark = view.get("mark-{place}-{day.age}")
       level = view.get("level-{place}-{day.age}")
-      expect view.opacity(level, day.hop) == 1.0
+      expect view.opacity(level, day.marked) == 1.0
       for tick in 0..party.birthday(last_birthday).end {
         if tick <= day.measuring { expect view.opacity(mark, tick) == 0.0 }
-        if tick >= day.hop { expect view.opacity(mark, tick) == 1.0 }
+        if tick >= day.marked { expect view.opacity(mark, tick) == 1.0 }
         if view.opacity(level, tick) > 0.0 {
           expect view.locate(head, tick).1 == F64(measured.height)
         }

@@ -6,7 +6,7 @@ import ./inks
 import ./lettering
 import ./marks { Unit }
 import ./motion { Timeline, Track }
-import ./party { Birthday, Party, stretch_ticks }
+import ./party { Stop, Party, growth_ticks }
 import ./stage { Stage, tag_font_size, tag_pitch }
 
 const half_tag = tag_pitch / 2 - 5
@@ -16,7 +16,7 @@ const lane_font_size = 46
 data Tag { place: Int, height: Int, middle: Int }
 
 // Returns a tag for everyone, from the shortest up.
-fn tags_at(party: Party, birthday: Birthday) -> List<Tag> {
+fn tags_at(party: Party, birthday: Stop) -> List<Tag> {
   // Everyone has one tag, and it's for their own height.
   claim result.size == party.row.size
   claim every place in 0..party.row.size { result.any(tag => tag.place == place) }
@@ -65,7 +65,7 @@ pub fn tags(party: Party, stage: Stage, finale: Finale, timeline: Timeline, unit
     for nth, tag in tags_at(party, birthday) {
       var slide = Track(:move, [F64(stage.tag_x), F64(-tag.middle)])
       if next is some(day) {
-        slide.change(day.stretch, stretch_ticks - 2, [F64(stage.tag_x), F64(-later[nth].middle)])
+        slide.change(day.growth, growth_ticks - 2, [F64(stage.tag_x), F64(-later[nth].middle)])
       }
 
       slide.change(finale.gone, 1, [F64(stage.tag_x), F64(-tag.middle)])
@@ -91,7 +91,7 @@ pub fn tags(party: Party, stage: Stage, finale: Finale, timeline: Timeline, unit
   )
 }
 
-fn label(party: Party, birthday: Birthday, place: Int, stage: Stage) -> Html {
+fn label(party: Party, birthday: Stop, place: Int, stage: Stage) -> Html {
   child = party.row[place]
   ink = inks.of_child(place)
   """
@@ -102,7 +102,7 @@ fn label(party: Party, birthday: Birthday, place: Int, stage: Stage) -> Html {
     """
 }
 
-fn reading(child: Person, birthday: Birthday, stage: Stage, unit: Unit) -> Html {
+fn reading(child: Person, birthday: Stop, stage: Stage, unit: Unit) -> Html {
   height = child.mark_at(birthday.age).map(mark => unit.write(mark))
   """
     <text x='{stage.tag_width - 16}' y='17' text-anchor='end' font-size='46' font-weight='normal'>{height else "no mark"}</text>
@@ -110,7 +110,7 @@ fn reading(child: Person, birthday: Birthday, stage: Stage, unit: Unit) -> Html 
 }
 
 // Ties a tag to its mark, if it has one.
-fn string(birthday: Birthday, tag: Tag, stage: Stage, timeline: Timeline) -> Html {
+fn string(birthday: Stop, tag: Tag, stage: Stage, timeline: Timeline) -> Html {
   nth = birthday.measured.find(tag.place) else return ""
   var shown = Track(:fade, [0.0])
   shown.change(birthday.mark_time(nth), 1, [1.0])

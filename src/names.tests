@@ -37,19 +37,20 @@ fn expect_true_tags(party: Party, view: Viewer) {
     var heads_and_tags = List<(F64, F64)>()
     for place, child in party.row {
       tag = view.get("tag-{place}-{day.age}")
-      expect view.opacity(tag, day.hop) == 1.0 and view.inherited(tag, "stroke") == view.ink(place)
+      expect view.opacity(tag, day.marked) == 1.0
+        and view.inherited(tag, "stroke") == view.ink(place)
 
       texts = view.inside(view.parent(tag), "text")
       expect texts.map(text => copy view.elements[text].text)
         == [child.name, reading_at(child, day.age)]
 
-      [tip, top, _, _, bottom] = view.points(tag, day.hop) else panic("a tag has five corners")
+      [tip, top, _, _, bottom] = view.points(tag, day.marked) else panic("a tag has five corners")
       for text in texts {
-        expect bottom.1 < view.in_text(text, day.hop, up: -0.25).1
-        expect view.in_text(text, day.hop, up: 0.8).1 < top.1
+        expect bottom.1 < view.in_text(text, day.marked, up: -0.25).1
+        expect view.in_text(text, day.marked, up: 0.8).1 < top.1
       }
 
-      heads_and_tags.push((view.locate(view.get("child-{place}-head"), day.hop).1, tip.1))
+      heads_and_tags.push((view.locate(view.get("child-{place}-head"), day.marked).1, tip.1))
     }
 
     heads_and_tags.sort_by(((_, tag)) => tag)
@@ -101,7 +102,7 @@ fn expect_strings_to_own_tags(party: Party, view: Viewer) {
 
       // A dotted line carries it the rest of the way, across the lanes from just past the mark.
       age = child.marks[nth].age
-      tick = party.birthday(age.years()).hop
+      tick = party.birthday(age.years()).marked
       mark_end = view.outline(view.get("mark-{place}-{age}"), tick)[1]
       expect view.opacity(string, tick) == 1.0
       expect own.any(line => {
@@ -184,7 +185,7 @@ test "every name leads to its own marks, in the sample families" {
 // Returns how high the middle of each tag hangs at seven, from the lowest up.
 fn middles_at_seven(people: [Person]) -> List<F64> {
   view = Viewer(picture.draw(people, 7))
-  tick = Party(people).birthday(7).hop
+  tick = Party(people).birthday(7).marked
   List
     .filled_by(people.size, place => {
       [_, top, _, _, bottom] =

@@ -3,7 +3,7 @@ import ./family { Age, Person, Years, aged, first_birthday, last_birthday }
 
 // All times are counted in ticks from the start of the loop.
 pub const tick_ms = 80
-pub const stretch_ticks = 10
+pub const growth_ticks = 10
 pub const ticks_per_mark = 2
 pub const hop_ticks = 6
 
@@ -14,20 +14,21 @@ const tiptoe_ticks = 12
 // How far short of the crown, in millimeters, a child can be and still think it's worth cheating.
 const tiptoe_reach = 30
 
-// A child is named by their place in the row, which is 0 for the one beside the doorframe.
-pub data Birthday {
+// An age at which the party stops. A child is named by their place in the row, which is 0 for the
+// one beside the doorframe.
+pub data Stop {
   age: Age,
   start: Int,      // The candles flare.
-  stretch: Int,    // Everyone reaches up, and grows.
+  growth: Int,     // Everyone reaches up, and grows.
   measuring: Int,  // Everyone stands flat, and the pencil starts.
-  hop: Int,        // The crown leaves last year's head.
+  marked: Int,     // The marks are made, and the crown leaves last year's head.
   end: Int,
   measured: List<Int>,  // Those who get a mark, from the shortest up.
   crowned: Int,
   on_tiptoe: Int?,
 }
 
-pub type Party { pub readonly row: List<Person>, pub readonly birthdays: List<Birthday> }
+pub type Party { pub readonly row: List<Person>, pub readonly birthdays: List<Stop> }
   claim @row.size > 0 and @birthdays.size == last_birthday
   claim every nth, day in @birthdays { day.age == aged(first_birthday + nth) }
   claim every day in @birthdays {
@@ -40,14 +41,14 @@ pub type Party { pub readonly row: List<Person>, pub readonly birthdays: List<Bi
   }
 
 // Nobody is taller than the one who gets the crown.
-spec fn crowns_the_tallest(row: [Person], day: Birthday) -> Bool {
+spec fn crowns_the_tallest(row: [Person], day: Stop) -> Bool {
   0 <= day.crowned < row.size and every person in row {
     person.height_at(day.age) <= row[day.crowned].height_at(day.age)
   }
 }
 
 // In a tie, the crown stays with its holder, or else goes to whoever is nearest the doorframe.
-spec fn breaks_ties_fairly(row: [Person], day: Birthday, holder: Int?) -> Bool {
+spec fn breaks_ties_fairly(row: [Person], day: Stop, holder: Int?) -> Bool {
   0 <= day.crowned < row.size
     and (holder == day.crowned or every place, person in row {
       if place == holder or place < day.crowned {
@@ -58,7 +59,7 @@ spec fn breaks_ties_fairly(row: [Person], day: Birthday, holder: Int?) -> Bool {
 
 // Every third year, the runner-up tries tiptoe if they're within 3 cm of the crown. Nobody else
 // ever does.
-spec fn tempts_the_runner_up(row: [Person], day: Birthday) -> Bool {
+spec fn tempts_the_runner_up(row: [Person], day: Stop) -> Bool {
   0 <= day.crowned < row.size
     and if day.on_tiptoe is some(cheat) {
       day.age.years() % 3 == 0
@@ -76,7 +77,7 @@ spec fn tempts_the_runner_up(row: [Person], day: Birthday) -> Bool {
 }
 
 // Everyone who was measured at this age gets one mark, and nobody else gets any.
-spec fn marks_the_measured(row: [Person], day: Birthday) -> Bool {
+spec fn marks_the_measured(row: [Person], day: Stop) -> Bool {
   (every place in day.measured { 0 <= place < row.size }) and every place, person in row {
     day.measured.count_of(place)
       == if person.marks.any(mark => mark.age == day.age) { 1 } else { 0 }
@@ -104,7 +105,7 @@ pub fn Party.new(people: [Person]) -> Party {
   claim pairs_eldest_with_youngest(result.row)
 
   row = line_up(people)
-  var birthdays = List<Birthday>()
+  var birthdays = List<Stop>()
   for years in first_birthday..=last_birthday {
     birthdays.push(plan(row, aged(years), birthdays.last()))
   }
@@ -112,17 +113,17 @@ pub fn Party.new(people: [Person]) -> Party {
   Party { row, birthdays }
 }
 
-pub fn Party.birthday(self, years: Years) -> read Birthday {
+pub fn Party.birthday(self, years: Years) -> read Stop {
   claim result.age == aged(years)
 
   @birthdays[years - first_birthday]
 }
 
 // Returns the tick from which everything that's written speaks of this age.
-pub fn Birthday.announcement(self) -> Int { @start + 2 }
+pub fn Stop.announcement(self) -> Int { @start + 2 }
 
 // Returns the tick at which the pencil starts the nth mark of this birthday.
-pub fn Birthday.mark_time(self, nth: Int) -> Int { @measuring + nth * ticks_per_mark }
+pub fn Stop.mark_time(self, nth: Int) -> Int { @measuring + nth * ticks_per_mark }
 
 // Pairs the eldest with the youngest, then the next eldest with the next youngest, and so on.
 fn line_up(people: [Person]) -> List<Person> {
@@ -138,7 +139,7 @@ fn line_up(people: [Person]) -> List<Person> {
   row
 }
 
-fn plan(row: [Person], age: Age, previous: Birthday?) -> Birthday {
+fn plan(row: [Person], age: Age, previous: Stop?) -> Stop {
   require row.size > 0
   claim result.age == age and crowns_the_tallest(row, result) and marks_the_measured(row, result)
   claim breaks_ties_fairly(row, result, previous?.crowned)
@@ -150,11 +151,11 @@ fn plan(row: [Person], age: Age, previous: Birthday?) -> Birthday {
   measured = measured_at(row, age).sorted_by(place => heights[place])
 
   start = previous?.end else opening_ticks
-  stretch = start + flare_ticks
-  measuring = stretch + stretch_ticks + if on_tiptoe is none { 0 } else { tiptoe_ticks }
-  hop = measuring + measured.size * ticks_per_mark
-  end = hop + hop_ticks + if age == aged(7) { 30 } else { 5 }
-  Birthday { age, start, stretch, measuring, hop, end, measured, crowned, on_tiptoe }
+  growth = start + flare_ticks
+  measuring = growth + growth_ticks + if on_tiptoe is none { 0 } else { tiptoe_ticks }
+  marked = measuring + measured.size * ticks_per_mark
+  end = marked + hop_ticks + if age == aged(7) { 30 } else { 5 }
+  Stop { age, start, growth, measuring, marked, end, measured, crowned, on_tiptoe }
 }
 
 fn measured_at(row: [Person], age: Age) -> List<Int> {

@@ -27,11 +27,11 @@ fn expect_heads_to_meet_marks(party: Party, view: Viewer) {
       expect (found is none) == (measurement is none)
       (some(mark), some(measured)) = (found, measurement) else continue
 
-      expect view.opacity(mark, day.measuring) == 0.0 and view.opacity(mark, day.hop) == 1.0
+      expect view.opacity(mark, day.measuring) == 0.0 and view.opacity(mark, day.marked) == 1.0
       expect view.opacity(mark, party.birthday(last_birthday).end - 1) == 1.0
-      head = view.locate(view.get("child-{place}-head"), day.hop)
-      ends = view.points(mark, day.hop)
-      level = view.points(view.get("level-{place}-{day.age}"), day.hop)
+      head = view.locate(view.get("child-{place}-head"), day.marked)
+      ends = view.points(mark, day.marked)
+      level = view.points(view.get("level-{place}-{day.age}"), day.marked)
       expect head.1 == F64(measured.height) and (ends + level).all(point => point.1 == head.1)
       expect level[0].0 < head.0 and level[1] == ends[0]
 
@@ -226,8 +226,8 @@ test "there's a candle for each year, and they flare at each birthday" {
   people = [person("Ann", 1950, [(7, 1250)])]
   view = Viewer(draw(people, 7))
   for day in Party(people).birthdays {
-    calm = view.flame_heights(day.hop)
-    flaring = view.flame_heights(day.stretch)
+    calm = view.flame_heights(day.marked)
+    flaring = view.flame_heights(day.growth)
     expect calm.count(height => height > 0.0) == day.age.years()
     expect every nth in 0..day.age.years() { flaring[nth] > 2.0 * calm[nth] }
   }
@@ -242,7 +242,7 @@ fn Viewer.flame_heights(self, tick: Int) -> List<F64> {
 
 test "everyone is seven together, each in their own year" {
   people = [person("Ann", 1950, [(7, 1250)]), person("Kit", 2010, [(6, 1130)])]
-  words = Viewer(draw(people, 7)).words(Party(people).birthday(7).hop)
+  words = Viewer(draw(people, 7)).words(Party(people).birthday(7).marked)
   expect ["Everyone is", "seven", "1957", "2017", "125.0 cm", "no mark"].all(
     word => words.has(word)
   )

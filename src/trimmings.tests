@@ -19,7 +19,7 @@ test "the headline gives everyone's age at each birthday" {
   stage = Stage(party)
   view = Viewer(picture.draw(people, 7))
   headlines = party.birthdays.map(day => {
-    view.texts_between(stage.frame_top, stage.ceiling, day.hop)
+    view.texts_between(stage.frame_top, stage.ceiling, day.marked)
       .map(text => copy view.elements[text].text)
       .join(" ")
   })
@@ -95,13 +95,13 @@ fn expect_true_captions(people: [Person]) {
   view = Viewer(picture.draw(people, 7))
   expect_clear_captions(view, view.texts_between(-1000, -floor_depth, 0))
   for day in party.birthdays {
-    captions = view.texts_between(-1000, -floor_depth, day.hop)
+    captions = view.texts_between(-1000, -floor_depth, day.marked)
     expect_clear_captions(view, captions)
     for place, child in party.row {
       // A caption starts behind its child's feet, and runs the way that they face.
       head = view.get("child-{place}-head")
-      x = view.locate(head, day.hop).0
-      anchor = if view.locate(head, day.hop, (50.0, 60.0)).0 > x { "start" } else { "end" }
+      x = view.locate(head, day.marked).0
+      anchor = if view.locate(head, day.marked, (50.0, 60.0)).0 > x { "start" } else { "end" }
       own = captions.filter(text => {
         view.inherited(text, "text-anchor") == anchor
           and (view.in_text(text, 0).0 - x).abs() < 300.0
