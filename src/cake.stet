@@ -29,8 +29,9 @@ fn candle(party: Party, finale: Finale, nth: Int, timeline: Timeline) -> Html {
   var position = Track(:move, [candle_x(nth, nth + 1), 0.0])
   var size = Track(:scale, [0.0])
   var flame = Track(:scale, [1.0, 1.0])
-  size.change(party.birthdays[nth].start, 2, [1.0])
-  for day in party.birthdays[nth..] {
+  birthdays = party.birthdays()
+  size.change(birthdays[nth].start, 2, [1.0])
+  for day in birthdays[nth..] {
     position.change(day.start, 2, [candle_x(nth, day.age.years()), 0.0])
     flame.change(day.start, 3, [1.7, 2.7 + 0.35 * F64((nth + day.age.years()) % 3)])
     flame.add(day.start + 6, [1.5, 2.9 - 0.4 * F64((nth + day.age.years()) % 3)])
@@ -58,7 +59,7 @@ fn candle_x(nth: Int, count: Int) -> F64 {
 // A fan of rays that opens behind the flames as they flare.
 fn glow(party: Party, timeline: Timeline) -> Html {
   var size = Track(:scale, [0.0])
-  for day in party.birthdays {
+  for day in party.birthdays() {
     size.change(day.start, 3, [0.9])
     size.add(day.start + 7, [1.0])
     size.add(day.start + 12, [0.0])

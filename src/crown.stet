@@ -22,7 +22,7 @@ pub fn draw(
   poses: [List<Pose>],
   timeline: Timeline,
 ) -> Html {
-  var hops = party.birthdays.map(day => Hop { start: day.marked, wearer: day.crowned })
+  var hops = party.birthdays().map(day => Hop { start: day.marked, wearer: day.crowned })
   hops.push(Hop { start: finale.start, wearer: none })
   perches = List.filled_by(timeline.ticks, tick => {
     latest =

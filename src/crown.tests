@@ -2,7 +2,7 @@
 import ./family { Person }
 import ./paths
 import ./picture
-import ./samples { AnyFamily, Sample }
+import ./samples { AnyFamily, Sample, between_birthdays }
 import ./viewer { Viewer }
 
 fn expect_a_hopping_crown(people: [Person]) {
@@ -10,7 +10,7 @@ fn expect_a_hopping_crown(people: [Person]) {
   view = Viewer(picture.draw(people, 7))
   crown = view.get("crown")
   picture_top = -paths.numbers_in(view.elements[0].attribute("viewBox"))[1]
-  for nth, day in party.birthdays {
+  for nth, day in party.birthdays() {
     // It's in the air for a few ticks, above the straight way from where it was to where it lands.
     landing = day.marked + 6
     (from, to) = (view.locate(crown, day.marked), view.locate(crown, landing))
@@ -23,7 +23,7 @@ fn expect_a_hopping_crown(people: [Person]) {
 
     // Then it rides on the winner's head, through the next stretch, until the next hop.
     head = view.get("child-{day.crowned}-head")
-    for tick in landing..=(party.birthdays.get(nth + 1)?.marked else day.end) {
+    for tick in landing..=(party.birthdays().get(nth + 1)?.marked else day.end) {
       (worn_at, top) = (view.locate(crown, tick), view.locate(head, tick))
       expect (worn_at.0 - top.0).abs() <= 1.0 and worn_at.1 == top.1
     }
@@ -43,4 +43,8 @@ test "the crown hops to each year's winner and stays there, in any family" (fami
 test "the crown hops to each year's winner and stays there, in the sample families" {
   set_time_limit(120s)
   expect_a_hopping_crown(each(Sample.all).people())
+}
+
+test "the crown rides on its wearer between birthdays" {
+  expect_a_hopping_crown(between_birthdays())
 }

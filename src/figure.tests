@@ -65,7 +65,7 @@ fn encloses(outline: [(F64, F64)], point: (F64, F64)) -> Bool {
 test "partners overlap at every birthday, so there's a new color to see" {
   people = invented.family_of(each(0..4))
   view = Viewer(picture.draw(people, 7))
-  for day in Party(people).birthdays {
+  for day in Party(people).birthdays() {
     for place in 1..people.size by 2 {
       partner = view.silhouette(view.get("child-{place - 1}"), day.marked)
       expect view.inside(view.get("child-{place}"), "path").any(path => {

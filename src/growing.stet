@@ -1,4 +1,4 @@
-// How each child stands and stretches through the birthdays.
+// How each child stands, grows and stretches from one stop to the next.
 import ./body { Pose }
 import ./family { Age, first_age, last_age, typical_twelfths }
 import ./geometry { eased, mix, progress, swell }
@@ -11,11 +11,11 @@ pub fn standing(party: Party, stage: Stage, place: Int, age: Age) -> Pose {
 }
 
 pub fn pose(party: Party, stage: Stage, place: Int, tick: Int) -> Pose {
-  birthday = party.birthdays.last_where(day => day.start <= tick)
-    else return standing(party, stage, place, first_age)
-  before = standing(party, stage, place, max(birthday.age - 12, first_age))
-  after = standing(party, stage, place, birthday.age)
-  stretched = progress(tick, birthday.growth, growth_ticks)
+  nth = party.stops.partition_point(stop => stop.start <= tick) - 1
+  stop = party.stops.get(nth) else return standing(party, stage, place, first_age)
+  before = standing(party, stage, place, party.stops.get(nth - 1)?.age else first_age)
+  after = standing(party, stage, place, stop.age)
+  stretched = progress(tick, stop.growth, growth_ticks)
   grown = eased(stretched * 1.3)
   upright = in_row(
     stage,
@@ -24,10 +24,12 @@ pub fn pose(party: Party, stage: Stage, place: Int, tick: Int) -> Pose {
     mix(before.maturity, after.maturity, grown),
   )
 
+  if not stop.age.is_birthday() { return upright }
+
   // A child on tiptoe is always flat again by the time that the pencil starts.
-  waiting = birthday.growth + growth_ticks
-  cheating = if birthday.on_tiptoe == place {
-    swell(progress(tick, waiting, birthday.measuring - waiting))
+  waiting = stop.growth + growth_ticks
+  cheating = if stop.on_tiptoe == place {
+    swell(progress(tick, waiting, stop.measuring - waiting))
   } else {
     0.0
   }

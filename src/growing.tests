@@ -2,7 +2,7 @@
 import ./family { Person, aged }
 import ./party { Stop }
 import ./picture
-import ./samples { AnyFamily, Sample, person }
+import ./samples { AnyFamily, Sample, between_birthdays, person }
 import ./viewer { Viewer }
 import ./wardrobe
 
@@ -31,13 +31,13 @@ fn Viewer.hands_above_chin(self, child: Child, tick: Int) -> Int {
   child.arms.count(arm => @wrist(arm, tick).1 > chin.1)
 }
 
-// A year's growth is spread over several ticks, and never turns back. Tilting the head back to
+// Each stop's growth is spread over several ticks, and never turns back. Tilting the head back to
 // stretch costs up to 0.4% of a height, and the head and the heel are each rounded to a millimeter.
 fn expect_smooth_growth(party: Party, view: Viewer) {
   for place, person in party.row {
     child = view.child(place)
-    for day in party.birthdays {
-      from = F64(person.height_at(max(day.age - 12, first_age)))
+    for nth, day in party.stops {
+      from = F64(person.height_at(party.stops[max(nth - 1, 0)].age))
       to = F64(person.height_at(day.age))
       slack = 0.004 * max(from, to) + 2.0
       expect view.stature(child, day.start) == from and view.stature(child, day.measuring) == to
@@ -52,7 +52,7 @@ fn expect_smooth_growth(party: Party, view: Viewer) {
 // At every birthday, there's a moment when everyone has both arms up and their heels off the floor.
 fn expect_everyone_to_stretch(party: Party, view: Viewer) {
   children = List.filled_by(party.row.size, place => view.child(place))
-  for day in party.birthdays {
+  for day in party.birthdays() {
     expect any tick in day.start..day.measuring {
       children.all(
         child => view.hands_above_chin(child, tick) == 2 and view.heel(child, tick) > 0.0
@@ -61,13 +61,15 @@ fn expect_everyone_to_stretch(party: Party, view: Viewer) {
   }
 }
 
-// Whoever is being measured has their arms down and their feet flat. All of them, hair included,
-// reaches from the floor to exactly their height.
+// Whoever is being measured has their arms down and their feet flat, and between birthdays they
+// never have anything else. All of them, hair included, reaches from the floor to exactly their
+// height.
 fn expect_fair_measuring(party: Party, view: Viewer) {
   for place, person in party.row {
     child = view.child(place)
-    for day in party.birthdays {
-      for tick in day.measuring..day.end {
+    for day in party.stops {
+      flat_from = if day.age.is_birthday() { day.measuring } else { day.start }
+      for tick in flat_from..day.end {
         expect view.hands_above_chin(child, tick) == 0 and view.heel(child, tick) == 0.0
       }
 
@@ -96,6 +98,10 @@ test "everyone stretches, grows smoothly and stands flat, in the sample families
   expect_true_growth(each(Sample.all).people())
 }
 
+test "between birthdays, everyone grows smoothly and stands flat" {
+  expect_true_growth(between_birthdays())
+}
+
 test "no hairstyle stands above the top of the head" {
   view = Viewer("<g>{wardrobe.head(each(wardrobe.Hair.all)).xml()}</g>")
   expect view.silhouette(0, 0).map(point => point.1).max_by(y => y) == 0.0
@@ -114,7 +120,7 @@ fn Viewer.cheats(self, count: Int, day: Stop) -> List<Int> {
 test "a close runner-up is seen on tiptoe, and nobody else is" {
   people = [person("Ann", 1950, [(3, 950), (6, 1200)]), person("Kit", 2010, [(3, 940), (6, 1100)])]
   view = Viewer(picture.draw(people, 7))
-  for day in Party(people).birthdays {
+  for day in Party(people).birthdays() {
     expect view.cheats(2, day) == if day.age == aged(3) { [1] } else { [] }
   }
 }

@@ -33,7 +33,7 @@ fn is_grandmothers_year(people: [Person]) -> Bool {
 
 // It asks the party, since who wears the crown in a tie depends on who wore it before.
 fn crown_changes(people: [Person]) -> Int {
-  var wearers = Party(people).birthdays.map(day => day.crowned)
+  var wearers = Party(people).birthdays().map(day => day.crowned)
   wearers.dedup()
   wearers.size - 1
 }

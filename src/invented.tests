@@ -18,7 +18,7 @@ test "at seven, Grandmother is measured, and is taller than her grandson" (seed:
 }
 
 fn expect_a_busy_crown(seed: Int) {
-  days = Party(family_of(seed)).birthdays
+  days = Party(family_of(seed)).birthdays()
   expect List.filled_by(17, i => days[i].crowned != days[i + 1].crowned).count(moved => moved) >= 6
 }
 

@@ -7,7 +7,7 @@ import ./growing
 import ./inches
 import ./inks
 import ./motion { Timeline, Track }
-import ./party { Stop, Party }
+import ./party { Party, Stop }
 import ./stage { Stage }
 
 // An age is written beside its mark only if no earlier mark is nearer than this.
@@ -28,7 +28,7 @@ pub fn Unit.write(self, height: Height) -> Text {
 
 pub fn draw(party: Party, stage: Stage, finale: Finale, timeline: Timeline, unit: Unit) -> Html {
   var levels = List<Html>(), parts = List<Html>()
-  for birthday in party.birthdays {
+  for birthday in party.birthdays() {
     for nth, place in birthday.measured {
       var drawn = Track(:fade, [0.0])
       drawn.change(birthday.mark_time(nth), 1, [1.0])
@@ -96,9 +96,9 @@ fn level_line(party: Party, stage: Stage, place: Int, age: Age) -> Html {
 }
 
 fn pencil(party: Party, stage: Stage, finale: Finale, timeline: Timeline) -> Html {
-  var tip = Track(:move, hovering(party, stage, party.birthdays[0]).numbers())
+  var tip = Track(:move, hovering(party, stage, party.birthday(1)).numbers())
   var tilt = Track(:turn, [-14.0])
-  for birthday in party.birthdays {
+  for birthday in party.birthdays() {
     tip.change(birthday.growth, 6, hovering(party, stage, birthday).numbers())
     if birthday.on_tiptoe is not none {
       // It wags at whoever is cheating.
@@ -132,7 +132,7 @@ fn pencil(party: Party, stage: Stage, finale: Finale, timeline: Timeline) -> Htm
     6,
     Point(F64(stage.door_left / 2), F64(stage.frame_top - 60)).numbers(),
   )
-  tip.change(finale.end - 10, 8, hovering(party, stage, party.birthdays[0]).numbers())
+  tip.change(finale.end - 10, 8, hovering(party, stage, party.birthday(1)).numbers())
   tilt.change(rubbing + rubbing_ticks, 6, [-14.0])
 
   block: Html = """

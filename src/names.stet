@@ -6,7 +6,7 @@ import ./inks
 import ./lettering
 import ./marks { Unit }
 import ./motion { Timeline, Track }
-import ./party { Stop, Party, growth_ticks }
+import ./party { Party, Stop, growth_ticks }
 import ./stage { Stage, tag_font_size, tag_pitch }
 
 const half_tag = tag_pitch / 2 - 5
@@ -52,8 +52,8 @@ fn tags_at(party: Party, birthday: Stop) -> List<Tag> {
 // one hangs, and is then swapped for it. So two tags never have to pass through each other.
 pub fn tags(party: Party, stage: Stage, finale: Finale, timeline: Timeline, unit: Unit) -> Html {
   var stacks = List<Html>()
-  for index, birthday in party.birthdays {
-    next = party.birthdays.get(index + 1)
+  for index, birthday in party.birthdays() {
+    next = party.birthdays().get(index + 1)
     later = tags_at(party, next else birthday)
 
     // The names stay up until the swap, but the readings go as soon as the headline moves on.
@@ -83,7 +83,7 @@ pub fn tags(party: Party, stage: Stage, finale: Finale, timeline: Timeline, unit
 
   // The tags come down before anyone needs the doorway.
   var hung = Track(:fade, [0.0])
-  hung.change(party.birthdays[0].measuring - 4, 4, [1.0])
+  hung.change(party.birthday(1).measuring - 4, 4, [1.0])
   hung.change(finale.start, 5, [0.0])
   hung.play(
     timeline,

@@ -33,7 +33,7 @@ fn expect_tags_near_heads(heads_and_tags: [(F64, F64)]) {
 
 // A tag says whose it is and what they measured, and the tags hang in the order of the heads.
 fn expect_true_tags(party: Party, view: Viewer) {
-  for day in party.birthdays {
+  for day in party.birthdays() {
     var heads_and_tags = List<(F64, F64)>()
     for place, child in party.row {
       tag = view.get("tag-{place}-{day.age}")
@@ -66,7 +66,7 @@ fn expect_tags_to_agree_with_the_headline(party: Party, view: Viewer) {
     + "sixteen seventeen eighteen"
   texts = view.inside(0, "text")
   for nth, word in ages.words().list() {
-    day = party.birthdays[nth]
+    day = party.birthdays()[nth]
     [headline] = texts.filter(text => view.elements[text].text == word) else panic("it's said once")
     for place in 0..party.row.size {
       tag = view.get("tag-{place}-{day.age}")
@@ -85,7 +85,7 @@ fn expect_strings_to_own_tags(party: Party, view: Viewer) {
   lines = view.inside(0, "path").filter(path => view.inherited(path, "fill") == "none")
   for place, child in party.row {
     head = view.get("child-{place}-head")
-    tags = party.birthdays.map(day => view.get("tag-{place}-{day.age}"))
+    tags = party.birthdays().map(day => view.get("tag-{place}-{day.age}"))
     ink = view.ink(place)
     own = lines.filter(line => view.inherited(line, "stroke") == ink)
     strings = own.filter(line => view.outline(line, 0).last()?.0 == view.locate(tags[0], 0).0)

@@ -1,5 +1,5 @@
-// Decides who stands with whom, who wins the crown, and when each part of a birthday happens.
-import ./family { Age, Person, Years, aged, first_birthday, last_birthday }
+// Decides who stands with whom, who wins the crown, and when each part of a stop happens.
+import ./family { Age, Person, Years, aged, first_age, first_birthday, last_age, last_birthday }
 
 // All times are counted in ticks from the start of the loop.
 pub const tick_ms = 80
@@ -11,34 +11,50 @@ const opening_ticks = 10
 const flare_ticks = 3
 const tiptoe_ticks = 12
 
+// Between birthdays, this is how long there is to read the tags after the last mark.
+const reading_ticks = 10
+
 // How far short of the crown, in millimeters, a child can be and still think it's worth cheating.
 const tiptoe_reach = 30
 
-// An age at which the party stops. A child is named by their place in the row, which is 0 for the
-// one beside the doorframe.
+// An age at which the party stops: a birthday, or one between at which someone was measured. A
+// child is named by their place in the row, which is 0 for the one beside the doorframe.
 pub data Stop {
   age: Age,
-  start: Int,      // The candles flare.
-  growth: Int,     // Everyone reaches up, and grows.
+  start: Int,      // On a birthday, the candles flare.
+  growth: Int,     // Everyone grows. On a birthday, they reach up too.
   measuring: Int,  // Everyone stands flat, and the pencil starts.
-  marked: Int,     // The marks are made, and the crown leaves last year's head.
+  marked: Int,     // The marks are made. On a birthday, the crown hops.
   end: Int,
   measured: List<Int>,  // Those who get a mark, from the shortest up.
-  crowned: Int,
+  crowned: Int,         // Whoever wears the crown at the end.
   on_tiptoe: Int?,
 }
 
-pub type Party { pub readonly row: List<Person>, pub readonly birthdays: List<Stop> }
-  claim @row.size > 0 and @birthdays.size == last_birthday
-  claim every nth, day in @birthdays { day.age == aged(first_birthday + nth) }
-  claim every day in @birthdays {
-    crowns_the_tallest(@row, day) and marks_the_measured(@row, day)
+pub type Party { pub readonly row: List<Person>, pub readonly stops: List<Stop> }
+  claim @row.size > 0 and @stops.size > 0
+  claim every nth in 1..@stops.size { @stops[nth - 1].age < @stops[nth].age }
+  claim every age: Age {
+    @stops.any(stop => stop.age == age) == is_worth_a_stop(@row, age)
   }
-  claim every day in @birthdays { tempts_the_runner_up(@row, day) }
-  claim breaks_ties_fairly(@row, @birthdays[0], none)
-  claim every nth in 1..@birthdays.size {
-    breaks_ties_fairly(@row, @birthdays[nth], @birthdays[nth - 1].crowned)
+  claim every stop in @stops {
+    marks_the_measured(@row, stop) and tempts_the_runner_up(@row, stop)
   }
+  claim awards_the_crown(@row, @stops[0], none)
+  claim every nth in 1..@stops.size { awards_the_crown(@row, @stops[nth], @stops[nth - 1].crowned) }
+
+spec fn is_worth_a_stop(row: [Person], age: Age) -> Bool {
+  Int(age) % 12 == 0 or row.any(person => person.marks.any(mark => mark.age == age))
+}
+
+// The crown only changes heads on a birthday.
+spec fn awards_the_crown(row: [Person], stop: Stop, holder: Int?) -> Bool {
+  if Int(stop.age) % 12 == 0 {
+    crowns_the_tallest(row, stop) and breaks_ties_fairly(row, stop, holder)
+  } else {
+    holder == stop.crowned
+  }
+}
 
 // Nobody is taller than the one who gets the crown.
 spec fn crowns_the_tallest(row: [Person], day: Stop) -> Bool {
@@ -57,12 +73,12 @@ spec fn breaks_ties_fairly(row: [Person], day: Stop, holder: Int?) -> Bool {
     })
 }
 
-// Every third year, the runner-up tries tiptoe if they're within 3 cm of the crown. Nobody else
-// ever does.
+// On every third birthday, the runner-up tries tiptoe if they're within 3 cm of the crown. Nobody
+// else ever does.
 spec fn tempts_the_runner_up(row: [Person], day: Stop) -> Bool {
   0 <= day.crowned < row.size
     and if day.on_tiptoe is some(cheat) {
-      day.age.years() % 3 == 0
+      Int(day.age) % 36 == 0
         and 0 <= cheat < row.size
         and cheat != day.crowned
         and row[cheat].height_at(day.age) >= row[day.crowned].height_at(day.age) - 30
@@ -70,7 +86,7 @@ spec fn tempts_the_runner_up(row: [Person], day: Stop) -> Bool {
           place == day.crowned or person.height_at(day.age) <= row[cheat].height_at(day.age)
         }
     } else {
-      day.age.years() % 3 != 0 or every place, person in row {
+      Int(day.age) % 36 != 0 or every place, person in row {
         place == day.crowned or person.height_at(day.age) < row[day.crowned].height_at(day.age) - 30
       }
     }
@@ -105,24 +121,34 @@ pub fn Party.new(people: [Person]) -> Party {
   claim pairs_eldest_with_youngest(result.row)
 
   row = line_up(people)
-  var birthdays = List<Stop>()
-  for years in first_birthday..=last_birthday {
-    birthdays.push(plan(row, aged(years), birthdays.last()))
+  var stops = List<Stop>()
+  for months in first_age..=last_age {
+    age = Age(months)
+    if age.is_birthday() or row.any(person => person.mark_at(age) is not none) {
+      stops.push(plan(row, age, stops.last()))
+    }
   }
 
-  Party { row, birthdays }
+  Party { row, stops }
 }
 
 pub fn Party.birthday(self, years: Years) -> read Stop {
-  claim result.age == aged(years)
+  claim result.age == aged(years) and @stops.has(result)
 
-  @birthdays[years - first_birthday]
+  @stops.first_where(stop => stop.age == aged(years)) else panic("every birthday is a stop")
+}
+
+pub fn Party.birthdays(self) -> List<Stop> {
+  claim result.size == last_birthday
+  claim every nth, day in result { day.age == aged(first_birthday + nth) and @stops.has(day) }
+
+  List.filled_by(last_birthday, nth => copy @birthday(first_birthday + nth))
 }
 
 // Returns the tick from which everything that's written speaks of this age.
 pub fn Stop.announcement(self) -> Int { @start + 2 }
 
-// Returns the tick at which the pencil starts the nth mark of this birthday.
+// Returns the tick at which the pencil starts the nth mark of this stop.
 pub fn Stop.mark_time(self, nth: Int) -> Int { @measuring + nth * ticks_per_mark }
 
 // Pairs the eldest with the youngest, then the next eldest with the next youngest, and so on.
@@ -140,22 +166,37 @@ fn line_up(people: [Person]) -> List<Person> {
 }
 
 fn plan(row: [Person], age: Age, previous: Stop?) -> Stop {
-  require row.size > 0
-  claim result.age == age and crowns_the_tallest(row, result) and marks_the_measured(row, result)
-  claim breaks_ties_fairly(row, result, previous?.crowned)
+  require row.size > 0, age.is_birthday() or previous is not none
+  claim result.age == age and marks_the_measured(row, result)
+  claim awards_the_crown(row, result, previous?.crowned)
   claim tempts_the_runner_up(row, result)
 
   heights = row.map(person => person.height_at(age))
-  crowned = tallest(heights, previous?.crowned)
-  on_tiptoe = if age.years() % 3 == 0 { rival(heights, crowned) } else { none }
+  crowned = if previous is some(before) and not age.is_birthday() {
+    before.crowned
+  } else {
+    tallest(heights, previous?.crowned)
+  }
+
+  on_tiptoe = if age.is_birthday() and age.years() % 3 == 0 {
+    rival(heights, crowned)
+  } else {
+    none
+  }
+
   measured = measured_at(row, age).sorted_by(place => heights[place])
 
   start = previous?.end else opening_ticks
   growth = start + flare_ticks
   measuring = growth + growth_ticks + if on_tiptoe is none { 0 } else { tiptoe_ticks }
   marked = measuring + measured.size * ticks_per_mark
-  end = marked + hop_ticks + if age == aged(7) { 30 } else { 5 }
+  end = marked + lingering_ticks(age)
   Stop { age, start, growth, measuring, marked, end, measured, crowned, on_tiptoe }
+}
+
+fn lingering_ticks(age: Age) -> Int {
+  if not age.is_birthday() { return reading_ticks }
+  hop_ticks + if age == aged(7) { 30 } else { 5 }
 }
 
 fn measured_at(row: [Person], age: Age) -> List<Int> {

@@ -1,5 +1,5 @@
 import ./family { Height }
-import ./samples { AnyMarks, person }
+import ./samples { AnyMarks, between_birthdays, person }
 
 test "the eldest and the youngest stand together, nearest the doorframe" {
   years = [1980, 2015, 1950, 2010, 1978]
@@ -19,7 +19,7 @@ test "the crown goes to the tallest, and stays put in a tie" {
     person("Ann", 1950, [(1, 750), (2, 850), (3, 950), (4, 1030), (6, 1100)]),
     person("Kit", 2010, [(1, 750), (2, 860), (3, 950), (4, 1020), (6, 1200)]),
   ])
-  expect party.birthdays[..5].map(birthday => birthday.crowned) == [0, 1, 1, 0, 1]
+  expect party.birthdays()[..5].map(birthday => birthday.crowned) == [0, 1, 1, 0, 1]
 }
 
 test "a baby with one mark can win the crown on guesses, from someone who was measured" {
@@ -46,7 +46,7 @@ test "only a close runner-up tries tiptoe" {
   party =
     Party([person("Ann", 1950, [(3, 950), (6, 1200)]), person("Kit", 2010, [(3, 940), (6, 1100)])])
   expect party.birthday(3).on_tiptoe == 1 and party.birthday(6).on_tiptoe is none
-  expect Party([person("Ann", 1950, [(3, 950)])]).birthdays.all(day => day.on_tiptoe is none)
+  expect Party([person("Ann", 1950, [(3, 950)])]).birthdays().all(day => day.on_tiptoe is none)
 }
 
 test "tiptoe is for a runner-up within 3 cm, and doesn't win the crown" {
@@ -58,4 +58,15 @@ test "tiptoe is for a runner-up within 3 cm, and doesn't win the crown" {
     person("Kit", 2010, [(6, height)]),
   ]).birthday(6)
   expect day.crowned == 0 and day.on_tiptoe == if short_by <= 30 { 1 } else { none }
+}
+
+test "the party stops at every birthday, and wherever else anyone was measured" {
+  expect Party(between_birthdays()).stops.map(stop => "{stop.age}").join(" ")
+    == "1 1y1m 2 3 4 5 6 6y11m 7 7y1m 7y5m 8 8y11m 9 10 11 12 12y6m 13 14 15 16 17 17y11m 18"
+}
+
+test "the crown waits for a birthday, though its wearer is overtaken" {
+  party = Party(between_birthdays())
+  stops = party.stops.filter(stop => aged(7) <= stop.age <= aged(8))
+  expect stops.map(stop => copy party.row[stop.crowned].name) == ["Rosa", "Rosa", "Rosa", "Kit"]
 }

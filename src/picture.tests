@@ -11,7 +11,7 @@ import ./viewer { Viewer }
 fn expect_true_heights(party: Party, view: Viewer) {
   for place, child in party.row {
     head = view.get("child-{place}-head")
-    for day in party.birthdays {
+    for day in party.birthdays() {
       for tick in day.measuring..day.end {
         expect view.locate(head, tick).1 == F64(child.height_at(day.age))
       }
@@ -21,7 +21,7 @@ fn expect_true_heights(party: Party, view: Viewer) {
 
 fn expect_heads_to_meet_marks(party: Party, view: Viewer) {
   for place, child in party.row {
-    for day in party.birthdays {
+    for day in party.birthdays() {
       found = view.find("mark-{place}-{day.age}")
       measurement = child.marks.first_where(mark => mark.age == day.age)
       expect (found is none) == (measurement is none)
@@ -49,9 +49,9 @@ fn expect_readable_names(party: Party, view: Viewer) {
     paths.numbers_in(view.elements[0].attribute("viewBox")) else panic("a box has four numbers")
   tags = List.filled_by(
     party.row.size,
-    place => party.birthdays.map(day => view.get("tag-{place}-{day.age}")),
+    place => party.birthdays().map(day => view.get("tag-{place}-{day.age}")),
   )
-  for tick in party.birthdays[0].measuring..party.birthday(last_birthday).end {
+  for tick in party.birthday(1).measuring..party.birthday(last_birthday).end {
     var spans = List<(F64, F64)>()
     for own in tags {
       [showing] = own.filter(tag => view.opacity(tag, tick) > 0.0) else panic("one tag shows")
@@ -67,7 +67,7 @@ fn expect_readable_names(party: Party, view: Viewer) {
 }
 
 fn expect_the_tallest_crowned(party: Party, view: Viewer) {
-  for day in party.birthdays {
+  for day in party.birthdays() {
     heads =
       List.filled_by(party.row.size, place => view.locate(view.get("child-{place}-head"), day.end))
     worn_at = view.locate(view.get("crown"), day.end)
@@ -225,7 +225,7 @@ test "partners stand back to back, each in an ink of their own" {
 test "there's a candle for each year, and they flare at each birthday" {
   people = [person("Ann", 1950, [(7, 1250)])]
   view = Viewer(draw(people, 7))
-  for day in Party(people).birthdays {
+  for day in Party(people).birthdays() {
     calm = view.flame_heights(day.marked)
     flaring = view.flame_heights(day.growth)
     expect calm.count(height => height > 0.0) == day.age.years()

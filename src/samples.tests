@@ -6,6 +6,25 @@ pub fn person(name: Str, born: Year, marks: [(Years, Height)]) -> Person {
   Person { name, born, marks: marks.map(((years, height)) => Mark { age: aged(years), height }) }
 }
 
+// Each mark is years, months and a height.
+pub fn monthly(name: Str, born: Year, marks: [(Years, Int, Height)]) -> Person {
+  Person {
+    name,
+    born,
+    marks: marks.map(((years, months, height)) => Mark { age: aged(years, months), height }),
+  }
+}
+
+// They're measured between birthdays, alone and together, and on either side of the still picture.
+// Kit overtakes Rosa at seven and 1 month, and is taller at twelve and a half than on any birthday.
+pub fn between_birthdays() -> List<Person> {
+  [
+    monthly("Rosa", 1951, [(1, 1, 760), (6, 11, 1220), (7, 0, 1225), (7, 5, 1240), (17, 11, 1650)]),
+    monthly("Kit", 2017, [(7, 0, 1220), (7, 1, 1235), (7, 5, 1260), (12, 6, 2100), (13, 0, 1560)]),
+    monthly("Bo", 1980, [(8, 11, 1290), (9, 0, 1295)]),
+  ]
+}
+
 pub data AnyMark { years: Years, height: Height }
 
 fn AnyMark.mark(self) -> Mark { Mark { age: aged(@years), height: @height } }

@@ -34,7 +34,7 @@ fn in_turn(cues: [Cue], timeline: Timeline) -> List<Html> {
 }
 
 pub fn headline(party: Party, stage: Stage, finale: Finale, timeline: Timeline) -> Html {
-  var cues = party.birthdays.map(day => Cue {
+  var cues = party.birthdays().map(day => Cue {
     tick: day.announcement(),
     words: age_words[day.age.years() - first_birthday],
   })
@@ -63,10 +63,8 @@ pub fn captions(party: Party, stage: Stage, finale: Finale, timeline: Timeline) 
   baseline = floor_depth + captions_depth(party) - 82
   List.filled_by(party.row.size, place => {
     child = party.row[place]
-    var cues = party.birthdays.map(day => Cue {
-      tick: day.announcement(),
-      words: "{child.born + day.age.years()}",
-    })
+    var cues = party.birthdays()
+      .map(day => Cue { tick: day.announcement(), words: "{child.born + day.age.years()}" })
 
     cues.push(Cue { tick: finale.gone + 12, words: "born {child.born}" })
     faces_right = facing(place) > 0.0
@@ -125,7 +123,7 @@ pub fn garlands(party: Party, stage: Stage, timeline: Timeline, edit rng: Rng) -
 
 fn pennant(party: Party, ink: Str, slope: F64, timeline: Timeline, edit rng: Rng) -> Html {
   var swing = Track(:turn, [slope])
-  for day in party.birthdays {
+  for day in party.birthdays() {
     gust = F64(rng.between(-9, 9))
     swing.change(day.start, 5, [slope + gust])
     swing.add(day.start + 11, [slope - gust / 2.0])

@@ -18,7 +18,7 @@ test "the headline gives everyone's age at each birthday" {
   party = Party(people)
   stage = Stage(party)
   view = Viewer(picture.draw(people, 7))
-  headlines = party.birthdays.map(day => {
+  headlines = party.birthdays().map(day => {
     view.texts_between(stage.frame_top, stage.ceiling, day.marked)
       .map(text => copy view.elements[text].text)
       .join(" ")
@@ -94,7 +94,7 @@ fn expect_true_captions(people: [Person]) {
   party = Party(people)
   view = Viewer(picture.draw(people, 7))
   expect_clear_captions(view, view.texts_between(-1000, -floor_depth, 0))
-  for day in party.birthdays {
+  for day in party.birthdays() {
     captions = view.texts_between(-1000, -floor_depth, day.marked)
     expect_clear_captions(view, captions)
     for place, child in party.row {
