@@ -19,6 +19,11 @@ pub fn Age.months_since_birthday(self) -> Int { Int(self) % 12 }
 
 pub fn Age.is_birthday(self) -> Bool { @months_since_birthday() == 0 }
 
+// Returns what follows the years when an age is said: nothing on a birthday, or " and 5 months".
+pub fn Age.and_months(self) -> Text {
+  if @is_birthday() { "" } else { " and {@months_since_birthday().with_noun("month")}" }
+}
+
 // An age prints as it's typed: 7 or 7y5m.
 pub Age is Shown {
   fn text(self) -> Text {

@@ -1,6 +1,6 @@
 // The pencil, and the marks that it leaves on the doorframe.
 import markup
-import ./family { Age, Height }
+import ./family { Age, Height, Person }
 import ./finale { Finale }
 import ./geometry { Point }
 import ./growing
@@ -10,7 +10,7 @@ import ./motion { Timeline, Track }
 import ./party { Party, Stop }
 import ./stage { Stage }
 
-// An age is written beside its mark only if no earlier mark is nearer than this.
+// An age is written beside its mark only if no earlier birthday's mark is nearer than this.
 const room_for_age = 32
 
 const pencil_length = 293
@@ -28,18 +28,16 @@ pub fn Unit.write(self, height: Height) -> Text {
 
 pub fn draw(party: Party, stage: Stage, finale: Finale, timeline: Timeline, unit: Unit) -> Html {
   var levels = List<Html>(), parts = List<Html>()
-  for birthday in party.birthdays() {
-    for nth, place in birthday.measured {
+  for stop in party.stops {
+    for nth, place in stop.measured {
       var drawn = Track(:fade, [0.0])
-      drawn.change(birthday.mark_time(nth), 1, [1.0])
+      drawn.change(stop.mark_time(nth), 1, [1.0])
       var level = copy drawn
-      level.change(birthday.end, 2, [0.0])
-      levels.push(level.play(timeline, level_line(party, stage, place, birthday.age)))
+      level.change(stop.end, 2, [0.0])
+      levels.push(level.play(timeline, level_line(party, stage, place, stop.age)))
 
-      drawn.change(rubbed_out_at(stage, finale, measured_height(party, place, birthday.age)), 2, [
-        0.0,
-      ])
-      parts.push(drawn.play(timeline, mark(party, stage, place, birthday.age, unit)))
+      drawn.change(rubbed_out_at(stage, finale, measured_height(party, place, stop.age)), 2, [0.0])
+      parts.push(drawn.play(timeline, mark(party, stage, place, stop.age, unit)))
     }
   }
 
@@ -61,7 +59,7 @@ fn measured_height(party: Party, place: Int, age: Age) -> Height {
 // Returns the two ends of a mark.
 fn ends(party: Party, stage: Stage, place: Int, age: Age) -> (Point, Point) {
   y = F64(measured_height(party, place, age))
-  (Point(F64(stage.lane_x(place) + 9), y), Point(F64(stage.mark_end(place)), y))
+  (Point(F64(stage.mark_start(place)), y), Point(F64(stage.mark_end(place, age)), y))
 }
 
 fn mark(party: Party, stage: Stage, place: Int, age: Age, unit: Unit) -> Html {
@@ -69,19 +67,24 @@ fn mark(party: Party, stage: Stage, place: Int, age: Age, unit: Unit) -> Html {
   height = measured_height(party, place, age)
   (left, right) = ends(party, stage, place, age)
   line = "M{left.x} {-left.y}L{right.x} {-right.y}"
-  is_crowded =
-    child.marks.any(other => other.age < age and (height - other.height).abs() < room_for_age)
-  numeral: Html = if is_crowded {
-    ""
+  numeral: Html = if has_numeral(child, age, height) {
+    "<text x='{right.x + 23.0}' y='{10 - height}' fill='{inks.key}'>{age.years()}</text>"
   } else {
-    "<text x='{right.x + 23.0}' y='{10 - height}' fill='{inks.key}'>{age}</text>"
+    ""
   }
 
+  year = if age.is_birthday() { ", in {child.born + age.years()}" } else { "" }
   """
-    <title>{child.name} at {age}, in {child.born + age.years()}: {unit.write(height)}</title>
+    <title>{child.name} at {age.years()}{age.and_months()}{year}: {unit.write(height)}</title>
     <path id='mark-{place}-{age}' d='{line}' stroke='{inks.of_child(place)}' stroke-width='17'/>
     <path d='{line}' stroke='{inks.key}' stroke-width='4'/>{numeral}
     """
+}
+
+fn has_numeral(child: Person, age: Age, height: Height) -> Bool {
+  age.is_birthday() and not child.marks.any(other => {
+    other.age.is_birthday() and other.age < age and (height - other.height).abs() < room_for_age
+  })
 }
 
 // Carries the top of a head across the room to its mark, as a book laid flat on it would.
@@ -98,23 +101,23 @@ fn level_line(party: Party, stage: Stage, place: Int, age: Age) -> Html {
 fn pencil(party: Party, stage: Stage, finale: Finale, timeline: Timeline) -> Html {
   var tip = Track(:move, hovering(party, stage, party.birthday(1)).numbers())
   var tilt = Track(:turn, [-14.0])
-  for birthday in party.birthdays() {
-    tip.change(birthday.growth, 6, hovering(party, stage, birthday).numbers())
-    if birthday.on_tiptoe is not none {
+  for stop in party.stops {
+    tip.change(stop.growth, 6, hovering(party, stage, stop).numbers())
+    if stop.on_tiptoe is not none {
       // It wags at whoever is cheating.
       for nth, degrees in [-40.0, 8.0, -40.0, -14.0] {
-        tilt.change(birthday.measuring - 10 + 2 * nth, 2, [degrees])
+        tilt.change(stop.measuring - 10 + 2 * nth, 2, [degrees])
       }
     }
 
-    for nth, place in birthday.measured {
-      (left, right) = ends(party, stage, place, birthday.age)
+    for nth, place in stop.measured {
+      (left, right) = ends(party, stage, place, stop.age)
       travel = if nth == 0 { 3 } else { 1 }
-      tip.change(birthday.mark_time(nth) - travel, travel, left.numbers())
-      tip.add(birthday.mark_time(nth) + 1, right.numbers())
+      tip.change(stop.mark_time(nth) - travel, travel, left.numbers())
+      tip.add(stop.mark_time(nth) + 1, right.numbers())
     }
 
-    tip.add(birthday.marked + 3, hovering(party, stage, birthday).numbers())
+    tip.add(stop.marked + 3, hovering(party, stage, stop).numbers())
   }
 
   // It turns over, rubs out the marks, and keeps out of the way until the toddlers are in.
@@ -146,6 +149,7 @@ fn pencil(party: Party, stage: Stage, finale: Finale, timeline: Timeline) -> Htm
 }
 
 // The pencil waits just above the tallest head, where there are no marks for it to hide.
-fn hovering(party: Party, stage: Stage, birthday: Stop) -> Point {
-  Point(F64(stage.door_left / 2), F64(party.row[birthday.crowned].height_at(birthday.age) + 60))
+fn hovering(party: Party, stage: Stage, stop: Stop) -> Point {
+  tallest = party.row.map(child => child.height_at(stop.age)).max() else panic("a party has guests")
+  Point(F64(stage.door_left / 2), F64(tallest + 60))
 }

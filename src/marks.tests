@@ -1,7 +1,7 @@
 // These tests play the finished SVG, and read the marks on the doorframe.
-import ./family { Person, last_birthday }
+import ./family { aged, last_birthday }
 import ./picture
-import ./samples { AnyFamily, Sample, person }
+import ./samples { AnyFamily, Sample, between_birthdays, monthly, person, stop_at }
 import ./viewer { Viewer }
 
 fn Viewer.texts_with(self, mark: Int, tag: Str) -> List<Text> {
@@ -19,11 +19,20 @@ fn expect_own_inks_and_ages(party: Party, view: Viewer) {
       expect view.inherited(mark, "stroke") == ink
       expect view.inside(view.parent(level), "path")
         .all(line => view.inherited(line, "stroke") == ink)
-      expect view.texts_with(mark, "title") == [
-        "{child.name} at {age}, in {child.born + age.years()}: {(height / 10.0).to_fixed(1)} cm",
-      ]
+      (years, months) = (Int(age) / 12, Int(age) % 12)
+      when = match months {
+        0 => "{years}, in {child.born + years}"
+        1 => "{years} and 1 month"
+        else => "{years} and {months} months"
+      }
 
-      has_room = child.marks[..nth].all(earlier => (F64(earlier.height) - height).abs() >= 32.0)
+      expect view.texts_with(mark, "title")
+        == ["{child.name} at {when}: {(height / 10.0).to_fixed(1)} cm"]
+
+      has_room = months == 0 and child.marks[..nth].all(earlier => {
+        Int(earlier.age) % 12 != 0 or (F64(earlier.height) - height).abs() >= 32.0
+      })
+
       expect view.texts_with(mark, "text") == if has_room { ["{age}"] } else { [] }
       for numeral in view.inside(view.parent(mark), "text") {
         (x, y) = view.in_text(numeral, 0, up: 0.35)
@@ -33,32 +42,36 @@ fn expect_own_inks_and_ages(party: Party, view: Viewer) {
   }
 }
 
-// Each child's marks are on the post, in a column that nobody else's enter.
+// Each child's marks are on the post, in a column that nobody else's enter. Their birthdays' marks
+// fill it, and their ticks between birthdays are shorter.
 fn expect_separate_columns(party: Party, view: Viewer) {
+  stage = Stage(party)
   var taken_up_to = 0.0
   for place, child in party.row {
-    columns = child.marks.map(mark => {
-      view.outline(view.get("mark-{place}-{mark.age}"), 0).map(point => point.0)
-    })
+    (left, right) = (F64(stage.mark_start(place)), F64(stage.mark_end(place, aged(7))))
+    expect taken_up_to < left < right < F64(stage.door_left)
+    for mark in child.marks {
+      [(from, _), (to, _)] =
+        view.outline(view.get("mark-{place}-{mark.age}"), 0) else panic("a mark is straight")
+      expect from == left and mark.height < stage.frame_top
+      expect if mark.age.is_birthday() { to == right } else { left + 10.0 < to < right - 10.0 }
+    }
 
-    [left, right] = columns[0] else panic("a mark is straight")
-    expect columns.all(column => column == columns[0])
-    expect taken_up_to < left < right < F64(Stage(party).door_left)
-    expect child.marks.all(mark => mark.height < Stage(party).frame_top)
     taken_up_to = right
   }
 }
 
-// A mark stays from its birthday until everyone is grown. Its level line only shows while the head
-// is on it.
+// A mark stays from its stop until everyone is grown, and is then rubbed out. Its level line only
+// shows while the head is on it.
 fn expect_marks_to_stay(party: Party, view: Viewer) {
+  rubbed_out = Finale(party, Stage(party)).gone + 12
   for place, child in party.row {
     head = view.get("child-{place}-head")
     for measured in child.marks {
-      day = party.birthday(measured.age.years())
+      day = stop_at(party, measured.age)
       mark = view.get("mark-{place}-{day.age}")
       level = view.get("level-{place}-{day.age}")
-      expect view.opacity(level, day.marked) == 1.0
+      expect view.opacity(level, day.marked) == 1.0 and view.opacity(mark, rubbed_out) == 0.0
       for tick in 0..party.birthday(last_birthday).end {
         if tick <= day.measuring { expect view.opacity(mark, tick) == 0.0 }
         if tick >= day.marked { expect view.opacity(mark, tick) == 1.0 }
@@ -86,6 +99,16 @@ test "every mark says whose it is and when it was made, in any family" (family: 
 test "every mark says whose it is and when it was made, in the sample families" {
   set_time_limit(120s)
   expect_true_marks(each(Sample.all).people())
+}
+
+test "ticks between birthdays say whose they are and when they were made" {
+  expect_true_marks(between_birthdays())
+}
+
+test "a tick has no numeral, and doesn't crowd out a birthday's" {
+  ann = monthly("Ann", 1950, [(6, 11, 1210), (7, 0, 1215), (7, 6, 1260)])
+  view = Viewer(picture.draw([ann], 7))
+  expect ann.marks.flat_map(mark => view.texts_with(view.get("mark-0-{mark.age}"), "text")) == ["7"]
 }
 
 test "an age is left out only where it would cover an earlier one" {

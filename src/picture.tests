@@ -1,17 +1,17 @@
 // These tests play the finished SVG, and check what a viewer would see.
 import codec
 import sha256
-import ./family { Height, last_birthday }
+import ./family { Height, aged, last_birthday }
 import ./family_file
 import ./invented
 import ./paths
-import ./samples { AnyFamily, person }
+import ./samples { AnyFamily, between_birthdays, person }
 import ./viewer { Viewer }
 
 fn expect_true_heights(party: Party, view: Viewer) {
   for place, child in party.row {
     head = view.get("child-{place}-head")
-    for day in party.birthdays() {
+    for day in party.stops {
       for tick in day.measuring..day.end {
         expect view.locate(head, tick).1 == F64(child.height_at(day.age))
       }
@@ -21,7 +21,7 @@ fn expect_true_heights(party: Party, view: Viewer) {
 
 fn expect_heads_to_meet_marks(party: Party, view: Viewer) {
   for place, child in party.row {
-    for day in party.birthdays() {
+    for day in party.stops {
       found = view.find("mark-{place}-{day.age}")
       measurement = child.marks.first_where(mark => mark.age == day.age)
       expect (found is none) == (measurement is none)
@@ -39,6 +39,12 @@ fn expect_heads_to_meet_marks(party: Party, view: Viewer) {
       var appears = day.measuring
       while view.opacity(mark, appears) == 0.0 { appears += 1 }
       expect view.locate(view.get("pencil"), appears) == ends[1]
+
+      // And everyone is that age.
+      for other_place, other in party.row {
+        expect view.locate(view.get("child-{other_place}-head"), appears).1
+          == F64(other.height_at(measured.age))
+      }
     }
   }
 }
@@ -134,6 +140,12 @@ fn expect_a_still_at_seven(party: Party, view: Viewer) {
   }
 
   expect still.words(0).has("seven") and still.flame_heights(0).count(height => height > 0.0) == 7
+  for place, child in party.row {
+    for mark in child.marks {
+      expect still.opacity(still.get("mark-{place}-{mark.age}"), 0)
+        == if mark.age <= aged(7) { 1.0 } else { 0.0 }
+    }
+  }
 }
 
 fn expect_the_rules(people: [Person], seed: Int) {
@@ -157,6 +169,10 @@ test "the rules hold for any family" (family: AnyFamily) {
 test "the rules hold for invented families" {
   seed = each(0..8)
   expect_the_rules(invented.family_of(seed), seed)
+}
+
+test "the rules hold for a family that was measured between birthdays" {
+  expect_the_rules(between_birthdays(), 7)
 }
 
 test "thirty cousins of one height can all be read" {

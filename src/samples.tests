@@ -1,9 +1,14 @@
 // People for tests to share.
-import ./family { Height, Mark, Person, Year, Years, aged }
+import ./family { Age, Height, Mark, Person, Year, Years, aged }
 import ./invented
+import ./party { Party, Stop }
 
 pub fn person(name: Str, born: Year, marks: [(Years, Height)]) -> Person {
   Person { name, born, marks: marks.map(((years, height)) => Mark { age: aged(years), height }) }
+}
+
+pub fn stop_at(party: Party, age: Age) -> Stop {
+  party.stops.first_where(stop => stop.age == age) else panic("there's no stop at {age}")
 }
 
 // Each mark is years, months and a height.

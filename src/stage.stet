@@ -11,6 +11,7 @@ pub const table_height = 640
 pub const floor_depth = 130
 pub const post_width = 120
 pub const beam_height = 90
+pub const numeral_width = 42
 pub const tag_pitch = 88
 pub const tag_font_size = 56
 
@@ -35,12 +36,11 @@ pub data Stage {
 pub fn Stage.new(party: Party) -> Stage {
   // Everyone has a lane of their own on the post, with room for their marks and their name.
   claim every place in 0..party.row.size {
-    0
-        <= result.lane_x(place)
-        < result.mark_end(place)
-        < result.lane_x(place + 1)
-        <= result.door_left
-      and result.lane_x(place + 1) - result.lane_x(place) >= 80
+    0 <= result.lane_x(place)
+      and result.lane_x(place) + 80 <= result.lane_x(place + 1) <= result.door_left
+      and every age: Age {
+        result.lane_x(place) < result.mark_end(place, age) < result.lane_x(place + 1)
+      }
   }
 
   // Nobody outgrows the post, and the beam is within the frame and above every toddler.
@@ -106,5 +106,11 @@ pub fn facing(place: Int) -> F64 {
 
 pub fn Stage.lane_x(self, place: Int) -> Int { place * @lane_width }
 
-// A mark stops short of the next lane, to leave room for its age.
-pub fn Stage.mark_end(self, place: Int) -> Int { @lane_x(place + 1) - 42 }
+pub fn Stage.mark_start(self, place: Int) -> Int { @lane_x(place) + 9 }
+
+// A birthday's mark stops short of the next lane, to leave room for its age. A tick between
+// birthdays is half as long.
+pub fn Stage.mark_end(self, place: Int, age: Age) -> Int {
+  full = @lane_x(place + 1) - numeral_width
+  if age.is_birthday() { full } else { (@mark_start(place) + full) / 2 }
+}
