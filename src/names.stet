@@ -1,13 +1,13 @@
 // Says whose mark is whose: a tag for each child beside the newest marks, and a name in each lane.
 import markup
-import ./family { Person }
+import ./family { Age, Person }
 import ./finale { Finale }
 import ./inks
 import ./lettering
 import ./marks { Unit }
 import ./motion { Timeline, Track }
 import ./party { Party, Stop, growth_ticks }
-import ./stage { Stage, tag_font_size, tag_pitch }
+import ./stage { Stage, numeral_width, tag_font_size, tag_pitch }
 
 const half_tag = tag_pitch / 2 - 5
 const lane_font_size = 46
@@ -16,12 +16,12 @@ const lane_font_size = 46
 data Tag { place: Int, height: Int, middle: Int }
 
 // Returns a tag for everyone, from the shortest up.
-fn tags_at(party: Party, birthday: Stop) -> List<Tag> {
+fn tags_at(party: Party, stop: Stop) -> List<Tag> {
   // Everyone has one tag, and it's for their own height.
   claim result.size == party.row.size
   claim every place in 0..party.row.size { result.any(tag => tag.place == place) }
   claim every tag in result {
-    0 <= tag.place < party.row.size and tag.height == party.row[tag.place].height_at(birthday.age)
+    0 <= tag.place < party.row.size and tag.height == party.row[tag.place].height_at(stop.age)
   }
 
   // There's a gap under each tag, and a taller child's hangs higher, so no strings cross.
@@ -38,7 +38,7 @@ fn tags_at(party: Party, birthday: Stop) -> List<Tag> {
   claim lettering.moves_only_when_pushed(heads, hung, tag_pitch, tag_pitch)
   claim lettering.spreads_evenly(heads, hung, tag_pitch, tag_pitch)
 
-  heights = party.row.map(child => child.height_at(birthday.age))
+  heights = party.row.map(child => child.height_at(stop.age))
   places = List.filled_by(heights.size, place => place).sorted_by(place => heights[place])
   middles = lettering.spread(places.map(place => heights[place]), tag_pitch, tag_pitch)
   List.filled_by(places.size, nth => Tag {
@@ -48,35 +48,43 @@ fn tags_at(party: Party, birthday: Stop) -> List<Tag> {
   })
 }
 
-// Each birthday has its own stack of tags. As the children grow, the stack slides to where the next
+// Each stop has its own stack of tags. As the children grow, the stack slides to where the next
 // one hangs, and is then swapped for it. So two tags never have to pass through each other.
 pub fn tags(party: Party, stage: Stage, finale: Finale, timeline: Timeline, unit: Unit) -> Html {
   var stacks = List<Html>()
-  for index, birthday in party.birthdays() {
-    next = party.birthdays().get(index + 1)
-    later = tags_at(party, next else birthday)
+  for index, stop in party.stops {
+    next = party.stops.get(index + 1)
+    later = tags_at(party, next else stop)
 
     // The names stay up until the swap, but the readings go as soon as the headline moves on.
     var in_headline = Track(:switch, [0.0])
-    in_headline.add(birthday.announcement(), [1.0])
+    in_headline.add(stop.announcement(), [1.0])
     in_headline.add(next?.announcement() else finale.start, [0.0])
 
     var parts = List<Html>()
-    for nth, tag in tags_at(party, birthday) {
+    for nth, tag in tags_at(party, stop) {
       var slide = Track(:move, [F64(stage.tag_x), F64(-tag.middle)])
-      if next is some(day) {
-        slide.change(day.growth, growth_ticks - 2, [F64(stage.tag_x), F64(-later[nth].middle)])
+      if next is some(following) {
+        slide.change(following.growth, growth_ticks - 2, [
+          F64(stage.tag_x),
+          F64(-later[nth].middle),
+        ])
       }
 
       slide.change(finale.gone, 1, [F64(stage.tag_x), F64(-tag.middle)])
 
-      parts.push(string(birthday, tag, stage, timeline))
-      height = in_headline.play(timeline, reading(party.row[tag.place], birthday, stage, unit))
-      parts.push(slide.play(timeline, "{label(party, birthday, tag.place, stage)}{height}"))
+      parts.push(string(stop, tag, stage, timeline))
+      height: Html = if reading(party.row[tag.place], stop.age, unit) is some(words) {
+        in_headline.play(timeline, right_aligned(words, stage))
+      } else {
+        ""
+      }
+
+      parts.push(slide.play(timeline, "{label(party, stop, tag.place, stage)}{height}"))
     }
 
     var shown = Track(:switch, [0.0])
-    shown.add(if index == 0 { birthday.start } else { birthday.measuring }, [1.0])
+    shown.add(if index == 0 { stop.start } else { stop.measuring }, [1.0])
     shown.add(next?.measuring else finale.gone, [0.0])
     stacks.push(shown.play(timeline, Html.join(parts)))
   }
@@ -91,33 +99,39 @@ pub fn tags(party: Party, stage: Stage, finale: Finale, timeline: Timeline, unit
   )
 }
 
-fn label(party: Party, birthday: Stop, place: Int, stage: Stage) -> Html {
+fn label(party: Party, stop: Stop, place: Int, stage: Stage) -> Html {
   child = party.row[place]
   ink = inks.of_child(place)
   """
-    <path id='tag-{place}-{birthday.age}' fill='#fffaf0' stroke='{ink}' stroke-width='6'
+    <path id='tag-{place}-{stop.age}' fill='#fffaf0' stroke='{ink}' stroke-width='6'
       d='M0 0L32 {-half_tag}L{stage.tag_width} {-half_tag}L{stage.tag_width} {half_tag}L32 {half_tag}Z'/>
     <path d='M0 0L32 {-half_tag}H58V{half_tag}H32Z' fill='{ink}'/>
     <text x='74' y='19' textLength='{lettering.forced_width(child.name, tag_font_size)}' lengthAdjust='spacingAndGlyphs'>{child.name}</text>
     """
 }
 
-fn reading(child: Person, birthday: Stop, stage: Stage, unit: Unit) -> Html {
-  height = child.mark_at(birthday.age).map(mark => unit.write(mark))
+// Only a birthday can be missed. In between, whoever wasn't measured has just their name.
+fn reading(child: Person, age: Age, unit: Unit) -> Text? {
+  if child.mark_at(age) is some(height) { return unit.write(height) }
+  if age.is_birthday() { "no mark" } else { none }
+}
+
+fn right_aligned(words: Str, stage: Stage) -> Html {
   """
-    <text x='{stage.tag_width - 16}' y='17' text-anchor='end' font-size='46' font-weight='normal'>{height else "no mark"}</text>
+    <text x='{stage.tag_width - 16}' y='17' text-anchor='end' font-size='46' font-weight='normal'>{words}</text>
     """
 }
 
 // Ties a tag to its mark, if it has one.
-fn string(birthday: Stop, tag: Tag, stage: Stage, timeline: Timeline) -> Html {
-  nth = birthday.measured.find(tag.place) else return ""
+fn string(stop: Stop, tag: Tag, stage: Stage, timeline: Timeline) -> Html {
+  nth = stop.measured.find(tag.place) else return ""
   var shown = Track(:fade, [0.0])
-  shown.change(birthday.mark_time(nth), 1, [1.0])
-  shown.change(birthday.end, 2, [0.0])
+  shown.change(stop.mark_time(nth), 1, [1.0])
+  shown.change(stop.end, 2, [0.0])
+  past_mark = stage.mark_end(tag.place, stop.age) + numeral_width
   line: Html = """
     <g fill='none' stroke='{inks.of_child(tag.place)}' stroke-width='7' stroke-linecap='round'>
-    <path d='M{stage.lane_x(tag.place + 1)} {-tag.height}H{stage.door_left}' stroke-dasharray='1 17'/>
+    <path d='M{past_mark} {-tag.height}H{stage.door_left}' stroke-dasharray='1 17'/>
     <path d='M{stage.door_left} {-tag.height}h14L{stage.tag_x} {-tag.middle}'/></g>
     """
   shown.play(timeline, line)

@@ -1,15 +1,19 @@
 // These tests play the finished SVG, and check that a reader could tell whose mark is whose.
 import ./family { Age }
 import ./picture
-import ./samples { AnyFamily, Sample }
+import ./samples { AnyFamily, Sample, between_birthdays, said, stop_at }
 import ./viewer { Viewer }
 import ./family_file
 
 fn Viewer.ink(self, place: Int) -> Text { @inherited(@get("child-{place}"), "fill") }
 
-fn reading_at(child: Person, age: Age) -> Text {
-  mark = child.marks.first_where(mark => mark.age == age) else return "no mark"
-  "{(F64(mark.height) / 10.0).to_fixed(1)} cm"
+// Returns what a tag has after its name, which between birthdays may be nothing.
+fn readings_at(child: Person, age: Age) -> List<Text> {
+  if child.marks.first_where(mark => mark.age == age) is some(mark) {
+    return ["{(F64(mark.height) / 10.0).to_fixed(1)} cm"]
+  }
+
+  if Int(age) % 12 == 0 { ["no mark"] } else { [] }
 }
 
 // Tags touch when their middles are this far apart, and the lowest hangs this far above the floor.
@@ -33,7 +37,7 @@ fn expect_tags_near_heads(heads_and_tags: [(F64, F64)]) {
 
 // A tag says whose it is and what they measured, and the tags hang in the order of the heads.
 fn expect_true_tags(party: Party, view: Viewer) {
-  for day in party.birthdays() {
+  for day in party.stops {
     var heads_and_tags = List<(F64, F64)>()
     for place, child in party.row {
       tag = view.get("tag-{place}-{day.age}")
@@ -42,7 +46,7 @@ fn expect_true_tags(party: Party, view: Viewer) {
 
       texts = view.inside(view.parent(tag), "text")
       expect texts.map(text => copy view.elements[text].text)
-        == [child.name, reading_at(child, day.age)]
+        == [copy child.name] + readings_at(child, day.age)
 
       [tip, top, _, _, bottom] = view.points(tag, day.marked) else panic("a tag has five corners")
       for text in texts {
@@ -60,19 +64,21 @@ fn expect_true_tags(party: Party, view: Viewer) {
 }
 
 // All round the loop, a tag that shows has its name up, and any reading on it is for the age in the
-// headline. That reading is there from the measuring to the end of the birthday.
+// headline. That reading is there from the measuring to the end of the stop, which is at least 0.8
+// seconds after the last mark.
 fn expect_tags_to_agree_with_the_headline(party: Party, view: Viewer) {
-  ages = "one two three four five six seven eight nine ten eleven twelve thirteen fourteen fifteen "
-    + "sixteen seventeen eighteen"
   texts = view.inside(0, "text")
-  for nth, word in ages.words().list() {
-    day = party.birthdays()[nth]
-    [headline] = texts.filter(text => view.elements[text].text == word) else panic("it's said once")
+  for day in party.stops {
+    words = said(day.age)
+    [headline] =
+      texts.filter(text => view.elements[text].text == words) else panic("it's said once")
+    expect (day.end - day.marked) * 80 >= 800
     for place in 0..party.row.size {
       tag = view.get("tag-{place}-{day.age}")
-      [name, reading] = view.inside(view.parent(tag), "text") else panic("a tag has two parts")
+      parts = view.inside(view.parent(tag), "text")
       for tick in 0..view.ticks {
-        expect view.opacity(name, tick) == view.opacity(tag, tick)
+        expect view.opacity(parts[0], tick) == view.opacity(tag, tick)
+        reading = parts.get(1) else continue
         if view.opacity(reading, tick) > 0.0 { expect view.opacity(headline, tick) == 1.0 }
         if day.measuring <= tick < day.end { expect view.opacity(reading, tick) == 1.0 }
       }
@@ -85,7 +91,7 @@ fn expect_strings_to_own_tags(party: Party, view: Viewer) {
   lines = view.inside(0, "path").filter(path => view.inherited(path, "fill") == "none")
   for place, child in party.row {
     head = view.get("child-{place}-head")
-    tags = party.birthdays().map(day => view.get("tag-{place}-{day.age}"))
+    tags = party.stops.map(day => view.get("tag-{place}-{day.age}"))
     ink = view.ink(place)
     own = lines.filter(line => view.inherited(line, "stroke") == ink)
     strings = own.filter(line => view.outline(line, 0).last()?.0 == view.locate(tags[0], 0).0)
@@ -102,7 +108,7 @@ fn expect_strings_to_own_tags(party: Party, view: Viewer) {
 
       // A dotted line carries it the rest of the way, across the lanes from just past the mark.
       age = child.marks[nth].age
-      tick = party.birthday(age.years()).marked
+      tick = stop_at(party, age).marked
       mark_end = view.outline(view.get("mark-{place}-{age}"), tick)[1]
       expect view.opacity(string, tick) == 1.0
       expect own.any(line => {
@@ -180,6 +186,10 @@ test "every name leads to its own marks, in any family" (family: AnyFamily) {
 test "every name leads to its own marks, in the sample families" {
   set_time_limit(120s)
   expect_true_names(each(Sample.all).people())
+}
+
+test "every name leads to its own ticks between birthdays" {
+  expect_true_names(between_birthdays())
 }
 
 // Returns how high the middle of each tag hangs at seven, from the lowest up.

@@ -55,7 +55,7 @@ fn expect_readable_names(party: Party, view: Viewer) {
     paths.numbers_in(view.elements[0].attribute("viewBox")) else panic("a box has four numbers")
   tags = List.filled_by(
     party.row.size,
-    place => party.birthdays().map(day => view.get("tag-{place}-{day.age}")),
+    place => party.stops.map(day => view.get("tag-{place}-{day.age}")),
   )
   for tick in party.birthday(1).measuring..party.birthday(last_birthday).end {
     var spans = List<(F64, F64)>()
@@ -246,6 +246,15 @@ test "there's a candle for each year, and they flare at each birthday" {
     flaring = view.flame_heights(day.growth)
     expect calm.count(height => height > 0.0) == day.age.years()
     expect every nth in 0..day.age.years() { flaring[nth] > 2.0 * calm[nth] }
+  }
+}
+
+test "between birthdays, no candle flares and none is added" {
+  party = Party(between_birthdays())
+  view = Viewer(draw(between_birthdays(), 7))
+  for stop in party.stops.filter(stop => not stop.age.is_birthday()) {
+    calm = view.flame_heights(party.birthday(stop.age.years()).marked)
+    expect every tick in stop.start..=stop.end { view.flame_heights(tick) == calm }
   }
 }
 

@@ -11,6 +11,19 @@ pub fn stop_at(party: Party, age: Age) -> Stop {
   party.stops.first_where(stop => stop.age == age) else panic("there's no stop at {age}")
 }
 
+// Returns the words that follow "Everyone is" in the headline.
+pub fn said(age: Age) -> Text {
+  words =
+    "one two three four five six seven eight nine ten eleven twelve thirteen fourteen fifteen "
+      + "sixteen seventeen eighteen"
+  years = words.words().list()[Int(age) / 12 - 1]
+  match Int(age) % 12 {
+    0 => years
+    1 => "{years} and 1 month"
+    else => "{years} and {Int(age) % 12} months"
+  }
+}
+
 // Each mark is years, months and a height.
 pub fn monthly(name: Str, born: Year, marks: [(Years, Int, Height)]) -> Person {
   Person {

@@ -34,14 +34,17 @@ fn in_turn(cues: [Cue], timeline: Timeline) -> List<Html> {
 }
 
 pub fn headline(party: Party, stage: Stage, finale: Finale, timeline: Timeline) -> Html {
-  var cues = party.birthdays().map(day => Cue {
-    tick: day.announcement(),
-    words: age_words[day.age.years() - first_birthday],
+  var cues = party.stops.map(stop => Cue {
+    tick: stop.announcement(),
+    words: age_words[stop.age.years() - first_birthday] + stop.age.and_months(),
   })
 
   cues.push(Cue { tick: finale.start, words: "grown" })
   cues.push(Cue { tick: finale.gone + 12, words: "small" })
-  size = min(190, -stage.left / 13)
+
+  // The age starts one and a half ems past the middle of the wall, and has to end in the room.
+  widest = cues.map(cue => lettering.width(cue.words, 100)).max() else panic("there are cues")
+  size = min(min(190, -stage.left / 13), (stage.right - stage.left / 2) * 100 / (150 + widest))
   """
     <g transform='translate({stage.left / 2 + size * 3 / 2} {-stage.frame_top - 200})' font-size='{size}'>
     <text x='{-size / 4}' text-anchor='end' fill='{inks.indigo}'>Everyone is</text>

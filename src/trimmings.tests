@@ -3,7 +3,7 @@ import unicode
 import ./family { Person }
 import ./paths
 import ./picture
-import ./samples { Sample, person }
+import ./samples { Sample, between_birthdays, monthly, person, said }
 import ./viewer { Viewer }
 
 // Returns the text that shows at a tick, with its baseline between two heights.
@@ -13,20 +13,31 @@ fn Viewer.texts_between(self, low: Int, high: Int, tick: Int) -> List<Int> {
   })
 }
 
-test "the headline gives everyone's age at each birthday" {
-  people = Sample.alone.people()
+test "the headline gives everyone's age at each stop" {
+  people = if each(false, true) { between_birthdays() } else { Sample.alone.people() }
   party = Party(people)
   stage = Stage(party)
   view = Viewer(picture.draw(people, 7))
-  headlines = party.birthdays().map(day => {
-    view.texts_between(stage.frame_top, stage.ceiling, day.marked)
-      .map(text => copy view.elements[text].text)
-      .join(" ")
-  })
+  for stop in party.stops {
+    for tick in stop.growth..stop.end {
+      words = view.texts_between(stage.frame_top, stage.ceiling, tick)
+        .map(text => copy view.elements[text].text)
+      expect words.join(" ") == "Everyone is {said(stop.age)}"
+    }
+  }
+}
 
-  ages = "one two three four five six seven eight nine ten eleven twelve thirteen fourteen fifteen "
-    + "sixteen seventeen eighteen"
-  expect headlines == ages.words().map(age => "Everyone is {age}")
+test "the longest headline fits inside the picture, however wide the room is" {
+  set_time_limit(120s)
+  people = List.filled_by(each(1..=9), _ => monthly("Al", 1950, [(17, 10, 1700)]))
+  stage = Stage(Party(people))
+  view = Viewer(picture.draw(people, 7))
+  for text in view.inside(0, "text")
+      .filter(text => view.in_text(text, 0).1 > F64(stage.frame_top)) {
+    area = view.area(text)
+    expect F64(stage.left) < area.left and area.right <= F64(stage.right)
+    expect area.top < F64(stage.ceiling)
+  }
 }
 
 // A name has this much room, and is never written smaller than this.
@@ -63,7 +74,7 @@ fn expect_all_that_fits(name: Str, lines: [Text]) {
 
 data Area { left: F64, right: F64, bottom: F64, top: F64 }
 
-// Returns the room that a caption's line may take, with its accents and descenders.
+// Returns the room that a line of text may take, with its accents and descenders.
 fn Viewer.area(self, text: Int) -> Area {
   ems = F64(lettering.width(@elements[text].text, 100)) / 100.0
   from = if @inherited(text, "text-anchor") == "end" { -ems } else { 0.0 }
@@ -94,7 +105,7 @@ fn expect_true_captions(people: [Person]) {
   party = Party(people)
   view = Viewer(picture.draw(people, 7))
   expect_clear_captions(view, view.texts_between(-1000, -floor_depth, 0))
-  for day in party.birthdays() {
+  for day in party.stops {
     captions = view.texts_between(-1000, -floor_depth, day.marked)
     expect_clear_captions(view, captions)
     for place, child in party.row {
@@ -119,6 +130,8 @@ test "under each child is their own name, and the year of this birthday" {
   set_time_limit(120s)
   expect_true_captions(each(Sample.all).people())
 }
+
+test "the years under the feet stay between birthdays" { expect_true_captions(between_birthdays()) }
 
 const name_parts: List<Text> = [
   "Jo",
