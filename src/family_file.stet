@@ -1,8 +1,8 @@
 // Reads a family from text, which has a line for each person:
 //
-//     Rosa, 1951, 1:74 2:85.5 7:49in, dress
+//     Rosa, 1951, 1:74 2:85.5 7y5m:4'1-1/2", dress
 import unicode
-import ./family { Age, Height, Mark, Person, Year, Years, aged, typical_twelfths }
+import ./family { Age, Height, Mark, Person, Year, typical_twelfths }
 import ./inches
 
 pub table LineProblem | message: Str {
@@ -14,7 +14,8 @@ pub table LineProblem | message: Str {
 pub table WordProblem | message: Str {
   bad_year            | "expected a birth year from 1 to 9999"
   bad_mark            | "expected AGE:HEIGHT, as in 7:123.5 or 7:48in, or the word dress"
-  bad_age             | "an age has to be a whole number from 1 to 18"
+  bad_age             | "expected an age like 7 or 7y5m, with months from 0 to 11"
+  age_out_of_range    | "an age has to be from exactly 1 to exactly 18"
   bad_inches          | "expected a height like 49.5in, 4ft or 4'1-1/2\", with inches under 12 after feet"
   bad_height          | "a height has to be from 30 to 275 cm"
   needs_unit          | "that's very short for this age, so write `in` or `cm` after it"
@@ -94,9 +95,18 @@ fn parse_year(word: Str) -> Year {
 
 fn parse_mark(word: Str) -> Mark {
   (age_text, some(height_text)) = word.cut(':') else fail WordProblem.bad_mark
-  years = age_text.parse_digits(10) else fail WordProblem.bad_age
-  age = aged(Years.of(years) else fail WordProblem.bad_age)
+  age = parse_age(age_text)
   Mark { age, height: parse_height(height_text, age) }
+}
+
+// Reads 7 or 7y5m.
+fn parse_age(text: Str) -> Age {
+  (years_text, after_years) = text.cut('y')
+  months_text = (after_years else "0m").strip_suffix("m") else fail WordProblem.bad_age
+  years = years_text.parse_digits(10) else fail WordProblem.bad_age
+  months = months_text.parse_digits(10) else fail WordProblem.bad_age
+  if months > 11 { fail WordProblem.bad_age }
+  Age.of(i128(years) * 12 + months) else fail WordProblem.age_out_of_range
 }
 
 // Reads centimeters or inches, to the nearest millimeter.

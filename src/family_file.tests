@@ -1,4 +1,5 @@
-import ./samples { AnyMarks, person }
+import ./family { typical_height }
+import ./samples { AnyMarks, monthly, person }
 
 test "reads people, and skips comments and blank lines" {
   text = "\u{feff}# Our door\r\n\r\n  Nana \t Rosa , 1951, 7:123.5 2:86cm, dress\r\nKit,2016,7:48in,8:50in"
@@ -9,6 +10,12 @@ test "reads people, and skips comments and blank lines" {
 test "reads feet and inches, and believes them however short" {
   expect parse("Ann, 1950, 6:3'11\" 7:4ft 8:4ft2.5in 9:52-1/2in 13:5' 17:20\" 18:1'")
     == parse("Ann, 1950, 6:119.4 7:121.9 8:128.3 9:133.4 13:152.4 17:50.8cm 18:30.5cm")
+}
+
+test "an age may have months, and no months is a birthday" {
+  expect parse("Ann, 1950, 18y0m:170 7y5m:125 7y0m:122 1y0m:75 17y11m:169") == [
+    monthly("Ann", 1950, [(1, 0, 750), (7, 0, 1220), (7, 5, 1250), (17, 11, 1690), (18, 0, 1700)]),
+  ]
 }
 
 test "accepts the ends of each range" {
@@ -40,8 +47,8 @@ test "says what's wrong with a word, and on which line" {
     ("Ann, 1950, 120", "120", :bad_mark),
     ("Ann, 1950, 7:tall", "7:tall", :bad_mark),
     ("Ann, 1950, 7:120,5", "5", :bad_mark),
-    ("Ann, 1950, 0:50", "0:50", :bad_age),
-    ("Ann, 1950, 19:170", "19:170", :bad_age),
+    ("Ann, 1950, 0:50", "0:50", :age_out_of_range),
+    ("Ann, 1950, 19:170", "19:170", :age_out_of_range),
     ("Ann, 1950, 7.5:120", "7.5:120", :bad_age),
     ("Joe, 1952, 7:3ft11-15/16in 12:4ft12in", "12:4ft12in", :bad_inches),
     ("Ann, 1950, 7:10ft", "7:10ft", :bad_height),
@@ -51,6 +58,11 @@ test "says what's wrong with a word, and on which line" {
     ("Ann, 1950, 7:29.9cm", "7:29.9cm", :bad_height),
     ("Ann, 1950, 7:275.1", "7:275.1", :bad_height),
     ("Ann, 1950, 7:1e300", "7:1e300", :bad_height),
+    ("Ann, 1950, 0y11m:74", "0y11m:74", :age_out_of_range),
+    ("Ann, 1950, 18y1m:170", "18y1m:170", :age_out_of_range),
+    ("Ann, 1950, 9223372036854775807:170", "9223372036854775807:170", :age_out_of_range),
+    ("Ann, 1950, 7:120 7y0m:121", "7y0m:121", :repeated_age),
+    ("Ann, 1950, 7y5m:120 07y05m:4ft", "07y05m:4ft", :repeated_age),
     ("Ann, 1950, 7:120 7:121", "7:121", :repeated_age),
   ]
   (line, word, problem) = mistakes[each(0..mistakes.size)]
@@ -85,6 +97,11 @@ test "a bad height is quoted whole and as it was typed, wherever it is on a full
     expect refusal_of("# Our door\nAnn, 1950, {words.join(separator)}")
       .starts_with("line 2: \"{word}\": ")
   }
+}
+
+test "a malformed age is refused" {
+  age = each("7y", "7y5", "5m", "y5m", "7ym", "7y12m", "0y12m", "7y-1m", "7y1.5m", "7y5mm", "7Y5M")
+  expect outcome("{age}:120") == "bad_age"
 }
 
 test "a bad birth year is quoted whole and as it was typed" {
@@ -135,6 +152,16 @@ test "at every age, a height under half a typical child's needs a unit, and no o
 
   expect outcome("{age}:12in") == "305 mm" and outcome("{age}:11in") == "bad_height"
   expect outcome("{age}:-120") == "needs_unit" and outcome("{age}:-1e300") == "needs_unit"
+}
+
+test "between birthdays, the least that needs no unit runs straight" {
+  for months in 12..216 {
+    (years, extra) = (months / 12, months % 12)
+    twelfths = typical_height(years) * (12 - extra) + typical_height(years + 1) * extra
+    least = twelfths.ceil_div(24)
+    expect outcome("{years}y{extra}m:{F64(least) / 10.0}") == "{least} mm"
+    expect outcome("{years}y{extra}m:{F64(least - 1) / 10.0}") == "needs_unit"
+  }
 }
 
 test "any marks read back to the millimeter" (marks: AnyMarks, born: Year) {

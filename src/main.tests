@@ -78,6 +78,8 @@ test "a refusal quotes the word that's wrong" with scenarios {
       == refusal("line 1: \"7:49.5\": {needs_unit}")
     expect run_command("-", input: "Rosa, 1951, 1:37.5 7:60.8\nKit, 2017, 1:76 7:60.7\n")
       == refusal("line 2: \"7:60.7\": {needs_unit}")
+    expect run_command("- -o party.svg", input: "Rosa, 1951, 7y6m:62.3\nKit, 2017, 7y6m:62.2\n")
+      == refusal("line 2: \"7y6m:62.2\": {needs_unit}")
     expect run_command("-", input: "Rosa, 1951, 5:109 6:115 7:121 6:127.5 9:133\n")
       == refusal("line 1: \"6:127.5\": there are two heights for one age")
     expect run_command("-", input: "Rosa, l951, 7:121\n")

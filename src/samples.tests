@@ -43,15 +43,16 @@ pub fn between_birthdays() -> List<Person> {
   ]
 }
 
-pub data AnyMark { years: Years, height: Height }
+pub data BirthdayMark { years: Years, height: Height }
 
-fn AnyMark.mark(self) -> Mark { Mark { age: aged(@years), height: @height } }
-
-// Marks that a test can generate: at least one, at any ages and heights, even shrinking ones.
-pub data AnyMarks { first: AnyMark, others: List<AnyMark> }
+// Marks that a test can generate: at least one, at any ages and heights, even shrinking ones. Each
+// age between birthdays makes the loop longer, so there are only a few of those.
+pub data AnyMarks { first: Mark, at_any_age: List<Mark>, on_birthdays: List<BirthdayMark> }
+  where at_any_age.size <= 4
 
 pub fn AnyMarks.person(self, name: Str, born: Year = 1980) -> Person {
-  var marks = ([@first] + @others).map(drawn => drawn.mark()).sorted_by(mark => mark.age)
+  yearly = @on_birthdays.map(mark => Mark { age: aged(mark.years), height: mark.height })
+  var marks = ([@first] + @at_any_age + yearly).sorted_by(mark => mark.age)
   marks.dedup_by(mark => mark.age)
   Person { name, born, marks }
 }
