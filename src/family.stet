@@ -1,4 +1,5 @@
 // The people on one doorframe, and how tall each of them is at every age.
+import time { Date }
 
 pub const first_birthday = 1
 pub const last_birthday = 18
@@ -33,13 +34,16 @@ pub Age is Shown {
 
 pub type Year = Int where 1 <= it <= 9999
 
+// Someone whose birth is only a year counts as born on this day.
+pub fn new_years_day(year: Year) -> Date { Date { year, month: 1, day: 1 } }
+
 // A measured height in millimeters. Nobody has ever stood outside this range, so a number that's
 // outside it is a slip of the pen or of the unit.
 pub type Height = Int where 300 <= it <= 2750
 
 pub data Mark { age: Age, height: Height }
 
-pub data Person { name: Text, born: Year, marks: List<Mark>, wears_dress: Bool = false }
+pub data Person { name: Text, born: Date, marks: List<Mark>, wears_dress: Bool = false }
   where marks.size > 0,
     every i in 0..marks.size {
       every j in 0..i { marks[j].age < marks[i].age }

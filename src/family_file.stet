@@ -1,8 +1,9 @@
 // Reads a family from text, which has a line for each person:
 //
 //     Rosa, 1951, 1:74 2:85.5 7y5m:4'1-1/2", dress
+import time { Date }
 import unicode
-import ./family { Age, Height, Mark, Person, Year, typical_twelfths }
+import ./family { Age, Height, Mark, Person, Year, new_years_day, typical_twelfths }
 import ./inches
 
 pub table LineProblem | message: Str {
@@ -12,7 +13,8 @@ pub table LineProblem | message: Str {
 }
 
 pub table WordProblem | message: Str {
-  bad_year            | "expected a birth year from 1 to 9999"
+  bad_year            | "expected a birth year from 1 to 9999, or a date like 1951-03-14"
+  bad_date            | "expected a day that exists, written like 1951-03-14"
   bad_mark            | "expected AGE:HEIGHT, as in 7:123.5 or 7:48in, or the word dress"
   bad_age             | "expected an age like 7 or 7y5m, with months from 0 to 11"
   age_out_of_range    | "an age has to be from exactly 1 to exactly 18"
@@ -58,9 +60,10 @@ pub fn parse(text: Str) -> List<Person> {
 
 fn parse_person(line: Str) -> Person {
   (name_field, some(after_name)) = line.cut(',') else fail LineProblem.incomplete
-  (year_field, some(details)) = after_name.cut(',') else fail LineProblem.incomplete
+  (birth_field, some(details)) = after_name.cut(',') else fail LineProblem.incomplete
   name = parse_name(name_field)
-  born = parse_year(unicode.trim(year_field))
+  birth_word = unicode.trim(birth_field)
+  birth = parse_birth(birth_word) catch problem { fail BadWord { word: birth_word, problem } }
 
   var marks = List<Mark>(), wears_dress = false
   for word in unicode.words(details.replace(",", " ")) {
@@ -75,7 +78,7 @@ fn parse_person(line: Str) -> Person {
   }
 
   if marks.is_empty() { fail LineProblem.no_marks }
-  Person { name, born, marks: marks.sorted_by(mark => mark.age), wears_dress }
+  Person { name, born: birth.date(), marks: marks.sorted_by(mark => mark.age), wears_dress }
 }
 
 fn parse_name(field: Str) -> Text {
@@ -88,9 +91,25 @@ fn parse_name(field: Str) -> Text {
   name
 }
 
-fn parse_year(word: Str) -> Year {
-  year = word.parse_digits(10) else fail BadWord { word, problem: :bad_year }
-  Year.of(year) else fail BadWord { word, problem: :bad_year }
+type Birth = in_year(Year) | on(Date)
+
+fn Birth.date(self) -> Date {
+  match self {
+    :in_year(year) => new_years_day(year)
+    :on(date) => date
+  }
+}
+
+fn parse_birth(word: Str) -> Birth {
+  if word.contains("-") { return :on(parse_date(word)) }
+  year = word.parse_digits(10) else fail WordProblem.bad_year
+  :in_year(Year.of(year) else fail WordProblem.bad_year)
+}
+
+fn parse_date(text: Str) -> Date {
+  date = Date.parse(text) else fail WordProblem.bad_date
+  if Year.of(date.year) is none { fail WordProblem.bad_date }
+  date
 }
 
 fn parse_mark(word: Str) -> Mark {

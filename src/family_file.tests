@@ -109,6 +109,20 @@ test "a bad birth year is quoted whole and as it was typed" {
   expect refusal_of("# Our door\nAnn,\t{year} , 7:120").starts_with("line 2: \"{year}\": ")
 }
 
+test "a birth date has to be a day that exists" {
+  date = each(
+    "1951-02-29",
+    "1900-02-29",
+    "1951-04-31",
+    "1951-13-01",
+    "0000-03-14",
+    "1951-3-14",
+    "1951-03",
+  )
+  expect refusal_of("Ann, {date}, 7:120") == "line 1: \"{date}\": {WordProblem.bad_date.message}"
+  expect parse("Ann, 2000-02-29, 7:120")[0].born == Date { year: 2000, month: 2, day: 29 }
+}
+
 test "whatever damage spoils one word, the refusal quotes that word" (nth: u8, at: u8, c: Char) {
   var words: List<Text> = ["1951", "1:74", "2:85.5", "7:49in", "8:130cm"]
   damaged = Int(nth) % words.size

@@ -1,7 +1,8 @@
 // Makes up three generations of a family from a seed.
 import random { Rng }
 import ./family {
-  Height, Mark, Person, Year, Years, aged, first_birthday, last_birthday, typical_height,
+  Height, Mark, Person, Year, Years, aged, first_birthday, last_birthday, new_years_day,
+  typical_height,
 }
 import ./party { Party }
 
@@ -44,7 +45,7 @@ fn any_family(edit rng: Rng) -> List<Person> {
     year += if role is :mother | :granddaughter { rng.between(23, 28) } else { rng.between(1, 4) }
     if role is :grandfather | :granddaughter and rng.chance(0.4) { continue }
     name = rng.choice(role.names.words().list()) else panic("every role has names")
-    born = Year.of(year) else panic("three generations take less than a century")
+    born = new_years_day(Year.of(year) else panic("three generations take less than a century"))
     people.push(Person { name, born, marks: childhood(edit rng, role), wears_dress: role.is_girl })
   }
 

@@ -5,11 +5,11 @@ test "a seed always invents the same family, and another seed a different one" {
 
 test "at seven, Grandmother is measured, and is taller than her grandson" (seed: Int) {
   people = family_of(seed)
-  expect 4 <= people.size <= 6 and people.map(person => person.born).is_sorted()
+  expect 4 <= people.size <= 6 and people.map(person => person.born.year).is_sorted()
   grandmother = people[0]
   grandson = people[people.size - 1]
   expect grandmother.wears_dress and not grandson.wears_dress
-  expect grandson.born - grandmother.born >= 46
+  expect grandson.born.year - grandmother.born.year >= 46
   expect grandmother.mark_at(aged(7)) is some(hers)
     and grandson.mark_at(aged(7)) is some(his)
     and hers >= his + 50

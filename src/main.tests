@@ -82,8 +82,9 @@ test "a refusal quotes the word that's wrong" with scenarios {
       == refusal("line 2: \"7y6m:62.2\": {needs_unit}")
     expect run_command("-", input: "Rosa, 1951, 5:109 6:115 7:121 6:127.5 9:133\n")
       == refusal("line 1: \"6:127.5\": there are two heights for one age")
-    expect run_command("-", input: "Rosa, l951, 7:121\n")
-      == refusal("line 1: \"l951\": expected a birth year from 1 to 9999")
+    expect run_command("-", input: "Rosa, l951, 7:121\n") == refusal(
+      "line 1: \"l951\": expected a birth year from 1 to 9999, or a date like 1951-03-14"
+    )
     expect run_command("-", input: "Rosa, 1951, 7:4'1\n") == refusal(
       "line 1: \"7:4'1\": expected AGE:HEIGHT, as in 7:123.5 or 7:48in, or the word dress"
     )

@@ -73,7 +73,7 @@ fn mark(party: Party, stage: Stage, place: Int, age: Age, unit: Unit) -> Html {
     ""
   }
 
-  year = if age.is_birthday() { ", in {child.born + age.years()}" } else { "" }
+  year = if age.is_birthday() { ", in {child.born.year + age.years()}" } else { "" }
   """
     <title>{child.name} at {age.years()}{age.and_months()}{year}: {unit.write(height)}</title>
     <path id='mark-{place}-{age}' d='{line}' stroke='{inks.of_child(place)}' stroke-width='17'/>

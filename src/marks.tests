@@ -21,7 +21,7 @@ fn expect_own_inks_and_ages(party: Party, view: Viewer) {
         .all(line => view.inherited(line, "stroke") == ink)
       (years, months) = (Int(age) / 12, Int(age) % 12)
       when = match months {
-        0 => "{years}, in {child.born + years}"
+        0 => "{years}, in {child.born.year + years}"
         1 => "{years} and 1 month"
         else => "{years} and {months} months"
       }

@@ -105,9 +105,9 @@ spec fn pairs_eldest_with_youngest(row: [Person]) -> Bool {
   every later in 0..row.size {
     every place in 0..later {
       if place % 2 == 0 {
-        row[place].born <= row[later].born
+        row[place].born.day_number() <= row[later].born.day_number()
       } else {
-        row[place].born >= row[later].born
+        row[place].born.day_number() >= row[later].born.day_number()
       }
     }
   }
@@ -156,7 +156,7 @@ fn line_up(people: [Person]) -> List<Person> {
   claim result.size == people.size and every person in people { result.has(person) }
   claim pairs_eldest_with_youngest(result)
 
-  by_birth = people.sorted_by(person => person.born)
+  by_birth = people.sorted_by(person => person.born.day_number())
   row = List.filled_by(by_birth.size, place => {
     copy by_birth[if place % 2 == 0 { place / 2 } else { by_birth.size - 1 - place / 2 }]
   })

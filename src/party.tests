@@ -1,10 +1,23 @@
 import ./family { Height }
+import ./family_file
 import ./samples { AnyMarks, between_birthdays, person }
 
 test "the eldest and the youngest stand together, nearest the doorframe" {
   years = [1980, 2015, 1950, 2010, 1978]
   party = Party(years.map(born => person("{born}", born, [(7, 1200)])))
-  expect party.row.map(child => child.born) == [1950, 2015, 1978, 2010, 1980]
+  expect party.row.map(child => child.born.year) == [1950, 2015, 1978, 2010, 1980]
+}
+
+test "birth dates decide who's eldest, and a bare year counts as 1 January" {
+  people = family_file.parse("""
+    March, 1951-03-14, 7:120
+    December, 1951-12-31, 7:120
+    Second, 1951-01-02, 7:120
+    Bare, 1951, 7:120
+    Eve, 1950-12-31, 7:120
+    """)
+  expect Party(people).row.map(child => copy child.name)
+    == ["Eve", "December", "Bare", "March", "Second"]
 }
 
 test "everyone is in the row once" (marks: List<AnyMarks>, first: AnyMarks) {

@@ -1,10 +1,14 @@
 // People for tests to share.
-import ./family { Age, Height, Mark, Person, Year, Years, aged }
+import ./family { Age, Height, Mark, Person, Year, Years, aged, new_years_day }
 import ./invented
 import ./party { Party, Stop }
 
 pub fn person(name: Str, born: Year, marks: [(Years, Height)]) -> Person {
-  Person { name, born, marks: marks.map(((years, height)) => Mark { age: aged(years), height }) }
+  Person {
+    name,
+    born: new_years_day(born),
+    marks: marks.map(((years, height)) => Mark { age: aged(years), height }),
+  }
 }
 
 pub fn stop_at(party: Party, age: Age) -> Stop {
@@ -28,7 +32,7 @@ pub fn said(age: Age) -> Text {
 pub fn monthly(name: Str, born: Year, marks: [(Years, Int, Height)]) -> Person {
   Person {
     name,
-    born,
+    born: new_years_day(born),
     marks: marks.map(((years, months, height)) => Mark { age: aged(years, months), height }),
   }
 }
@@ -54,7 +58,7 @@ pub fn AnyMarks.person(self, name: Str, born: Year = 1980) -> Person {
   yearly = @on_birthdays.map(mark => Mark { age: aged(mark.years), height: mark.height })
   var marks = ([@first] + @at_any_age + yearly).sorted_by(mark => mark.age)
   marks.dedup_by(mark => mark.age)
-  Person { name, born, marks }
+  Person { name, born: new_years_day(born), marks }
 }
 
 // One to three people, with any marks at all.

@@ -67,9 +67,9 @@ pub fn captions(party: Party, stage: Stage, finale: Finale, timeline: Timeline) 
   List.filled_by(party.row.size, place => {
     child = party.row[place]
     var cues = party.birthdays()
-      .map(day => Cue { tick: day.announcement(), words: "{child.born + day.age.years()}" })
+      .map(day => Cue { tick: day.announcement(), words: "{child.born.year + day.age.years()}" })
 
-    cues.push(Cue { tick: finale.gone + 12, words: "born {child.born}" })
+    cues.push(Cue { tick: finale.gone + 12, words: "born {child.born.year}" })
     faces_right = facing(place) > 0.0
     """
       <g transform='translate({stage.pair_x(place) + if faces_right { 24 } else { -24 }} {baseline})'

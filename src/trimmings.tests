@@ -120,7 +120,7 @@ fn expect_true_captions(people: [Person]) {
 
       lines =
         own.sorted_by(text => -view.in_text(text, 0).1).map(text => copy view.elements[text].text)
-      expect lines.last() == "{child.born + day.age.years()}"
+      expect lines.last() == "{child.born.year + day.age.years()}"
       expect_all_that_fits(child.name, lines[..lines.size - 1])
     }
   }
