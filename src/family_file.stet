@@ -1,8 +1,10 @@
 // Reads a family from text, which has a line for each person:
 //
 //     Rosa, 1951, 1:74 2:85.5 7y5m:4'1-1/2", dress
+//     Kit, 2017-03-14, 2024-08-20:125.5
 import time { Date }
 import unicode
+import ./calendar
 import ./family { Age, Height, Mark, Person, Year, new_years_day, typical_twelfths }
 import ./inches
 
@@ -16,8 +18,9 @@ pub table WordProblem | message: Str {
   bad_year            | "expected a birth year from 1 to 9999, or a date like 1951-03-14"
   bad_date            | "expected a day that exists, written like 1951-03-14"
   bad_mark            | "expected AGE:HEIGHT, as in 7:123.5 or 7:48in, or the word dress"
-  bad_age             | "expected an age like 7 or 7y5m, with months from 0 to 11"
+  bad_age             | "expected an age like 7 or 7y5m, with months from 0 to 11, or a date like 1958-08-20"
   age_out_of_range    | "an age has to be from exactly 1 to exactly 18"
+  needs_birth_date    | "a dated mark needs a birth date like 1951-03-14, and not just a year"
   bad_inches          | "expected a height like 49.5in, 4ft or 4'1-1/2\", with inches under 12 after feet"
   bad_height          | "a height has to be from 30 to 275 cm"
   needs_unit          | "that's very short for this age, so write `in` or `cm` after it"
@@ -72,7 +75,7 @@ fn parse_person(line: Str) -> Person {
       continue
     }
 
-    mark = parse_mark(word) catch problem { fail BadWord { word, problem } }
+    mark = parse_mark(word, birth) catch problem { fail BadWord { word, problem } }
     if marks.any(other => other.age == mark.age) { fail BadWord { word, problem: :repeated_age } }
     marks.push(mark)
   }
@@ -101,10 +104,12 @@ fn Birth.date(self) -> Date {
 }
 
 fn parse_birth(word: Str) -> Birth {
-  if word.contains("-") { return :on(parse_date(word)) }
+  if looks_like_date(word) { return :on(parse_date(word)) }
   year = word.parse_digits(10) else fail WordProblem.bad_year
   :in_year(Year.of(year) else fail WordProblem.bad_year)
 }
+
+fn looks_like_date(text: Str) -> Bool { text.find('-') == 4 }
 
 fn parse_date(text: Str) -> Date {
   date = Date.parse(text) else fail WordProblem.bad_date
@@ -112,10 +117,20 @@ fn parse_date(text: Str) -> Date {
   date
 }
 
-fn parse_mark(word: Str) -> Mark {
+fn parse_mark(word: Str, birth: Birth) -> Mark {
   (age_text, some(height_text)) = word.cut(':') else fail WordProblem.bad_mark
-  age = parse_age(age_text)
+  age = if looks_like_date(age_text) {
+    age_on(parse_date(age_text), birth)
+  } else {
+    parse_age(age_text)
+  }
+
   Mark { age, height: parse_height(height_text, age) }
+}
+
+fn age_on(date: Date, birth: Birth) -> Age {
+  :on(born) = birth else fail WordProblem.needs_birth_date
+  Age.of(calendar.months_old(born, date)) else fail WordProblem.age_out_of_range
 }
 
 // Reads 7 or 7y5m.

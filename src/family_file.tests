@@ -63,6 +63,12 @@ test "says what's wrong with a word, and on which line" {
     ("Ann, 1950, 9223372036854775807:170", "9223372036854775807:170", :age_out_of_range),
     ("Ann, 1950, 7:120 7y0m:121", "7y0m:121", :repeated_age),
     ("Ann, 1950, 7y5m:120 07y05m:4ft", "07y05m:4ft", :repeated_age),
+    ("Ann, 1950-03-14, 1957-3-14:120", "1957-3-14:120", :bad_date),
+    ("Ann, 1950-03-14, 1951-02-28:74", "1951-02-28:74", :age_out_of_range),
+    ("Ann, 1950-03-14, 1943-03-14:120", "1943-03-14:120", :age_out_of_range),
+    ("Ann, 1950-03-14, 1957-08-20:49", "1957-08-20:49", :needs_unit),
+    ("Ann, 1950-03-14, 1957-08-20:120 1957-08-10:120", "1957-08-10:120", :repeated_age),
+    ("Ann, 1950-03-14, 1957-08-20:120 7y5m:120", "7y5m:120", :repeated_age),
     ("Ann, 1950, 7:120 7:121", "7:121", :repeated_age),
   ]
   (line, word, problem) = mistakes[each(0..mistakes.size)]
@@ -185,7 +191,7 @@ test "any marks read back to the millimeter" (marks: AnyMarks, born: Year) {
 }
 
 test "damaged text is read or refused, and never panics" (position: u8, new_byte: u8) {
-  var bytes = copy "Rosa, 1951, 1:74 2:85.5 7:49in, dress\nKit, 2016, 7:120cm".bytes
+  var bytes = copy "Rosa, 1951, 1:74 2:85.5 7:49in, dress\nKit, 2016, 7:120cm\nAl, 1951-03-14, 7y1m:4ft1in 1958-08-20:4'1-1/2\"".bytes
   bytes[Int(position) % bytes.size] = new_byte
   _ = parse(bytes.utf8_lossy()) catch _ { [] }
 }

@@ -93,6 +93,32 @@ test "a refusal quotes the word that's wrong" with scenarios {
   })
 }
 
+test "a doorframe is copied as it's written" with scenarios {
+  rosa_and_kit =
+    "Rosa, 1951-03-14, 1957-09-10:3'11\" 1958-08-20:4'1-1/2\", dress\nKit, 2017, 7:124 7y5m:125.5\n"
+  rosa_and_leap = "Rosa, 1951-03-14, 1958-02-28:4ft 7y0m:4'0-3/8\" 7y1m:49\" 8:4ft2.5in 9:52-1/2in 13:5'\nLeap, 2016-02-29, 2017-02-28:76 2034-03-14:170\n"
+  with_tool(() => {
+    expect run_command("- --inches -o party.svg", input: rosa_and_kit) == CommandResult {}
+    expect run_command("- -o party.svg", input: rosa_and_leap) == CommandResult {}
+  })
+}
+
+test "a date that can't be a mark's is refused" with scenarios {
+  mistakes: List<(Str, Str, family_file.WordProblem)> = [
+    ("Rosa, 1951-03-14, 7:120", "1958-03-01:121", :repeated_age),
+    ("Leap, 2016-02-29, 2017-02-28:76", "2034-03-15:170", :age_out_of_range),
+    ("Rosa, 1951, 6:115", "1958-08-20:125", :needs_birth_date),
+    ("Rosa, 1951-03-14, 1956-02-29:109", "1959-02-29:127", :bad_date),
+  ]
+  with_tool(() => {
+    for (start, word, problem) in mistakes {
+      expect run_command("- -o party.svg", input: "{start} {word}\n")
+        == refusal("line 1: \"{word}\": {problem.message}")
+      expect read_file("party.svg") is none
+    }
+  })
+}
+
 fn not_a_picture(name: Str) -> CommandResult {
   refusal("\"{name}\" isn't a picture, so it wasn't replaced")
 }

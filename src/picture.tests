@@ -5,7 +5,7 @@ import ./family { Height, aged, last_birthday }
 import ./family_file
 import ./invented
 import ./paths
-import ./samples { AnyFamily, between_birthdays, person }
+import ./samples { AnyFamily, between_birthdays, person, stop_at }
 import ./viewer { Viewer }
 
 fn expect_true_heights(party: Party, view: Viewer) {
@@ -284,6 +284,43 @@ test "once the headline says eight, no tag gives a height at seven" {
     """)
   words = Viewer(draw(people, 7)).words(23_000 / tick_ms)
   expect words.has("eight") and not words.has("125.7 cm")
+}
+
+test "Kit wins the crown at seven, and keeps it while Rosa passes him, until she's eight" {
+  people = family_file.parse("""
+    Rosa, 1951-03-14, 1957-09-10:3'11" 1958-08-20:4'1-1/2", dress
+    Kit, 2017, 7:124 7y5m:125.5
+    """)
+  party = Party(people)
+  view = Viewer(draw(people, 7, :inches))
+  (rosa, kit, crown) = (view.get("child-0-head"), view.get("child-1-head"), view.get("crown"))
+  expect ["6y6m", "7y5m"].map(age => view.points(view.get("mark-0-{age}"), 0)[0].1)
+    == [1194.0, 1257.0]
+
+  seven = party.birthday(7).end - 1
+  expect view.locate(rosa, seven).1 == 1228.0 and view.find("mark-0-7") is none
+  expect view.locate(crown, seven) == view.locate(kit, seven)
+  expect view.words(seven).last_items(4) == ["Rosa", "no mark", "Kit", "4&#39; 0⅞&quot;"]
+
+  later = stop_at(party, aged(7, 5)).end - 1
+  expect view.words(later).has("seven and 5 months")
+  expect view.words(later).last_items(2) == ["Rosa", "4&#39; 1½&quot;"]
+  expect view.locate(crown, later) == view.locate(kit, later)
+
+  eight = party.birthday(8).end - 1
+  expect view.locate(crown, eight) == view.locate(rosa, eight)
+}
+
+test "a height at an age makes the same picture, however either is written" {
+  unit = each(Unit.all)
+  pictures = [
+    "1951, 7:121.9 7y5m:133.4",
+    "1951, 7y5m:52.5in 7y0m:48\"",
+    "1951-01-01, 1958-01-01:4ft 1958-06-01:4ft4.5in",
+    "1951-01-02, 1957-12-28:4' 1958-06-10:4'4-1/2\"",
+    "1951-12-31, 1959-01-03:4'0\" 1959-05-20:133.35cm",
+  ].map(line => fingerprint(draw(family_file.parse("Rosa, {line}"), 7, unit)))
+  expect pictures.all(other => other == pictures[0])
 }
 
 fn Viewer.words(self, tick: Int) -> List<Text> {
