@@ -121,15 +121,44 @@ pub fn Party.new(people: [Person]) -> Party {
   claim pairs_eldest_with_youngest(result.row)
 
   row = line_up(people)
+  ages = stopping_ages(row)
   var stops = List<Stop>()
-  for months in first_age..=last_age {
+  for nth, age in ages {
+    invariant stops.size == nth and every i in 0..nth { stops[i].age == ages[i] }
+    invariant every stop in stops {
+      marks_the_measured(row, stop) and tempts_the_runner_up(row, stop)
+    }
+
+    invariant nth == 0 or awards_the_crown(row, stops[0], none)
+    invariant every i in 1..nth { awards_the_crown(row, stops[i], stops[i - 1].crowned) }
+
+    stops.push(plan(row, age, stops.last()))
+  }
+
+  prove every age: Age { stops.any(stop => stop.age == age) == ages.has(age) }
+  Party { row, stops }
+}
+
+fn stopping_ages(row: [Person]) -> List<Age> {
+  claim result.size > 0 and result[0] == first_age
+  claim every nth in 1..result.size { result[nth - 1] < result[nth] }
+  claim every age: Age { result.has(age) == is_worth_a_stop(row, age) }
+
+  var ages: List<Age> = [first_age]
+  for months in Int(first_age) + 1..Int(last_age) + 1 {
+    invariant ages.size > 0 and ages[0] == first_age and Int(ages[ages.size - 1]) < months
+    invariant every nth in 1..ages.size { ages[nth - 1] < ages[nth] }
+    invariant every seen: Age {
+      ages.has(seen) == (Int(seen) < months and is_worth_a_stop(row, seen))
+    }
+
     age = Age(months)
-    if age.is_birthday() or row.any(person => person.mark_at(age) is not none) {
-      stops.push(plan(row, age, stops.last()))
+    if age.is_birthday() or row.any(person => person.marks.any(mark => mark.age == age)) {
+      ages.push(age)
     }
   }
 
-  Party { row, stops }
+  ages
 }
 
 pub fn Party.birthday(self, years: Years) -> read Stop {
@@ -166,7 +195,8 @@ fn line_up(people: [Person]) -> List<Person> {
 }
 
 fn plan(row: [Person], age: Age, previous: Stop?) -> Stop {
-  require row.size > 0, age.is_birthday() or previous is not none
+  require row.size > 0,
+    age.is_birthday() or (previous is some(last) and 0 <= last.crowned < row.size)
   claim result.age == age and marks_the_measured(row, result)
   claim awards_the_crown(row, result, previous?.crowned)
   claim tempts_the_runner_up(row, result)
