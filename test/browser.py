@@ -6,8 +6,8 @@ from xml.dom import minidom
 # There are enough people for every hairstyle, and their marks crowd.
 NAMES = ["Rosa", "WILHELMINA MAMMAW", "Zoë & <Jo>", "花子", "Женя", "Al", "Jean-Baptiste O'Hara",
          "Grandma Margaret", "Grandpa William"]
-AGES = [1, 7, 12, 18]
-TYPICAL = [750, 1215, 1500, 1700]
+AGES = ["1", "7", "7y5m", "12", "17y10m", "18"]
+TYPICAL = [750, 1215, 1240, 1500, 1696, 1700]
 family = "".join(
     f"{name}, {1940 + 10 * i}, "
     + " ".join(f"{age}:{(height + 3 * i) / 10}" for age, height in zip(AGES, TYPICAL))
@@ -40,7 +40,7 @@ for (const mark of svg.querySelectorAll('[id^=mark-]')) {
   const tag = svg.getElementById(`tag-${place}-${age}`);
   const [name, reading] = tag.parentNode.querySelectorAll('text');
   found.push({
-    age: +age, name: name.textContent, head: box(svg.getElementById(`child-${place}-head`)),
+    age, name: name.textContent, head: box(svg.getElementById(`child-${place}-head`)),
     mark: box(mark), tag: box(tag), name_box: box(name), reading: box(reading),
   });
 }
@@ -52,8 +52,10 @@ const captions = [...svg.querySelectorAll('g[text-anchor][transform]')].map(capt
     boxes: [...lines, ...caption.querySelectorAll(':scope > path, :scope > g')].map(box),
   };
 });
+const room = box(svg.querySelector('[fill="url(#flecks)"]'));
+const headlines = [...svg.querySelectorAll('text')].filter(text => /^Everyone| months$/.test(text.textContent)).map(box);
 const bottom = -svg.viewBox.baseVal.y - svg.viewBox.baseVal.height;
-document.body.textContent = JSON.stringify({found, lanes, captions, bottom});
+document.body.textContent = JSON.stringify({found, lanes, captions, bottom, room, headlines});
 """
 with open("page.html", "w", encoding="utf-8") as page:
     # The animation's clock only starts once the page has loaded.
@@ -75,6 +77,11 @@ for each in found:
     assert abs(each["head"]["top"] - height) < 0.1, each
     name, reading, tag = each["name_box"], each["reading"], each["tag"]
     assert tag["left"] < name["left"] < name["right"] < reading["left"] < reading["right"] < tag["right"], each
+
+# The longest headlines keep inside the room, and end before the tags begin.
+assert len(measured["headlines"]) == 3, measured["headlines"]
+for words in measured["headlines"]:
+    assert measured["room"]["left"] < words["left"] < words["right"] < found[0]["tag"]["left"], words
 
 # No name up the post touches another, and they stop below the marks.
 assert len(lanes) == len(NAMES), lanes

@@ -12,3 +12,17 @@ test "$(tail -n 1 party.svg)" = "</svg>"
 
 # The same input always makes the same picture.
 "$PROGRAM" - < family.txt | cmp - party.svg
+
+# Six children who were measured in every month stop the party as often as it can be stopped.
+for i in $(seq 1 6); do
+  printf 'Child %s, 1950-01-31,' "$i"
+  for months in $(seq 12 216); do
+    eighths=$((220 + i + months * 3 / 2))
+    printf ' %sy%sm:%s-%s/8in' $((months / 12)) $((months % 12)) $((eighths / 8)) $((eighths % 8))
+  done
+  echo
+done > monthly.txt
+
+"$PROGRAM" monthly.txt --inches --out party.svg
+test "$(grep -o "id='mark-" party.svg | wc -l)" -eq $((6 * 205))
+test "$(tail -n 1 party.svg)" = "</svg>"
