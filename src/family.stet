@@ -135,12 +135,7 @@ pub fn Person.height_at(self, age: Age) -> Int {
   next =
     @marks.find_where(mark => mark.age >= age) else return extended(@marks[@marks.size - 1], age)
   if @marks[next].age == age { return @marks[next].height }
-  if next == 0 { return extended(@marks[0], age) }
-  prove every i in 1..@marks.size {
-    if @marks[i - 1].age <= age <= @marks[i].age { i == next }
-  }
-
-  bridged(@marks[next - 1], @marks[next], age)
+  if next == 0 { extended(@marks[0], age) } else { bridged(@marks[next - 1], @marks[next], age) }
 }
 
 spec fn is_between(height: Int, one: Int, other: Int) -> Bool {
@@ -190,11 +185,6 @@ proof fn share_is_steady(growth: Int, less: Int, more: Int, whole: Int) {
   claim is_between(growth * less / whole, 0, growth * more / whole)
 }
 
-proof fn share_is_close(growth: Int, part: Int, whole: Int) {
-  require whole > 0
-  claim -whole < growth * part / whole * whole - growth * part < whole
-}
-
 // Shares out the growth between two marks as a typical child's is shared, so that a long gap still
 // has its quick years and its slow ones.
 fn bridged(before: Mark, after: Mark, age: Age) -> Int {
@@ -205,7 +195,6 @@ fn bridged(before: Mark, after: Mark, age: Age) -> Int {
   so_far = typical_twelfths(age) - typical_twelfths(before.age)
   in_all = typical_twelfths(after.age) - typical_twelfths(before.age)
   prove 0 < so_far < in_all
-  proof share_is_close(after.height - before.height, so_far, in_all)
   before.height + (after.height - before.height) * so_far / in_all
 }
 

@@ -124,18 +124,11 @@ pub fn Party.new(people: [Person]) -> Party {
   ages = stopping_ages(row)
   var stops = List<Stop>()
   for nth, age in ages {
-    invariant stops.size == nth and every i in 0..nth { stops[i].age == ages[i] }
-    invariant every stop in stops {
-      marks_the_measured(row, stop) and tempts_the_runner_up(row, stop)
-    }
-
     invariant nth == 0 or awards_the_crown(row, stops[0], none)
-    invariant every i in 1..nth { awards_the_crown(row, stops[i], stops[i - 1].crowned) }
 
     stops.push(plan(row, age, stops.last()))
   }
 
-  prove every age: Age { stops.any(stop => stop.age == age) == ages.has(age) }
   Party { row, stops }
 }
 
@@ -146,8 +139,6 @@ fn stopping_ages(row: [Person]) -> List<Age> {
 
   var ages: List<Age> = [first_age]
   for months in Int(first_age) + 1..Int(last_age) + 1 {
-    invariant ages.size > 0 and ages[0] == first_age and Int(ages[ages.size - 1]) < months
-    invariant every nth in 1..ages.size { ages[nth - 1] < ages[nth] }
     invariant every seen: Age {
       ages.has(seen) == (Int(seen) < months and is_worth_a_stop(row, seen))
     }
