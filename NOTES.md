@@ -1,7 +1,9 @@
 # Notes
 
 ## Open questions
-None.
+- What should happen with a `--door` that the family can't get through? The ticket allows any door
+  from 30 cm, but the opening has to be exactly that high (rule 13), and nobody may walk through its
+  top (rule 7). For now it's refused, and the message gives the lowest door that would do.
 
 ## What must always hold
 1. When I'm measured, the top of my head is level with my own mark, and everyone's marks are on one
@@ -17,6 +19,9 @@ None.
 10. Whenever the pencil makes a mark, everyone is that age, and the child's head is level with it.
 11. A height at an age makes the same picture, however either is written.
 12. With `--inches`, a height that I typed in eighths of an inch is shown unchanged.
+13. In a picture made with `--door`, the opening is exactly as high as I said, on the same scale as
+    the marks.
+14. Without `--door`, every picture is as it was before there was a `--door`.
 
 ## Other rules
 - Ages are whole months, from exactly 1 to exactly 18, and a height at any other age is refused. So
@@ -70,8 +75,15 @@ None.
   Greek, Cyrillic, Hebrew, Chinese, Japanese or Korean. So is one with a rare letter of those.
 - An age isn't written beside a birthday's mark that's very close to an earlier birthday's of the
   same child's. A tick between birthdays never crowds it out.
-- Every grown-up ducks through the doorway. It's always high enough for the toddlers to walk through
-  upright, even in a family whose heights shrink.
+- Every grown-up ducks through the doorway, even where there's room to spare. It's always high enough
+  for the toddlers to walk through upright, even in a family whose heights shrink.
+- A `--door` is too low if it's under two thirds of anyone's height at eighteen, which is how they
+  stand bent double, or under 110% of anyone's at one, who has a hand in the air. Guessed heights
+  count, and heights at other ages don't.
+- A door's height needs no unit, however low it is. Its refusal quotes the word as it was typed, with
+  any control characters escaped, and gives heights in centimeters, even with `--inches`.
+- With `--door`, the opening keeps its width, and the frame rises to leave at least 24 cm of transom
+  above the beam. The headline and the garlands go up with it.
 - An invented family has four to six people. Grandmother wins the crown at seven, at least 5 cm
   taller than her grandson, and the crown changes heads at least six times.
 - The same family and seed always make the same picture.
