@@ -364,3 +364,13 @@ test "a family that was only measured on birthdays keeps its picture, byte for b
   expect fingerprint(draw(family_file.parse("Ann, 1950, 7:125"), 7)) == "9ea503788941f819"
   expect fingerprint(draw(invented.family_of(3), 3)) == "4af9570d7530fab9"
 }
+
+// These were taken before there was a `--door`. A different person decides each doorway's height.
+test "without a door, the doorway is made up as it always was, byte for byte" {
+  pictures = [
+    "Rosa, 1951, 1:74 7:123.5 18:168, dress\nJoe, 1949, 1:77 7:126 18:183",
+    "Ann, 1950, 1:75 12y6m:210 18:160\nKit, 2010, 18:150",
+    "Ann, 1950, 1:200 18:160",
+  ].map(text => fingerprint(draw(family_file.parse(text), 7)))
+  expect pictures == ["523658cde759d1cc", "ff8e9461ec981b5c", "4e34b3fa6848d14d"]
+}
