@@ -1,7 +1,7 @@
 // These tests play the finished SVG, and follow the whole of each figure out of the room and back.
 import ./family { Height, Person }
 import ./picture
-import ./samples { AnyFamily, Sample, person }
+import ./samples { AnyFamily, Sample, person, rosa_and_joe }
 import ./viewer { Viewer }
 
 // One figure at one tick. It's `in_view` unless the wall or the picture's edge hides all of it.
@@ -104,10 +104,10 @@ fn sightings(frames: [Frame]) -> List<Bool> {
   seen
 }
 
-fn expect_a_true_procession(people: [Person]) {
+fn expect_a_true_procession(people: [Person], door: Height? = none) {
   party = Party(people)
-  stage = Stage(party)
-  view = Viewer(picture.draw(people, 7))
+  stage = Stage(party, door)
+  view = Viewer(picture.draw(people, 7, door: door))
   expect_a_wall_beyond_the_door(stage, view)
   for place, person in party.row {
     child = view.follow(party, "child-{place}")
@@ -136,6 +136,11 @@ test "the wall hides every change, and everyone clears the doorway, in any famil
 test "the wall hides every change, and everyone clears the doorway, in the sample families" {
   set_time_limit(120s)
   expect_a_true_procession(each(Sample.all).people())
+}
+
+test "grown-ups duck through their own door, even where there's room to spare" {
+  door: Height = each(1650, 1830, 1981, 2750)
+  expect_a_true_procession(rosa_and_joe(), door)
 }
 
 // Heights that shrink are drawn as they're given. Such a toddler once hit the top of the doorway.

@@ -3,7 +3,7 @@ import markup
 import random
 import ./cake
 import ./crown
-import ./family { Person }
+import ./family { Height, Person }
 import ./figure
 import ./finale { Finale, Role }
 import ./growing
@@ -20,11 +20,11 @@ import ./wardrobe { Look }
 const margin = 80
 
 // The seed chooses whatever the family doesn't, such as clothes and the grain of the wood.
-pub fn draw(people: [Person], seed: Int, unit: Unit = :centimeters) -> Text {
+pub fn draw(people: [Person], seed: Int, unit: Unit = :centimeters, door: Height? = none) -> Text {
   require people.size > 0
 
   party = Party(people)
-  stage = Stage(party)
+  stage = Stage(party, door)
   finale = Finale(party, stage)
   timeline = Timeline { ticks: finale.end, tick_ms, poster: party.birthday(7).end - 1 }
   var rng = random.stream(seed, 1)

@@ -5,7 +5,7 @@ import ./family { Height, aged, last_birthday }
 import ./family_file
 import ./invented
 import ./paths
-import ./samples { AnyFamily, between_birthdays, person, stop_at }
+import ./samples { AnyFamily, between_birthdays, person, rosa_and_joe, stop_at }
 import ./viewer { Viewer }
 
 fn expect_true_heights(party: Party, view: Viewer) {
@@ -82,8 +82,7 @@ fn expect_the_tallest_crowned(party: Party, view: Viewer) {
 }
 
 // Whoever can be seen moves without a jump, and keeps their head below the top of the doorway.
-fn expect_a_clear_passage(party: Party, view: Viewer) {
-  stage = Stage(party)
+fn expect_a_clear_passage(party: Party, stage: Stage, view: Viewer) {
   for place in 0..party.row.size {
     for name in ["child", "leader"] {
       head = view.get("{name}-{place}-head")
@@ -104,8 +103,7 @@ fn expect_a_clear_passage(party: Party, view: Viewer) {
 }
 
 // From behind the wall to their place in the row, each toddler has their grown self by the hand.
-fn expect_toddlers_led_in(party: Party, view: Viewer) {
-  stage = Stage(party)
+fn expect_toddlers_led_in(party: Party, stage: Stage, view: Viewer) {
   for place in 0..party.row.size {
     toddler = view.get("child-{place}")
     small_hand = view.get("child-{place}-arm-1") + 1
@@ -148,15 +146,16 @@ fn expect_a_still_at_seven(party: Party, view: Viewer) {
   }
 }
 
-fn expect_the_rules(people: [Person], seed: Int) {
+fn expect_the_rules(people: [Person], seed: Int, door: Height? = none) {
   party = Party(people)
-  view = Viewer(draw(people, seed))
+  stage = Stage(party, door)
+  view = Viewer(draw(people, seed, door: door))
   expect_true_heights(party, view)
   expect_heads_to_meet_marks(party, view)
   expect_the_tallest_crowned(party, view)
   expect_readable_names(party, view)
-  expect_a_clear_passage(party, view)
-  expect_toddlers_led_in(party, view)
+  expect_a_clear_passage(party, stage, view)
+  expect_toddlers_led_in(party, stage, view)
   expect_a_closed_loop(view)
   expect_a_still_at_seven(party, view)
 }
@@ -173,6 +172,11 @@ test "the rules hold for invented families" {
 
 test "the rules hold for a family that was measured between birthdays" {
   expect_the_rules(between_birthdays(), 7)
+}
+
+test "the rules hold with a family's own door" {
+  door: Height = each(1650, 1830, 2750)
+  expect_the_rules(rosa_and_joe(), 7, door)
 }
 
 test "thirty cousins of one height can all be read" {

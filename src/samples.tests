@@ -11,6 +11,13 @@ pub fn person(name: Str, born: Year, marks: [(Years, Height)]) -> Person {
   }
 }
 
+pub fn rosa_and_joe() -> List<Person> {
+  [
+    Person { ..person("Rosa", 1951, [(1, 740), (7, 1235), (18, 1680)]), wears_dress: true },
+    person("Joe", 1949, [(1, 770), (7, 1260), (18, 1830)]),
+  ]
+}
+
 pub fn stop_at(party: Party, age: Age) -> Stop {
   party.stops.first_where(stop => stop.age == age) else panic("there's no stop at {age}")
 }

@@ -3,7 +3,7 @@
 // The whole picture is in millimeters, so a height is its own coordinate, and there's no second
 // scale to disagree with. Heights go up from the floor, and are negated as they're written out. x
 // goes right from the edge of the marked post, so the children stand at negative x.
-import ./family { Age, first_age, last_age }
+import ./family { Age, Height, first_age, last_age }
 import ./lettering
 import ./party { Party }
 
@@ -17,6 +17,7 @@ pub const tag_font_size = 56
 
 const pair_spacing = 780
 const doorway_width = 820
+const least_transom = 240  // Above the beam of a door that's given.
 
 pub data Stage {
   left: Int,
@@ -33,7 +34,8 @@ pub data Stage {
   ceiling: Int,
 }
 
-pub fn Stage.new(party: Party) -> Stage {
+// `door` is the height of the family's own doorway. Without it, one is made up.
+pub fn Stage.new(party: Party, door: Height? = none) -> Stage {
   // Everyone has a lane of their own on the post, with room for their marks and their name.
   claim every place in 0..party.row.size {
     0 <= result.lane_x(place)
@@ -51,6 +53,13 @@ pub fn Stage.new(party: Party) -> Stage {
   claim result.lintel + beam_height < result.frame_top
   claim every child in party.row { child.height_at(first_age) < result.lintel }
 
+  // A door is exactly as high as it was given, and has a transom above its beam.
+  claim if door is some(height) {
+    result.lintel == height and result.frame_top - (height + beam_height) >= 240
+  }
+
+  claim result.door_right - result.door_left == 820
+
   count = party.row.size
   var tallest = 0
   for child in party.row {
@@ -62,10 +71,12 @@ pub fn Stage.new(party: Party) -> Stage {
   tallest_toddler =
     party.row.map(child => child.height_at(first_age)).max() else panic("a party has guests")
 
-  // The doorway is too low for the grown-ups, but no lower than the tallest of them can stoop.
-  // Toddlers walk through it upright, with a hand in the air.
-  lintel = max(max(shortest_grown * 88 / 100, tallest * 77 / 100), tallest_toddler * 110 / 100)
-  frame_top = max(max(tallest, lintel), 1750) + 130
+  // A made-up doorway is too low for the grown-ups, but no lower than the tallest of them can
+  // stoop. Toddlers walk through it upright, with a hand in the air.
+  made_up = max(max(shortest_grown * 88 / 100, tallest * 77 / 100), tallest_toddler * 110 / 100)
+  lintel: Int = door else made_up
+  over_opening = if door is none { 130 } else { beam_height + least_transom }
+  frame_top = max(max(tallest, 1750) + 130, lintel + over_opening)
   lane_width = max(80, 300 / count)
   door_left = lane_width * count
   door_right = door_left + doorway_width

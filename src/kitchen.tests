@@ -1,0 +1,117 @@
+// These tests play the finished SVG, and measure a family's own doorway in it.
+import ./family { Height, Person }
+import ./party { Party }
+import ./paths
+import ./picture
+import ./samples { Sample, rosa_and_joe }
+import ./viewer { Viewer }
+
+data Bounds { left: F64, right: F64, bottom: F64, top: F64 }
+
+// Turning a plank on its side leaves a rounding error, so these are to a hundredth of a millimeter.
+fn Viewer.bounds(self, path: Int, tick: Int = 0) -> Bounds {
+  points = @outline(path, tick)
+  xs = points.map(point => point.0.round_to(2)).sorted_by(x => x)
+  ys = points.map(point => point.1.round_to(2)).sorted_by(y => y)
+  Bounds { left: xs[0], right: xs[xs.size - 1], bottom: ys[0], top: ys[ys.size - 1] }
+}
+
+// Returns the shapes of one color in the doorframe. The table and the window are at negative x.
+fn Viewer.by_the_door(self, fill: Str) -> List<Bounds> {
+  @inside(0, "path")
+    .filter(path => @inherited(path, "fill") == fill)
+    .map(path => @bounds(path))
+    .filter(shape => shape.right > 0.0)
+}
+
+fn Viewer.opening(self) -> Bounds {
+  [opening] = @by_the_door("#fbe6a8") else panic("there's one doorway")
+  opening
+}
+
+fn expect_their_own_door(people: [Person], door: Height) {
+  view = Viewer(picture.draw(people, 7, door: door))
+  opening = view.opening()
+  expect opening.bottom == 0.0 and opening.top == F64(door)
+  expect opening.right - opening.left == 820.0
+
+  // The wood ends where the opening begins, and the transom shows between the two beams.
+  [beam, post, far_post, cap] = view.by_the_door(inks.wood) else panic("a frame has four planks")
+  [transom] = view.by_the_door("#d3e4de") else panic("there's one transom")
+  expect beam == Bounds { ..opening, bottom: opening.top, top: opening.top + 90.0 }
+  expect transom == Bounds { ..opening, bottom: opening.top, top: cap.bottom }
+  expect cap.bottom - beam.top >= 240.0
+  expect post.right == opening.left and far_post.left == opening.right
+  expect post.top == cap.bottom and far_post.top == cap.bottom
+
+  party = Party(people)
+  for place, child in party.row {
+    for mark in child.marks {
+      expect view.bounds(view.get("mark-{place}-{mark.age}")).top == F64(mark.height)
+      expect F64(mark.height) < post.top
+    }
+  }
+
+  expect_trimmings_above(cap.top, party, view)
+}
+
+// The headline and the pennants are above the frame and inside the picture, even in a gust.
+fn expect_trimmings_above(frame: F64, party: Party, view: Viewer) {
+  [x, y, width, _] =
+    paths.numbers_in(view.elements[0].attribute("viewBox")) else panic("a box has four numbers")
+  words = view.inside(0, "text").filter(text => {
+    ["Everyone is", "seven", "eighteen", "grown"].has(view.elements[text].text)
+  })
+
+  expect words.size == 4
+  for text in words {
+    expect frame < view.in_text(text, 0, up: -0.22).1 and view.in_text(text, 0, up: 0.92).1 < -y
+  }
+
+  pennants =
+    view.inside(0, "path").filter(path => view.elements[path].attribute("d") == "M-58 0H58L0 150Z")
+  expect pennants.size > 10
+  for pennant in pennants {
+    for day in party.birthdays() {
+      swung = view.bounds(pennant, day.start + 5)
+      expect frame < swung.bottom and swung.top < -y and x < swung.left and swung.right < x + width
+    }
+  }
+}
+
+test "a door is as high as it was given, with its transom and the trimmings above it" {
+  door: Height = each(1650, 1830, 1981, 2750)
+  expect_their_own_door(rosa_and_joe(), door)
+}
+
+test "the highest door fits each sample family's room" {
+  expect_their_own_door(each(Sample.all).people(), 2750)
+}
+
+test "Joe's mark at eighteen is level with the top of a door of his own height" {
+  view = Viewer(picture.draw(rosa_and_joe(), 7, door: 1830))
+  expect view.bounds(view.get("mark-0-18")).top == view.opening().top
+}
+
+test "a door changes no height, mark, tag or crown" {
+  people = Sample.invented.people()
+  party = Party(people)
+  door: Height = each(1400, 2750)
+  (before, after) = (Viewer(picture.draw(people, 7)), Viewer(picture.draw(people, 7, door: door)))
+  expect after.inside(0, "text").map(text => copy after.elements[text].text)
+    == before.inside(0, "text").map(text => copy before.elements[text].text)
+  for day in party.stops {
+    tick = day.end - 1
+    expect after.locate(after.get("crown"), day.end) == before.locate(before.get("crown"), day.end)
+    for place in 0..party.row.size {
+      var ids: List<Text> = ["child-{place}", "tag-{place}-{day.age}"]
+      if day.measured.has(place) { ids.push("mark-{place}-{day.age}") }
+      for id in ids { expect after.shape(id, tick) == before.shape(id, tick) }
+    }
+  }
+}
+
+fn Viewer.shape(self, id: Str, tick: Int) -> List<(F64, F64)> {
+  index = @get(id)
+  if @elements[index].tag == "path" { @outline(index, tick) } else { @silhouette(index, tick) }
+}
