@@ -68,12 +68,12 @@ pub fn Pose.skeleton(self) -> Skeleton {
 
 // Returns the least stoop that takes this figure under a beam, with room for its hair.
 pub fn Pose.stoop_to_clear(self, beam: F64) -> F64 {
-  for percent in 0..100 {
+  for percent in 0..=100 {
     stoop = F64(percent) / 100.0
     if Pose { ..self, stoop }.skeleton().head_top.y + 0.3 * @head_size() <= beam { return stoop }
   }
 
-  panic("the doorway is built high enough for everyone to stoop through")
+  panic("the stage has no doorway that's too low to stoop through")
 }
 
 // `side` is 1 for the limb in front, and -1 for the one behind.

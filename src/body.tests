@@ -33,6 +33,14 @@ test "nobody stoops for a beam that's well over their head" {
   expect 0.0 < grown_up.stoop_to_clear(1600.0) < grown_up.stoop_to_clear(1400.0)
 }
 
+// Heights that are guessed from a giant toddler's go far beyond any that can be measured.
+test "a grown-up of any height just clears a beam at two thirds of it, bent double" {
+  for height in 100..=6300 {
+    pose = Pose { ..grown_up, height: F64(height) }
+    expect pose.stoop_to_clear(F64(height) * 2.0 / 3.0) == 1.0
+  }
+}
+
 test "a firm grip puts the hand exactly there" {
   at = Point(-300.0, 700.0)
   expect Pose { ..grown_up, grip: Grip { at, firmness: 1.0 } }.skeleton().arms[0].end

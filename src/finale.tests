@@ -1,7 +1,7 @@
 // These tests play the finished SVG, and follow the whole of each figure out of the room and back.
 import ./family { Height, Person }
 import ./picture
-import ./samples { AnyFamily, Sample, person, rosa_and_joe }
+import ./samples { AnyFamily, Sample, lowest_door, person, rosa_and_joe }
 import ./viewer { Viewer }
 
 // One figure at one tick. It's `in_view` unless the wall or the picture's edge hides all of it.
@@ -141,6 +141,29 @@ test "the wall hides every change, and everyone clears the doorway, in the sampl
 test "grown-ups duck through their own door, even where there's room to spare" {
   door: Height = each(1650, 1830, 1981, 2750)
   expect_a_true_procession(rosa_and_joe(), door)
+}
+
+test "everyone clears the lowest door that any family is allowed" (family: AnyFamily) {
+  set_time_limit(120s)
+  door = lowest_door(family.people()) else return
+  expect_a_true_procession(family.people(), door)
+}
+
+// There are enough of them for every hairstyle and outfit, and each has to bend double.
+test "everyone clears the lowest door, whatever they wear" {
+  set_time_limit(120s)
+  grown: Height = each(450, 1830, 2750)
+  people = List.filled_by(7, i => {
+    Person { ..person("Cousin {i}", 1950 + i, [(18, grown)]), wears_dress: i < 4 }
+  })
+
+  expect_a_true_procession(people, (grown * 2).ceil_div(3))
+}
+
+test "everyone clears the lowest door, when toddler and grown-up both only just fit" {
+  (toddler, grown, door): (Height, Height, Height) =
+    each((300, 495, 330), (1109, 1830, 1220), (1667, 2750, 1834))
+  expect_a_true_procession([person("Ann", 1950, [(1, toddler), (18, grown)])], door)
 }
 
 // Heights that shrink are drawn as they're given. Such a toddler once hit the top of the doorway.

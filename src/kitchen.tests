@@ -3,7 +3,7 @@ import ./family { Height, Person }
 import ./party { Party }
 import ./paths
 import ./picture
-import ./samples { Sample, rosa_and_joe }
+import ./samples { Sample, person, rosa_and_joe }
 import ./viewer { Viewer }
 
 data Bounds { left: F64, right: F64, bottom: F64, top: F64 }
@@ -80,8 +80,12 @@ fn expect_trimmings_above(frame: F64, party: Party, view: Viewer) {
 }
 
 test "a door is as high as it was given, with its transom and the trimmings above it" {
-  door: Height = each(1650, 1830, 1981, 2750)
+  door: Height = each(1220, 1650, 1830, 1981, 2750)
   expect_their_own_door(rosa_and_joe(), door)
+}
+
+test "the lowest door of all is drawn for a family that's small enough" {
+  expect_their_own_door([person("Thumbelina", 1835, [(18, 450)])], 300)
 }
 
 test "the highest door fits each sample family's room" {

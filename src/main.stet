@@ -5,6 +5,7 @@ import system
 import ./family { Person }
 import ./family_file
 import ./invented
+import ./marks { Unit }
 import ./picture
 
 // Draws a family growing up side by side, as an animated SVG. FAMILY has a line for each person,
@@ -109,7 +110,8 @@ fn run(options: Options) {
     invented.family_of(options.seed)
   }
 
-  svg = picture.draw(people, options.seed, if options.inches { :inches } else { :centimeters })
+  unit: Unit = if options.inches { :inches } else { :centimeters }
+  svg = picture.draw(people, options.seed, unit) catch e { fail Failure.bad_input(e.message()) }
 
   // Drawing can take minutes, so the output is looked at afterwards, just before it's replaced.
   if out is some(target) {

@@ -5,7 +5,7 @@ import ./family { Height, aged, last_birthday }
 import ./family_file
 import ./invented
 import ./paths
-import ./samples { AnyFamily, between_birthdays, person, rosa_and_joe, stop_at }
+import ./samples { AnyFamily, between_birthdays, lowest_door, person, rosa_and_joe, stop_at }
 import ./viewer { Viewer }
 
 fn expect_true_heights(party: Party, view: Viewer) {
@@ -175,8 +175,17 @@ test "the rules hold for a family that was measured between birthdays" {
 }
 
 test "the rules hold with a family's own door" {
-  door: Height = each(1650, 1830, 2750)
+  door: Height = each(1220, 1650, 1830, 2750)
   expect_the_rules(rosa_and_joe(), 7, door)
+}
+
+test "the rules hold for any family and any door that's high enough" (
+  family: AnyFamily,
+  door: Height,
+) {
+  set_time_limit(120s)
+  lowest = lowest_door(family.people()) else return
+  expect_the_rules(family.people(), 7, max(door, lowest))
 }
 
 test "thirty cousins of one height can all be read" {

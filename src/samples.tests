@@ -2,6 +2,7 @@
 import ./family { Age, Height, Mark, Person, Year, Years, aged, new_years_day }
 import ./invented
 import ./party { Party, Stop }
+import ./stage { Stage }
 
 pub fn person(name: Str, born: Year, marks: [(Years, Height)]) -> Person {
   Person {
@@ -16,6 +17,12 @@ pub fn rosa_and_joe() -> List<Person> {
     Person { ..person("Rosa", 1951, [(1, 740), (7, 1235), (18, 1680)]), wears_dress: true },
     person("Joe", 1949, [(1, 770), (7, 1260), (18, 1830)]),
   ]
+}
+
+// Returns the lowest door that isn't refused, or none if they all are.
+pub fn lowest_door(people: [Person]) -> Height? {
+  _ = Stage(Party(people), 300) catch e { return Height.of(e.least) }
+  300
 }
 
 pub fn stop_at(party: Party, age: Age) -> Stop {

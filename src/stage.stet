@@ -3,7 +3,7 @@
 // The whole picture is in millimeters, so a height is its own coordinate, and there's no second
 // scale to disagree with. Heights go up from the floor, and are negated as they're written out. x
 // goes right from the edge of the marked post, so the children stand at negative x.
-import ./family { Age, Height, first_age, last_age }
+import ./family { Age, Height, Person, first_age, last_age }
 import ./lettering
 import ./party { Party }
 
@@ -34,31 +34,58 @@ pub data Stage {
   ceiling: Int,
 }
 
+// Somebody would walk through the top of any door that's lower than `least`.
+pub data DoorTooLow { least: Int }
+
+pub fn DoorTooLow.message(self) -> Text {
+  "that's too low for this family, who need {@least / 10}.{@least % 10} cm to get through"
+}
+
+// A grown-up who's bent double takes two thirds of their height, and a toddler with a hand in the
+// air takes 110% of theirs.
+spec fn lets_everyone_through(row: [Person], door: Int) -> Bool {
+  every child in row {
+    3 * door >= 2 * child.height_at(last_age) and door >= child.height_at(first_age) * 110 / 100
+  }
+}
+
 // `door` is the height of the family's own doorway. Without it, one is made up.
 pub fn Stage.new(party: Party, door: Height? = none) -> Stage {
+  // A door is refused just when somebody can't get through it, with the lowest that would do.
+  claim fails == (door is some(height) and not lets_everyone_through(party.row, height))
+  claim if fails DoorTooLow { least } {
+    lets_everyone_through(party.row, least) and not lets_everyone_through(party.row, least - 1)
+  }
+
   // Everyone has a lane of their own on the post, with room for their marks and their name.
-  claim every place in 0..party.row.size {
-    0 <= result.lane_x(place)
-      and result.lane_x(place) + 80 <= result.lane_x(place + 1) <= result.door_left
-      and every age: Age {
-        result.lane_x(place) < result.mark_end(place, age) < result.lane_x(place + 1)
-      }
+  claim if succeeds {
+    every place in 0..party.row.size {
+      0 <= result.lane_x(place)
+        and result.lane_x(place) + 80 <= result.lane_x(place + 1) <= result.door_left
+        and every age: Age {
+          result.lane_x(place) < result.mark_end(place, age) < result.lane_x(place + 1)
+        }
+    }
   }
 
   // Nobody outgrows the post, and the beam is within the frame and above every toddler.
-  claim every child in party.row {
-    every age: Age { child.height_at(age) < result.frame_top }
+  claim if succeeds {
+    every child in party.row {
+      every age: Age { child.height_at(age) < result.frame_top }
+    }
   }
 
-  claim result.lintel + beam_height < result.frame_top
-  claim every child in party.row { child.height_at(first_age) < result.lintel }
+  claim if succeeds { result.lintel + beam_height < result.frame_top }
+  claim if succeeds {
+    every child in party.row { child.height_at(first_age) < result.lintel }
+  }
 
   // A door is exactly as high as it was given, and has a transom above its beam.
-  claim if door is some(height) {
+  claim if succeeds and door is some(height) {
     result.lintel == height and result.frame_top - (height + beam_height) >= 240
   }
 
-  claim result.door_right - result.door_left == 820
+  claim if succeeds { result.door_right - result.door_left == 820 }
 
   count = party.row.size
   var tallest = 0
@@ -70,10 +97,17 @@ pub fn Stage.new(party: Party, door: Height? = none) -> Stage {
     party.row.map(child => child.height_at(last_age)).min() else panic("a party has guests")
   tallest_toddler =
     party.row.map(child => child.height_at(first_age)).max() else panic("a party has guests")
+  tallest_grown =
+    party.row.map(child => child.height_at(last_age)).max() else panic("a party has guests")
+
+  // Toddlers walk through upright, with a hand in the air. Grown-ups can bend double.
+  for_toddlers = tallest_toddler * 110 / 100
+  least = max((tallest_grown * 2).ceil_div(3), for_toddlers)
+  if door is some(height) and height < least { fail DoorTooLow { least } }
 
   // A made-up doorway is too low for the grown-ups, but no lower than the tallest of them can
-  // stoop. Toddlers walk through it upright, with a hand in the air.
-  made_up = max(max(shortest_grown * 88 / 100, tallest * 77 / 100), tallest_toddler * 110 / 100)
+  // stoop.
+  made_up = max(max(shortest_grown * 88 / 100, tallest * 77 / 100), for_toddlers)
   lintel: Int = door else made_up
   over_opening = if door is none { 130 } else { beam_height + least_transom }
   frame_top = max(max(tallest, 1750) + 130, lintel + over_opening)
