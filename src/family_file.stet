@@ -143,19 +143,32 @@ fn parse_age(text: Str) -> Age {
   Age.of(i128(years) * 12 + months) else fail WordProblem.age_out_of_range
 }
 
-// Reads centimeters or inches, to the nearest millimeter.
 fn parse_height(text: Str, age: Age) -> Height {
-  rounded = if inches.ends_in_unit(text) {
-    inches.read_millimeters(text) else fail WordProblem.bad_inches
-  } else {
-    centimeters = text.trim_suffix("cm").to_float() else fail WordProblem.bad_mark
-    (centimeters * 10.0).round()
-  }
+  rounded = parse_millimeters(text)
 
   // A bare number that's this small is most likely in inches.
   has_unit = inches.ends_in_unit(text) or text.ends_with("cm")
   if not has_unit and rounded < F64(typical_twelfths(age)) / 24.0 { fail WordProblem.needs_unit }
 
+  in_range(rounded)
+}
+
+// A door's height is written like a mark's, but has no age to be too short for.
+pub fn parse_door(text: Str) -> Height? {
+  in_range(parse_millimeters(text)) catch _ { none }
+}
+
+// Reads centimeters or inches, to the nearest millimeter.
+fn parse_millimeters(text: Str) -> F64 {
+  if inches.ends_in_unit(text) {
+    return inches.read_millimeters(text) else fail WordProblem.bad_inches
+  }
+
+  centimeters = text.trim_suffix("cm").to_float() else fail WordProblem.bad_mark
+  (centimeters * 10.0).round()
+}
+
+fn in_range(rounded: F64) -> Height {
   millimeters = rounded.to_int() else fail WordProblem.bad_height
   Height.of(millimeters) else fail WordProblem.bad_height
 }

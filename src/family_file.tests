@@ -184,6 +184,22 @@ test "between birthdays, the least that needs no unit runs straight" {
   }
 }
 
+test "a door is written and rounded like a mark's height" {
+  doors = ["198", "198.1cm", "78in", "6ft6in", "6'6\"", "6'5-1/2\"", "6ft", "9'", "1'"]
+  expect doors.filter_map(word => parse_door(word))
+    == [1980, 1981, 1981, 1981, 1981, 1969, 1829, 2743, 305]
+  for word in doors { expect outcome("1:{word}") == "{parse_door(word) else 0} mm" }
+}
+
+test "a door runs from 30 to 275 cm, and never needs a unit" {
+  for hundredths in 0..=27_600 {
+    word = "{hundredths / 100}.{(hundredths % 100).zero_pad(2)}"
+    millimeters = (hundredths + 5) / 10
+    expected: Int? = if 300 <= millimeters <= 2750 { millimeters } else { none }
+    expect parse_door(word) == expected and parse_door("{word}cm") == expected
+  }
+}
+
 test "any marks read back to the millimeter" (marks: AnyMarks, born: Year) {
   ann = marks.person("Ann", born)
   words = ann.marks.reversed().map(mark => "{mark.age}:{mark.height / 10}.{mark.height % 10}cm")

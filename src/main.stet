@@ -1,8 +1,8 @@
-// seven [FAMILY] [--seed N] [--inches] [--out FILE]
+// seven [FAMILY] [--seed N] [--inches] [--door HEIGHT] [--out FILE]
 import cli
 import io
 import system
-import ./family { Person }
+import ./family { Height, Person }
 import ./family_file
 import ./invented
 import ./marks { Unit }
@@ -10,16 +10,22 @@ import ./picture
 
 // Draws a family growing up side by side, as an animated SVG. FAMILY has a line for each person,
 // such as "Rosa, 1951, 2:86 7:123.5", with heights in centimeters. Without it, a family is
-// invented.
+// invented. A door's HEIGHT is from 30 to 275 cm, like 198, 198.1cm, 78in, 6ft6in or 6'5-1/2". With
+// no unit it's in centimeters. The family has to be able to stoop through it.
 data Options {
   family: cli.FileOrDash?,
-  seed: Int = 7,   // chooses the clothes, and the family if none is given
-  inches: Bool,    // show heights in feet and inches
-  out: cli.File?,  // save the picture here instead of printing it
+  seed: Int = 7,       // chooses the clothes, and the family if none is given
+  inches: Bool,        // show heights in feet and inches
+  door: cli.AnyText?,  // draw your own doorway, this high from the floor to the top of the opening
+  out: cli.File?,      // save the picture here instead of printing it
 }
 
 Options is cli.Cli {
-  family as "FAMILY", seed as "-s --seed N", inches as "--inches", out as "-o --out FILE"
+  family as "FAMILY",
+  seed as "-s --seed N",
+  inches as "--inches",
+  door as "--door HEIGHT",
+  out as "-o --out FILE"
 }
 
 type Failure = bad_input(Text) | not_written(Text)
@@ -96,6 +102,13 @@ fn read_family(path: Path?, out: Path?) -> List<Person> {
   family_file.parse(text) catch e { fail Failure.bad_input(e.message()) }
 }
 
+fn bad_door(word: Str, problem: Str) -> Failure { :bad_input("--door \"{word}\": {problem}") }
+
+fn read_door(word: Str) -> Height {
+  family_file.parse_door(word)
+    else fail bad_door(word, "expected a height from 30 to 275 cm, like 198, 78in or 6ft6in")
+}
+
 fn run(options: Options) {
   // If there's a family's file, the picture is only saved or printed where that file was found not
   // to be.
@@ -103,6 +116,7 @@ fn run(options: Options) {
     if options.family is some(file) { would_overwrite(file.path(), target) returned false }
   }
 
+  door: Height? = if options.door is some(word) { read_door(word.text()) } else { none }
   out = options.out?.path()
   people = if options.family is some(file) {
     read_family(file.path(), out)
@@ -111,7 +125,10 @@ fn run(options: Options) {
   }
 
   unit: Unit = if options.inches { :inches } else { :centimeters }
-  svg = picture.draw(people, options.seed, unit) catch e { fail Failure.bad_input(e.message()) }
+  svg = picture.draw(people, options.seed, unit, door) catch e {
+    word = options.door else panic("a made-up doorway is never too low")
+    fail bad_door(word.text(), e.message())
+  }
 
   // Drawing can take minutes, so the output is looked at afterwards, just before it's replaced.
   if out is some(target) {

@@ -1,5 +1,6 @@
 // These tests run the real main on a simulated machine.
 import file_details
+import shlex
 import server/scenarios { CommandResult, main_host, read_file, run_command, write_file }
 
 const two_people = "Rosa, 1951, 7:123.5\nKit, 2016, 7:119\n"
@@ -116,6 +117,81 @@ test "a date that can't be a mark's is refused" with scenarios {
         == refusal("line 1: \"{word}\": {problem.message}")
       expect read_file("party.svg") is none
     }
+  })
+}
+
+const rosa_and_joe = "Rosa, 1951, 1:74 7:123.5 18:168, dress\nJoe, 1949, 1:77 7:126 18:183\n"
+
+fn has_opening(svg: Str, millimeters: Int) -> Bool {
+  svg.contains(" 0V-{millimeters}h820V0Z' fill='#fbe6a8'")
+}
+
+test "--door draws the opening that high, in centimeters unless it has a unit" with scenarios {
+  (options, door, unit): (Str, Height, Unit) = each(
+    ("--door 183", 1830, :centimeters),
+    ("--door 6\\'6\\\" --inches", 1981, :inches),
+    ("--inches --door 165", 1650, :inches),
+    ("--door 122", 1220, :centimeters),
+  )
+  svg = picture.draw(family_file.parse(rosa_and_joe), 7, unit, door)
+  expect has_opening(svg, door)
+  with_tool(() => {
+    expect run_command("- {options} -o party.svg", input: rosa_and_joe) == CommandResult {}
+    expect read_file("party.svg") == svg
+  })
+}
+
+test "--door doesn't change who's invented" with scenarios {
+  svg = picture.draw(invented.family_of(3), 3, door: 2750)
+  expect has_opening(svg, 2750)
+  with_tool(() => {
+    expect run_command("--seed 3 --door 275cm -o party.svg") == CommandResult {}
+    expect read_file("party.svg") == svg
+  })
+}
+
+test "a door that isn't a height is quoted as it was typed, and nothing is drawn" with scenarios {
+  expected = "expected a height from 30 to 275 cm, like 198, 78in or 6ft6in"
+  words = [
+    "275.1", "6ft12in", "198mm", "29.9", "109in", "-198", "-tall", "", "cm", "6'6", "6ft6\"",
+    "6' 6\"", "198,1", "7:198", "nan", "inf", "1E300",
+  ]
+  with_tool(() => {
+    for word in words {
+      for output in ["", "-o party.svg"] {
+        expect run_command("- {shlex.join(["--door", word])} {output}", input: rosa_and_joe)
+          == refusal("--door \"{word}\": {expected}")
+      }
+    }
+
+    expect run_command("--door '19\n8'") == refusal("--door \"19\\x0a8\": {expected}")
+    expect read_file("party.svg") is none
+  })
+}
+
+fn too_low(word: Str, least: Str) -> CommandResult {
+  refusal("--door \"{word}\": that's too low for this family, who need {least} cm to get through")
+}
+
+test "a door that's too low is refused, with the lowest that would do" with scenarios {
+  with_tool(() => {
+    write_file("old.svg", "<svg/>")
+    for output in ["", "-o party.svg", "-o old.svg"] {
+      for word in ["30", "121.9", "4ft"] {
+        expect run_command("- --door {word} {output}", input: rosa_and_joe)
+          == too_low(word, "122.0")
+      }
+    }
+
+    expect run_command("- --door 275", input: "Ann, 1950, 1:275") == too_low("275", "414.8")
+    expect read_file("party.svg") is none and read_file("old.svg") == "<svg/>"
+  })
+}
+
+test "--help describes --door" with scenarios {
+  with_tool(() => {
+    help = run_command("--help").stdout
+    expect help.contains("--door HEIGHT") and help.contains("from 30 to 275 cm")
   })
 }
 
