@@ -102,6 +102,7 @@ pub fn Stage.new(party: Party, door: Height? = none) -> Stage {
 
   // Toddlers walk through upright, with a hand in the air. Grown-ups can bend double.
   for_toddlers = tallest_toddler * 110 / 100
+  prove every child in party.row { 100 <= child.height_at(first_age) <= tallest_toddler }
   least = max((tallest_grown * 2).ceil_div(3), for_toddlers)
   if door is some(height) and height < least { fail DoorTooLow { least } }
 
