@@ -13,6 +13,11 @@ test "$(tail -n 1 party.svg)" = "</svg>"
 # The same input always makes the same picture.
 "$PROGRAM" - < family.txt | cmp - party.svg
 
+# They all get through the lowest door that the tallest of them, at 189 cm, is allowed.
+"$PROGRAM" family.txt --door 126 --out party.svg
+grep -q " 0V-1260h820V0Z' fill='#fbe6a8'" party.svg
+test "$(grep -o "id='mark-" party.svg | wc -l)" -eq 180
+
 # Six children who were measured in every month stop the party as often as it can be stopped.
 for i in $(seq 1 6); do
   printf 'Child %s, 1950-01-31,' "$i"
