@@ -217,3 +217,20 @@ test "a tag that clears a crowd hangs level, though the crowd is near" {
   expect middles_at_seven(family_file.parse("{crowd}Di, 2016, 7:100"))
     == [1000.0, 1112.0, 1200.0, 1288.0]
 }
+
+// Returns how high a child's tag hangs at a tick, whichever stop's it is.
+fn Viewer.tag_height(self, party: Party, place: Int, tick: Int) -> F64 {
+  tags = party.stops.map(day => @get("tag-{place}-{day.age}"))
+  [tag] = tags.filter(tag => @opacity(tag, tick) > 0.0) else panic("one tag shows")
+  @locate(tag, tick).1
+}
+
+test "once Bo has overtaken Ann, each has their own tag by their head while Cy tries tiptoe" {
+  people = family_file.parse(
+    "Ann, 1950, 14:160 15:161\nBo, 1980, 14:159 15:170\nCy, 1985, 15:184\nDi, 2005, 15:185\n"
+  )
+  party = Party(people)
+  view = Viewer(picture.draw(people, 7))
+  expect party.row.map(child => copy child.name) == ["Ann", "Di", "Bo", "Cy"]
+  expect [0, 2].map(place => view.tag_height(party, place, 35_300 / 80)) == [1610.0, 1700.0]
+}
