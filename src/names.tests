@@ -1,5 +1,6 @@
 // These tests play the finished SVG, and check that a reader could tell whose mark is whose.
-import ./family { Age }
+import ./family { Age, first_age }
+import ./growing
 import ./picture
 import ./samples { AnyFamily, Sample, between_birthdays, said, stop_at }
 import ./viewer { Viewer }
@@ -63,9 +64,35 @@ fn expect_true_tags(party: Party, view: Viewer) {
   }
 }
 
+// Whenever nobody is partway through growing, any tag that shows hangs where its child's does at
+// that age's measuring.
+fn expect_tags_to_rest_as_measured(party: Party, view: Viewer) {
+  stage = Stage(party)
+  for place in 0..party.row.size {
+    tags = party.stops.map(day => view.get("tag-{place}-{day.age}"))
+    for nth, day in party.stops {
+      as_measured = view.outline(tags[nth], day.marked)
+      for tick in day.growth..=(party.stops.get(nth + 1)?.growth else view.ticks) {
+        if not has_grown_to(party, stage, day.age, tick) { continue }
+        for tag in tags.filter(tag => view.opacity(tag, tick) > 0.0) {
+          expect view.outline(tag, tick) == as_measured
+        }
+      }
+    }
+  }
+}
+
+fn has_grown_to(party: Party, stage: Stage, age: Age, tick: Int) -> Bool {
+  for place, child in party.row {
+    if growing.pose(party, stage, place, tick).height != F64(child.height_at(age)) { return false }
+  }
+
+  true
+}
+
 // All round the loop, a tag that shows has its name up, and any reading on it is for the age in the
 // headline. That reading is there from the measuring to the end of the stop, which is at least 0.8
-// seconds after the last mark.
+// seconds after the last mark. Only the first is there any sooner, as the tags fade in.
 fn expect_tags_to_agree_with_the_headline(party: Party, view: Viewer) {
   texts = view.inside(0, "text")
   for day in party.stops {
@@ -81,6 +108,9 @@ fn expect_tags_to_agree_with_the_headline(party: Party, view: Viewer) {
         reading = parts.get(1) else continue
         if view.opacity(reading, tick) > 0.0 { expect view.opacity(headline, tick) == 1.0 }
         if day.measuring <= tick < day.end { expect view.opacity(reading, tick) == 1.0 }
+        if tick < day.measuring and day.age > first_age {
+          expect view.opacity(reading, tick) == 0.0
+        }
       }
     }
   }
@@ -172,6 +202,7 @@ fn expect_true_names(people: [Person]) {
   party = Party(people)
   view = Viewer(picture.draw(people, 7))
   expect_true_tags(party, view)
+  expect_tags_to_rest_as_measured(party, view)
   expect_tags_to_agree_with_the_headline(party, view)
   expect_strings_to_own_tags(party, view)
   expect_a_lane_for_each_name(party, view)
