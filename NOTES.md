@@ -1,9 +1,7 @@
 # Notes
 
 ## Open questions
-- What should happen with a `--door` that the family can't get through? The ticket allows any door
-  from 30 cm, but the opening has to be exactly that high (rule 13), and nobody may walk through its
-  top (rule 7). For now it's refused, and the message gives the lowest door that would do.
+None.
 
 ## What must always hold
 1. When I'm measured, the top of my head is level with my own mark, and everyone's marks are on one
@@ -21,7 +19,11 @@
 12. With `--inches`, a height that I typed in eighths of an inch is shown unchanged.
 13. In a picture made with `--door`, the opening is exactly as high as I said, on the same scale as
     the marks.
-14. Without `--door`, every picture is as it was before there was a `--door`.
+14. Without `--door`, a picture never changes, except by a mend that the owner has asked for. Even
+    then, the heights, the places of marks, the crown, the doorway, the timing and the invented
+    families stay as they are.
+15. While the children aren't growing, each tag hangs level with its own child's head, unless other
+    tags or the floor are in the way.
 
 ## Other rules
 - Ages are whole months, from exactly 1 to exactly 18, and a height at any other age is refused. So
@@ -55,9 +57,11 @@
   nearest the doorframe.
 - Every third year, a runner-up within 3 cm of the crown tries tiptoe. It never affects a mark or
   the crown.
-- A tag hangs level with its child's head, unless other tags or the floor are in the way. A crowd
-  spreads evenly both ways: the tag that's moved furthest up goes as far as the one that's moved
-  furthest down.
+- A crowd of tags spreads evenly both ways: the tag that's moved furthest up goes as far as the one
+  that's moved furthest down.
+- From the moment that the children stop growing until they next start, each tag hangs where it does
+  at that age's measuring, even if its child stretches or tries tiptoe. As they grow, the tags slide
+  in their old order, and trade places at once at the end.
 - On a missed birthday, a child's tag says "no mark", and no height is shown.
 - When the headline moves on, even to "grown", the tags keep their names, but their heights and
   "no mark" are blank until the next measuring.

@@ -6,7 +6,7 @@ import ./inks
 import ./lettering
 import ./marks { Unit }
 import ./motion { Timeline, Track }
-import ./party { Party, Stop, growth_ticks }
+import ./party { Party, Stop }
 import ./stage { Stage, numeral_width, tag_font_size, tag_pitch }
 
 const half_tag = tag_pitch / 2 - 5
@@ -49,23 +49,25 @@ fn tags_at(party: Party, stop: Stop) -> List<Tag> {
 }
 
 // Each stop has its own stack of tags. As the children grow, the stack slides to where the next
-// one hangs, and is then swapped for it. So two tags never have to pass through each other.
+// one hangs, and is swapped for it the moment that they stop. So two tags never have to pass
+// through each other.
 pub fn tags(party: Party, stage: Stage, finale: Finale, timeline: Timeline, unit: Unit) -> Html {
   var stacks = List<Html>()
   for index, stop in party.stops {
     next = party.stops.get(index + 1)
     later = tags_at(party, next else stop)
 
-    // The names stay up until the swap, but the readings go as soon as the headline moves on.
+    // The names are up from swap to swap. The readings wait for the measuring, unless they fade in
+    // with the first tags, and go as soon as the headline moves on.
     var in_headline = Track(:switch, [0.0])
-    in_headline.add(stop.announcement(), [1.0])
+    in_headline.add(if index == 0 { stop.announcement() } else { stop.measuring }, [1.0])
     in_headline.add(next?.announcement() else finale.start, [0.0])
 
     var parts = List<Html>()
     for nth, tag in tags_at(party, stop) {
       var slide = Track(:move, [F64(stage.tag_x), F64(-tag.middle)])
       if next is some(following) {
-        slide.change(following.growth, growth_ticks - 2, [
+        slide.change(following.growth, following.grown() - following.growth, [
           F64(stage.tag_x),
           F64(-later[nth].middle),
         ])
@@ -84,8 +86,8 @@ pub fn tags(party: Party, stage: Stage, finale: Finale, timeline: Timeline, unit
     }
 
     var shown = Track(:switch, [0.0])
-    shown.add(if index == 0 { stop.start } else { stop.measuring }, [1.0])
-    shown.add(next?.measuring else finale.gone, [0.0])
+    shown.add(if index == 0 { stop.start } else { stop.grown() }, [1.0])
+    shown.add(next?.grown() else finale.gone, [0.0])
     stacks.push(shown.play(timeline, Html.join(parts)))
   }
 

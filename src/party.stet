@@ -168,6 +168,9 @@ pub fn Party.birthdays(self) -> List<Stop> {
 // Returns the tick from which everything that's written speaks of this age.
 pub fn Stop.announcement(self) -> Int { @start + 2 }
 
+// Returns the tick by which everyone has grown to this age's height, though they may still stretch.
+pub fn Stop.grown(self) -> Int { @growth + growth_ticks - 2 }
+
 // Returns the tick at which the pencil starts the nth mark of this stop.
 pub fn Stop.mark_time(self, nth: Int) -> Int { @measuring + nth * ticks_per_mark }
 

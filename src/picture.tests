@@ -365,25 +365,25 @@ test "a toddler ends the loop on the very spot where they began" {
 
 fn fingerprint(svg: Str) -> Text { codec.hex(sha256.sha256(svg)[..8]) }
 
-// These were taken before ages had months. They change with any edit to the drawing, so only take
-// new ones when every family's picture is meant to change.
+// Fingerprints change with any edit to the drawing, so only take new ones when every family's
+// picture is meant to change.
 test "a family that was only measured on birthdays keeps its picture, byte for byte" {
   three = family_file.parse("""
     Nana Rosa, 1951, 2:34in 7:49.5in 8:52.5in 16:64in, dress
     Joe, 1951, 3:96 6:+115 07:1.205e2 17:178 18:179cm
     Kit, 2017, 1:76 2:88.55
     """)
-  expect fingerprint(draw(three, 7)) == "cd642054bbb45b49"
-  expect fingerprint(draw(family_file.parse("Ann, 1950, 7:125"), 7)) == "9ea503788941f819"
-  expect fingerprint(draw(invented.family_of(3), 3)) == "4af9570d7530fab9"
+  expect fingerprint(draw(three, 7)) == "8c0dfcf1e410eebf"
+  expect fingerprint(draw(family_file.parse("Ann, 1950, 7:125"), 7)) == "04a19b9148f5f0c0"
+  expect fingerprint(draw(invented.family_of(3), 3)) == "e5645c5634e1a6c0"
 }
 
-// These were taken before there was a `--door`. A different person decides each doorway's height.
+// A different person decides each doorway's height.
 test "without a door, the doorway is made up as it always was, byte for byte" {
   pictures = [
     "Rosa, 1951, 1:74 7:123.5 18:168, dress\nJoe, 1949, 1:77 7:126 18:183",
     "Ann, 1950, 1:75 12y6m:210 18:160\nKit, 2010, 18:150",
     "Ann, 1950, 1:200 18:160",
   ].map(text => fingerprint(draw(family_file.parse(text), 7)))
-  expect pictures == ["523658cde759d1cc", "ff8e9461ec981b5c", "4e34b3fa6848d14d"]
+  expect pictures == ["acee9e1922a3f0ae", "d8d2dccf364a081c", "26232368656e3e74"]
 }
