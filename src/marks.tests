@@ -1,4 +1,6 @@
 // These tests play the finished SVG, and read the marks on the doorframe.
+import ./closeup { Closeup }
+import ./family_file
 import ./family { aged, last_birthday }
 import ./picture
 import ./samples { AnyFamily, Sample, between_birthdays, monthly, person, stop_at }
@@ -116,4 +118,16 @@ test "an age is left out only where it would cover an earlier one" {
   view = Viewer(picture.draw([ann], 7))
   expect ann.marks.flat_map(mark => view.texts_with(view.get("mark-0-{mark.age}"), "text"))
     == ["14", "15", "18"]
+}
+
+test "five ticks that are 6 mm apart show five pencil lines, with their child's ink between" {
+  people = family_file.parse("Kit, 2017, 7y1m:120 7y2m:120.6 7y3m:121.2 7y4m:121.8 7y5m:122.4\n")
+  view = Viewer(picture.draw(people, 7))
+  post = Closeup(view, 35_000 / 80)
+  colors = List.filled_by(11, nth => {
+    view.inherited(post.seen((70.0, F64(1197 + 3 * nth))) else panic("it's bare"), "stroke")
+  })
+
+  (ink, line) = (inks.of_child(0), inks.key)
+  expect colors == [ink, line, ink, line, ink, line, ink, line, ink, line, ink]
 }

@@ -1,0 +1,64 @@
+// Looks at single points on the post, as they are at one tick of a finished SVG. It knows the paths
+// from the first mark on, since nothing that's printed earlier can cover one. A dotted line counts
+// as solid.
+import ./paths { numbers_in }
+import ./viewer { Viewer }
+
+pub type Spot = (F64, F64)
+
+// A stroke reaches this far from its outline.
+data Shape { index: Int, outline: List<Spot>, reach: F64, is_filled: Bool }
+
+// Its shapes are in the order in which they're printed.
+pub type Closeup { view: read Viewer, tick: Int, shapes: List<Shape> }
+
+pub fn Closeup.new(view: Viewer, tick: Int) -> Closeup {
+  first = view.inside(0, "title")[1]
+  in_patterns = view.inside(0, "pattern").flat_map(pattern => view.inside(pattern, "path"))
+  printed = view.inside(0, "path").filter(path => path > first and not in_patterns.has(path))
+  shapes = printed.map(index => Shape {
+    index,
+    outline: view.outline(index, tick),
+    reach: if view.inherited(index, "stroke") == "" or view.inherited(index, "stroke") == "none" {
+      0.0
+    } else {
+      numbers_in(view.inherited(index, "stroke-width"))[0] / 2.0
+    },
+    is_filled: view.inherited(index, "fill") != "none",
+  })
+
+  Closeup { view, tick, shapes }
+}
+
+fn Shape.covers(self, spot: Spot) -> Bool {
+  var is_inside = false
+  for nth, to in @outline {
+    from = @outline[(nth + @outline.size - 1) % @outline.size]
+    if nth > 0 and distance(spot, from, to) < @reach { return true }
+    if (from.1 > spot.1) != (to.1 > spot.1)
+      and spot.0 < from.0 + (to.0 - from.0) * (spot.1 - from.1) / (to.1 - from.1) {
+      is_inside = not is_inside
+    }
+  }
+
+  @is_filled and is_inside
+}
+
+// Returns how far a spot is from the nearest point of a straight line.
+pub fn distance(spot: Spot, from: Spot, to: Spot) -> F64 {
+  (across, up) = (to.0 - from.0, to.1 - from.1)
+  (x, y) = (spot.0 - from.0, spot.1 - from.1)
+  squared = across * across + up * up
+  part = if squared == 0.0 { 0.0 } else { ((x * across + y * up) / squared).clamp(0.0, 1.0) }
+  (x - part * across).hypot(y - part * up)
+}
+
+// Returns the path that's seen at a spot, or none for bare wood. Whatever is set to blend is seen
+// through.
+pub fn Closeup.seen(self, spot: Spot) -> Int? {
+  @shapes.last_where(shape => {
+    shape.covers(spot)
+      and @view.opacity(shape.index, @tick) > 0.0
+      and @view.inherited(shape.index, "style") != "mix-blend-mode:multiply"
+  })?.index
+}
