@@ -1,9 +1,9 @@
 // These tests play the finished SVG, and read the marks on the doorframe.
-import ./closeup { Closeup }
+import ./closeup { Closeup, Spot }
 import ./family_file
 import ./family { aged, last_birthday }
 import ./picture
-import ./samples { AnyFamily, Sample, between_birthdays, monthly, person, stop_at }
+import ./samples { AnyFamily, CloseFamily, Sample, between_birthdays, monthly, person, stop_at }
 import ./viewer { Viewer }
 
 fn Viewer.texts_with(self, mark: Int, tag: Str) -> List<Text> {
@@ -85,12 +85,65 @@ fn expect_marks_to_stay(party: Party, view: Viewer) {
   }
 }
 
+// A mark as it's drawn, from its left end to its right.
+data Drawn { index: Int, from: Spot, to: Spot }
+
+fn drawn_marks(party: Party, view: Viewer) -> List<Drawn> {
+  var drawn = List<Drawn>()
+  for place, child in party.row {
+    for mark in child.marks {
+      index = view.get("mark-{place}-{mark.age}")
+      [from, to] = view.outline(index, 0) else panic("a mark is straight")
+      drawn.push(Drawn { index, from, to })
+    }
+  }
+
+  drawn
+}
+
+// Returns spots along the middle and the edges of its pencil line, which is 4 mm thick.
+fn Drawn.spots(self) -> List<Spot> {
+  [-1.5, 0.0, 1.5].flat_map(up => {
+    List.filled_by(4, nth => (@from.0 + (@to.0 - @from.0) * F64(nth) / 3.0, @from.1 + up))
+  })
+}
+
+fn Drawn.is_within(self, reach: F64, spot: Spot) -> Bool {
+  closeup.distance(spot, @from, @to) < reach
+}
+
+// These are before any mark is made, while each stop's strings are out, and all through the finale.
+fn moments(party: Party, view: Viewer) -> List<Int> {
+  var ticks =
+    [0] + party.stops.filter(stop => not stop.measured.is_empty()).map(stop => stop.marked)
+  for tick in party.birthday(last_birthday).end..view.ticks by 12 { ticks.push(tick) }
+  ticks
+}
+
+// A pencil line is seen just where a mark has been made and not rubbed out. Nothing hides it but
+// the pencil and the crown, as they go by.
+fn expect_every_pencil_line(party: Party, view: Viewer) {
+  marks = drawn_marks(party, view)
+  passing = ["pencil", "crown"].flat_map(id => view.inside(view.get(id), "path"))
+  for tick in moments(party, view) {
+    post = Closeup(view, tick)
+    made = marks.filter(mark => view.opacity(mark.index, tick) > 0.0)
+    for spot in marks.flat_map(mark => mark.spots()) {
+      seen = post.seen(spot)
+      if seen is some(path) and passing.has(path) { continue }
+      is_line = seen.map(path => view.inherited(path, "stroke")) == inks.key
+      expect is_line == made.any(mark => mark.is_within(2.0, spot))
+    }
+  }
+}
+
 fn expect_true_marks(people: [Person]) {
   party = Party(people)
   view = Viewer(picture.draw(people, 7))
   expect_own_inks_and_ages(party, view)
   expect_separate_columns(party, view)
   expect_marks_to_stay(party, view)
+  expect_every_pencil_line(party, view)
 }
 
 test "every mark says whose it is and when it was made, in any family" (family: AnyFamily) {
@@ -101,6 +154,11 @@ test "every mark says whose it is and when it was made, in any family" (family: 
 test "every mark says whose it is and when it was made, in the sample families" {
   set_time_limit(120s)
   expect_true_marks(each(Sample.all).people())
+}
+
+test "every mark can be made out, however close they are" (family: CloseFamily) {
+  set_time_limit(120s)
+  expect_true_marks(family.people())
 }
 
 test "ticks between birthdays say whose they are and when they were made" {

@@ -85,6 +85,25 @@ pub fn AnyFamily.people(self) -> List<Person> {
   people
 }
 
+pub type CloseChild = Int where 0 <= it <= 2
+pub type CloseMonths = Int where 83 <= it <= 96
+pub type CloseHeight = Int where 1200 <= it <= 1224
+pub data CloseMark { child: CloseChild, months: CloseMonths, height: CloseHeight }
+
+// Up to three people, whose marks are all within 24 mm, from just before seven to eight.
+pub data CloseFamily { first: CloseMark, others: List<CloseMark> } where others.size <= 8
+
+pub fn CloseFamily.people(self) -> List<Person> {
+  [0, 1, 2].filter_map(child => {
+    own = ([@first] + @others).filter(mark => mark.child == child)
+    var marks = own.map(mark => Mark { age: Age(mark.months), height: mark.height })
+    marks.sort_by(mark => mark.age)
+    marks.dedup_by(mark => mark.age)
+    if marks.is_empty() { return none }
+    Person { name: "Child {child}", born: new_years_day(1950), marks }
+  })
+}
+
 // Families that a generated one is unlikely to be.
 pub type Sample = invented | alone | crowd | tiny_and_giant
 
