@@ -24,6 +24,7 @@ None.
     families stay as they are.
 15. While the children aren't growing, each tag hangs level with its own child's head, unless other
     tags or the floor are in the way.
+16. No mark hides another's pencil line, except where the lines themselves overlap.
 
 ## Other rules
 - Ages are whole months, from exactly 1 to exactly 18, and a height at any other age is refused. So
@@ -43,6 +44,8 @@ None.
   wouldn't fit in the picture, the headline is smaller all round the loop.
 - A tick between birthdays is shorter than a birthday's, and has no numeral. Its hover text is like
   "Rosa at 7 and 5 months: 125.7 cm".
+- A mark is a pencil line, 4 mm thick, along a band of its child's ink. The line shows until it's
+  rubbed out, over any band or dotted line. Only the pencil and the crown pass in front of it.
 - Between birthdays, those who were measured show their heights for at least 0.8 seconds, and the
   others' tags have only names.
 - The still picture is the seventh birthday, with the marks made by then.

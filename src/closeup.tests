@@ -36,7 +36,7 @@ fn Shape.covers(self, spot: Spot) -> Bool {
     from = @outline[(nth + @outline.size - 1) % @outline.size]
     if nth > 0 and distance(spot, from, to) < @reach { return true }
     if (from.1 > spot.1) != (to.1 > spot.1)
-      and spot.0 < from.0 + (to.0 - from.0) * (spot.1 - from.1) / (to.1 - from.1) {
+        and spot.0 < from.0 + (to.0 - from.0) * (spot.1 - from.1) / (to.1 - from.1) {
       is_inside = not is_inside
     }
   }

@@ -34,7 +34,7 @@ test "--inches changes every height that's shown, and nothing else" with scenari
   svg = in_centimeters
     .replace("123.5 cm", "4&#39; 0⅝&quot;")
     .replace("119.0 cm", "3&#39; 10⅞&quot;")
-  expect svg.count("0⅝") == 2 and not svg.contains(" cm")
+  expect svg.count("0⅝") == 3 and not svg.contains(" cm")
   with_tool(() => {
     expect run_command("family --inches") == CommandResult { stdout: svg }
   })

@@ -8,7 +8,7 @@ import ./inches
 import ./inks
 import ./motion { Timeline, Track }
 import ./party { Party, Stop }
-import ./stage { Stage }
+import ./stage { Stage, numeral_width }
 
 // An age is written beside its mark only if no earlier birthday's mark is nearer than this.
 const room_for_age = 32
@@ -26,8 +26,9 @@ pub fn Unit.write(self, height: Height) -> Text {
   }
 }
 
+// All the pencil lines are printed after all the ink, so that none is painted out.
 pub fn draw(party: Party, stage: Stage, finale: Finale, timeline: Timeline, unit: Unit) -> Html {
-  var levels = List<Html>(), parts = List<Html>()
+  var levels = List<Html>(), bands = List<Html>(), leads = List<Html>(), lines = List<Html>()
   for stop in party.stops {
     for nth, place in stop.measured {
       var drawn = Track(:fade, [0.0])
@@ -35,14 +36,16 @@ pub fn draw(party: Party, stage: Stage, finale: Finale, timeline: Timeline, unit
       var level = copy drawn
       level.change(stop.end, 2, [0.0])
       levels.push(level.play(timeline, level_line(party, stage, place, stop.age)))
+      leads.push(level.play(timeline, lead_to_string(party, stage, place, stop.age)))
 
       drawn.change(rubbed_out_at(stage, finale, measured_height(party, place, stop.age)), 2, [0.0])
-      parts.push(drawn.play(timeline, mark(party, stage, place, stop.age, unit)))
+      bands.push(drawn.play(timeline, band(party, stage, place, stop.age, unit)))
+      lines.push(drawn.play(timeline, pencil_line(party, stage, place, stop.age, unit)))
     }
   }
 
   """
-    <g fill='none' stroke-linecap='round' font-size='32' text-anchor='middle'>{levels}{parts}</g>
+    <g fill='none' stroke-linecap='round' font-size='32' text-anchor='middle'>{levels}{bands}{leads}{lines}</g>
     {pencil(party, stage, finale, timeline)}
     """
 }
@@ -62,23 +65,35 @@ fn ends(party: Party, stage: Stage, place: Int, age: Age) -> (Point, Point) {
   (Point(F64(stage.mark_start(place)), y), Point(F64(stage.mark_end(place, age)), y))
 }
 
-fn mark(party: Party, stage: Stage, place: Int, age: Age, unit: Unit) -> Html {
+// A mark is a pencil line along a band of its child's ink.
+fn band(party: Party, stage: Stage, place: Int, age: Age, unit: Unit) -> Html {
   child = party.row[place]
   height = measured_height(party, place, age)
   (left, right) = ends(party, stage, place, age)
-  line = "M{left.x} {-left.y}L{right.x} {-right.y}"
   numeral: Html = if has_numeral(child, age, height) {
     "<text x='{right.x + 23.0}' y='{10 - height}' fill='{inks.key}'>{age.years()}</text>"
   } else {
     ""
   }
 
-  year = if age.is_birthday() { ", in {child.born.year + age.years()}" } else { "" }
   """
-    <title>{child.name} at {age.years()}{age.and_months()}{year}: {unit.write(height)}</title>
-    <path id='mark-{place}-{age}' d='{line}' stroke='{inks.of_child(place)}' stroke-width='17'/>
-    <path d='{line}' stroke='{inks.key}' stroke-width='4'/>{numeral}
+    {hover_text(child, age, height, unit)}
+    <path id='mark-{place}-{age}' d='M{left.x} {-left.y}L{right.x} {-right.y}'
+      stroke='{inks.of_child(place)}' stroke-width='17'/>{numeral}
     """
+}
+
+fn pencil_line(party: Party, stage: Stage, place: Int, age: Age, unit: Unit) -> Html {
+  (left, right) = ends(party, stage, place, age)
+  """
+    {hover_text(party.row[place], age, measured_height(party, place, age), unit)}
+    <path d='M{left.x} {-left.y}L{right.x} {-right.y}' stroke='{inks.key}' stroke-width='4'/>
+    """
+}
+
+fn hover_text(child: Person, age: Age, height: Height, unit: Unit) -> Html {
+  year = if age.is_birthday() { ", in {child.born.year + age.years()}" } else { "" }
+  "<title>{child.name} at {age.years()}{age.and_months()}{year}: {unit.write(height)}</title>"
 }
 
 fn has_numeral(child: Person, age: Age, height: Height) -> Bool {
@@ -95,6 +110,15 @@ fn level_line(party: Party, stage: Stage, place: Int, age: Age) -> Html {
     <path id='level-{place}-{age}' d='M{from} {-to.y}L{to.x} {-to.y}' stroke='{inks.of_child(place)}'
       stroke-width='8' stroke-dasharray='1 17'/>
     <path d='M{from} {-to.y}h140' stroke='{inks.of_child(place)}' stroke-width='8'/>
+    """
+}
+
+// Carries a mark on from past its numeral to the edge of the post, where its tag's string is tied.
+fn lead_to_string(party: Party, stage: Stage, place: Int, age: Age) -> Html {
+  (_, from) = ends(party, stage, place, age)
+  """
+    <path d='M{from.x + F64(numeral_width)} {-from.y}H{stage.door_left}' stroke='{inks.of_child(place)}'
+      stroke-width='7' stroke-dasharray='1 17'/>
     """
 }
 

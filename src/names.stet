@@ -7,7 +7,7 @@ import ./lettering
 import ./marks { Unit }
 import ./motion { Timeline, Track }
 import ./party { Party, Stop }
-import ./stage { Stage, numeral_width, tag_font_size, tag_pitch }
+import ./stage { Stage, tag_font_size, tag_pitch }
 
 const half_tag = tag_pitch / 2 - 5
 const lane_font_size = 46
@@ -124,16 +124,14 @@ fn right_aligned(words: Str, stage: Stage) -> Html {
     """
 }
 
-// Ties a tag to its mark, if it has one.
+// Ties a tag to the edge of the post, level with its mark, if it has one.
 fn string(stop: Stop, tag: Tag, stage: Stage, timeline: Timeline) -> Html {
   nth = stop.measured.find(tag.place) else return ""
   var shown = Track(:fade, [0.0])
   shown.change(stop.mark_time(nth), 1, [1.0])
   shown.change(stop.end, 2, [0.0])
-  past_mark = stage.mark_end(tag.place, stop.age) + numeral_width
   line: Html = """
     <g fill='none' stroke='{inks.of_child(tag.place)}' stroke-width='7' stroke-linecap='round'>
-    <path d='M{past_mark} {-tag.height}H{stage.door_left}' stroke-dasharray='1 17'/>
     <path d='M{stage.door_left} {-tag.height}h14L{stage.tag_x} {-tag.middle}'/></g>
     """
   shown.play(timeline, line)
