@@ -62,3 +62,22 @@ pub fn Closeup.seen(self, spot: Spot) -> Int? {
       and @view.inherited(shape.index, "style") != "mix-blend-mode:multiply"
   })?.index
 }
+
+// Returns what pointing at a spot gives: the title of the top path that takes the pointer, or of the
+// nearest group around it that has one. The whole picture's doesn't count.
+pub fn Closeup.pointed_at(self, spot: Spot) -> Text? {
+  top = try @shapes.last_where(shape => {
+    shape.covers(spot)
+      and not @view.is_hidden(shape.index, @tick)
+      and @view.inherited(shape.index, "pointer-events") != "none"
+  })
+
+  var index = top.index
+  while index != 0 {
+    first = @view.elements.get(index + 1)
+    if first is some(title) and title.parent == index and title.tag == "title" { return title.text }
+    index = @view.parent(index)
+  }
+
+  none
+}

@@ -189,3 +189,32 @@ test "five ticks that are 6 mm apart show five pencil lines, with their child's 
   (ink, line) = (inks.of_child(0), inks.key)
   expect colors == [ink, line, ink, line, ink, line, ink, line, ink, line, ink]
 }
+
+fn pointing_at(family: Str, milliseconds: Int, height: F64) -> Text? {
+  view = Viewer(picture.draw(family_file.parse(family), 7))
+  Closeup(view, milliseconds / 80).pointed_at((100.0, height))
+}
+
+const kit = "Kit, 2017, 7:119 7y1m:119.5 12:150\n"
+
+test "pointing at a mark doesn't give one that's still to be made" {
+  expect pointing_at(kit, 15_000, 1190.0) == "Kit at 7, in 2024: 119.0 cm"
+}
+
+test "pointing at bare wood gives nothing" { expect pointing_at(kit, 3_000, 1500.0) is none }
+
+test "pointing at a mark doesn't give a later one that's close" {
+  rosa = "Rosa, 1951, 7:123.5 16:163 17:163.5 18:164\n"
+  expect pointing_at(rosa, 38_500, 1630.0) == "Rosa at 16, in 1967: 163.0 cm"
+}
+
+test "pointing at any part of Luz's mark at one gives it" {
+  people = Sample.invented.people()
+  place = Party(people).row.find_where(child => child.name == "Luz") else panic("she's invented")
+  view = Viewer(picture.draw(people, 7))
+  [from, to] = view.outline(view.get("mark-{place}-1"), 0) else panic("a mark is straight")
+  post = Closeup(view, 21_000 / 80)
+  for x in from.0.to_int_clamped()..=to.0.to_int_clamped() {
+    expect post.pointed_at((F64(x), from.1)) is some(words) and words.starts_with("Luz at 1, ")
+  }
+}

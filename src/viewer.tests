@@ -83,7 +83,7 @@ fn keys_of(animation: Element, ticks: Int) -> List<Key> {
   values = animation.attribute("values").split(';').list()
   expect times.size == values.size and times[0] == 0.0 and times[times.size - 1] == 1.0
   keys = List.filled_by(times.size, i => {
-    Key { tick: (times[i] * F64(ticks)).round().to_int_clamped(), numbers: numbers_in(values[i]) }
+    Key { tick: (times[i] * F64(ticks)).round().to_int_clamped(), numbers: value_of(values[i]) }
   })
 
   expect keys.map(key => key.tick).is_sorted()
@@ -97,7 +97,15 @@ pub fn Element.attribute(self, name: Str) -> Str {
 // Returns the numbers that an attribute holds at a tick.
 pub fn Element.numbers(self, name: Str, tick: Int) -> List<F64> {
   if @animation is some(animation) and animation.attribute == name { return animation.at(tick) }
-  numbers_in(@attribute(name))
+  value_of(@attribute(name))
+}
+
+fn value_of(text: Str) -> List<F64> {
+  match text {
+    "visible" => [1.0]
+    "hidden" => [0.0]
+    else => numbers_in(text)
+  }
 }
 
 pub fn Animation.at(self, tick: Int) -> List<F64> {
@@ -202,10 +210,21 @@ pub fn Viewer.in_text(self, index: Int, tick: Int, along: F64 = 0.0, up: F64 = 0
   @locate(index, tick, (x + along * em, y - up * em))
 }
 
+// What's hidden can be neither seen nor pointed at. What's only faded out can still be pointed at.
+pub fn Viewer.is_hidden(self, index: Int, tick: Int) -> Bool {
+  element = @elements[index]
+  if element.attributes.has("visibility") { return element.numbers("visibility", tick) == [0.0] }
+  element.parent is some(parent) and @is_hidden(parent, tick)
+}
+
 pub fn Viewer.opacity(self, index: Int, tick: Int) -> F64 {
+  if @is_hidden(index, tick) { 0.0 } else { @fading(index, tick) }
+}
+
+fn Viewer.fading(self, index: Int, tick: Int) -> F64 {
   element = @elements[index]
   own = if element.attributes.has("opacity") { element.numbers("opacity", tick)[0] } else { 1.0 }
-  own * if element.parent is some(parent) { @opacity(parent, tick) } else { 1.0 }
+  own * if element.parent is some(parent) { @fading(parent, tick) } else { 1.0 }
 }
 
 // Returns whether any of these points of an element is left uncut by the clips around it.
