@@ -6,8 +6,8 @@ import ./viewer { Viewer }
 
 pub type Spot = (F64, F64)
 
-// A stroke reaches this far from its outline.
-data Shape { index: Int, outline: List<Spot>, reach: F64, is_filled: Bool }
+// Its stroke reaches out from its outline, and all of it is between `left` and `right`.
+data Shape { index: Int, outline: List<Spot>, reach: F64, is_filled: Bool, left: F64, right: F64 }
 
 // Its shapes are in the order in which they're printed.
 pub type Closeup { view: read Viewer, tick: Int, shapes: List<Shape> }
@@ -16,21 +16,26 @@ pub fn Closeup.new(view: Viewer, tick: Int) -> Closeup {
   first = view.inside(0, "title")[1]
   in_patterns = view.inside(0, "pattern").flat_map(pattern => view.inside(pattern, "path"))
   printed = view.inside(0, "path").filter(path => path > first and not in_patterns.has(path))
-  shapes = printed.map(index => Shape {
-    index,
-    outline: view.outline(index, tick),
-    reach: if view.inherited(index, "stroke") == "" or view.inherited(index, "stroke") == "none" {
-      0.0
-    } else {
-      numbers_in(view.inherited(index, "stroke-width"))[0] / 2.0
-    },
-    is_filled: view.inherited(index, "fill") != "none",
-  })
+  Closeup { view, tick, shapes: printed.map(path => shape_of(view, path, tick)) }
+}
 
-  Closeup { view, tick, shapes }
+fn shape_of(view: Viewer, index: Int, tick: Int) -> Shape {
+  outline = view.outline(index, tick)
+  is_stroked = not ["", "none"].has(view.inherited(index, "stroke"))
+  reach = if is_stroked { numbers_in(view.inherited(index, "stroke-width"))[0] / 2.0 } else { 0.0 }
+  xs = outline.map(spot => spot.0).sorted_by(x => x)
+  Shape {
+    index,
+    outline,
+    reach,
+    is_filled: view.inherited(index, "fill") != "none",
+    left: xs[0] - reach,
+    right: xs[xs.size - 1] + reach,
+  }
 }
 
 fn Shape.covers(self, spot: Spot) -> Bool {
+  if not (@left < spot.0 < @right) { return false }
   var is_inside = false
   for nth, to in @outline {
     from = @outline[(nth + @outline.size - 1) % @outline.size]

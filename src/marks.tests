@@ -86,7 +86,7 @@ fn expect_marks_to_stay(party: Party, view: Viewer) {
 }
 
 // A mark as it's drawn, from its left end to its right.
-data Drawn { index: Int, from: Spot, to: Spot }
+data Drawn { index: Int, from: Spot, to: Spot, words: Text }
 
 fn drawn_marks(party: Party, view: Viewer) -> List<Drawn> {
   var drawn = List<Drawn>()
@@ -94,16 +94,17 @@ fn drawn_marks(party: Party, view: Viewer) -> List<Drawn> {
     for mark in child.marks {
       index = view.get("mark-{place}-{mark.age}")
       [from, to] = view.outline(index, 0) else panic("a mark is straight")
-      drawn.push(Drawn { index, from, to })
+      drawn.push(Drawn { index, from, to, words: view.texts_with(index, "title")[0] })
     }
   }
 
   drawn
 }
 
-// Returns spots along the middle and the edges of its pencil line, which is 4 mm thick.
+// Returns spots along the middle and the edges of its pencil line, which is 4 mm thick, on its band
+// of ink, which is 17, and just clear of that.
 fn Drawn.spots(self) -> List<Spot> {
-  [-1.5, 0.0, 1.5].flat_map(up => {
+  [-9.0, -7.0, -1.5, 0.0, 1.5, 7.0, 9.0].flat_map(up => {
     List.filled_by(4, nth => (@from.0 + (@to.0 - @from.0) * F64(nth) / 3.0, @from.1 + up))
   })
 }
@@ -121,8 +122,9 @@ fn moments(party: Party, view: Viewer) -> List<Int> {
 }
 
 // A pencil line is seen just where a mark has been made and not rubbed out. Nothing hides it but
-// the pencil and the crown, as they go by.
-fn expect_every_pencil_line(party: Party, view: Viewer) {
+// the pencil and the crown, as they go by. Pointing gives the mark whose line is seen there, or
+// else one whose ink is, and otherwise nothing.
+fn expect_to_see_and_point_at_marks(party: Party, view: Viewer) {
   marks = drawn_marks(party, view)
   passing = ["pencil", "crown"].flat_map(id => view.inside(view.get(id), "path"))
   for tick in moments(party, view) {
@@ -130,9 +132,28 @@ fn expect_every_pencil_line(party: Party, view: Viewer) {
     made = marks.filter(mark => view.opacity(mark.index, tick) > 0.0)
     for spot in marks.flat_map(mark => mark.spots()) {
       seen = post.seen(spot)
-      if seen is some(path) and passing.has(path) { continue }
+      if seen is some(path) and passing.has(path) {
+        expect post.pointed_at(spot) is none
+        continue
+      }
+
       is_line = seen.map(path => view.inherited(path, "stroke")) == inks.key
       expect is_line == made.any(mark => mark.is_within(2.0, spot))
+
+      here = made.filter(mark => mark.is_within(if is_line { 2.0 } else { 8.5 }, spot))
+      answer = post.pointed_at(spot)
+      expect if here.is_empty() { answer is none } else { here.any(mark => answer == mark.words) }
+    }
+  }
+}
+
+// All round the loop, whatever has a hover text can only be pointed at while it shows, which is
+// from the start of its fading in to the end of its fading out.
+fn expect_only_what_shows_to_answer(view: Viewer) {
+  for title in view.inside(0, "title")[1..] {
+    for tick in 0..view.ticks {
+      shows = view.opacity(title, tick) > 0.0 or view.opacity(title, tick + 1) > 0.0
+      if not view.is_hidden(title, tick) { expect shows }
     }
   }
 }
@@ -143,7 +164,8 @@ fn expect_true_marks(people: [Person]) {
   expect_own_inks_and_ages(party, view)
   expect_separate_columns(party, view)
   expect_marks_to_stay(party, view)
-  expect_every_pencil_line(party, view)
+  expect_to_see_and_point_at_marks(party, view)
+  expect_only_what_shows_to_answer(view)
 }
 
 test "every mark says whose it is and when it was made, in any family" (family: AnyFamily) {
