@@ -25,6 +25,7 @@ None.
 15. While the children aren't growing, each tag hangs level with its own child's head, unless other
     tags or the floor are in the way.
 16. No mark hides another's pencil line, except where the lines themselves overlap.
+17. Pointing at the doorframe only ever tells me about a mark that I can see there.
 
 ## Other rules
 - Ages are whole months, from exactly 1 to exactly 18, and a height at any other age is refused. So
@@ -46,6 +47,9 @@ None.
   "Rosa at 7 and 5 months: 125.7 cm".
 - A mark is a pencil line, 4 mm thick, along a band of its child's ink. The line shows until it's
   rubbed out, over any band or dotted line. Only the pencil and the crown pass in front of it.
+- Pointing at a pencil line gives its own age and height, or either's where lines run together. Away
+  from the lines, a mark's ink and numeral give it too. A mark answers through anyone who walks past
+  it, but not from behind the pencil or the crown, before it's made or once it's rubbed out.
 - Between birthdays, those who were measured show their heights for at least 0.8 seconds, and the
   others' tags have only names.
 - The still picture is the seventh birthday, with the marks made by then.

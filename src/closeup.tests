@@ -68,8 +68,8 @@ pub fn Closeup.seen(self, spot: Spot) -> Int? {
   })?.index
 }
 
-// Returns what pointing at a spot gives: the title of the top path that takes the pointer, or of the
-// nearest group around it that has one. The whole picture's doesn't count.
+// Returns what pointing at a spot gives: the title of the top path that takes the pointer, or of
+// the nearest group around it that has one. The whole picture's doesn't count.
 pub fn Closeup.pointed_at(self, spot: Spot) -> Text? {
   top = try @shapes.last_where(shape => {
     shape.covers(spot)

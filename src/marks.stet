@@ -38,9 +38,17 @@ pub fn draw(party: Party, stage: Stage, finale: Finale, timeline: Timeline, unit
       levels.push(level.play(timeline, level_line(party, stage, place, stop.age)))
       leads.push(level.play(timeline, lead_to_string(party, stage, place, stop.age)))
 
-      drawn.change(rubbed_out_at(stage, finale, measured_height(party, place, stop.age)), 2, [0.0])
-      bands.push(drawn.play(timeline, band(party, stage, place, stop.age, unit)))
-      lines.push(drawn.play(timeline, pencil_line(party, stage, place, stop.age, unit)))
+      rubbed = rubbed_out_at(stage, finale, measured_height(party, place, stop.age))
+      drawn.change(rubbed, 2, [0.0])
+
+      // A mark can only be pointed at from when it starts to fade in until it has faded out.
+      var there = Track(:presence, [0.0])
+      there.add(stop.mark_time(nth), [1.0])
+      there.add(rubbed + 2, [0.0])
+      ink = band(party, stage, place, stop.age, unit)
+      line = pencil_line(party, stage, place, stop.age, unit)
+      bands.push(there.play(timeline, drawn.play(timeline, ink)))
+      lines.push(there.play(timeline, drawn.play(timeline, line)))
     }
   }
 
@@ -118,7 +126,7 @@ fn lead_to_string(party: Party, stage: Stage, place: Int, age: Age) -> Html {
   (_, from) = ends(party, stage, place, age)
   """
     <path d='M{from.x + F64(numeral_width)} {-from.y}H{stage.door_left}' stroke='{inks.of_child(place)}'
-      stroke-width='7' stroke-dasharray='1 17'/>
+      stroke-width='7' stroke-dasharray='1 17' pointer-events='none'/>
     """
 }
 

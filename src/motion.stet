@@ -4,9 +4,10 @@ import markup
 // A viewer that can't animate shows the `poster` tick.
 pub data Timeline { ticks: Int, tick_ms: Int, poster: Int }
 
-// What a track changes. `switch` is `fade` without the in-betweens, and `outline` holds a path's
-// commands, each of which takes its points from the track.
-pub type Effect = move | turn | scale | fade | switch | outline(Literal)
+// What a track changes. `switch` is `fade` without the in-betweens. What they hide still takes the
+// pointer, which `presence` stops too. `outline` holds a path's commands, each of which takes its
+// points from the track.
+pub type Effect = move | turn | scale | fade | switch | presence | outline(Literal)
 
 type Key { tick: Int, value: Text }
 
@@ -61,6 +62,7 @@ pub fn Track.play(self, timeline: Timeline, content: Html = "") -> Html {
     :turn => "<g transform='rotate({poster})'>{animation}{content}</g>"
     :scale => "<g transform='scale({poster})'>{animation}{content}</g>"
     :fade | :switch => "<g opacity='{poster}'>{animation}{content}</g>"
+    :presence => "<g visibility='{poster}'>{animation}{content}</g>"
     :outline(_) => "<path d='{poster}'>{animation}</path>"
   }
 }
@@ -82,6 +84,7 @@ fn Track.animation(self, timeline: Timeline) -> Html {
     :scale => "animateTransform attributeName='transform' type='scale'"
     :fade => "animate attributeName='opacity'"
     :switch => "animate attributeName='opacity' calcMode='discrete'"
+    :presence => "animate attributeName='visibility' calcMode='discrete'"
     :outline(_) => "animate attributeName='d'"
   }
 
@@ -95,6 +98,7 @@ fn spell(effect: Effect, numbers: [F64]) -> Text {
     :move => spaced(numbers, 0)
     :turn => spaced(numbers, 1)
     :scale | :fade | :switch => spaced(numbers, 3)
+    :presence => if numbers == [0.0] { "hidden" } else { "visible" }
     :outline(commands) => path_data(commands, numbers)
   }
 }

@@ -62,7 +62,7 @@ pub fn draw(people: [Person], seed: Int, unit: Unit = :centimeters, door: Height
     {names.lanes(party, stage)}
     {marks.draw(party, stage, finale, timeline, unit)}
     <clipPath id='this-side'><rect x='{stage.left}' y='{y}' width='{stage.door_right - stage.left}' height='{height}'/></clipPath>
-    <g clip-path='url(#this-side)' style='mix-blend-mode:multiply'>{figures}</g>
+    <g clip-path='url(#this-side)' style='mix-blend-mode:multiply' pointer-events='none'>{figures}</g>
     {crown.draw(party, stage, finale, poses, timeline)}
     {kitchen.flecks(stage, edit rng)}
     {names.tags(party, stage, finale, timeline, unit)}
