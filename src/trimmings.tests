@@ -5,6 +5,7 @@ import ./paths
 import ./picture
 import ./samples { Sample, between_birthdays, monthly, person, said }
 import ./viewer { Viewer }
+import ./family_file
 
 // Returns the text that shows at a tick, with its baseline between two heights.
 fn Viewer.texts_between(self, low: Int, high: Int, tick: Int) -> List<Int> {
@@ -180,4 +181,17 @@ test "Grandma Margaret and Grandpa William are written whole under their feet" {
   captions = view.texts_between(-1000, -floor_depth, 0)
   expect captions.map(text => copy view.elements[text].text).join(" ")
     == "Grandpa William 1951 Grandma Margaret 1953"
+}
+
+test "Great-Grandma and Great-Grandpa have different names under their feet" {
+  people = family_file.parse("""
+    Great-Grandma, 1920, 7:120, dress
+    Great-Grandpa, 1918, 7:121
+    Jean-Baptiste, 1985, 7:124
+    Mary-Jo, 2017, 7:119
+    """)
+  view = Viewer(picture.draw(people, 7)).still()
+  captions = view.texts_between(-1000, -floor_depth, 0)
+  expect captions.map(text => copy view.elements[text].text).join("|")
+    == "Great-|Grandpa|1925|Mary-Jo|2024|Great-|Grandma|1927|Jean-|Baptiste|1992"
 }
