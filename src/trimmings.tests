@@ -55,22 +55,34 @@ fn is_written_as(wanted: Str, line: Str) -> Bool {
   kept.size > 3 and not fits("{kept}{unicode.graphemes(rest).first() else ""}…")
 }
 
-// A name is broken at a space only if it doesn't fit, and is cut only if no break makes it fit.
-fn expect_all_that_fits(name: Str, lines: [Text]) {
-  words = name.words().list()
-  breaks = List.filled_by(words.size - 1, nth => {
-    (words[..nth + 1].join(" "), words[nth + 1..].join(" "))
-  })
+// Returns each pair of lines that a name may be broken into, from the shortest first line up.
+// That's at any space, or if there's none, after any hyphen that isn't its last letter.
+fn breaks_in(name: Str) -> List<(Text, Text)> {
+  var breaks = List<(Text, Text)>()
+  for (at, c) in unicode.char_indices(name) {
+    (before, after) = (name[..at], name[at + c.utf8_size()..])
+    if c == ' ' { breaks.push((before, after)) }
+    if c is '-' | '\u{2010}' and not name.has(' ') and not after.is_empty() {
+      breaks.push(("{before}{c}", after))
+    }
+  }
 
+  breaks
+}
+
+// A name is broken only if it doesn't fit, with as much as fits on the first line. It's cut only if
+// no break makes it fit.
+fn expect_all_that_fits(name: Str, lines: [Text]) {
+  breaks = breaks_in(name)
   if fits(name) or breaks.is_empty() {
     expect lines is [line] and is_written_as(name, line)
     return
   }
 
   [upper, lower] = lines else panic("{name} needs two lines")
-  expect breaks.any(((first, rest)) => is_written_as(first, upper) and is_written_as(rest, lower))
-  if fits(words[0]) { expect name.starts_with("{upper} ") }
-  if breaks.any(((first, rest)) => fits(first) and fits(rest)) { expect "{upper} {lower}" == name }
+  (above, below) = breaks.last_where(((first, _)) => fits(first)) else breaks[0]
+  expect is_written_as(above, upper) and is_written_as(below, lower)
+  if breaks.any(((first, rest)) => fits(first) and fits(rest)) { expect breaks.has((upper, lower)) }
 }
 
 data Area { left: F64, right: F64, bottom: F64, top: F64 }
@@ -139,6 +151,7 @@ const name_parts: List<Text> = [
   "de",
   "Mary",
   "Great",
+  "Jean-Baptiste",
   "Grandma",
   "Margaret",
   "William",
@@ -162,6 +175,15 @@ fn AnyName.text(self) -> Text {
 test "any names are as whole as two lines allow" (first: AnyName, second: AnyName, third: AnyName) {
   set_time_limit(120s)
   expect_true_captions([first, second, third].map(name => person(name.text(), 1950, [(7, 1250)])))
+}
+
+// The last of these is a hyphen that mustn't be broken at.
+const hyphens: List<Text> = ["-", "--", "\u{2010}", "\u{2011}"]
+
+test "any names with hyphens are as whole as two lines allow" (name: AnyName) {
+  set_time_limit(120s)
+  names = hyphens.map(hyphen => name.text().replace(" ", hyphen)) + ["-{name.text()}-"]
+  expect_true_captions(names.map(joined => person(joined, 1950, [(7, 1250)])))
 }
 
 test "a name of thousands of words still takes two lines" {
