@@ -48,14 +48,30 @@ pub fn shortened(text: Str, font_size: Int, room: Int) -> Text {
   "{kept}…"
 }
 
-// Returns the text as one line if it fits or has no space. Otherwise the first line takes as many
-// words as fit, or at least one, and a second takes the rest. Either may still be too long.
+// Returns the text as one line if it fits or is one word. Otherwise the first line takes as many
+// words as fit, or at least one, and a second takes the rest. Either may still be too long. In text
+// that has no space, a word ends after each hyphen.
 pub fn broken(text: Str, font_size: Int, room: Int) -> List<Text> {
-  words = text.split(' ').list()
+  gap = if text.has(' ') { " " } else { "" }
+  words = if gap.is_empty() { split_after_hyphens(text) } else { text.split(' ').list() }
   if words.size == 1 or width(text, font_size) <= room { return [text] }
   var taken = 1
-  while width(words[..taken + 1].join(" "), font_size) <= room { taken += 1 }
-  [words[..taken].join(" "), words[taken..].join(" ")]
+  while width(words[..taken + 1].join(gap), font_size) <= room { taken += 1 }
+  [words[..taken].join(gap), words[taken..].join(gap)]
+}
+
+fn split_after_hyphens(text: Str) -> List<Str> {
+  var words = List<Str>(), start = 0, end = 0
+  for letter in unicode.graphemes(text) {
+    end += letter.size
+    if letter is "-" | "\u{2010}" and end < text.size {
+      words.push(text[start..end])
+      start = end
+    }
+  }
+
+  words.push(text[start..])
+  words
 }
 
 // A label is only too high if it rests on the one below or is as low as any may go, and is only too

@@ -23,7 +23,17 @@ test "a name is only broken if it must be, at the last space that leaves the fir
   expect broken("Al Jo", 50, 200) == ["Al Jo"]
   expect broken("Al Jo Lee", 50, 200) == ["Al Jo", "Lee"]
   expect broken("Rosalind Al Jo", 50, 200) == ["Rosalind", "Al Jo"]
-  expect broken("Rosalind-Jo", 50, 200) == ["Rosalind-Jo"]
+  expect broken("Rosalind", 50, 200) == ["Rosalind"]
+}
+
+test "a name with no space is broken after a hyphen, by the same rules" {
+  expect broken("Al-Jo", 50, 200) == ["Al-Jo"]
+  expect broken("Al-Jo-Lee", 50, 197) == ["Al-Jo-", "Lee"]
+  expect broken("Al-Jo-Lee", 50, 196) == ["Al-", "Jo-Lee"]
+  expect broken("Rosalind-Jo", 50, 200) == ["Rosalind-", "Jo"]
+  expect broken("Rosalind-", 50, 200) == ["Rosalind-"]
+  expect broken("Rosalind-\u{308}Jo", 50, 200) == ["Rosalind-\u{308}Jo"]
+  expect broken("Al-Rosalind Jo", 50, 200) == ["Al-Rosalind", "Jo"]
 }
 
 test "an emoji is as wide as one emoji, however it's spelled" {
