@@ -94,6 +94,23 @@ test "a refusal quotes the word that's wrong" with scenarios {
   })
 }
 
+test "two files with byte order marks can be joined" with scenarios {
+  svg = picture.draw(family_file.parse("Ann, 1950, 7:120\nCy, 1980, 7:119\n"), 7)
+  with_tool(() => {
+    for joined in [
+      "\u{feff}Ann, 1950, 7:120\n\u{feff}# Bo, 1951, 7:121\nCy, 1980, 7:119\n",
+      "\u{feff}Ann, 1950, 7:120\r\n\u{feff}# The other side\r\n\u{feff}\r\n\u{feff}\u{feff}Cy, 1980, 7:119\r\n",
+    ] {
+      expect run_command("- -o party.svg", input: joined) == CommandResult {}
+      expect read_file("party.svg") == svg
+    }
+
+    mistaken = "\u{feff}Ann, 1950, 7:120\n\u{feff}# The other side\nCy, 1980, 7:119 19:180\n"
+    expect run_command("- -o party.svg", input: mistaken)
+      == refusal("line 3: \"19:180\": an age has to be from exactly 1 to exactly 18")
+  })
+}
+
 test "a doorframe is copied as it's written" with scenarios {
   rosa_and_kit =
     "Rosa, 1951-03-14, 1957-09-10:3'11\" 1958-08-20:4'1-1/2\", dress\nKit, 2017, 7:124 7y5m:125.5\n"
