@@ -140,6 +140,25 @@ test "whatever damage spoils one word, the refusal quotes that word" (nth: u8, a
   expect message == "accepted" or message.starts_with("line 1: \"{words[damaged]}\": ")
 }
 
+table SampleLine | text: Str {
+  person         | "Ann, 1950, 7:120"
+  indented       | "  Cy, 1980, 7:119"
+  commented_out  | "# Bo, 1951, 7:121"
+  remark         | " # The other side"
+  blank          | ""
+  spaces         | " \t"
+  nameless       | ", 1950, 7:120"
+  mistaken       | "Di, 1980, 19:180"
+}
+
+test "byte order marks at the start of any line change nothing" (lines: List<(u8, SampleLine)>) {
+  ending = each("\n", "\r\n")
+  plain = lines.map(((_, line)) => "{line.text}").join(ending)
+  marked = lines.map(((count, line)) => "\u{feff}".repeat(count % 4) + line.text).join(ending)
+  expect refusal_of(marked) == refusal_of(plain)
+  if refusal_of(plain) == "accepted" { expect parse(marked) == parse(plain) }
+}
+
 test "a name that can't be seen is blank" {
   name = each("\u{200b}", "\u{feff}", "\u{ad}", "\u{3164}", "\u{200e} \u{200f}")
   expect parse("Kit, 2016, 7:120\n{name}, 1950, 7:120") fails :bad_line(2, :bad_name)
