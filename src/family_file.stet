@@ -44,8 +44,8 @@ pub fn parse(text: Str) -> List<Person> {
   claim if succeeds { result.size > 0 }
 
   var people = List<Person>()
-  for index, line in text.trim_prefix("\u{feff}").lines() {
-    content = unicode.trim(line)
+  for index, line in text.lines() {
+    content = unicode.trim(after_byte_order_marks(line))
     if content.is_empty() or content.starts_with("#") { continue }
     person = parse_person(content) catch e {
       match e {
@@ -59,6 +59,13 @@ pub fn parse(text: Str) -> List<Person> {
 
   if people.is_empty() { fail BadFamily.nobody }
   people
+}
+
+// Files that were joined can leave these at the start of any line, and an empty one leaves two.
+fn after_byte_order_marks(line: Str) -> Str {
+  var rest = line
+  while rest.strip_prefix("\u{feff}") is some(after) { rest = after }
+  rest
 }
 
 fn parse_person(line: Str) -> Person {
