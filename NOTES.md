@@ -83,7 +83,8 @@ None.
   with as many words as fit on the first. Only a line that still doesn't fit is shortened. The
   picture is then one line taller, and everyone's year moves down.
 - A name with no space is broken by the same rules after a hyphen, which stays on the first line.
-  That's `-` or the typographic U+2010, but not a dash, a non-breaking hyphen or one that ends the name.
+  That's `-` or the typographic U+2010, but not a dash, a non-breaking hyphen or one that ends the
+  name.
 - A name is stretched or squeezed to fit its room if it has symbols, or a script other than Latin,
   Greek, Cyrillic, Hebrew, Chinese, Japanese or Korean. So is one with a rare letter of those.
 - An age isn't written beside a birthday's mark that's very close to an earlier birthday's of the
