@@ -4,8 +4,8 @@
 None.
 
 ## What must always hold
-1. When I'm measured, the top of my head is level with my own mark, and everyone's marks are on one
-   scale.
+1. Whenever the pencil makes my mark, everyone is that age, and the top of my head is level with it.
+   Everyone's marks are on one scale.
 2. I get a mark for each age that I was measured at, and for no other.
 3. Across ages that I missed, I grow steadily from one real mark to the next.
 4. Nobody is taller than the one whom the crown hops to.
@@ -14,18 +14,17 @@ None.
 7. Nobody walks through the top of the doorway, and no toddler is let go of on the way back.
 8. Saving with `-o` never destroys a file that isn't a picture.
 9. A height on a tag is always for the age in the headline.
-10. Whenever the pencil makes a mark, everyone is that age, and the child's head is level with it.
-11. A height at an age makes the same picture, however either is written.
-12. With `--inches`, a height that I typed in eighths of an inch is shown unchanged.
-13. In a picture made with `--door`, the opening is exactly as high as I said, on the same scale as
+10. A height at an age makes the same picture, however either is written.
+11. With `--inches`, a height that I typed in eighths of an inch is shown unchanged.
+12. In a picture made with `--door`, the opening is exactly as high as I said, on the same scale as
     the marks.
-14. Without `--door`, a picture never changes, except by a mend that the owner has asked for. Even
-    then, the heights, the places of marks, the crown, the doorway, the timing and the invented
-    families stay as they are.
-15. While the children aren't growing, each tag hangs level with its own child's head, unless other
-    tags or the floor are in the way.
-16. No mark hides another's pencil line, except where the lines themselves overlap.
-17. Pointing at the doorframe only ever tells me about a mark that I can see there.
+13. From the moment that the children stop growing until they next start, each tag hangs level with
+    its own child's head as it's measured, unless other tags or the floor are in the way. A stretch
+    or tiptoe doesn't move it.
+14. A mark's pencil line shows until it's rubbed out, over any ink or dotted line, except where the
+    lines themselves overlap. Only the pencil and the crown pass in front of it.
+15. Pointing at the doorframe only ever tells me about a mark that I can see there. So a mark doesn't
+    answer before it's made, once it's rubbed out, or from behind the pencil or the crown.
 
 ## Other rules
 - Ages are whole months, from exactly 1 to exactly 18, and a height at any other age is refused. So
@@ -45,11 +44,9 @@ None.
   wouldn't fit in the picture, the headline is smaller all round the loop.
 - A tick between birthdays is shorter than a birthday's, and has no numeral. Its hover text is like
   "Rosa at 7 and 5 months: 125.7 cm".
-- A mark is a pencil line, 4 mm thick, along a band of its child's ink. The line shows until it's
-  rubbed out, over any band or dotted line. Only the pencil and the crown pass in front of it.
+- A mark is a pencil line, 4 mm thick, along a band of its child's ink.
 - Pointing at a pencil line gives its own age and height, or either's where lines run together. Away
-  from the lines, a mark's ink and numeral give it too. A mark answers through anyone who walks past
-  it, but not from behind the pencil or the crown, before it's made or once it's rubbed out.
+  from the lines, a mark's ink and numeral give it too. A mark answers through anyone who walks past.
 - Between birthdays, those who were measured show their heights for at least 0.8 seconds, and the
   others' tags have only names.
 - The still picture is the seventh birthday, with the marks made by then.
@@ -66,9 +63,7 @@ None.
   the crown.
 - A crowd of tags spreads evenly both ways: the tag that's moved furthest up goes as far as the one
   that's moved furthest down.
-- From the moment that the children stop growing until they next start, each tag hangs where it does
-  at that age's measuring, even if its child stretches or tries tiptoe. As they grow, the tags slide
-  in their old order, and trade places at once at the end.
+- As the children grow, the tags slide in their old order, and trade places at once at the end.
 - On a missed birthday, a child's tag says "no mark", and no height is shown.
 - When the headline moves on, even to "grown", the tags keep their names, but their heights and
   "no mark" are blank until the next measuring.
