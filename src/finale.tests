@@ -74,7 +74,7 @@ fn expect_nobody_to_walk_backward(frames: [Frame]) {
 
 // The tags hang across the doorway, so they have to be down before anyone reaches it.
 fn expect_no_tags_in_the_way(party: Party, stage: Stage, view: Viewer, frames: [Frame]) {
-  tags = party.stops.map(day => view.get("tag-0-{day.age}"))
+  tags = party.stops.map(stop => view.get("tag-0-{stop.age}"))
   for nth, frame in frames {
     if frame.is_seen() and frame.outline.any(point => point.0 > F64(stage.door_left)) {
       expect tags.all(tag => view.opacity(tag, party.birthday(last_birthday).end + nth) == 0.0)

@@ -36,12 +36,12 @@ fn Viewer.hands_above_chin(self, child: Child, tick: Int) -> Int {
 fn expect_smooth_growth(party: Party, view: Viewer) {
   for place, person in party.row {
     child = view.child(place)
-    for nth, day in party.stops {
+    for nth, stop in party.stops {
       from = F64(person.height_at(party.stops[max(nth - 1, 0)].age))
-      to = F64(person.height_at(day.age))
+      to = F64(person.height_at(stop.age))
       slack = 0.004 * max(from, to) + 2.0
-      expect view.stature(child, day.start) == from and view.stature(child, day.measuring) == to
-      for tick in day.start..day.end {
+      expect view.stature(child, stop.start) == from and view.stature(child, stop.measuring) == to
+      for tick in stop.start..stop.end {
         step = view.stature(child, tick + 1) - view.stature(child, tick)
         expect -slack <= step * (to - from).sign() and step.abs() <= (to - from).abs() / 4.0 + slack
       }
@@ -67,15 +67,15 @@ fn expect_everyone_to_stretch(party: Party, view: Viewer) {
 fn expect_fair_measuring(party: Party, view: Viewer) {
   for place, person in party.row {
     child = view.child(place)
-    for day in party.stops {
-      flat_from = if day.age.is_birthday() { day.measuring } else { day.start }
-      for tick in flat_from..day.end {
+    for stop in party.stops {
+      flat_from = if stop.age.is_birthday() { stop.measuring } else { stop.start }
+      for tick in flat_from..stop.end {
         expect view.hands_above_chin(child, tick) == 0 and view.heel(child, tick) == 0.0
       }
 
-      heights = view.silhouette(child.whole, day.marked).map(point => point.1)
+      heights = view.silhouette(child.whole, stop.marked).map(point => point.1)
       expect heights.min_by(y => y) == 0.0
-        and heights.max_by(y => y) == F64(person.height_at(day.age))
+        and heights.max_by(y => y) == F64(person.height_at(stop.age))
     }
   }
 }
@@ -108,10 +108,10 @@ test "no hairstyle stands above the top of the head" {
 }
 
 // Returns the places of those who are up on their toes while their arms are down.
-fn Viewer.cheats(self, count: Int, day: Stop) -> List<Int> {
+fn Viewer.cheats(self, count: Int, stop: Stop) -> List<Int> {
   List.filled_by(count, place => place).filter(place => {
     child = @child(place)
-    any tick in day.start..day.end {
+    any tick in stop.start..stop.end {
       @hands_above_chin(child, tick) == 0 and @heel(child, tick) > 0.04 * @stature(child, tick)
     }
   })

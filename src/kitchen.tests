@@ -104,12 +104,13 @@ test "a door changes no height, mark, tag or crown" {
   (before, after) = (Viewer(picture.draw(people, 7)), Viewer(picture.draw(people, 7, door: door)))
   expect after.inside(0, "text").map(text => copy after.elements[text].text)
     == before.inside(0, "text").map(text => copy before.elements[text].text)
-  for day in party.stops {
-    tick = day.end - 1
-    expect after.locate(after.get("crown"), day.end) == before.locate(before.get("crown"), day.end)
+  for stop in party.stops {
+    tick = stop.end - 1
+    expect after.locate(after.get("crown"), stop.end)
+      == before.locate(before.get("crown"), stop.end)
     for place in 0..party.row.size {
-      var ids: List<Text> = ["child-{place}", "tag-{place}-{day.age}"]
-      if day.measured.has(place) { ids.push("mark-{place}-{day.age}") }
+      var ids: List<Text> = ["child-{place}", "tag-{place}-{stop.age}"]
+      if stop.measured.has(place) { ids.push("mark-{place}-{stop.age}") }
       for id in ids { expect after.shape(id, tick) == before.shape(id, tick) }
     }
   }

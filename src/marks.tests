@@ -70,13 +70,13 @@ fn expect_marks_to_stay(party: Party, view: Viewer) {
   for place, child in party.row {
     head = view.get("child-{place}-head")
     for measured in child.marks {
-      day = stop_at(party, measured.age)
-      mark = view.get("mark-{place}-{day.age}")
-      level = view.get("level-{place}-{day.age}")
-      expect view.opacity(level, day.marked) == 1.0 and view.opacity(mark, rubbed_out) == 0.0
+      stop = stop_at(party, measured.age)
+      mark = view.get("mark-{place}-{stop.age}")
+      level = view.get("level-{place}-{stop.age}")
+      expect view.opacity(level, stop.marked) == 1.0 and view.opacity(mark, rubbed_out) == 0.0
       for tick in 0..party.birthday(last_birthday).end {
-        if tick <= day.measuring { expect view.opacity(mark, tick) == 0.0 }
-        if tick >= day.marked { expect view.opacity(mark, tick) == 1.0 }
+        if tick <= stop.measuring { expect view.opacity(mark, tick) == 0.0 }
+        if tick >= stop.marked { expect view.opacity(mark, tick) == 1.0 }
         if view.opacity(level, tick) > 0.0 {
           expect view.locate(head, tick).1 == F64(measured.height)
         }

@@ -38,24 +38,24 @@ fn expect_tags_near_heads(heads_and_tags: [(F64, F64)]) {
 
 // A tag says whose it is and what they measured, and the tags hang in the order of the heads.
 fn expect_true_tags(party: Party, view: Viewer) {
-  for day in party.stops {
+  for stop in party.stops {
     var heads_and_tags = List<(F64, F64)>()
     for place, child in party.row {
-      tag = view.get("tag-{place}-{day.age}")
-      expect view.opacity(tag, day.marked) == 1.0
+      tag = view.get("tag-{place}-{stop.age}")
+      expect view.opacity(tag, stop.marked) == 1.0
         and view.inherited(tag, "stroke") == view.ink(place)
 
       texts = view.inside(view.parent(tag), "text")
       expect texts.map(text => copy view.elements[text].text)
-        == [copy child.name] + readings_at(child, day.age)
+        == [copy child.name] + readings_at(child, stop.age)
 
-      [tip, top, _, _, bottom] = view.points(tag, day.marked) else panic("a tag has five corners")
+      [tip, top, _, _, bottom] = view.points(tag, stop.marked) else panic("a tag has five corners")
       for text in texts {
-        expect bottom.1 < view.in_text(text, day.marked, up: -0.25).1
-        expect view.in_text(text, day.marked, up: 0.8).1 < top.1
+        expect bottom.1 < view.in_text(text, stop.marked, up: -0.25).1
+        expect view.in_text(text, stop.marked, up: 0.8).1 < top.1
       }
 
-      heads_and_tags.push((view.locate(view.get("child-{place}-head"), day.marked).1, tip.1))
+      heads_and_tags.push((view.locate(view.get("child-{place}-head"), stop.marked).1, tip.1))
     }
 
     heads_and_tags.sort_by(((_, tag)) => tag)
@@ -69,11 +69,11 @@ fn expect_true_tags(party: Party, view: Viewer) {
 fn expect_tags_to_rest_as_measured(party: Party, view: Viewer) {
   stage = Stage(party)
   for place in 0..party.row.size {
-    tags = party.stops.map(day => view.get("tag-{place}-{day.age}"))
-    for nth, day in party.stops {
-      as_measured = view.outline(tags[nth], day.marked)
-      for tick in day.growth..=(party.stops.get(nth + 1)?.growth else view.ticks) {
-        if not has_grown_to(party, stage, day.age, tick) { continue }
+    tags = party.stops.map(stop => view.get("tag-{place}-{stop.age}"))
+    for nth, stop in party.stops {
+      as_measured = view.outline(tags[nth], stop.marked)
+      for tick in stop.growth..=(party.stops.get(nth + 1)?.growth else view.ticks) {
+        if not has_grown_to(party, stage, stop.age, tick) { continue }
         for tag in tags.filter(tag => view.opacity(tag, tick) > 0.0) {
           expect view.outline(tag, tick) == as_measured
         }
@@ -95,20 +95,20 @@ fn has_grown_to(party: Party, stage: Stage, age: Age, tick: Int) -> Bool {
 // seconds after the last mark. Only the first is there any sooner, as the tags fade in.
 fn expect_tags_to_agree_with_the_headline(party: Party, view: Viewer) {
   texts = view.inside(0, "text")
-  for day in party.stops {
-    words = said(day.age)
+  for stop in party.stops {
+    words = said(stop.age)
     [headline] =
       texts.filter(text => view.elements[text].text == words) else panic("it's said once")
-    expect (day.end - day.marked) * 80 >= 800
+    expect (stop.end - stop.marked) * 80 >= 800
     for place in 0..party.row.size {
-      tag = view.get("tag-{place}-{day.age}")
+      tag = view.get("tag-{place}-{stop.age}")
       parts = view.inside(view.parent(tag), "text")
       for tick in 0..view.ticks {
         expect view.opacity(parts[0], tick) == view.opacity(tag, tick)
         reading = parts.get(1) else continue
         if view.opacity(reading, tick) > 0.0 { expect view.opacity(headline, tick) == 1.0 }
-        if day.measuring <= tick < day.end { expect view.opacity(reading, tick) == 1.0 }
-        if tick < day.measuring and day.age > first_age {
+        if stop.measuring <= tick < stop.end { expect view.opacity(reading, tick) == 1.0 }
+        if tick < stop.measuring and stop.age > first_age {
           expect view.opacity(reading, tick) == 0.0
         }
       }
@@ -121,7 +121,7 @@ fn expect_strings_to_own_tags(party: Party, view: Viewer) {
   lines = view.inside(0, "path").filter(path => view.inherited(path, "fill") == "none")
   for place, child in party.row {
     head = view.get("child-{place}-head")
-    tags = party.stops.map(day => view.get("tag-{place}-{day.age}"))
+    tags = party.stops.map(stop => view.get("tag-{place}-{stop.age}"))
     ink = view.ink(place)
     own = lines.filter(line => view.inherited(line, "stroke") == ink)
     strings = own.filter(line => view.outline(line, 0).last()?.0 == view.locate(tags[0], 0).0)
@@ -251,7 +251,7 @@ test "a tag that clears a crowd hangs level, though the crowd is near" {
 
 // Returns how high a child's tag hangs at a tick, whichever stop's it is.
 fn Viewer.tag_height(self, party: Party, place: Int, tick: Int) -> F64 {
-  tags = party.stops.map(day => @get("tag-{place}-{day.age}"))
+  tags = party.stops.map(stop => @get("tag-{place}-{stop.age}"))
   [tag] = tags.filter(tag => @opacity(tag, tick) > 0.0) else panic("one tag shows")
   @locate(tag, tick).1
 }

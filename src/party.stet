@@ -57,46 +57,47 @@ spec fn awards_the_crown(row: [Person], stop: Stop, holder: Int?) -> Bool {
 }
 
 // Nobody is taller than the one who gets the crown.
-spec fn crowns_the_tallest(row: [Person], day: Stop) -> Bool {
-  0 <= day.crowned < row.size and every person in row {
-    person.height_at(day.age) <= row[day.crowned].height_at(day.age)
+spec fn crowns_the_tallest(row: [Person], stop: Stop) -> Bool {
+  0 <= stop.crowned < row.size and every person in row {
+    person.height_at(stop.age) <= row[stop.crowned].height_at(stop.age)
   }
 }
 
 // In a tie, the crown stays with its holder, or else goes to whoever is nearest the doorframe.
-spec fn breaks_ties_fairly(row: [Person], day: Stop, holder: Int?) -> Bool {
-  0 <= day.crowned < row.size
-    and (holder == day.crowned or every place, person in row {
-      if place == holder or place < day.crowned {
-        person.height_at(day.age) < row[day.crowned].height_at(day.age)
+spec fn breaks_ties_fairly(row: [Person], stop: Stop, holder: Int?) -> Bool {
+  0 <= stop.crowned < row.size
+    and (holder == stop.crowned or every place, person in row {
+      if place == holder or place < stop.crowned {
+        person.height_at(stop.age) < row[stop.crowned].height_at(stop.age)
       }
     })
 }
 
 // On every third birthday, the runner-up tries tiptoe if they're within 3 cm of the crown. Nobody
 // else ever does.
-spec fn tempts_the_runner_up(row: [Person], day: Stop) -> Bool {
-  0 <= day.crowned < row.size
-    and if day.on_tiptoe is some(cheat) {
-      Int(day.age) % 36 == 0
+spec fn tempts_the_runner_up(row: [Person], stop: Stop) -> Bool {
+  0 <= stop.crowned < row.size
+    and if stop.on_tiptoe is some(cheat) {
+      Int(stop.age) % 36 == 0
         and 0 <= cheat < row.size
-        and cheat != day.crowned
-        and row[cheat].height_at(day.age) >= row[day.crowned].height_at(day.age) - 30
+        and cheat != stop.crowned
+        and row[cheat].height_at(stop.age) >= row[stop.crowned].height_at(stop.age) - 30
         and every place, person in row {
-          place == day.crowned or person.height_at(day.age) <= row[cheat].height_at(day.age)
+          place == stop.crowned or person.height_at(stop.age) <= row[cheat].height_at(stop.age)
         }
     } else {
-      Int(day.age) % 36 != 0 or every place, person in row {
-        place == day.crowned or person.height_at(day.age) < row[day.crowned].height_at(day.age) - 30
+      Int(stop.age) % 36 != 0 or every place, person in row {
+        place == stop.crowned
+          or person.height_at(stop.age) < row[stop.crowned].height_at(stop.age) - 30
       }
     }
 }
 
 // Everyone who was measured at this age gets one mark, and nobody else gets any.
-spec fn marks_the_measured(row: [Person], day: Stop) -> Bool {
-  (every place in day.measured { 0 <= place < row.size }) and every place, person in row {
-    day.measured.count_of(place)
-      == if person.marks.any(mark => mark.age == day.age) { 1 } else { 0 }
+spec fn marks_the_measured(row: [Person], stop: Stop) -> Bool {
+  (every place in stop.measured { 0 <= place < row.size }) and every place, person in row {
+    stop.measured.count_of(place)
+      == if person.marks.any(mark => mark.age == stop.age) { 1 } else { 0 }
   }
 }
 

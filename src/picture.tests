@@ -11,9 +11,9 @@ import ./viewer { Viewer }
 fn expect_true_heights(party: Party, view: Viewer) {
   for place, child in party.row {
     head = view.get("child-{place}-head")
-    for day in party.stops {
-      for tick in day.measuring..day.end {
-        expect view.locate(head, tick).1 == F64(child.height_at(day.age))
+    for stop in party.stops {
+      for tick in stop.measuring..stop.end {
+        expect view.locate(head, tick).1 == F64(child.height_at(stop.age))
       }
     }
   }
@@ -21,22 +21,22 @@ fn expect_true_heights(party: Party, view: Viewer) {
 
 fn expect_heads_to_meet_marks(party: Party, view: Viewer) {
   for place, child in party.row {
-    for day in party.stops {
-      found = view.find("mark-{place}-{day.age}")
-      measurement = child.marks.first_where(mark => mark.age == day.age)
+    for stop in party.stops {
+      found = view.find("mark-{place}-{stop.age}")
+      measurement = child.marks.first_where(mark => mark.age == stop.age)
       expect (found is none) == (measurement is none)
       (some(mark), some(measured)) = (found, measurement) else continue
 
-      expect view.opacity(mark, day.measuring) == 0.0 and view.opacity(mark, day.marked) == 1.0
+      expect view.opacity(mark, stop.measuring) == 0.0 and view.opacity(mark, stop.marked) == 1.0
       expect view.opacity(mark, party.birthday(last_birthday).end - 1) == 1.0
-      head = view.locate(view.get("child-{place}-head"), day.marked)
-      ends = view.points(mark, day.marked)
-      level = view.points(view.get("level-{place}-{day.age}"), day.marked)
+      head = view.locate(view.get("child-{place}-head"), stop.marked)
+      ends = view.points(mark, stop.marked)
+      level = view.points(view.get("level-{place}-{stop.age}"), stop.marked)
       expect head.1 == F64(measured.height) and (ends + level).all(point => point.1 == head.1)
       expect level[0].0 < head.0 and level[1] == ends[0]
 
       // The pencil is at the end of the mark at the moment that it appears.
-      var appears = day.measuring
+      var appears = stop.measuring
       while view.opacity(mark, appears) == 0.0 { appears += 1 }
       expect view.locate(view.get("pencil"), appears) == ends[1]
 
@@ -55,7 +55,7 @@ fn expect_readable_names(party: Party, view: Viewer) {
     paths.numbers_in(view.elements[0].attribute("viewBox")) else panic("a box has four numbers")
   tags = List.filled_by(
     party.row.size,
-    place => party.stops.map(day => view.get("tag-{place}-{day.age}")),
+    place => party.stops.map(stop => view.get("tag-{place}-{stop.age}")),
   )
   for tick in party.birthday(1).measuring..party.birthday(last_birthday).end {
     var spans = List<(F64, F64)>()

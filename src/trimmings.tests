@@ -118,14 +118,14 @@ fn expect_true_captions(people: [Person]) {
   party = Party(people)
   view = Viewer(picture.draw(people, 7))
   expect_clear_captions(view, view.texts_between(-1000, -floor_depth, 0))
-  for day in party.stops {
-    captions = view.texts_between(-1000, -floor_depth, day.marked)
+  for stop in party.stops {
+    captions = view.texts_between(-1000, -floor_depth, stop.marked)
     expect_clear_captions(view, captions)
     for place, child in party.row {
       // A caption starts behind its child's feet, and runs the way that they face.
       head = view.get("child-{place}-head")
-      x = view.locate(head, day.marked).0
-      anchor = if view.locate(head, day.marked, (50.0, 60.0)).0 > x { "start" } else { "end" }
+      x = view.locate(head, stop.marked).0
+      anchor = if view.locate(head, stop.marked, (50.0, 60.0)).0 > x { "start" } else { "end" }
       own = captions.filter(text => {
         view.inherited(text, "text-anchor") == anchor
           and (view.in_text(text, 0).0 - x).abs() < 300.0
@@ -133,7 +133,7 @@ fn expect_true_captions(people: [Person]) {
 
       lines =
         own.sorted_by(text => -view.in_text(text, 0).1).map(text => copy view.elements[text].text)
-      expect lines.last() == "{child.born.year + day.age.years()}"
+      expect lines.last() == "{child.born.year + stop.age.years()}"
       expect_all_that_fits(child.name, lines[..lines.size - 1])
     }
   }
