@@ -2,12 +2,11 @@
 // from the first mark on, since nothing that's printed earlier can cover one. A dotted line counts
 // as solid.
 import ./paths { numbers_in }
+import ./spots { Bounds, Spot }
 import ./viewer { Viewer }
 
-pub type Spot = (F64, F64)
-
-// Its stroke reaches out from its outline, and all of it is between `left` and `right`.
-data Shape { index: Int, outline: List<Spot>, reach: F64, is_filled: Bool, left: F64, right: F64 }
+// Its stroke reaches out from its outline, and so may go that far past its `bounds`.
+data Shape { index: Int, outline: List<Spot>, reach: F64, is_filled: Bool, bounds: Bounds }
 
 // Its shapes are in the order in which they're printed.
 pub type Closeup { view: read Viewer, tick: Int, shapes: List<Shape> }
@@ -23,39 +22,17 @@ fn shape_of(view: Viewer, index: Int, tick: Int) -> Shape {
   outline = view.outline(index, tick)
   is_stroked = not ["", "none"].has(view.inherited(index, "stroke"))
   reach = if is_stroked { numbers_in(view.inherited(index, "stroke-width"))[0] / 2.0 } else { 0.0 }
-  xs = outline.map(spot => spot.0).sorted_by(x => x)
-  Shape {
-    index,
-    outline,
-    reach,
-    is_filled: view.inherited(index, "fill") != "none",
-    left: xs[0] - reach,
-    right: xs[xs.size - 1] + reach,
-  }
+  is_filled = view.inherited(index, "fill") != "none"
+  Shape { index, outline, reach, is_filled, bounds: Bounds.around(outline) }
 }
 
 fn Shape.covers(self, spot: Spot) -> Bool {
-  if not (@left < spot.0 < @right) { return false }
-  var is_inside = false
-  for nth, to in @outline {
-    from = @outline[(nth + @outline.size - 1) % @outline.size]
-    if nth > 0 and distance(spot, from, to) < @reach { return true }
-    if (from.1 > spot.1) != (to.1 > spot.1)
-        and spot.0 < from.0 + (to.0 - from.0) * (spot.1 - from.1) / (to.1 - from.1) {
-      is_inside = not is_inside
-    }
+  if not (@bounds.left - @reach < spot.x < @bounds.right + @reach) { return false }
+  is_on_stroke = any i in 1..@outline.size {
+    spot.distance_to_line(@outline[i - 1], @outline[i]) < @reach
   }
 
-  @is_filled and is_inside
-}
-
-// Returns how far a spot is from the nearest point of a straight line.
-pub fn distance(spot: Spot, from: Spot, to: Spot) -> F64 {
-  (across, up) = (to.0 - from.0, to.1 - from.1)
-  (x, y) = (spot.0 - from.0, spot.1 - from.1)
-  squared = across * across + up * up
-  part = if squared == 0.0 { 0.0 } else { ((x * across + y * up) / squared).clamp(0.0, 1.0) }
-  (x - part * across).hypot(y - part * up)
+  is_on_stroke or (@is_filled and spot.is_inside(@outline))
 }
 
 // Returns the path that's seen at a spot, or none for bare wood. Whatever is set to blend is seen

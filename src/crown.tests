@@ -1,6 +1,5 @@
 // These tests play the finished SVG, and follow the crown from head to head.
 import ./family { Person }
-import ./paths
 import ./picture
 import ./samples { AnyFamily, Sample, between_birthdays }
 import ./viewer { Viewer }
@@ -9,29 +8,28 @@ fn expect_a_hopping_crown(people: [Person]) {
   party = Party(people)
   view = Viewer(picture.draw(people, 7))
   crown = view.get("crown")
-  picture_top = -paths.numbers_in(view.elements[0].attribute("viewBox"))[1]
+  picture_top = view.edges().top
   for nth, day in party.birthdays() {
     // It's in the air for a few ticks, above the straight way from where it was to where it lands.
     landing = day.marked + 6
     (from, to) = (view.locate(crown, day.marked), view.locate(crown, landing))
     for tick in day.marked + 1..landing {
-      (x, y) = view.locate(crown, tick)
-      part = F64(tick - day.marked) / 6.0
-      expect (x - (from.0 + (to.0 - from.0) * part)).abs() <= 2.0
-      expect y > from.1 + (to.1 - from.1) * part + 50.0
+      flying = view.locate(crown, tick)
+      straight = from.toward(to, F64(tick - day.marked) / 6.0)
+      expect (flying.x - straight.x).abs() <= 2.0 and flying.y > straight.y + 50.0
     }
 
     // Then it rides on the winner's head, through the next stretch, until the next hop.
     head = view.get("child-{day.crowned}-head")
     for tick in landing..=(party.birthdays().get(nth + 1)?.marked else day.end) {
       (worn_at, top) = (view.locate(crown, tick), view.locate(head, tick))
-      expect (worn_at.0 - top.0).abs() <= 1.0 and worn_at.1 == top.1
+      expect (worn_at.x - top.x).abs() <= 1.0 and worn_at.y == top.y
     }
   }
 
   for tick in 0..view.ticks {
     expect view.opacity(crown, tick) == 1.0
-    expect view.silhouette(crown, tick).all(point => point.1 < picture_top)
+    expect view.silhouette(crown, tick).all(point => point.y < picture_top)
   }
 }
 

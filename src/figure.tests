@@ -50,18 +50,6 @@ test "the figures' inks are multiplied with each other, and with the room" {
   }
 }
 
-// Counts the edges that are crossed by going right from the point.
-fn encloses(outline: [(F64, F64)], point: (F64, F64)) -> Bool {
-  var is_inside = false
-  for i in 1..outline.size {
-    (a, b) = (outline[i - 1], outline[i])
-    if (a.1 > point.1) == (b.1 > point.1) { continue }
-    if a.0 + (b.0 - a.0) * (point.1 - a.1) / (b.1 - a.1) > point.0 { is_inside = not is_inside }
-  }
-
-  is_inside
-}
-
 test "partners overlap at every birthday, so there's a new color to see" {
   people = invented.family_of(each(0..4))
   view = Viewer(picture.draw(people, 7))
@@ -70,7 +58,7 @@ test "partners overlap at every birthday, so there's a new color to see" {
       partner = view.silhouette(view.get("child-{place - 1}"), day.marked)
       expect view.inside(view.get("child-{place}"), "path").any(path => {
         outline = view.outline(path, day.marked)
-        outline.first() == outline.last() and partner.any(point => encloses(outline, point))
+        outline.first() == outline.last() and partner.any(point => point.is_inside(outline))
       })
     }
   }

@@ -2,6 +2,7 @@
 import ./family { Height, Person }
 import ./picture
 import ./samples { AnyFamily, Sample, lowest_door, person, rosa_and_joe }
+import ./spots { Spot }
 import ./viewer { Viewer }
 
 // One figure at one tick. It's `in_view` unless the wall or the picture's edge hides all of it.
@@ -12,7 +13,7 @@ data Frame {
   faces_right: Bool,
   head_top: F64,
   head_size: F64,
-  outline: List<(F64, F64)>,
+  outline: List<Spot>,
 }
 
 fn Frame.is_seen(self) -> Bool { @is_on and @in_view }
@@ -27,9 +28,9 @@ fn Viewer.follow(self, party: Party, id: Str) -> List<Frame> {
     Frame {
       is_on: @opacity(whole, tick) > 0.0,
       in_view: @shows_any(whole, outline),
-      x: @locate(whole + 1, tick).0,
-      faces_right: @locate(head, tick, (1.0, 0.0)).0 > @locate(head, tick).0,
-      head_top: @locate(head, tick).1,
+      x: @locate(whole + 1, tick).x,
+      faces_right: @locate(head, tick, Spot(1.0, 0.0)).x > @locate(head, tick).x,
+      head_top: @locate(head, tick).y,
       head_size: @elements[@parent(head)].numbers("transform", tick)[1],
       outline,
     }
@@ -40,7 +41,7 @@ fn Viewer.follow(self, party: Party, id: Str) -> List<Frame> {
 // people. Anyone in the room or the doorway can be seen.
 fn expect_a_wall_beyond_the_door(stage: Stage, view: Viewer) {
   (left, right, top) = (F64(stage.door_left), F64(stage.door_right), F64(stage.lintel))
-  opening = [(left, 0.0), (left, top), (right, top), (right, 0.0), (left, 0.0)]
+  opening = [Spot(left, 0.0), Spot(left, top), Spot(right, top), Spot(right, 0.0), Spot(left, 0.0)]
   expect view.inside(0, "path").any(path => {
     view.inherited(path, "fill") == "#fbe6a8" and view.outline(path, 0) == opening
   })
@@ -48,7 +49,7 @@ fn expect_a_wall_beyond_the_door(stage: Stage, view: Viewer) {
   child = view.get("child-0")
   for y in [0.0, F64(stage.frame_top)] {
     edges = [F64(stage.left) - 1.0, F64(stage.left) + 1.0, right - 1.0, right + 1.0]
-    expect edges.map(x => view.shows_any(child, [(x, y)])) == [false, true, true, false]
+    expect edges.map(x => view.shows_any(child, [Spot(x, y)])) == [false, true, true, false]
   }
 }
 
@@ -76,7 +77,7 @@ fn expect_nobody_to_walk_backward(frames: [Frame]) {
 fn expect_no_tags_in_the_way(party: Party, stage: Stage, view: Viewer, frames: [Frame]) {
   tags = party.stops.map(stop => view.get("tag-0-{stop.age}"))
   for nth, frame in frames {
-    if frame.is_seen() and frame.outline.any(point => point.0 > F64(stage.door_left)) {
+    if frame.is_seen() and frame.outline.any(point => point.x > F64(stage.door_left)) {
       expect tags.all(tag => view.opacity(tag, party.birthday(last_birthday).end + nth) == 0.0)
     }
   }
@@ -85,8 +86,10 @@ fn expect_no_tags_in_the_way(party: Party, stage: Stage, view: Viewer, frames: [
 // No hair, back or hand touches the top of the doorway.
 fn expect_headroom(stage: Stage, frames: [Frame]) {
   for frame in frames.filter(frame => frame.is_on) {
-    for (x, y) in frame.outline {
-      if F64(stage.door_left) <= x <= F64(stage.door_right) { expect y < F64(stage.lintel) }
+    for point in frame.outline {
+      if F64(stage.door_left) <= point.x <= F64(stage.door_right) {
+        expect point.y < F64(stage.lintel)
+      }
     }
   }
 }

@@ -3,6 +3,7 @@ import ./family { Person, aged }
 import ./party { Stop }
 import ./picture
 import ./samples { AnyFamily, Sample, between_birthdays, person }
+import ./spots { Bounds, Spot }
 import ./viewer { Viewer }
 import ./wardrobe
 
@@ -19,16 +20,16 @@ fn Viewer.child(self, place: Int) -> Child {
   }
 }
 
-fn Viewer.heel(self, child: Child, tick: Int) -> F64 { @points(child.legs[0], tick)[3].1 }
+fn Viewer.heel(self, child: Child, tick: Int) -> F64 { @points(child.legs[0], tick)[3].y }
 
 // From heel to hair, so that rising on tiptoe doesn't count as growing.
 fn Viewer.stature(self, child: Child, tick: Int) -> F64 {
-  @locate(child.head, tick).1 - @heel(child, tick)
+  @locate(child.head, tick).y - @heel(child, tick)
 }
 
 fn Viewer.hands_above_chin(self, child: Child, tick: Int) -> Int {
-  chin = @locate(child.head, tick, (0.0, 100.0))
-  child.arms.count(arm => @wrist(arm, tick).1 > chin.1)
+  chin = @locate(child.head, tick, Spot(0.0, 100.0))
+  child.arms.count(arm => @wrist(arm, tick).y > chin.y)
 }
 
 // Each stop's growth is spread over several ticks, and never turns back. Tilting the head back to
@@ -73,9 +74,8 @@ fn expect_fair_measuring(party: Party, view: Viewer) {
         expect view.hands_above_chin(child, tick) == 0 and view.heel(child, tick) == 0.0
       }
 
-      heights = view.silhouette(child.whole, stop.marked).map(point => point.1)
-      expect heights.min_by(y => y) == 0.0
-        and heights.max_by(y => y) == F64(person.height_at(stop.age))
+      whole = Bounds.around(view.silhouette(child.whole, stop.marked))
+      expect whole.bottom == 0.0 and whole.top == F64(person.height_at(stop.age))
     }
   }
 }
@@ -104,7 +104,7 @@ test "between birthdays, everyone grows smoothly and stands flat" {
 
 test "no hairstyle stands above the top of the head" {
   view = Viewer("<g>{wardrobe.head(each(wardrobe.Hair.all)).xml()}</g>")
-  expect view.silhouette(0, 0).map(point => point.1).max_by(y => y) == 0.0
+  expect Bounds.around(view.silhouette(0, 0)).top == 0.0
 }
 
 // Returns the places of those who are up on their toes while their arms are down.

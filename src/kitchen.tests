@@ -1,19 +1,14 @@
 // These tests play the finished SVG, and measure a family's own doorway in it.
 import ./family { Height, Person }
 import ./party { Party }
-import ./paths
 import ./picture
 import ./samples { Sample, person, rosa_and_joe }
+import ./spots { Bounds, Spot }
 import ./viewer { Viewer }
-
-data Bounds { left: F64, right: F64, bottom: F64, top: F64 }
 
 // Turning a plank on its side leaves a rounding error, so these are to a hundredth of a millimeter.
 fn Viewer.bounds(self, path: Int, tick: Int = 0) -> Bounds {
-  points = @outline(path, tick)
-  xs = points.map(point => point.0.round_to(2)).sorted_by(x => x)
-  ys = points.map(point => point.1.round_to(2)).sorted_by(y => y)
-  Bounds { left: xs[0], right: xs[xs.size - 1], bottom: ys[0], top: ys[ys.size - 1] }
+  Bounds.around(@outline(path, tick).map(point => Spot(point.x.round_to(2), point.y.round_to(2))))
 }
 
 // Returns the shapes of one color in the doorframe. The table and the window are at negative x.
@@ -57,15 +52,15 @@ fn expect_their_own_door(people: [Person], door: Height) {
 
 // The headline and the pennants are above the frame and inside the picture, even in a gust.
 fn expect_trimmings_above(frame: F64, party: Party, view: Viewer) {
-  [x, y, width, _] =
-    paths.numbers_in(view.elements[0].attribute("viewBox")) else panic("a box has four numbers")
+  edges = view.edges()
   words = view.inside(0, "text").filter(text => {
     ["Everyone is", "seven", "eighteen", "grown"].has(view.elements[text].text)
   })
 
   expect words.size == 4
   for text in words {
-    expect frame < view.in_text(text, 0, up: -0.22).1 and view.in_text(text, 0, up: 0.92).1 < -y
+    expect frame < view.in_text(text, 0, up: -0.22).y
+      and view.in_text(text, 0, up: 0.92).y < edges.top
   }
 
   pennants =
@@ -74,7 +69,8 @@ fn expect_trimmings_above(frame: F64, party: Party, view: Viewer) {
   for pennant in pennants {
     for day in party.birthdays() {
       swung = view.bounds(pennant, day.start + 5)
-      expect frame < swung.bottom and swung.top < -y and x < swung.left and swung.right < x + width
+      expect frame < swung.bottom and swung.top < edges.top
+      expect edges.left < swung.left and swung.right < edges.right
     }
   }
 }
@@ -116,7 +112,7 @@ test "a door changes no height, mark, tag or crown" {
   }
 }
 
-fn Viewer.shape(self, id: Str, tick: Int) -> List<(F64, F64)> {
+fn Viewer.shape(self, id: Str, tick: Int) -> List<Spot> {
   index = @get(id)
   if @elements[index].tag == "path" { @outline(index, tick) } else { @silhouette(index, tick) }
 }

@@ -1,9 +1,10 @@
 // These tests play the finished SVG, and read the marks on the doorframe.
-import ./closeup { Closeup, Spot }
+import ./closeup { Closeup }
 import ./family_file
 import ./family { aged, last_birthday }
 import ./picture
 import ./samples { AnyFamily, CloseFamily, Sample, between_birthdays, monthly, person, stop_at }
+import ./spots { Spot }
 import ./viewer { Viewer }
 
 fn Viewer.texts_with(self, mark: Int, tag: Str) -> List<Text> {
@@ -37,8 +38,8 @@ fn expect_own_inks_and_ages(party: Party, view: Viewer) {
 
       expect view.texts_with(mark, "text") == if has_room { ["{age}"] } else { [] }
       for numeral in view.inside(view.parent(mark), "text") {
-        (x, y) = view.in_text(numeral, 0, up: 0.35)
-        expect 16.0 < x - view.outline(mark, 0)[1].0 < 32.0 and (y - height).abs() < 5.0
+        Spot { x, y } = view.in_text(numeral, 0, up: 0.35)
+        expect 16.0 < x - view.outline(mark, 0)[1].x < 32.0 and (y - height).abs() < 5.0
       }
     }
   }
@@ -53,10 +54,10 @@ fn expect_separate_columns(party: Party, view: Viewer) {
     (left, right) = (F64(stage.mark_start(place)), F64(stage.mark_end(place, aged(7))))
     expect taken_up_to < left < right < F64(stage.door_left)
     for mark in child.marks {
-      [(from, _), (to, _)] =
+      [from, to] =
         view.outline(view.get("mark-{place}-{mark.age}"), 0) else panic("a mark is straight")
-      expect from == left and mark.height < stage.frame_top
-      expect if mark.age.is_birthday() { to == right } else { left + 10.0 < to < right - 10.0 }
+      expect from.x == left and mark.height < stage.frame_top
+      expect if mark.age.is_birthday() { to.x == right } else { left + 10.0 < to.x < right - 10.0 }
     }
 
     taken_up_to = right
@@ -78,7 +79,7 @@ fn expect_marks_to_stay(party: Party, view: Viewer) {
         if tick <= stop.measuring { expect view.opacity(mark, tick) == 0.0 }
         if tick >= stop.marked { expect view.opacity(mark, tick) == 1.0 }
         if view.opacity(level, tick) > 0.0 {
-          expect view.locate(head, tick).1 == F64(measured.height)
+          expect view.locate(head, tick).y == F64(measured.height)
         }
       }
     }
@@ -105,12 +106,12 @@ fn drawn_marks(party: Party, view: Viewer) -> List<Drawn> {
 // of ink, which is 17, and just clear of that.
 fn Drawn.spots(self) -> List<Spot> {
   [-9.0, -7.0, -1.5, 0.0, 1.5, 7.0, 9.0].flat_map(up => {
-    List.filled_by(4, nth => (@from.0 + (@to.0 - @from.0) * F64(nth) / 3.0, @from.1 + up))
+    List.filled_by(4, nth => Spot(@from.x + (@to.x - @from.x) * F64(nth) / 3.0, @from.y + up))
   })
 }
 
 fn Drawn.is_within(self, reach: F64, spot: Spot) -> Bool {
-  closeup.distance(spot, @from, @to) < reach
+  spot.distance_to_line(@from, @to) < reach
 }
 
 // These are before any mark is made, while each stop's strings are out, and all through the finale.
@@ -205,7 +206,7 @@ test "five ticks that are 6 mm apart show five pencil lines, with their child's 
   view = Viewer(picture.draw(people, 7))
   post = Closeup(view, 35_000 / 80)
   colors = List.filled_by(11, nth => {
-    view.inherited(post.seen((70.0, F64(1197 + 3 * nth))) else panic("it's bare"), "stroke")
+    view.inherited(post.seen(Spot(70.0, F64(1197 + 3 * nth))) else panic("it's bare"), "stroke")
   })
 
   (ink, line) = (inks.of_child(0), inks.key)
@@ -214,7 +215,7 @@ test "five ticks that are 6 mm apart show five pencil lines, with their child's 
 
 fn pointing_at(family: Str, milliseconds: Int, height: F64) -> Text? {
   view = Viewer(picture.draw(family_file.parse(family), 7))
-  Closeup(view, milliseconds / 80).pointed_at((100.0, height))
+  Closeup(view, milliseconds / 80).pointed_at(Spot(100.0, height))
 }
 
 const kit = "Kit, 2017, 7:119 7y1m:119.5 12:150\n"
@@ -236,7 +237,7 @@ test "pointing at any part of Luz's mark at one gives it" {
   view = Viewer(picture.draw(people, 7))
   [from, to] = view.outline(view.get("mark-{place}-1"), 0) else panic("a mark is straight")
   post = Closeup(view, 21_000 / 80)
-  for x in from.0.to_int_clamped()..=to.0.to_int_clamped() {
-    expect post.pointed_at((F64(x), from.1)) is some(words) and words.starts_with("Luz at 1, ")
+  for x in from.x.to_int_clamped()..=to.x.to_int_clamped() {
+    expect post.pointed_at(Spot(F64(x), from.y)) is some(words) and words.starts_with("Luz at 1, ")
   }
 }

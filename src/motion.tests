@@ -1,3 +1,4 @@
+import ./spots { Spot }
 import ./viewer { Viewer }
 
 const timeline = Timeline { ticks: 10, tick_ms: 80, poster: 6 }
@@ -9,7 +10,7 @@ test "a change holds and then moves, and the poster is the still value" {
   svg = track.play(timeline, "<path id='dot'/>").xml()
   expect svg.starts_with("<g transform='translate(40 -80)'>")
   expect svg.contains("keyTimes='0;0.2;0.6;0.9;1' values='0 0;0 0;40 -80;0 0;0 0'")
-  expect Viewer(svg).locate(1, 3) == (10.0, 20.0)
+  expect Viewer(svg).locate(1, 3) == Spot(10.0, 20.0)
 }
 
 test "a track that never changes isn't animated" {

@@ -51,11 +51,11 @@ fn expect_true_tags(party: Party, view: Viewer) {
 
       [tip, top, _, _, bottom] = view.points(tag, stop.marked) else panic("a tag has five corners")
       for text in texts {
-        expect bottom.1 < view.in_text(text, stop.marked, up: -0.25).1
-        expect view.in_text(text, stop.marked, up: 0.8).1 < top.1
+        expect bottom.y < view.in_text(text, stop.marked, up: -0.25).y
+        expect view.in_text(text, stop.marked, up: 0.8).y < top.y
       }
 
-      heads_and_tags.push((view.locate(view.get("child-{place}-head"), stop.marked).1, tip.1))
+      heads_and_tags.push((view.locate(view.get("child-{place}-head"), stop.marked).y, tip.y))
     }
 
     heads_and_tags.sort_by(((_, tag)) => tag)
@@ -124,7 +124,7 @@ fn expect_strings_to_own_tags(party: Party, view: Viewer) {
     tags = party.stops.map(stop => view.get("tag-{place}-{stop.age}"))
     ink = view.ink(place)
     own = lines.filter(line => view.inherited(line, "stroke") == ink)
-    strings = own.filter(line => view.outline(line, 0).last()?.0 == view.locate(tags[0], 0).0)
+    strings = own.filter(line => view.outline(line, 0).last()?.x == view.locate(tags[0], 0).x)
     expect strings.size == child.marks.size
 
     for nth, string in strings {
@@ -132,7 +132,7 @@ fn expect_strings_to_own_tags(party: Party, view: Viewer) {
       for tick in 0..view.ticks {
         if view.opacity(string, tick) == 0.0 { continue }
         [tag] = tags.filter(tag => view.opacity(tag, tick) > 0.0) else panic("one tag shows")
-        expect points[0].1 == view.locate(head, tick).1
+        expect points[0].y == view.locate(head, tick).y
         expect points.last() == view.outline(tag, tick)[0]
       }
 
@@ -145,8 +145,8 @@ fn expect_strings_to_own_tags(party: Party, view: Viewer) {
         ends = view.outline(line, tick)
         view.opacity(line, tick) == 1.0
           and ends.last() == points[0]
-          and ends[0].1 == mark_end.1
-          and 0.0 <= ends[0].0 - mark_end.0 < 50.0
+          and ends[0].y == mark_end.y
+          and 0.0 <= ends[0].x - mark_end.x < 50.0
       })
     }
   }
@@ -158,7 +158,7 @@ fn is_copy_of(name: Str, written: Str) -> Bool {
 }
 
 fn Viewer.upright_texts(self) -> List<Int> {
-  @inside(0, "text").filter(text => @in_text(text, 0, along: 1.0).1 > @in_text(text, 0).1)
+  @inside(0, "text").filter(text => @in_text(text, 0, along: 1.0).y > @in_text(text, 0).y)
 }
 
 // Each name runs up the post under its own child's marks, beside a dot of their ink, and is clear
@@ -173,17 +173,18 @@ fn expect_a_lane_for_each_name(party: Party, view: Viewer) {
     expect view.inside(view.parent(name), "circle").map(dot => view.inherited(dot, "fill"))
       == [view.ink(place)]
 
-    (left, foot) = view.in_text(name, 0, up: 1.0)
-    right = view.in_text(name, 0, up: -0.25).0
+    corner = view.in_text(name, 0, up: 1.0)
+    (left, foot) = (corner.x, corner.y)
+    right = view.in_text(name, 0, up: -0.25).x
     expect taken_up_to < left < right < F64(Stage(party).door_left)
     taken_up_to = right
 
     ems = F64(lettering.width(view.elements[name].text, 100)) / 100.0
-    top = view.in_text(name, 0, along: ems).1
+    top = view.in_text(name, 0, along: ems).y
     for mark in child.marks {
       [from, to] =
         view.outline(view.get("mark-{place}-{mark.age}"), 0) else panic("a mark is straight")
-      expect from.0 < right and left < to.0 and 0.0 < foot < top < from.1 - 20.0
+      expect from.x < right and left < to.x and 0.0 < foot < top < from.y - 20.0
     }
   }
 }
@@ -231,7 +232,7 @@ fn middles_at_seven(people: [Person]) -> List<F64> {
     .filled_by(people.size, place => {
       [_, top, _, _, bottom] =
         view.points(view.get("tag-{place}-7"), tick) else panic("a tag has five corners")
-      (top.1 + bottom.1) / 2.0
+      (top.y + bottom.y) / 2.0
     })
     .sorted_by(middle => middle)
 }
@@ -253,7 +254,7 @@ test "a tag that clears a crowd hangs level, though the crowd is near" {
 fn Viewer.tag_height(self, party: Party, place: Int, tick: Int) -> F64 {
   tags = party.stops.map(stop => @get("tag-{place}-{stop.age}"))
   [tag] = tags.filter(tag => @opacity(tag, tick) > 0.0) else panic("one tag shows")
-  @locate(tag, tick).1
+  @locate(tag, tick).y
 }
 
 test "once Bo has overtaken Ann, each has their own tag by their head while Cy tries tiptoe" {

@@ -4,8 +4,8 @@ import sha256
 import ./family { Height, aged, last_birthday }
 import ./family_file
 import ./invented
-import ./paths
 import ./samples { AnyFamily, between_birthdays, lowest_door, person, rosa_and_joe, stop_at }
+import ./spots { Bounds, Spot }
 import ./viewer { Viewer }
 
 fn expect_true_heights(party: Party, view: Viewer) {
@@ -13,7 +13,7 @@ fn expect_true_heights(party: Party, view: Viewer) {
     head = view.get("child-{place}-head")
     for stop in party.stops {
       for tick in stop.measuring..stop.end {
-        expect view.locate(head, tick).1 == F64(child.height_at(stop.age))
+        expect view.locate(head, tick).y == F64(child.height_at(stop.age))
       }
     }
   }
@@ -32,8 +32,8 @@ fn expect_heads_to_meet_marks(party: Party, view: Viewer) {
       head = view.locate(view.get("child-{place}-head"), stop.marked)
       ends = view.points(mark, stop.marked)
       level = view.points(view.get("level-{place}-{stop.age}"), stop.marked)
-      expect head.1 == F64(measured.height) and (ends + level).all(point => point.1 == head.1)
-      expect level[0].0 < head.0 and level[1] == ends[0]
+      expect head.y == F64(measured.height) and (ends + level).all(point => point.y == head.y)
+      expect level[0].x < head.x and level[1] == ends[0]
 
       // The pencil is at the end of the mark at the moment that it appears.
       var appears = stop.measuring
@@ -42,7 +42,7 @@ fn expect_heads_to_meet_marks(party: Party, view: Viewer) {
 
       // And everyone is that age.
       for other_place, other in party.row {
-        expect view.locate(view.get("child-{other_place}-head"), appears).1
+        expect view.locate(view.get("child-{other_place}-head"), appears).y
           == F64(other.height_at(measured.age))
       }
     }
@@ -51,8 +51,7 @@ fn expect_heads_to_meet_marks(party: Party, view: Viewer) {
 
 // From the first marks to the last, everyone has one tag showing, which is clear of all the others.
 fn expect_readable_names(party: Party, view: Viewer) {
-  [left, top, width, _] =
-    paths.numbers_in(view.elements[0].attribute("viewBox")) else panic("a box has four numbers")
+  edges = view.edges()
   tags = List.filled_by(
     party.row.size,
     place => party.stops.map(stop => view.get("tag-{place}-{stop.age}")),
@@ -63,8 +62,8 @@ fn expect_readable_names(party: Party, view: Viewer) {
       [showing] = own.filter(tag => view.opacity(tag, tick) > 0.0) else panic("one tag shows")
       [_, _, upper_right, lower_right, _] =
         view.points(showing, tick) else panic("a tag has five corners")
-      expect upper_right.0 < left + width and upper_right.1 < -top and lower_right.1 > 0.0
-      spans.push((lower_right.1, upper_right.1))
+      expect upper_right.x < edges.right and upper_right.y < edges.top and lower_right.y > 0.0
+      spans.push((lower_right.y, upper_right.y))
     }
 
     spans.sort_by(span => span.0)
@@ -77,7 +76,7 @@ fn expect_the_tallest_crowned(party: Party, view: Viewer) {
     heads =
       List.filled_by(party.row.size, place => view.locate(view.get("child-{place}-head"), day.end))
     worn_at = view.locate(view.get("crown"), day.end)
-    expect heads.has(worn_at) and heads.all(head => head.1 <= worn_at.1)
+    expect heads.has(worn_at) and heads.all(head => head.y <= worn_at.y)
   }
 }
 
@@ -86,13 +85,13 @@ fn expect_a_clear_passage(party: Party, stage: Stage, view: Viewer) {
   for place in 0..party.row.size {
     for name in ["child", "leader"] {
       head = view.get("{name}-{place}-head")
-      var was_seen_at: (F64, F64)? = none
+      var was_seen_at: Spot? = none
       for tick in party.birthday(last_birthday).end..=view.ticks {
         top = view.locate(head, tick)
-        is_seen = view.opacity(head, tick) > 0.0 and F64(stage.left) < top.0 < F64(stage.door_right)
-        if is_seen and top.0 >= F64(stage.door_left) { expect top.1 < F64(stage.lintel) }
+        is_seen = view.opacity(head, tick) > 0.0 and F64(stage.left) < top.x < F64(stage.door_right)
+        if is_seen and top.x >= F64(stage.door_left) { expect top.y < F64(stage.lintel) }
         if was_seen_at is some(before) {
-          expect (top.0 - before.0).hypot(top.1 - before.1) < 80.0 + F64(stage.frame_top) / 5.0
+          expect top.distance_to(before) < 80.0 + F64(stage.frame_top) / 5.0
           expect view.opacity(head, tick) > 0.0
         }
 
@@ -111,10 +110,10 @@ fn expect_toddlers_led_in(party: Party, stage: Stage, view: Viewer) {
     feet = toddler + 1
     var tick = Finale(party, stage).gone + 1
     while view.opacity(big_hand, tick) == 0.0 { tick += 1 }
-    expect view.wrist(big_hand, tick).0 > F64(stage.door_right)
+    expect view.wrist(big_hand, tick).x > F64(stage.door_right)
     while view.locate(feet, tick) != view.locate(feet, 0) {
       (small, big) = (view.wrist(small_hand, tick), view.wrist(big_hand, tick))
-      expect (small.0 - big.0).hypot(small.1 - big.1) < 3.0
+      expect small.distance_to(big) < 3.0
       tick += 1
     }
   }
@@ -197,7 +196,7 @@ test "thirty cousins of one height can all be read" {
 test "heights are measured from the floor that's drawn" {
   view = Viewer(draw([person("Ann", 1950, [(7, 1250)])], 7))
   floor = view.inside(0, "path").first_where(path => view.inherited(path, "fill") == "url(#tiles)")
-  expect floor is some(tiles) and view.outline(tiles, 0).map(point => point.1).max_by(y => y) == 0.0
+  expect floor is some(tiles) and Bounds.around(view.outline(tiles, 0)).top == 0.0
 }
 
 test "the seed chooses the styles, and the family chooses who wears a dress" {
@@ -238,7 +237,7 @@ test "partners stand back to back, each in an ink of their own" {
   people = [person("Ann", 1950, [(7, 1250)]), person("Kit", 2010, [(7, 1190)])]
   view = Viewer(draw(people, 7))
   tick = Party(people).birthday(7).measuring
-  nose = (50.0, 60.0)
+  nose = Spot(50.0, 60.0)
   ann = view.get("child-0-head")
   kit = view.get("child-1-head")
   expect [
@@ -246,7 +245,9 @@ test "partners stand back to back, each in an ink of their own" {
     view.locate(kit, tick),
     view.locate(ann, tick),
     view.locate(ann, tick, nose),
-  ].is_sorted()
+  ]
+    .map(spot => spot.x)
+    .is_sorted()
   expect view.elements[view.get("child-0")].attribute("fill")
     != view.elements[view.get("child-1")].attribute("fill")
 }
@@ -274,7 +275,7 @@ test "between birthdays, no candle flares and none is added" {
 fn Viewer.flame_heights(self, tick: Int) -> List<F64> {
   List.filled_by(last_birthday, nth => {
     flame = @get("flame-{nth}")
-    @locate(flame, tick, (0.0, -58.0)).1 - @locate(flame, tick).1
+    @locate(flame, tick, Spot(0.0, -58.0)).y - @locate(flame, tick).y
   })
 }
 
@@ -307,11 +308,11 @@ test "Kit wins the crown at seven, and keeps it while Rosa passes him, until she
   party = Party(people)
   view = Viewer(draw(people, 7, :inches))
   (rosa, kit, crown) = (view.get("child-0-head"), view.get("child-1-head"), view.get("crown"))
-  expect ["6y6m", "7y5m"].map(age => view.points(view.get("mark-0-{age}"), 0)[0].1)
+  expect ["6y6m", "7y5m"].map(age => view.points(view.get("mark-0-{age}"), 0)[0].y)
     == [1194.0, 1257.0]
 
   seven = party.birthday(7).end - 1
-  expect view.locate(rosa, seven).1 == 1228.0 and view.find("mark-0-7") is none
+  expect view.locate(rosa, seven).y == 1228.0 and view.find("mark-0-7") is none
   expect view.locate(crown, seven) == view.locate(kit, seven)
   expect view.words(seven).last_items(4) == ["Rosa", "no mark", "Kit", "4&#39; 0⅞&quot;"]
 

@@ -4,13 +4,14 @@ import ./family { Person }
 import ./paths
 import ./picture
 import ./samples { Sample, between_birthdays, monthly, person, said }
+import ./spots { Bounds, Spot }
 import ./viewer { Viewer }
 import ./family_file
 
 // Returns the text that shows at a tick, with its baseline between two heights.
 fn Viewer.texts_between(self, low: Int, high: Int, tick: Int) -> List<Int> {
   @inside(0, "text").filter(text => {
-    @opacity(text, tick) > 0.0 and F64(low) < @in_text(text, tick).1 < F64(high)
+    @opacity(text, tick) > 0.0 and F64(low) < @in_text(text, tick).y < F64(high)
   })
 }
 
@@ -34,7 +35,7 @@ test "the longest headline fits inside the picture, however wide the room is" {
   stage = Stage(Party(people))
   view = Viewer(picture.draw(people, 7))
   for text in view.inside(0, "text")
-      .filter(text => view.in_text(text, 0).1 > F64(stage.frame_top)) {
+      .filter(text => view.in_text(text, 0).y > F64(stage.frame_top)) {
     area = view.area(text)
     expect F64(stage.left) < area.left and area.right <= F64(stage.right)
     expect area.top < F64(stage.ceiling)
@@ -85,32 +86,24 @@ fn expect_all_that_fits(name: Str, lines: [Text]) {
   if breaks.any(((first, rest)) => fits(first) and fits(rest)) { expect breaks.has((upper, lower)) }
 }
 
-data Area { left: F64, right: F64, bottom: F64, top: F64 }
-
 // Returns the room that a line of text may take, with its accents and descenders.
-fn Viewer.area(self, text: Int) -> Area {
+fn Viewer.area(self, text: Int) -> Bounds {
   ems = F64(lettering.width(@elements[text].text, 100)) / 100.0
   from = if @inherited(text, "text-anchor") == "end" { -ems } else { 0.0 }
-  (left, bottom) = @in_text(text, 0, along: from, up: -0.22)
-  (right, top) = @in_text(text, 0, along: from + ems, up: 0.92)
-  Area { left, right, bottom, top }
+  low = @in_text(text, 0, along: from, up: -0.22)
+  high = @in_text(text, 0, along: from + ems, up: 0.92)
+  Bounds.around([low, high])
 }
 
 // Every line is below the floor, inside the picture and clear of all the others.
 fn expect_clear_captions(view: Viewer, captions: [Int]) {
-  [x, y, width, height] =
-    paths.numbers_in(view.elements[0].attribute("viewBox")) else panic("a box has four numbers")
+  edges = view.edges()
   areas = captions.map(text => view.area(text))
   for nth, area in areas {
     expect paths.numbers_in(view.inherited(captions[nth], "font-size"))[0] >= F64(least_size)
-    expect x < area.left and area.right < x + width
-    expect -(y + height) < area.bottom and area.top < F64(-floor_depth)
-    expect areas[..nth].all(other => {
-      other.right < area.left
-        or area.right < other.left
-        or other.top < area.bottom
-        or area.top < other.bottom
-    })
+    expect edges.left < area.left and area.right < edges.right
+    expect edges.bottom < area.bottom and area.top < F64(-floor_depth)
+    expect areas[..nth].all(other => other.is_clear_of(area))
   }
 }
 
@@ -124,15 +117,15 @@ fn expect_true_captions(people: [Person]) {
     for place, child in party.row {
       // A caption starts behind its child's feet, and runs the way that they face.
       head = view.get("child-{place}-head")
-      x = view.locate(head, stop.marked).0
-      anchor = if view.locate(head, stop.marked, (50.0, 60.0)).0 > x { "start" } else { "end" }
+      x = view.locate(head, stop.marked).x
+      anchor = if view.locate(head, stop.marked, Spot(50.0, 60.0)).x > x { "start" } else { "end" }
       own = captions.filter(text => {
         view.inherited(text, "text-anchor") == anchor
-          and (view.in_text(text, 0).0 - x).abs() < 300.0
+          and (view.in_text(text, 0).x - x).abs() < 300.0
       })
 
       lines =
-        own.sorted_by(text => -view.in_text(text, 0).1).map(text => copy view.elements[text].text)
+        own.sorted_by(text => -view.in_text(text, 0).y).map(text => copy view.elements[text].text)
       expect lines.last() == "{child.born.year + stop.age.years()}"
       expect_all_that_fits(child.name, lines[..lines.size - 1])
     }

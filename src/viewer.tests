@@ -1,6 +1,7 @@
 // Plays a finished SVG as a browser would, so that tests can ask where things are at any tick. It
 // reads only the text, and shares no code with the program.
 import ./paths { numbers_in }
+import ./spots { Bounds, Spot }
 
 pub data Element {
   tag: Text,
@@ -122,6 +123,12 @@ pub fn Viewer.still(self) -> Viewer {
   Viewer { elements: @elements.map(element => Element { ..element, animation: none }), ticks: 0 }
 }
 
+// Returns the edges of the whole picture.
+pub fn Viewer.edges(self) -> Bounds {
+  [x, y, width, height] = @elements[0].numbers("viewBox", 0) else panic("a box has four numbers")
+  Bounds { left: x, right: x + width, bottom: -(y + height), top: -y }
+}
+
 pub fn Viewer.find(self, id: Str) -> Int? {
   @elements.find_where(element => element.attributes.get("id") is some(own) and own == id)
 }
@@ -151,63 +158,58 @@ pub fn Viewer.inherited(self, index: Int, name: Str) -> Text {
 }
 
 // Returns where a point of an element is in the picture, with y going up from the floor.
-pub fn Viewer.locate(self, index: Int, tick: Int, point: (F64, F64) = (0.0, 0.0)) -> (F64, F64) {
+pub fn Viewer.locate(self, index: Int, tick: Int, point: Spot = Spot(0.0, 0.0)) -> Spot {
   @locate_all(index, tick, [point])[0]
 }
 
-fn Viewer.locate_all(
-  self,
-  index: Int,
-  tick: Int,
-  take points: List<(F64, F64)>,
-) -> List<(F64, F64)> {
+fn Viewer.locate_all(self, index: Int, tick: Int, take points: List<Spot>) -> List<Spot> {
   element = @elements[index]
   var moved = points
   if element.attributes.get("transform") is some(transform) {
     moved = match (transform.cut('(').0, element.numbers("transform", tick)[..]) {
-      ("translate", [right, down]) => moved.map(((x, y)) => (x + right, y + down))
-      ("scale", [both]) => moved.map(((x, y)) => (x * both, y * both))
-      ("scale", [wide, tall]) => moved.map(((x, y)) => (x * wide, y * tall))
+      ("translate", [right, down]) => moved.map(at => Spot(at.x + right, at.y + down))
+      ("scale", [both]) => moved.map(at => Spot(at.x * both, at.y * both))
+      ("scale", [wide, tall]) => moved.map(at => Spot(at.x * wide, at.y * tall))
       ("rotate", [degrees]) => {
         (sin, cos) = (degrees.to_radians().sin(), degrees.to_radians().cos())
-        moved.map(((x, y)) => (x * cos - y * sin, x * sin + y * cos))
+        moved.map(at => Spot(at.x * cos - at.y * sin, at.x * sin + at.y * cos))
       }
       else => panic("the viewer doesn't know {transform}")
     }
   }
 
-  parent = element.parent else return moved.map(((x, y)) => (x, -y))
+  parent = element.parent else return moved.map(at => Spot(at.x, -at.y))
   @locate_all(parent, tick, moved)
 }
 
 // Returns points along a path, where they are in the picture. A straight line gives just its ends.
-pub fn Viewer.outline(self, index: Int, tick: Int) -> List<(F64, F64)> {
+pub fn Viewer.outline(self, index: Int, tick: Int) -> List<Spot> {
   element = @elements[index]
   @locate_all(index, tick, paths.traced(element.attribute("d"), element.numbers("d", tick)))
 }
 
 // Returns where the numbers in a path are in the picture, including a curve's control points.
-pub fn Viewer.points(self, index: Int, tick: Int) -> List<(F64, F64)> {
-  pairs = @elements[index].numbers("d", tick).chunks(2).map(pair => (pair[0], pair[1]))
+pub fn Viewer.points(self, index: Int, tick: Int) -> List<Spot> {
+  pairs = @elements[index].numbers("d", tick).chunks(2).map(pair => Spot(pair[0], pair[1]))
   @locate_all(index, tick, pairs)
 }
 
 // Returns points all round the shapes in a group, such as a whole figure.
-pub fn Viewer.silhouette(self, group: Int, tick: Int) -> List<(F64, F64)> {
+pub fn Viewer.silhouette(self, group: Int, tick: Int) -> List<Spot> {
   @inside(group, "path").flat_map(path => @outline(path, tick))
 }
 
-pub fn Viewer.wrist(self, arm: Int, tick: Int) -> (F64, F64) {
+pub fn Viewer.wrist(self, arm: Int, tick: Int) -> Spot {
   outline = @points(arm, tick)
-  ((outline[2].0 + outline[5].0) / 2.0, (outline[2].1 + outline[5].1) / 2.0)
+  outline[2].toward(outline[5], 0.5)
 }
 
 // Returns a point of some text, in ems along its line and up from its baseline.
-pub fn Viewer.in_text(self, index: Int, tick: Int, along: F64 = 0.0, up: F64 = 0.0) -> (F64, F64) {
+pub fn Viewer.in_text(self, index: Int, tick: Int, along: F64 = 0.0, up: F64 = 0.0) -> Spot {
   em = numbers_in(@inherited(index, "font-size"))[0]
   [x, y] = ["x", "y"].map(name => numbers_in(@elements[index].attributes.get(name) else "0")[0])
     else panic("that's two numbers")
-  @locate(index, tick, (x + along * em, y - up * em))
+  @locate(index, tick, Spot(x + along * em, y - up * em))
 }
 
 // What's hidden can be neither seen nor pointed at. What's only faded out can still be pointed at.
@@ -228,7 +230,7 @@ fn Viewer.fading(self, index: Int, tick: Int) -> F64 {
 }
 
 // Returns whether any of these points of an element is left uncut by the clips around it.
-pub fn Viewer.shows_any(self, index: Int, points: [(F64, F64)]) -> Bool {
+pub fn Viewer.shows_any(self, index: Int, points: [Spot]) -> Bool {
   element = @elements[index]
   var left = copy points
   if element.attributes.get("clip-path") is some(url) {
@@ -237,8 +239,8 @@ pub fn Viewer.shows_any(self, index: Int, points: [(F64, F64)]) -> Bool {
     [x, y, width, height] = ["x", "y", "width", "height"].map(
       name => @elements[rect].numbers(name, 0)[0]
     ) else panic("that's four numbers")
-    (low, high) = (@locate(index, 0, (x, y + height)), @locate(index, 0, (x + width, y)))
-    left.retain(point => low.0 < point.0 < high.0 and low.1 < point.1 < high.1)
+    uncut = Bounds.around(@locate_all(index, 0, [Spot(x, y), Spot(x + width, y + height)]))
+    left.retain(point => uncut.holds(point))
   }
 
   if element.parent is some(parent) { @shows_any(parent, left) } else { not left.is_empty() }
