@@ -1,12 +1,9 @@
 // These tests play the finished SVG, and follow the crown from head to head.
-import ./family { Person }
-import ./picture
 import ./samples { AnyFamily, Sample, between_birthdays }
-import ./viewer { Viewer }
+import ./scene { Scene }
 
-fn expect_a_hopping_crown(people: [Person]) {
-  party = Party(people)
-  view = Viewer(picture.draw(people, 7))
+fn expect_a_hopping_crown(scene: Scene) {
+  Scene { party, view, .. } = scene
   crown = view.get("crown")
   picture_top = view.edges().top
   for nth, day in party.birthdays() {
@@ -20,9 +17,9 @@ fn expect_a_hopping_crown(people: [Person]) {
     }
 
     // Then it rides on the winner's head, through the next stretch, until the next hop.
-    head = view.get("child-{day.crowned}-head")
+    winner = scene.child(day.crowned)
     for tick in landing..=(party.birthdays().get(nth + 1)?.marked else day.end) {
-      (worn_at, top) = (view.locate(crown, tick), view.locate(head, tick))
+      (worn_at, top) = (view.locate(crown, tick), winner.head_top(tick))
       expect (worn_at.x - top.x).abs() <= 1.0 and worn_at.y == top.y
     }
   }
@@ -35,14 +32,14 @@ fn expect_a_hopping_crown(people: [Person]) {
 
 test "the crown hops to each year's winner and stays there, in any family" (family: AnyFamily) {
   set_time_limit(120s)
-  expect_a_hopping_crown(family.people())
+  expect_a_hopping_crown(Scene(family.people()))
 }
 
 test "the crown hops to each year's winner and stays there, in the sample families" {
   set_time_limit(120s)
-  expect_a_hopping_crown(each(Sample.all).people())
+  expect_a_hopping_crown(Scene(each(Sample.all).people()))
 }
 
 test "the crown rides on its wearer between birthdays" {
-  expect_a_hopping_crown(between_birthdays())
+  expect_a_hopping_crown(Scene(between_birthdays()))
 }

@@ -1,22 +1,19 @@
-// These tests play the finished SVG, and check how the figures are printed. test/browser.py looks
+// These tests play the finished SVG, and check how the figures are printed. test/colors.py looks
 // at the colors that come of it.
 import ./invented
-import ./party { Party }
-import ./picture
 import ./samples { Sample }
-import ./viewer { Viewer }
+import ./scene { Scene }
 
 const multiply = "mix-blend-mode:multiply"
 
 test "each child and their grown self are printed in one flat ink, which is theirs alone" {
-  people = each(Sample.all).people()
-  view = Viewer(picture.draw(people, 7))
+  scene = Scene(each(Sample.all).people())
+  Scene { party, view, .. } = scene
   var inks = Set<Text>()
-  for place in 0..people.size {
-    ink = view.inherited(view.get("child-{place}"), "fill")
+  for place in 0..party.row.size {
+    ink = scene.child(place).ink()
     inks.add(ink)
-    for name in ["child", "leader"] {
-      whole = view.get("{name}-{place}")
+    for whole in [scene.child(place).whole, scene.leader(place).whole] {
       expect view.inherited(whole, "fill") == ink
       for shape in ["path", "circle", "ellipse"].flat_map(tag => view.inside(whole, tag)) {
         // White is where the block is cut away.
@@ -28,19 +25,19 @@ test "each child and their grown self are printed in one flat ink, which is thei
     }
   }
 
-  expect inks.size == people.size and not inks.has("#fff")
+  expect inks.size == party.row.size and not inks.has("#fff")
 }
 
 // A figure only blends with what's in the nearest group that has a blend, a clip or a part opacity
 // of its own. So they all have to share that group, and it has to blend with the room.
 test "the figures' inks are multiplied with each other, and with the room" {
-  people = each(Sample.all).people()
-  view = Viewer(picture.draw(people, 7))
-  everyone = view.parent(view.get("child-0"))
+  scene = Scene(each(Sample.all).people())
+  Scene { party, view, .. } = scene
+  everyone = view.parent(scene.child(0).whole)
   expect view.elements[everyone].attribute("style") == multiply and view.parent(everyone) == 0
-  for place in 0..people.size {
-    child = view.get("child-{place}")
-    leader = view.get("leader-{place}")
+  for place in 0..party.row.size {
+    child = scene.child(place).whole
+    leader = scene.leader(place).whole
     expect [child, leader].all(whole => view.elements[whole].attribute("style") == multiply)
 
     switch = view.parent(leader)
@@ -51,12 +48,12 @@ test "the figures' inks are multiplied with each other, and with the room" {
 }
 
 test "partners overlap at every birthday, so there's a new color to see" {
-  people = invented.family_of(each(0..4))
-  view = Viewer(picture.draw(people, 7))
-  for day in Party(people).birthdays() {
-    for place in 1..people.size by 2 {
-      partner = view.silhouette(view.get("child-{place - 1}"), day.marked)
-      expect view.inside(view.get("child-{place}"), "path").any(path => {
+  scene = Scene(invented.family_of(each(0..4)))
+  Scene { party, view, .. } = scene
+  for day in party.birthdays() {
+    for place in 1..party.row.size by 2 {
+      partner = scene.child(place - 1).silhouette(day.marked)
+      expect view.inside(scene.child(place).whole, "path").any(path => {
         outline = view.outline(path, day.marked)
         outline.first() == outline.last() and partner.any(point => point.is_inside(outline))
       })

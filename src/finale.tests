@@ -1,17 +1,17 @@
 // These tests play the finished SVG, and follow the whole of each figure out of the room and back.
 import ./family { Height, Person }
-import ./picture
 import ./samples { AnyFamily, Sample, lowest_door, person, rosa_and_joe }
+import ./scene { DrawnFigure, Scene }
 import ./spots { Spot }
-import ./viewer { Viewer }
 
 // One figure at one tick. It's `in_view` unless the wall or the picture's edge hides all of it.
 data Frame {
+  tick: Int,
   is_on: Bool,
   in_view: Bool,
   x: F64,
   faces_right: Bool,
-  head_top: F64,
+  head_top: Spot,
   head_size: F64,
   outline: List<Spot>,
 }
@@ -19,19 +19,19 @@ data Frame {
 fn Frame.is_seen(self) -> Bool { @is_on and @in_view }
 
 // Returns a figure's frames from the last birthday until the loop starts again.
-fn Viewer.follow(self, party: Party, id: Str) -> List<Frame> {
-  (whole, head) = (@get(id), @get("{id}-head"))
-  start = party.birthday(last_birthday).end
-  List.filled_by(@ticks + 1 - start, nth => {
+fn Scene.follow(self, figure: DrawnFigure) -> List<Frame> {
+  start = @party.birthday(last_birthday).end
+  List.filled_by(@view.ticks + 1 - start, nth => {
     tick = start + nth
-    outline = @silhouette(whole, tick)
+    outline = figure.silhouette(tick)
     Frame {
-      is_on: @opacity(whole, tick) > 0.0,
-      in_view: @shows_any(whole, outline),
-      x: @locate(whole + 1, tick).x,
-      faces_right: @locate(head, tick, Spot(1.0, 0.0)).x > @locate(head, tick).x,
-      head_top: @locate(head, tick).y,
-      head_size: @elements[@parent(head)].numbers("transform", tick)[1],
+      tick,
+      is_on: @view.opacity(figure.whole, tick) > 0.0,
+      in_view: @view.shows_any(figure.whole, outline),
+      x: figure.footing(tick).x,
+      faces_right: figure.faces_right(tick),
+      head_top: figure.head_top(tick),
+      head_size: figure.head_scale(tick),
       outline,
     }
   })
@@ -39,14 +39,15 @@ fn Viewer.follow(self, party: Party, id: Str) -> List<Frame> {
 
 // The doorway is drawn where the other checks take it to be, and the wall beyond it is what hides
 // people. Anyone in the room or the doorway can be seen.
-fn expect_a_wall_beyond_the_door(stage: Stage, view: Viewer) {
+fn expect_a_wall_beyond_the_door(scene: Scene) {
+  Scene { stage, view, .. } = scene
   (left, right, top) = (F64(stage.door_left), F64(stage.door_right), F64(stage.lintel))
   opening = [Spot(left, 0.0), Spot(left, top), Spot(right, top), Spot(right, 0.0), Spot(left, 0.0)]
   expect view.inside(0, "path").any(path => {
     view.inherited(path, "fill") == "#fbe6a8" and view.outline(path, 0) == opening
   })
 
-  child = view.get("child-0")
+  child = scene.child(0).whole
   for y in [0.0, F64(stage.frame_top)] {
     edges = [F64(stage.left) - 1.0, F64(stage.left) + 1.0, right - 1.0, right + 1.0]
     expect edges.map(x => view.shows_any(child, [Spot(x, y)])) == [false, true, true, false]
@@ -74,11 +75,11 @@ fn expect_nobody_to_walk_backward(frames: [Frame]) {
 }
 
 // The tags hang across the doorway, so they have to be down before anyone reaches it.
-fn expect_no_tags_in_the_way(party: Party, stage: Stage, view: Viewer, frames: [Frame]) {
-  tags = party.stops.map(stop => view.get("tag-0-{stop.age}"))
-  for nth, frame in frames {
-    if frame.is_seen() and frame.outline.any(point => point.x > F64(stage.door_left)) {
-      expect tags.all(tag => view.opacity(tag, party.birthday(last_birthday).end + nth) == 0.0)
+fn expect_no_tags_in_the_way(scene: Scene, frames: [Frame]) {
+  tags = scene.party.stops.map(stop => scene.view.get("tag-0-{stop.age}"))
+  for frame in frames {
+    if frame.is_seen() and frame.outline.any(point => point.x > F64(scene.stage.door_left)) {
+      expect tags.all(tag => scene.view.opacity(tag, frame.tick) == 0.0)
     }
   }
 }
@@ -98,7 +99,7 @@ fn expect_headroom(stage: Stage, frames: [Frame]) {
 fn expect_a_stoop(stage: Stage, height: Int, frames: [Frame]) {
   middle = F64(stage.door_left + stage.door_right) / 2.0
   passing = frames.first_where(frame => frame.is_on and (frame.x - middle).abs() <= 41.0)
-  expect passing is some(frame) and frame.head_top < 0.95 * F64(height)
+  expect passing is some(frame) and frame.head_top.y < 0.95 * F64(height)
 }
 
 fn sightings(frames: [Frame]) -> List<Bool> {
@@ -107,20 +108,17 @@ fn sightings(frames: [Frame]) -> List<Bool> {
   seen
 }
 
-fn expect_a_true_procession(people: [Person], door: Height? = none) {
-  party = Party(people)
-  stage = Stage(party, door)
-  view = Viewer(picture.draw(people, 7, door: door))
-  expect_a_wall_beyond_the_door(stage, view)
-  for place, person in party.row {
-    child = view.follow(party, "child-{place}")
-    leader = view.follow(party, "leader-{place}")
+fn expect_a_true_procession(scene: Scene) {
+  expect_a_wall_beyond_the_door(scene)
+  for place, person in scene.party.row {
+    child = scene.follow(scene.child(place))
+    leader = scene.follow(scene.leader(place))
     for frames in [child, leader] {
       expect_no_magic_in_view(frames)
       expect_nobody_to_walk_backward(frames)
-      expect_no_tags_in_the_way(party, stage, view, frames)
-      expect_headroom(stage, frames)
-      expect_a_stoop(stage, person.height_at(last_age), frames)
+      expect_no_tags_in_the_way(scene, frames)
+      expect_headroom(scene.stage, frames)
+      expect_a_stoop(scene.stage, person.height_at(last_age), frames)
     }
 
     // Each goes out and comes back once. Their grown self passes through once, at their full size.
@@ -133,23 +131,23 @@ test "the wall hides every change, and everyone clears the doorway, in any famil
   family: AnyFamily,
 ) {
   set_time_limit(120s)
-  expect_a_true_procession(family.people())
+  expect_a_true_procession(Scene(family.people()))
 }
 
 test "the wall hides every change, and everyone clears the doorway, in the sample families" {
   set_time_limit(120s)
-  expect_a_true_procession(each(Sample.all).people())
+  expect_a_true_procession(Scene(each(Sample.all).people()))
 }
 
 test "grown-ups duck through their own door, even where there's room to spare" {
   door: Height = each(1650, 1830, 1981, 2750)
-  expect_a_true_procession(rosa_and_joe(), door)
+  expect_a_true_procession(Scene(rosa_and_joe(), door: door))
 }
 
 test "everyone clears the lowest door that any family is allowed" (family: AnyFamily) {
   set_time_limit(120s)
   door = lowest_door(family.people()) else return
-  expect_a_true_procession(family.people(), door)
+  expect_a_true_procession(Scene(family.people(), door: door))
 }
 
 // There are enough of them for every hairstyle and outfit, and each has to bend double.
@@ -160,13 +158,13 @@ test "everyone clears the lowest door, whatever they wear" {
     Person { ..person("Cousin {i}", 1950 + i, [(18, grown)]), wears_dress: i < 4 }
   })
 
-  expect_a_true_procession(people, (grown * 2).ceil_div(3))
+  expect_a_true_procession(Scene(people, door: (grown * 2).ceil_div(3)))
 }
 
 test "everyone clears the lowest door, when toddler and grown-up both only just fit" {
   (toddler, grown, door): (Height, Height, Height) =
     each((300, 495, 330), (1109, 1830, 1220), (1667, 2750, 1834))
-  expect_a_true_procession([person("Ann", 1950, [(1, toddler), (18, grown)])], door)
+  expect_a_true_procession(Scene([person("Ann", 1950, [(1, toddler), (18, grown)])], door: door))
 }
 
 // Heights that shrink are drawn as they're given. Such a toddler once hit the top of the doorway.
@@ -176,5 +174,5 @@ test "the procession works for the tallest and the shortest, at either end of ch
   grown: Height = each(300, 640, 2750)
   var people: List<Person> = [person("Ann", 1950, [(1, toddler), (18, grown)])]
   if each(false, true) { people.push(person("Kit", 2010, [(each(1, 18), 300)])) }
-  expect_a_true_procession(people)
+  expect_a_true_procession(Scene(people))
 }

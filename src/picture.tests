@@ -5,6 +5,7 @@ import ./family { Height, aged, last_birthday }
 import ./family_file
 import ./invented
 import ./samples { AnyFamily, between_birthdays, lowest_door, person, rosa_and_joe, stop_at }
+import ./scene { Scene }
 import ./spots { Bounds, Spot }
 import ./viewer { Viewer }
 
@@ -102,18 +103,14 @@ fn expect_a_clear_passage(party: Party, stage: Stage, view: Viewer) {
 }
 
 // From behind the wall to their place in the row, each toddler has their grown self by the hand.
-fn expect_toddlers_led_in(party: Party, stage: Stage, view: Viewer) {
-  for place in 0..party.row.size {
-    toddler = view.get("child-{place}")
-    small_hand = view.get("child-{place}-arm-1") + 1
-    big_hand = view.get("leader-{place}-arm-0") + 1
-    feet = toddler + 1
-    var tick = Finale(party, stage).gone + 1
-    while view.opacity(big_hand, tick) == 0.0 { tick += 1 }
-    expect view.wrist(big_hand, tick).x > F64(stage.door_right)
-    while view.locate(feet, tick) != view.locate(feet, 0) {
-      (small, big) = (view.wrist(small_hand, tick), view.wrist(big_hand, tick))
-      expect small.distance_to(big) < 3.0
+fn expect_toddlers_led_in(scene: Scene) {
+  for place in 0..scene.party.row.size {
+    (toddler, leader) = (scene.child(place), scene.leader(place))
+    var tick = Finale(scene.party, scene.stage).gone + 1
+    while scene.view.opacity(leader.arm(:back), tick) == 0.0 { tick += 1 }
+    expect leader.wrist(:back, tick).x > F64(scene.stage.door_right)
+    while toddler.footing(tick) != toddler.footing(0) {
+      expect toddler.wrist(:front, tick).distance_to(leader.wrist(:back, tick)) < 3.0
       tick += 1
     }
   }
@@ -146,15 +143,14 @@ fn expect_a_still_at_seven(party: Party, view: Viewer) {
 }
 
 fn expect_the_rules(people: [Person], seed: Int, door: Height? = none) {
-  party = Party(people)
-  stage = Stage(party, door)
-  view = Viewer(draw(people, seed, door: door))
+  scene = Scene(people, seed, door: door)
+  Scene { party, stage, view } = scene
   expect_true_heights(party, view)
   expect_heads_to_meet_marks(party, view)
   expect_the_tallest_crowned(party, view)
   expect_readable_names(party, view)
   expect_a_clear_passage(party, stage, view)
-  expect_toddlers_led_in(party, stage, view)
+  expect_toddlers_led_in(scene)
   expect_a_closed_loop(view)
   expect_a_still_at_seven(party, view)
 }

@@ -13,10 +13,10 @@ pub data Element {
 
 pub data Animation { attribute: Text, is_discrete: Bool, keys: List<Key> }
 pub data Key { tick: Int, numbers: List<F64> }
-pub data Viewer { elements: List<Element>, ticks: Int }
+pub data Viewer { elements: List<Element>, ids: Map<Text, Int>, ticks: Int }
 
 pub fn Viewer.new(svg: Str) -> Viewer {
-  var elements = List<Element>(), open = List<Int>(), ticks = 0
+  var elements = List<Element>(), ids = Map<Text, Int>(), open = List<Int>(), ticks = 0
   for piece in svg.split('<') {
     (inside, some(text)) = piece.cut('>') else continue
     if inside.starts_with("/") {
@@ -41,12 +41,13 @@ pub fn Viewer.new(svg: Str) -> Viewer {
       animated.animation = animation_of(element, animated, ticks)
     } else {
       if not inside.ends_with("/") { open.push(elements.size) }
+      if element.attributes.get("id") is some(id) and not ids.has(id) { ids[id] = elements.size }
       elements.push(element)
     }
   }
 
   expect open.is_empty()
-  Viewer { elements, ticks }
+  Viewer { elements, ids, ticks }
 }
 
 fn attributes_in(tag: Str) -> Map<Text, Text> {
@@ -120,7 +121,8 @@ pub fn Animation.at(self, tick: Int) -> List<F64> {
 
 // Returns what a viewer that can't animate would show, which is the same at every tick.
 pub fn Viewer.still(self) -> Viewer {
-  Viewer { elements: @elements.map(element => Element { ..element, animation: none }), ticks: 0 }
+  elements = @elements.map(element => Element { ..element, animation: none })
+  Viewer { elements, ids: @ids, ticks: 0 }
 }
 
 // Returns the edges of the whole picture.
@@ -129,9 +131,7 @@ pub fn Viewer.edges(self) -> Bounds {
   Bounds { left: x, right: x + width, bottom: -(y + height), top: -y }
 }
 
-pub fn Viewer.find(self, id: Str) -> Int? {
-  @elements.find_where(element => element.attributes.get("id") is some(own) and own == id)
-}
+pub fn Viewer.find(self, id: Str) -> Int? { try @ids.get(id) }
 
 pub fn Viewer.get(self, id: Str) -> Int { @find(id) else panic("nothing is called {id}") }
 
@@ -144,6 +144,10 @@ pub fn Viewer.inside(self, outer: Int, tag: Str) -> List<Int> {
   }
 
   found
+}
+
+pub fn Viewer.directly_inside(self, outer: Int, tag: Str) -> List<Int> {
+  @inside(outer, tag).filter(index => @parent(index) == outer)
 }
 
 pub fn Viewer.parent(self, index: Int) -> Int {
@@ -197,11 +201,6 @@ pub fn Viewer.points(self, index: Int, tick: Int) -> List<Spot> {
 // Returns points all round the shapes in a group, such as a whole figure.
 pub fn Viewer.silhouette(self, group: Int, tick: Int) -> List<Spot> {
   @inside(group, "path").flat_map(path => @outline(path, tick))
-}
-
-pub fn Viewer.wrist(self, arm: Int, tick: Int) -> Spot {
-  outline = @points(arm, tick)
-  outline[2].toward(outline[5], 0.5)
 }
 
 // Returns a point of some text, in ems along its line and up from its baseline.
