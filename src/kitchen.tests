@@ -1,8 +1,7 @@
 // These tests play the finished SVG, and measure a family's own doorway in it.
-import ./family { Height, Person }
-import ./party { Party }
-import ./picture
+import ./family { Height, Person, aged }
 import ./samples { Sample, person, rosa_and_joe }
+import ./scene { Scene }
 import ./spots { Bounds, Spot }
 import ./viewer { Viewer }
 
@@ -25,7 +24,8 @@ fn Viewer.opening(self) -> Bounds {
 }
 
 fn expect_their_own_door(people: [Person], door: Height) {
-  view = Viewer(picture.draw(people, 7, door: door))
+  scene = Scene(people, door: door)
+  Scene { party, view, .. } = scene
   opening = view.opening()
   expect opening.bottom == 0.0 and opening.top == F64(door)
   expect opening.right - opening.left == 820.0
@@ -39,19 +39,20 @@ fn expect_their_own_door(people: [Person], door: Height) {
   expect post.right == opening.left and far_post.left == opening.right
   expect post.top == cap.bottom and far_post.top == cap.bottom
 
-  party = Party(people)
   for place, child in party.row {
     for mark in child.marks {
-      expect view.bounds(view.get("mark-{place}-{mark.age}")).top == F64(mark.height)
+      drawn = scene.mark(place, mark.age)
+      expect drawn.from.y == F64(mark.height) and drawn.to.y == F64(mark.height)
       expect F64(mark.height) < post.top
     }
   }
 
-  expect_trimmings_above(cap.top, party, view)
+  expect_trimmings_above(cap.top, scene)
 }
 
 // The headline and the pennants are above the frame and inside the picture, even in a gust.
-fn expect_trimmings_above(frame: F64, party: Party, view: Viewer) {
+fn expect_trimmings_above(frame: F64, scene: Scene) {
+  Scene { party, view, .. } = scene
   edges = view.edges()
   words = view.inside(0, "text").filter(text => {
     ["Everyone is", "seven", "eighteen", "grown"].has(view.elements[text].text)
@@ -89,17 +90,17 @@ test "the highest door fits each sample family's room" {
 }
 
 test "Joe's mark at eighteen is level with the top of a door of his own height" {
-  view = Viewer(picture.draw(rosa_and_joe(), 7, door: 1830))
-  expect view.bounds(view.get("mark-0-18")).top == view.opening().top
+  scene = Scene(rosa_and_joe(), door: 1830)
+  (mark, top) = (scene.mark(0, aged(18)), scene.view.opening().top)
+  expect mark.from.y == top and mark.to.y == top
 }
 
 test "a door changes no height, mark, tag or crown" {
   people = Sample.invented.people()
-  party = Party(people)
   door: Height = each(1400, 2750)
-  (before, after) = (Viewer(picture.draw(people, 7)), Viewer(picture.draw(people, 7, door: door)))
-  expect after.inside(0, "text").map(text => copy after.elements[text].text)
-    == before.inside(0, "text").map(text => copy before.elements[text].text)
+  Scene { party, view: before, .. } = Scene(people)
+  after = Scene(people, door: door).view
+  expect after.texts(after.inside(0, "text")) == before.texts(before.inside(0, "text"))
   for stop in party.stops {
     tick = stop.end - 1
     expect after.locate(after.get("crown"), stop.end)

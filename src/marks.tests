@@ -2,25 +2,21 @@
 import ./closeup { Closeup }
 import ./family_file
 import ./family { aged, last_birthday }
-import ./picture
 import ./samples { AnyFamily, CloseFamily, Sample, between_birthdays, monthly, person, stop_at }
+import ./scene { DrawnMark, Scene }
 import ./spots { Spot }
 import ./viewer { Viewer }
 
-fn Viewer.texts_with(self, mark: Int, tag: Str) -> List<Text> {
-  @inside(@parent(mark), tag).map(index => copy @elements[index].text)
-}
-
 // A mark and its level line are in their child's ink, and say when the mark was made.
-fn expect_own_inks_and_ages(party: Party, view: Viewer) {
+fn expect_own_inks_and_ages(scene: Scene) {
+  Scene { party, view, .. } = scene
   for place, child in party.row {
-    ink = view.inherited(view.get("child-{place}"), "fill")
+    ink = scene.child(place).ink()
     for nth, measured in child.marks {
       (age, height) = (measured.age, F64(measured.height))
-      mark = view.get("mark-{place}-{age}")
-      level = view.get("level-{place}-{age}")
-      expect view.inherited(mark, "stroke") == ink
-      expect view.inside(view.parent(level), "path")
+      mark = scene.mark(place, age)
+      expect view.inherited(mark.band, "stroke") == ink
+      expect view.inside(view.parent(mark.level), "path")
         .all(line => view.inherited(line, "stroke") == ink)
       (years, months) = (Int(age) / 12, Int(age) % 12)
       when = match months {
@@ -29,17 +25,16 @@ fn expect_own_inks_and_ages(party: Party, view: Viewer) {
         else => "{years} and {months} months"
       }
 
-      expect view.texts_with(mark, "title")
-        == ["{child.name} at {when}: {(height / 10.0).to_fixed(1)} cm"]
+      expect mark.hover_text == "{child.name} at {when}: {(height / 10.0).to_fixed(1)} cm"
 
       has_room = months == 0 and child.marks[..nth].all(earlier => {
         Int(earlier.age) % 12 != 0 or (F64(earlier.height) - height).abs() >= 32.0
       })
 
-      expect view.texts_with(mark, "text") == if has_room { ["{age}"] } else { [] }
-      for numeral in view.inside(view.parent(mark), "text") {
+      expect view.texts(mark.numerals) == if has_room { ["{age}"] } else { [] }
+      for numeral in mark.numerals {
         Spot { x, y } = view.in_text(numeral, 0, up: 0.35)
-        expect 16.0 < x - view.outline(mark, 0)[1].x < 32.0 and (y - height).abs() < 5.0
+        expect 16.0 < x - mark.to.x < 32.0 and (y - height).abs() < 5.0
       }
     }
   }
@@ -47,15 +42,14 @@ fn expect_own_inks_and_ages(party: Party, view: Viewer) {
 
 // Each child's marks are on the post, in a column that nobody else's enter. Their birthdays' marks
 // fill it, and their ticks between birthdays are shorter.
-fn expect_separate_columns(party: Party, view: Viewer) {
-  stage = Stage(party)
+fn expect_separate_columns(scene: Scene) {
+  Scene { party, stage, .. } = scene
   var taken_up_to = 0.0
   for place, child in party.row {
     (left, right) = (F64(stage.mark_start(place)), F64(stage.mark_end(place, aged(7))))
     expect taken_up_to < left < right < F64(stage.door_left)
     for mark in child.marks {
-      [from, to] =
-        view.outline(view.get("mark-{place}-{mark.age}"), 0) else panic("a mark is straight")
+      DrawnMark { from, to, .. } = scene.mark(place, mark.age)
       expect from.x == left and mark.height < stage.frame_top
       expect if mark.age.is_birthday() { to.x == right } else { left + 10.0 < to.x < right - 10.0 }
     }
@@ -66,56 +60,41 @@ fn expect_separate_columns(party: Party, view: Viewer) {
 
 // A mark stays from its stop until everyone is grown, and is then rubbed out. Its level line only
 // shows while the head is on it.
-fn expect_marks_to_stay(party: Party, view: Viewer) {
-  rubbed_out = Finale(party, Stage(party)).gone + 12
+fn expect_marks_to_stay(scene: Scene) {
+  Scene { party, view, .. } = scene
+  rubbed_out = Finale(party, scene.stage).gone + 12
   for place, child in party.row {
-    head = view.get("child-{place}-head")
+    figure = scene.child(place)
     for measured in child.marks {
       stop = stop_at(party, measured.age)
-      mark = view.get("mark-{place}-{stop.age}")
-      level = view.get("level-{place}-{stop.age}")
-      expect view.opacity(level, stop.marked) == 1.0 and view.opacity(mark, rubbed_out) == 0.0
+      DrawnMark { band, level, .. } = scene.mark(place, measured.age)
+      expect view.opacity(level, stop.marked) == 1.0 and view.opacity(band, rubbed_out) == 0.0
       for tick in 0..party.birthday(last_birthday).end {
-        if tick <= stop.measuring { expect view.opacity(mark, tick) == 0.0 }
-        if tick >= stop.marked { expect view.opacity(mark, tick) == 1.0 }
+        if tick <= stop.measuring { expect view.opacity(band, tick) == 0.0 }
+        if tick >= stop.marked { expect view.opacity(band, tick) == 1.0 }
         if view.opacity(level, tick) > 0.0 {
-          expect view.locate(head, tick).y == F64(measured.height)
+          expect figure.head_top(tick).y == F64(measured.height)
         }
       }
     }
   }
 }
 
-// A mark as it's drawn, from its left end to its right.
-data Drawn { index: Int, from: Spot, to: Spot, words: Text }
-
-fn drawn_marks(party: Party, view: Viewer) -> List<Drawn> {
-  var drawn = List<Drawn>()
-  for place, child in party.row {
-    for mark in child.marks {
-      index = view.get("mark-{place}-{mark.age}")
-      [from, to] = view.outline(index, 0) else panic("a mark is straight")
-      drawn.push(Drawn { index, from, to, words: view.texts_with(index, "title")[0] })
-    }
-  }
-
-  drawn
-}
-
 // Returns spots along the middle and the edges of its pencil line, which is 4 mm thick, on its band
 // of ink, which is 17, and just clear of that.
-fn Drawn.spots(self) -> List<Spot> {
+fn DrawnMark.spots(self) -> List<Spot> {
   [-9.0, -7.0, -1.5, 0.0, 1.5, 7.0, 9.0].flat_map(up => {
     List.filled_by(4, nth => Spot(@from.x + (@to.x - @from.x) * F64(nth) / 3.0, @from.y + up))
   })
 }
 
-fn Drawn.is_within(self, reach: F64, spot: Spot) -> Bool {
+fn DrawnMark.is_within(self, reach: F64, spot: Spot) -> Bool {
   spot.distance_to_line(@from, @to) < reach
 }
 
 // These are before any mark is made, while each stop's strings are out, and all through the finale.
-fn moments(party: Party, view: Viewer) -> List<Int> {
+fn moments(scene: Scene) -> List<Int> {
+  Scene { party, view, .. } = scene
   var ticks =
     [0] + party.stops.filter(stop => not stop.measured.is_empty()).map(stop => stop.marked)
   for tick in party.birthday(last_birthday).end..view.ticks by 12 { ticks.push(tick) }
@@ -125,12 +104,13 @@ fn moments(party: Party, view: Viewer) -> List<Int> {
 // A pencil line is seen just where a mark has been made and not rubbed out. Nothing hides it but
 // the pencil and the crown, as they go by. Pointing gives the mark whose line is seen there, or
 // else one whose ink is, and otherwise nothing.
-fn expect_to_see_and_point_at_marks(party: Party, view: Viewer) {
-  marks = drawn_marks(party, view)
+fn expect_to_see_and_point_at_marks(scene: Scene) {
+  Scene { party, view, .. } = scene
+  marks = List.filled_by(party.row.size, place => scene.marks(place)).flat_map(own => copy own)
   passing = ["pencil", "crown"].flat_map(id => view.inside(view.get(id), "path"))
-  for tick in moments(party, view) {
+  for tick in moments(scene) {
     post = Closeup(view, tick)
-    made = marks.filter(mark => view.opacity(mark.index, tick) > 0.0)
+    made = marks.filter(mark => view.opacity(mark.band, tick) > 0.0)
     for spot in marks.flat_map(mark => mark.spots()) {
       seen = post.seen(spot)
       if seen is some(path) and passing.has(path) {
@@ -143,7 +123,11 @@ fn expect_to_see_and_point_at_marks(party: Party, view: Viewer) {
 
       here = made.filter(mark => mark.is_within(if is_line { 2.0 } else { 8.5 }, spot))
       answer = post.pointed_at(spot)
-      expect if here.is_empty() { answer is none } else { here.any(mark => answer == mark.words) }
+      expect if here.is_empty() {
+        answer is none
+      } else {
+        here.any(mark => answer == mark.hover_text)
+      }
     }
   }
 }
@@ -159,51 +143,51 @@ fn expect_only_what_shows_to_answer(view: Viewer) {
   }
 }
 
-fn expect_true_marks(people: [Person]) {
-  party = Party(people)
-  view = Viewer(picture.draw(people, 7))
-  expect_own_inks_and_ages(party, view)
-  expect_separate_columns(party, view)
-  expect_marks_to_stay(party, view)
-  expect_to_see_and_point_at_marks(party, view)
-  expect_only_what_shows_to_answer(view)
+fn expect_true_marks(scene: Scene) {
+  expect_own_inks_and_ages(scene)
+  expect_separate_columns(scene)
+  expect_marks_to_stay(scene)
+  expect_to_see_and_point_at_marks(scene)
+  expect_only_what_shows_to_answer(scene.view)
 }
 
 test "every mark says whose it is and when it was made, in any family" (family: AnyFamily) {
   set_time_limit(120s)
-  expect_true_marks(family.people())
+  expect_true_marks(Scene(family.people()))
 }
 
 test "every mark says whose it is and when it was made, in the sample families" {
   set_time_limit(120s)
-  expect_true_marks(each(Sample.all).people())
+  expect_true_marks(Scene(each(Sample.all).people()))
 }
 
 test "every mark can be made out, however close they are" (family: CloseFamily) {
   set_time_limit(120s)
-  expect_true_marks(family.people())
+  expect_true_marks(Scene(family.people()))
 }
 
 test "ticks between birthdays say whose they are and when they were made" {
-  expect_true_marks(between_birthdays())
+  expect_true_marks(Scene(between_birthdays()))
+}
+
+fn numerals_of(child: Person) -> List<Text> {
+  scene = Scene([child])
+  scene.marks(0).flat_map(mark => scene.view.texts(mark.numerals))
 }
 
 test "a tick has no numeral, and doesn't crowd out a birthday's" {
   ann = monthly("Ann", 1950, [(6, 11, 1210), (7, 0, 1215), (7, 6, 1260)])
-  view = Viewer(picture.draw([ann], 7))
-  expect ann.marks.flat_map(mark => view.texts_with(view.get("mark-0-{mark.age}"), "text")) == ["7"]
+  expect numerals_of(ann) == ["7"]
 }
 
 test "an age is left out only where it would cover an earlier one" {
   ann = person("Ann", 1950, [(14, 1600), (15, 1632), (16, 1663), (17, 1569), (18, 1537)])
-  view = Viewer(picture.draw([ann], 7))
-  expect ann.marks.flat_map(mark => view.texts_with(view.get("mark-0-{mark.age}"), "text"))
-    == ["14", "15", "18"]
+  expect numerals_of(ann) == ["14", "15", "18"]
 }
 
 test "five ticks that are 6 mm apart show five pencil lines, with their child's ink between" {
   people = family_file.parse("Kit, 2017, 7y1m:120 7y2m:120.6 7y3m:121.2 7y4m:121.8 7y5m:122.4\n")
-  view = Viewer(picture.draw(people, 7))
+  view = Scene(people).view
   post = Closeup(view, 35_000 / 80)
   colors = List.filled_by(11, nth => {
     view.inherited(post.seen(Spot(70.0, F64(1197 + 3 * nth))) else panic("it's bare"), "stroke")
@@ -214,7 +198,7 @@ test "five ticks that are 6 mm apart show five pencil lines, with their child's 
 }
 
 fn pointing_at(family: Str, milliseconds: Int, height: F64) -> Text? {
-  view = Viewer(picture.draw(family_file.parse(family), 7))
+  view = Scene(family_file.parse(family)).view
   Closeup(view, milliseconds / 80).pointed_at(Spot(100.0, height))
 }
 
@@ -232,11 +216,10 @@ test "pointing at a mark doesn't give a later one that's close" {
 }
 
 test "pointing at any part of Luz's mark at one gives it" {
-  people = Sample.invented.people()
-  place = Party(people).row.find_where(child => child.name == "Luz") else panic("she's invented")
-  view = Viewer(picture.draw(people, 7))
-  [from, to] = view.outline(view.get("mark-{place}-1"), 0) else panic("a mark is straight")
-  post = Closeup(view, 21_000 / 80)
+  scene = Scene(Sample.invented.people())
+  place = scene.party.row.find_where(child => child.name == "Luz") else panic("she's invented")
+  DrawnMark { from, to, .. } = scene.mark(place, aged(1))
+  post = Closeup(scene.view, 21_000 / 80)
   for x in from.x.to_int_clamped()..=to.x.to_int_clamped() {
     expect post.pointed_at(Spot(F64(x), from.y)) is some(words) and words.starts_with("Luz at 1, ")
   }

@@ -1,6 +1,6 @@
 // Draws a family, and finds the parts of the picture by name, so that only this file has to know
 // how their elements are nested.
-import ./family { Height, Person }
+import ./family { Age, Height, Person }
 import ./marks { Unit }
 import ./party { Party }
 import ./picture
@@ -88,4 +88,29 @@ pub fn DrawnFigure.back_heel(self, tick: Int) -> Spot {
   [_hip, _knee, _ankle, heel, ..] =
     @view.points(@legs[Int(Side.back)], tick) else panic("a leg has a foot")
   heel
+}
+
+// A mark runs from its left end to its right. `band` is its path of ink, and `level` is the dotted
+// line that comes to it from the head.
+pub data DrawnMark {
+  band: Int,
+  level: Int,
+  from: Spot,
+  to: Spot,
+  hover_text: Text,
+  numerals: List<Int>,
+}
+
+pub fn Scene.mark(self, place: Int, age: Age) -> DrawnMark {
+  band = @view.get("mark-{place}-{age}")
+  [from, to] = @view.outline(band, 0) else panic("a mark is straight")
+  group = @view.parent(band)
+  [hover_text] = @view.texts(@view.inside(group, "title")) else panic("a mark has one title")
+  level = @view.get("level-{place}-{age}")
+  DrawnMark { band, level, from, to, hover_text, numerals: @view.inside(group, "text") }
+}
+
+// Returns a child's marks, from the youngest up.
+pub fn Scene.marks(self, place: Int) -> List<DrawnMark> {
+  @party.row[place].marks.map(mark => @mark(place, mark.age))
 }

@@ -2,9 +2,9 @@
 import unicode
 import ./family { Person }
 import ./paths
-import ./picture
 import ./samples { Sample, between_birthdays, monthly, person, said }
-import ./spots { Bounds, Spot }
+import ./scene { Scene }
+import ./spots { Bounds }
 import ./viewer { Viewer }
 import ./family_file
 
@@ -17,13 +17,10 @@ fn Viewer.texts_between(self, low: Int, high: Int, tick: Int) -> List<Int> {
 
 test "the headline gives everyone's age at each stop" {
   people = if each(false, true) { between_birthdays() } else { Sample.alone.people() }
-  party = Party(people)
-  stage = Stage(party)
-  view = Viewer(picture.draw(people, 7))
+  Scene { party, stage, view } = Scene(people)
   for stop in party.stops {
     for tick in stop.growth..stop.end {
-      words = view.texts_between(stage.frame_top, stage.ceiling, tick)
-        .map(text => copy view.elements[text].text)
+      words = view.texts(view.texts_between(stage.frame_top, stage.ceiling, tick))
       expect words.join(" ") == "Everyone is {said(stop.age)}"
     }
   }
@@ -32,8 +29,7 @@ test "the headline gives everyone's age at each stop" {
 test "the longest headline fits inside the picture, however wide the room is" {
   set_time_limit(120s)
   people = List.filled_by(each(1..=9), _ => monthly("Al", 1950, [(17, 10, 1700)]))
-  stage = Stage(Party(people))
-  view = Viewer(picture.draw(people, 7))
+  Scene { stage, view, .. } = Scene(people)
   for text in view.inside(0, "text")
       .filter(text => view.in_text(text, 0).y > F64(stage.frame_top)) {
     area = view.area(text)
@@ -108,24 +104,23 @@ fn expect_clear_captions(view: Viewer, captions: [Int]) {
 }
 
 fn expect_true_captions(people: [Person]) {
-  party = Party(people)
-  view = Viewer(picture.draw(people, 7))
+  scene = Scene(people)
+  Scene { party, view, .. } = scene
   expect_clear_captions(view, view.texts_between(-1000, -floor_depth, 0))
   for stop in party.stops {
     captions = view.texts_between(-1000, -floor_depth, stop.marked)
     expect_clear_captions(view, captions)
     for place, child in party.row {
       // A caption starts behind its child's feet, and runs the way that they face.
-      head = view.get("child-{place}-head")
-      x = view.locate(head, stop.marked).x
-      anchor = if view.locate(head, stop.marked, Spot(50.0, 60.0)).x > x { "start" } else { "end" }
+      figure = scene.child(place)
+      x = figure.head_top(stop.marked).x
+      anchor = if figure.nose(stop.marked).x > x { "start" } else { "end" }
       own = captions.filter(text => {
         view.inherited(text, "text-anchor") == anchor
           and (view.in_text(text, 0).x - x).abs() < 300.0
       })
 
-      lines =
-        own.sorted_by(text => -view.in_text(text, 0).y).map(text => copy view.elements[text].text)
+      lines = view.texts(own.sorted_by(text => -view.in_text(text, 0).y))
       expect lines.last() == "{child.born.year + stop.age.years()}"
       expect_all_that_fits(child.name, lines[..lines.size - 1])
     }
@@ -181,10 +176,10 @@ test "any names with hyphens are as whole as two lines allow" (name: AnyName) {
 
 test "a name of thousands of words still takes two lines" {
   people = [person("👵🏽" + " கண்ணன்".repeat(5000), 1950, [(7, 1250)])]
-  view = Viewer(picture.draw(people, 7)).still()
+  view = Scene(people).view.still()
   captions = view.texts_between(-1000, -floor_depth, 0)
   expect_clear_captions(view, captions)
-  expect captions.map(text => copy view.elements[text].text) == ["👵🏽 கண்ணன்", "கண்ணன் கண்ணன் …", "1957"]
+  expect view.texts(captions) == ["👵🏽 கண்ணன்", "கண்ணன் கண்ணன் …", "1957"]
 }
 
 test "Grandma Margaret and Grandpa William are written whole under their feet" {
@@ -192,10 +187,9 @@ test "Grandma Margaret and Grandpa William are written whole under their feet" {
     person("Grandma Margaret", 1946, [(1, 375), (7, 608)]),
     person("Grandpa William", 1944, [(6, 1168), (7, 495), (8, 1295)]),
   ]
-  view = Viewer(picture.draw(people, 7)).still()
+  view = Scene(people).view.still()
   captions = view.texts_between(-1000, -floor_depth, 0)
-  expect captions.map(text => copy view.elements[text].text).join(" ")
-    == "Grandpa William 1951 Grandma Margaret 1953"
+  expect view.texts(captions).join(" ") == "Grandpa William 1951 Grandma Margaret 1953"
 }
 
 test "Great-Grandma and Great-Grandpa have different names under their feet" {
@@ -205,8 +199,8 @@ test "Great-Grandma and Great-Grandpa have different names under their feet" {
     Jean-Baptiste, 1985, 7:124
     Mary-Jo, 2017, 7:119
     """)
-  view = Viewer(picture.draw(people, 7)).still()
+  view = Scene(people).view.still()
   captions = view.texts_between(-1000, -floor_depth, 0)
-  expect captions.map(text => copy view.elements[text].text).join("|")
+  expect view.texts(captions).join("|")
     == "Great-|Grandpa|1925|Mary-Jo|2024|Great-|Grandma|1927|Jean-|Baptiste|1992"
 }

@@ -150,6 +150,11 @@ pub fn Viewer.directly_inside(self, outer: Int, tag: Str) -> List<Int> {
   @inside(outer, tag).filter(index => @parent(index) == outer)
 }
 
+// Returns what each of these elements says.
+pub fn Viewer.texts(self, indexes: [Int]) -> List<Text> {
+  indexes.map(index => copy @elements[index].text)
+}
+
 pub fn Viewer.parent(self, index: Int) -> Int {
   @elements[index].parent else panic("that's the top")
 }
