@@ -76,10 +76,10 @@ fn expect_nobody_to_walk_backward(frames: [Frame]) {
 
 // The tags hang across the doorway, so they have to be down before anyone reaches it.
 fn expect_no_tags_in_the_way(scene: Scene, frames: [Frame]) {
-  tags = scene.party.stops.map(stop => scene.view.get("tag-0-{stop.age}"))
+  tags = scene.tags(0)
   for frame in frames {
     if frame.is_seen() and frame.outline.any(point => point.x > F64(scene.stage.door_left)) {
-      expect tags.all(tag => scene.view.opacity(tag, frame.tick) == 0.0)
+      expect not tags.any(tag => tag.shows(frame.tick))
     }
   }
 }

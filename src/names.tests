@@ -1,12 +1,10 @@
 // These tests play the finished SVG, and check that a reader could tell whose mark is whose.
-import ./family { Age, first_age }
-import ./growing
-import ./picture
-import ./samples { AnyFamily, Sample, between_birthdays, said, stop_at }
-import ./viewer { Viewer }
+import ./family { Age, aged, first_age }
 import ./family_file
-
-fn Viewer.ink(self, place: Int) -> Text { @inherited(@get("child-{place}"), "fill") }
+import ./growing
+import ./samples { AnyFamily, Sample, between_birthdays, said, stop_at }
+import ./scene { Scene, showing }
+import ./viewer { Viewer }
 
 // Returns what a tag has after its name, which between birthdays may be nothing.
 fn readings_at(child: Person, age: Age) -> List<Text> {
@@ -37,25 +35,24 @@ fn expect_tags_near_heads(heads_and_tags: [(F64, F64)]) {
 }
 
 // A tag says whose it is and what they measured, and the tags hang in the order of the heads.
-fn expect_true_tags(party: Party, view: Viewer) {
+fn expect_true_tags(scene: Scene) {
+  Scene { party, view, .. } = scene
   for stop in party.stops {
     var heads_and_tags = List<(F64, F64)>()
     for place, child in party.row {
-      tag = view.get("tag-{place}-{stop.age}")
-      expect view.opacity(tag, stop.marked) == 1.0
-        and view.inherited(tag, "stroke") == view.ink(place)
+      tag = scene.tag(place, stop.age)
+      expect view.opacity(tag.card, stop.marked) == 1.0
+        and view.inherited(tag.card, "stroke") == scene.child(place).ink()
 
-      texts = view.inside(view.parent(tag), "text")
-      expect texts.map(text => copy view.elements[text].text)
-        == [copy child.name] + readings_at(child, stop.age)
+      expect view.texts(tag.texts) == [copy child.name] + readings_at(child, stop.age)
 
-      [tip, top, _, _, bottom] = view.points(tag, stop.marked) else panic("a tag has five corners")
-      for text in texts {
-        expect bottom.y < view.in_text(text, stop.marked, up: -0.25).y
-        expect view.in_text(text, stop.marked, up: 0.8).y < top.y
+      corners = tag.corners(stop.marked)
+      for text in tag.texts {
+        expect corners.lower_left.y < view.in_text(text, stop.marked, up: -0.25).y
+        expect view.in_text(text, stop.marked, up: 0.8).y < corners.upper_left.y
       }
 
-      heads_and_tags.push((view.locate(view.get("child-{place}-head"), stop.marked).y, tip.y))
+      heads_and_tags.push((scene.child(place).head_top(stop.marked).y, corners.tip.y))
     }
 
     heads_and_tags.sort_by(((_, tag)) => tag)
@@ -66,16 +63,16 @@ fn expect_true_tags(party: Party, view: Viewer) {
 
 // Whenever nobody is partway through growing, any tag that shows hangs where its child's does at
 // that age's measuring.
-fn expect_tags_to_rest_as_measured(party: Party, view: Viewer) {
-  stage = Stage(party)
+fn expect_tags_to_rest_as_measured(scene: Scene) {
+  Scene { party, stage, view } = scene
   for place in 0..party.row.size {
-    tags = party.stops.map(stop => view.get("tag-{place}-{stop.age}"))
+    tags = scene.tags(place)
     for nth, stop in party.stops {
-      as_measured = view.outline(tags[nth], stop.marked)
+      as_measured = tags[nth].corners(stop.marked)
       for tick in stop.growth..=(party.stops.get(nth + 1)?.growth else view.ticks) {
         if not has_grown_to(party, stage, stop.age, tick) { continue }
-        for tag in tags.filter(tag => view.opacity(tag, tick) > 0.0) {
-          expect view.outline(tag, tick) == as_measured
+        for tag in tags {
+          if tag.shows(tick) { expect tag.corners(tick) == as_measured }
         }
       }
     }
@@ -93,7 +90,8 @@ fn has_grown_to(party: Party, stage: Stage, age: Age, tick: Int) -> Bool {
 // All round the loop, a tag that shows has its name up, and any reading on it is for the age in the
 // headline. That reading is there from the measuring to the end of the stop, which is at least 0.8
 // seconds after the last mark. Only the first is there any sooner, as the tags fade in.
-fn expect_tags_to_agree_with_the_headline(party: Party, view: Viewer) {
+fn expect_tags_to_agree_with_the_headline(scene: Scene) {
+  Scene { party, view, .. } = scene
   texts = view.inside(0, "text")
   for stop in party.stops {
     words = said(stop.age)
@@ -101,11 +99,10 @@ fn expect_tags_to_agree_with_the_headline(party: Party, view: Viewer) {
       texts.filter(text => view.elements[text].text == words) else panic("it's said once")
     expect (stop.end - stop.marked) * 80 >= 800
     for place in 0..party.row.size {
-      tag = view.get("tag-{place}-{stop.age}")
-      parts = view.inside(view.parent(tag), "text")
+      tag = scene.tag(place, stop.age)
       for tick in 0..view.ticks {
-        expect view.opacity(parts[0], tick) == view.opacity(tag, tick)
-        reading = parts.get(1) else continue
+        expect view.opacity(tag.texts[0], tick) == view.opacity(tag.card, tick)
+        reading = tag.texts.get(1) else continue
         if view.opacity(reading, tick) > 0.0 { expect view.opacity(headline, tick) == 1.0 }
         if stop.measuring <= tick < stop.end { expect view.opacity(reading, tick) == 1.0 }
         if tick < stop.measuring and stop.age > first_age {
@@ -117,29 +114,29 @@ fn expect_tags_to_agree_with_the_headline(party: Party, view: Viewer) {
 }
 
 // Whenever a string shows, it runs from the height of its child's head to the tip of their own tag.
-fn expect_strings_to_own_tags(party: Party, view: Viewer) {
+fn expect_strings_to_own_tags(scene: Scene) {
+  Scene { party, view, .. } = scene
   lines = view.inside(0, "path").filter(path => view.inherited(path, "fill") == "none")
   for place, child in party.row {
-    head = view.get("child-{place}-head")
-    tags = party.stops.map(stop => view.get("tag-{place}-{stop.age}"))
-    ink = view.ink(place)
+    figure = scene.child(place)
+    tags = scene.tags(place)
+    ink = figure.ink()
     own = lines.filter(line => view.inherited(line, "stroke") == ink)
-    strings = own.filter(line => view.outline(line, 0).last()?.x == view.locate(tags[0], 0).x)
+    strings = own.filter(line => view.outline(line, 0).last()?.x == tags[0].corners(0).tip.x)
     expect strings.size == child.marks.size
 
     for nth, string in strings {
       points = view.outline(string, 0)
       for tick in 0..view.ticks {
         if view.opacity(string, tick) == 0.0 { continue }
-        [tag] = tags.filter(tag => view.opacity(tag, tick) > 0.0) else panic("one tag shows")
-        expect points[0].y == view.locate(head, tick).y
-        expect points.last() == view.outline(tag, tick)[0]
+        expect points[0].y == figure.head_top(tick).y
+        expect points.last() == showing(tags, tick).tip
       }
 
       // A dotted line carries it the rest of the way, across the lanes from just past the mark.
       age = child.marks[nth].age
       tick = stop_at(party, age).marked
-      mark_end = view.outline(view.get("mark-{place}-{age}"), tick)[1]
+      mark_end = scene.mark(place, age).to
       expect view.opacity(string, tick) == 1.0
       expect own.any(line => {
         ends = view.outline(line, tick)
@@ -163,7 +160,8 @@ fn Viewer.upright_texts(self) -> List<Int> {
 
 // Each name runs up the post under its own child's marks, beside a dot of their ink, and is clear
 // of the names on either side.
-fn expect_a_lane_for_each_name(party: Party, view: Viewer) {
+fn expect_a_lane_for_each_name(scene: Scene) {
+  Scene { party, view, .. } = scene
   names = view.upright_texts()
   expect names.size == party.row.size
   var taken_up_to = 0.0
@@ -171,27 +169,26 @@ fn expect_a_lane_for_each_name(party: Party, view: Viewer) {
     name = names[place]
     expect is_copy_of(child.name, view.elements[name].text) and view.opacity(name, 0) == 1.0
     expect view.inside(view.parent(name), "circle").map(dot => view.inherited(dot, "fill"))
-      == [view.ink(place)]
+      == [scene.child(place).ink()]
 
     corner = view.in_text(name, 0, up: 1.0)
     (left, foot) = (corner.x, corner.y)
     right = view.in_text(name, 0, up: -0.25).x
-    expect taken_up_to < left < right < F64(Stage(party).door_left)
+    expect taken_up_to < left < right < F64(scene.stage.door_left)
     taken_up_to = right
 
     ems = F64(lettering.width(view.elements[name].text, 100)) / 100.0
     top = view.in_text(name, 0, along: ems).y
-    for mark in child.marks {
-      [from, to] =
-        view.outline(view.get("mark-{place}-{mark.age}"), 0) else panic("a mark is straight")
-      expect from.x < right and left < to.x and 0.0 < foot < top < from.y - 20.0
+    for mark in scene.marks(place) {
+      expect mark.from.x < right and left < mark.to.x and 0.0 < foot < top < mark.from.y - 20.0
     }
   }
 }
 
 // The tags are printed last, and the names up the post after the wood, so neither is painted over.
-fn expect_names_on_top(view: Viewer) {
-  var all_tags = view.get("tag-0-1")
+fn expect_names_on_top(scene: Scene) {
+  view = scene.view
+  var all_tags = scene.tag(0, first_age).card
   while view.parent(all_tags) != 0 { all_tags = view.parent(all_tags) }
   expect view.elements[all_tags + 1..].all(element => element.parent != 0)
 
@@ -199,40 +196,37 @@ fn expect_names_on_top(view: Viewer) {
   expect last_plank is some(plank) and view.upright_texts().all(name => name > plank)
 }
 
-fn expect_true_names(people: [Person]) {
-  party = Party(people)
-  view = Viewer(picture.draw(people, 7))
-  expect_true_tags(party, view)
-  expect_tags_to_rest_as_measured(party, view)
-  expect_tags_to_agree_with_the_headline(party, view)
-  expect_strings_to_own_tags(party, view)
-  expect_a_lane_for_each_name(party, view)
-  expect_names_on_top(view)
+fn expect_true_names(scene: Scene) {
+  expect_true_tags(scene)
+  expect_tags_to_rest_as_measured(scene)
+  expect_tags_to_agree_with_the_headline(scene)
+  expect_strings_to_own_tags(scene)
+  expect_a_lane_for_each_name(scene)
+  expect_names_on_top(scene)
 }
 
 test "every name leads to its own marks, in any family" (family: AnyFamily) {
   set_time_limit(120s)
-  expect_true_names(family.people())
+  expect_true_names(Scene(family.people()))
 }
 
 test "every name leads to its own marks, in the sample families" {
   set_time_limit(120s)
-  expect_true_names(each(Sample.all).people())
+  expect_true_names(Scene(each(Sample.all).people()))
 }
 
 test "every name leads to its own ticks between birthdays" {
-  expect_true_names(between_birthdays())
+  expect_true_names(Scene(between_birthdays()))
 }
 
 // Returns how high the middle of each tag hangs at seven, from the lowest up.
 fn middles_at_seven(people: [Person]) -> List<F64> {
-  view = Viewer(picture.draw(people, 7))
-  tick = Party(people).birthday(7).marked
+  scene = Scene(people)
+  tick = scene.party.birthday(7).marked
   List
     .filled_by(people.size, place => {
-      [_, top, _, _, bottom] =
-        view.points(view.get("tag-{place}-7"), tick) else panic("a tag has five corners")
-      (top.y + bottom.y) / 2.0
+      corners = scene.tag(place, aged(7)).corners(tick)
+      (corners.upper_left.y + corners.lower_left.y) / 2.0
     })
     .sorted_by(middle => middle)
 }
@@ -250,19 +244,11 @@ test "a tag that clears a crowd hangs level, though the crowd is near" {
     == [1000.0, 1112.0, 1200.0, 1288.0]
 }
 
-// Returns how high a child's tag hangs at a tick, whichever stop's it is.
-fn Viewer.tag_height(self, party: Party, place: Int, tick: Int) -> F64 {
-  tags = party.stops.map(stop => @get("tag-{place}-{stop.age}"))
-  [tag] = tags.filter(tag => @opacity(tag, tick) > 0.0) else panic("one tag shows")
-  @locate(tag, tick).y
-}
-
 test "once Bo has overtaken Ann, each has their own tag by their head while Cy tries tiptoe" {
   people = family_file.parse(
     "Ann, 1950, 14:160 15:161\nBo, 1980, 14:159 15:170\nCy, 1985, 15:184\nDi, 2005, 15:185\n"
   )
-  party = Party(people)
-  view = Viewer(picture.draw(people, 7))
-  expect party.row.map(child => copy child.name) == ["Ann", "Di", "Bo", "Cy"]
-  expect [0, 2].map(place => view.tag_height(party, place, 35_300 / 80)) == [1610.0, 1700.0]
+  scene = Scene(people)
+  expect scene.party.row.map(child => copy child.name) == ["Ann", "Di", "Bo", "Cy"]
+  expect [0, 2].map(place => showing(scene.tags(place), 35_300 / 80).tip.y) == [1610.0, 1700.0]
 }

@@ -114,3 +114,40 @@ pub fn Scene.mark(self, place: Int, age: Age) -> DrawnMark {
 pub fn Scene.marks(self, place: Int) -> List<DrawnMark> {
   @party.row[place].marks.map(mark => @mark(place, mark.age))
 }
+
+// A child has a tag of their own for each stop. `card` is its outline, and `texts` are the name and
+// then any reading.
+pub data DrawnTag { view: read Viewer, card: Int, texts: List<Int> }
+
+pub fn Scene.tag(self, place: Int, age: Age) -> DrawnTag {
+  card = @view.get("tag-{place}-{age}")
+  DrawnTag { view: @view, card, texts: @view.inside(@view.parent(card), "text") }
+}
+
+// Returns a child's tags, in the order of the stops.
+pub fn Scene.tags(self, place: Int) -> List<DrawnTag> {
+  @party.stops.map(stop => @tag(place, stop.age))
+}
+
+pub fn DrawnTag.shows(self, tick: Int) -> Bool { @view.opacity(@card, tick) > 0.0 }
+
+// The string is tied to the `tip`.
+pub data Corners {
+  tip: Spot,
+  upper_left: Spot,
+  upper_right: Spot,
+  lower_right: Spot,
+  lower_left: Spot,
+}
+
+pub fn DrawnTag.corners(self, tick: Int) -> Corners {
+  [tip, upper_left, upper_right, lower_right, lower_left] =
+    @view.points(@card, tick) else panic("a tag has five corners")
+  Corners { tip, upper_left, upper_right, lower_right, lower_left }
+}
+
+// Returns the corners of the one tag of a child's that shows at a tick.
+pub fn showing(tags: [DrawnTag], tick: Int) -> Corners {
+  [tag] = tags.filter(tag => tag.shows(tick)) else panic("one tag shows")
+  tag.corners(tick)
+}
