@@ -2,6 +2,7 @@
 import file_details
 import shlex
 import server/scenarios { CommandResult, main_host, read_file, run_command, write_file }
+import ./samples { rosa_and_joe, rosa_and_joe_file, rosa_and_kit_file }
 
 const two_people = "Rosa, 1951, 7:123.5\nKit, 2016, 7:119\n"
 
@@ -112,11 +113,9 @@ test "two files with byte order marks can be joined" with scenarios {
 }
 
 test "a doorframe is copied as it's written" with scenarios {
-  rosa_and_kit =
-    "Rosa, 1951-03-14, 1957-09-10:3'11\" 1958-08-20:4'1-1/2\", dress\nKit, 2017, 7:124 7y5m:125.5\n"
   rosa_and_leap = "Rosa, 1951-03-14, 1958-02-28:4ft 7y0m:4'0-3/8\" 7y1m:49\" 8:4ft2.5in 9:52-1/2in 13:5'\nLeap, 2016-02-29, 2017-02-28:76 2034-03-14:170\n"
   with_tool(() => {
-    expect run_command("- --inches -o party.svg", input: rosa_and_kit) == CommandResult {}
+    expect run_command("- --inches -o party.svg", input: rosa_and_kit_file) == CommandResult {}
     expect run_command("- -o party.svg", input: rosa_and_leap) == CommandResult {}
   })
 }
@@ -137,8 +136,6 @@ test "a date that can't be a mark's is refused" with scenarios {
   })
 }
 
-const rosa_and_joe = "Rosa, 1951, 1:74 7:123.5 18:168, dress\nJoe, 1949, 1:77 7:126 18:183\n"
-
 fn has_opening(svg: Str, millimeters: Int) -> Bool {
   svg.contains(" 0V-{millimeters}h820V0Z' fill='#fbe6a8'")
 }
@@ -150,10 +147,10 @@ test "--door draws the opening that high, in centimeters unless it has a unit" w
     ("--inches --door 165", 1650, :inches),
     ("--door 122", 1220, :centimeters),
   )
-  svg = picture.draw(family_file.parse(rosa_and_joe), 7, unit, door)
+  svg = picture.draw(rosa_and_joe(), 7, unit, door)
   expect has_opening(svg, door)
   with_tool(() => {
-    expect run_command("- {options} -o party.svg", input: rosa_and_joe) == CommandResult {}
+    expect run_command("- {options} -o party.svg", input: rosa_and_joe_file) == CommandResult {}
     expect read_file("party.svg") == svg
   })
 }
@@ -176,7 +173,7 @@ test "a door that isn't a height is quoted as it was typed, and nothing is drawn
   with_tool(() => {
     for word in words {
       for output in ["", "-o party.svg"] {
-        expect run_command("- {shlex.join(["--door", word])} {output}", input: rosa_and_joe)
+        expect run_command("- {shlex.join(["--door", word])} {output}", input: rosa_and_joe_file)
           == refusal("--door \"{word}\": {expected}")
       }
     }
@@ -195,7 +192,7 @@ test "a door that's too low is refused, with the lowest that would do" with scen
     write_file("old.svg", "<svg/>")
     for output in ["", "-o party.svg", "-o old.svg"] {
       for word in ["30", "121.9", "4ft"] {
-        expect run_command("- --door {word} {output}", input: rosa_and_joe)
+        expect run_command("- --door {word} {output}", input: rosa_and_joe_file)
           == too_low(word, "122.0")
       }
     }

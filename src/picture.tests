@@ -4,7 +4,10 @@ import sha256
 import ./family { Height, aged, last_birthday }
 import ./family_file
 import ./invented
-import ./samples { AnyFamily, between_birthdays, lowest_door, person, rosa_and_joe, stop_at }
+import ./samples {
+  AnyFamily, between_birthdays, lowest_door, person, rosa_and_joe, rosa_and_joe_file,
+  rosa_and_kit_file, stop_at,
+}
 import ./scene { Scene }
 import ./spots { Bounds, Spot }
 import ./viewer { Viewer }
@@ -297,10 +300,7 @@ test "once the headline says eight, no tag gives a height at seven" {
 }
 
 test "Kit wins the crown at seven, and keeps it while Rosa passes him, until she's eight" {
-  people = family_file.parse("""
-    Rosa, 1951-03-14, 1957-09-10:3'11" 1958-08-20:4'1-1/2", dress
-    Kit, 2017, 7:124 7y5m:125.5
-    """)
+  people = family_file.parse(rosa_and_kit_file)
   party = Party(people)
   view = Viewer(draw(people, 7, :inches))
   (rosa, kit, crown) = (view.get("child-0-head"), view.get("child-1-head"), view.get("crown"))
@@ -378,7 +378,7 @@ test "a family that was only measured on birthdays keeps its picture, byte for b
 // A different person decides each doorway's height.
 test "without a door, the doorway is made up as it always was, byte for byte" {
   pictures = [
-    "Rosa, 1951, 1:74 7:123.5 18:168, dress\nJoe, 1949, 1:77 7:126 18:183",
+    rosa_and_joe_file,
     "Ann, 1950, 1:75 12y6m:210 18:160\nKit, 2010, 18:150",
     "Ann, 1950, 1:200 18:160",
   ].map(text => fingerprint(draw(family_file.parse(text), 7)))

@@ -1,5 +1,6 @@
 // People for tests to share.
 import ./family { Age, Height, Mark, Person, Year, Years, aged, new_years_day }
+import ./family_file
 import ./invented
 import ./party { Party, Stop }
 import ./stage { Stage }
@@ -12,12 +13,14 @@ pub fn person(name: Str, born: Year, marks: [(Years, Height)]) -> Person {
   }
 }
 
-pub fn rosa_and_joe() -> List<Person> {
-  [
-    Person { ..person("Rosa", 1951, [(1, 740), (7, 1235), (18, 1680)]), wears_dress: true },
-    person("Joe", 1949, [(1, 770), (7, 1260), (18, 1830)]),
-  ]
-}
+pub const rosa_and_joe_file =
+  "Rosa, 1951, 1:74 7:123.5 18:168, dress\nJoe, 1949, 1:77 7:126 18:183\n"
+
+pub fn rosa_and_joe() -> List<Person> { family_file.parse(rosa_and_joe_file) }
+
+// Kit is the taller at seven, and Rosa has passed him five months later.
+pub const rosa_and_kit_file =
+  "Rosa, 1951-03-14, 1957-09-10:3'11\" 1958-08-20:4'1-1/2\", dress\nKit, 2017, 7:124 7y5m:125.5\n"
 
 // Returns the lowest door that isn't refused, or none if they all are.
 pub fn lowest_door(people: [Person]) -> Height? {
