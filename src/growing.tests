@@ -60,10 +60,23 @@ fn expect_fair_measuring(scene: Scene) {
   }
 }
 
-fn expect_true_growth(scene: Scene) {
+// From the measuring to the end of the stop, the top of each head is at that age's height.
+fn expect_true_heights(scene: Scene) {
+  for place, person in scene.party.row {
+    child = scene.child(place)
+    for stop in scene.party.stops {
+      for tick in stop.measuring..stop.end {
+        expect child.head_top(tick).y == F64(person.height_at(stop.age))
+      }
+    }
+  }
+}
+
+pub fn expect_true_growth(scene: Scene) {
   expect_smooth_growth(scene)
   expect_everyone_to_stretch(scene)
   expect_fair_measuring(scene)
+  expect_true_heights(scene)
 }
 
 test "everyone stretches, grows smoothly and stands flat, in any family" (family: AnyFamily) {

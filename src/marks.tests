@@ -7,6 +7,44 @@ import ./scene { DrawnMark, Scene }
 import ./spots { Spot }
 import ./viewer { Viewer }
 
+// There's a mark for each measurement and for nothing else, and its level line joins it to the top
+// of the head.
+fn expect_heads_to_meet_marks(scene: Scene) {
+  Scene { party, view, .. } = scene
+  for place, child in party.row {
+    figure = scene.child(place)
+    for stop in party.stops {
+      measurement = child.marks.first_where(mark => mark.age == stop.age)
+      expect scene.has_mark(place, stop.age) == (measurement is not none)
+      measured = measurement else continue
+
+      mark = scene.mark(place, stop.age)
+      head = figure.head_top(stop.marked)
+      ends = view.points(mark.band, stop.marked)
+      level = view.points(mark.level, stop.marked)
+      expect ends == [mark.from, mark.to]
+      expect head.y == F64(measured.height) and (ends + level).all(point => point.y == head.y)
+      expect level[0].x < head.x and level[1] == mark.from
+    }
+  }
+}
+
+// At the moment that a mark appears, the pencil is at its end, and everyone is that age.
+fn expect_the_pencil_to_make_each_mark(scene: Scene) {
+  Scene { party, view, .. } = scene
+  figures = List.filled_by(party.row.size, place => scene.child(place))
+  for place, child in party.row {
+    for measured in child.marks {
+      mark = scene.mark(place, measured.age)
+      var appears = stop_at(party, measured.age).measuring
+      while view.opacity(mark.band, appears) == 0.0 { appears += 1 }
+      expect view.locate(view.get("pencil"), appears) == mark.to
+      expect figures.map(figure => figure.head_top(appears).y)
+        == party.row.map(other => F64(other.height_at(measured.age)))
+    }
+  }
+}
+
 // A mark and its level line are in their child's ink, and say when the mark was made.
 fn expect_own_inks_and_ages(scene: Scene) {
   Scene { party, view, .. } = scene
@@ -143,7 +181,9 @@ fn expect_only_what_shows_to_answer(view: Viewer) {
   }
 }
 
-fn expect_true_marks(scene: Scene) {
+pub fn expect_true_marks(scene: Scene) {
+  expect_heads_to_meet_marks(scene)
+  expect_the_pencil_to_make_each_mark(scene)
   expect_own_inks_and_ages(scene)
   expect_separate_columns(scene)
   expect_marks_to_stay(scene)
@@ -151,12 +191,12 @@ fn expect_true_marks(scene: Scene) {
   expect_only_what_shows_to_answer(scene.view)
 }
 
-test "every mark says whose it is and when it was made, in any family" (family: AnyFamily) {
+test "every mark meets its head, and says whose it is, in any family" (family: AnyFamily) {
   set_time_limit(120s)
   expect_true_marks(Scene(family.people()))
 }
 
-test "every mark says whose it is and when it was made, in the sample families" {
+test "every mark meets its head, and says whose it is, in the sample families" {
   set_time_limit(120s)
   expect_true_marks(Scene(each(Sample.all).people()))
 }
@@ -166,7 +206,7 @@ test "every mark can be made out, however close they are" (family: CloseFamily) 
   expect_true_marks(Scene(family.people()))
 }
 
-test "ticks between birthdays say whose they are and when they were made" {
+test "ticks between birthdays meet their heads, and say whose they are" {
   expect_true_marks(Scene(between_birthdays()))
 }
 

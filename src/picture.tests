@@ -12,47 +12,6 @@ import ./scene { Scene }
 import ./spots { Bounds, Spot }
 import ./viewer { Viewer }
 
-fn expect_true_heights(party: Party, view: Viewer) {
-  for place, child in party.row {
-    head = view.get("child-{place}-head")
-    for stop in party.stops {
-      for tick in stop.measuring..stop.end {
-        expect view.locate(head, tick).y == F64(child.height_at(stop.age))
-      }
-    }
-  }
-}
-
-fn expect_heads_to_meet_marks(party: Party, view: Viewer) {
-  for place, child in party.row {
-    for stop in party.stops {
-      found = view.find("mark-{place}-{stop.age}")
-      measurement = child.marks.first_where(mark => mark.age == stop.age)
-      expect (found is none) == (measurement is none)
-      (some(mark), some(measured)) = (found, measurement) else continue
-
-      expect view.opacity(mark, stop.measuring) == 0.0 and view.opacity(mark, stop.marked) == 1.0
-      expect view.opacity(mark, party.birthday(last_birthday).end - 1) == 1.0
-      head = view.locate(view.get("child-{place}-head"), stop.marked)
-      ends = view.points(mark, stop.marked)
-      level = view.points(view.get("level-{place}-{stop.age}"), stop.marked)
-      expect head.y == F64(measured.height) and (ends + level).all(point => point.y == head.y)
-      expect level[0].x < head.x and level[1] == ends[0]
-
-      // The pencil is at the end of the mark at the moment that it appears.
-      var appears = stop.measuring
-      while view.opacity(mark, appears) == 0.0 { appears += 1 }
-      expect view.locate(view.get("pencil"), appears) == ends[1]
-
-      // And everyone is that age.
-      for other_place, other in party.row {
-        expect view.locate(view.get("child-{other_place}-head"), appears).y
-          == F64(other.height_at(measured.age))
-      }
-    }
-  }
-}
-
 // From the first marks to the last, everyone has one tag showing, which is clear of all the others.
 fn expect_readable_names(party: Party, view: Viewer) {
   edges = view.edges()
@@ -148,8 +107,8 @@ fn expect_a_still_at_seven(party: Party, view: Viewer) {
 fn expect_the_rules(people: [Person], seed: Int, door: Height? = none) {
   scene = Scene(people, seed, door: door)
   Scene { party, stage, view } = scene
-  expect_true_heights(party, view)
-  expect_heads_to_meet_marks(party, view)
+  growing.expect_true_growth(scene)
+  marks.expect_true_marks(scene)
   expect_the_tallest_crowned(party, view)
   expect_readable_names(party, view)
   expect_a_clear_passage(party, stage, view)

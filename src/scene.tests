@@ -101,6 +101,10 @@ pub data DrawnMark {
   numerals: List<Int>,
 }
 
+pub fn Scene.has_mark(self, place: Int, age: Age) -> Bool {
+  @view.find("mark-{place}-{age}") is not none
+}
+
 pub fn Scene.mark(self, place: Int, age: Age) -> DrawnMark {
   band = @view.get("mark-{place}-{age}")
   [from, to] = @view.outline(band, 0) else panic("a mark is straight")
