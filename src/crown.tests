@@ -1,6 +1,19 @@
 // These tests play the finished SVG, and follow the crown from head to head.
-import ./samples { AnyFamily, Sample, between_birthdays }
+import ./family { aged }
+import ./family_file
+import ./samples { AnyFamily, Sample, between_birthdays, rosa_and_kit_file, stop_at }
 import ./scene { Scene }
+
+// This goes by the heads that are drawn, and not by whom the party chose.
+fn expect_the_tallest_crowned(scene: Scene) {
+  Scene { party, view, .. } = scene
+  figures = List.filled_by(party.row.size, place => scene.child(place))
+  for day in party.birthdays() {
+    heads = figures.map(figure => figure.head_top(day.end))
+    worn_at = view.locate(view.get("crown"), day.end)
+    expect heads.has(worn_at) and heads.all(head => head.y <= worn_at.y)
+  }
+}
 
 fn expect_a_hopping_crown(scene: Scene) {
   Scene { party, view, .. } = scene
@@ -30,16 +43,39 @@ fn expect_a_hopping_crown(scene: Scene) {
   }
 }
 
+pub fn expect_a_true_crown(scene: Scene) {
+  expect_the_tallest_crowned(scene)
+  expect_a_hopping_crown(scene)
+}
+
 test "the crown hops to each year's winner and stays there, in any family" (family: AnyFamily) {
   set_time_limit(120s)
-  expect_a_hopping_crown(Scene(family.people()))
+  expect_a_true_crown(Scene(family.people()))
 }
 
 test "the crown hops to each year's winner and stays there, in the sample families" {
   set_time_limit(120s)
-  expect_a_hopping_crown(Scene(each(Sample.all).people()))
+  expect_a_true_crown(Scene(each(Sample.all).people()))
 }
 
 test "the crown rides on its wearer between birthdays" {
-  expect_a_hopping_crown(Scene(between_birthdays()))
+  expect_a_true_crown(Scene(between_birthdays()))
+}
+
+test "Kit wins the crown at seven, and keeps it while Rosa passes him, until she's eight" {
+  scene = Scene(family_file.parse(rosa_and_kit_file), unit: :inches)
+  Scene { party, view, .. } = scene
+  (rosa, kit, crown) = (scene.child(0), scene.child(1), view.get("crown"))
+
+  // Her height at seven is bridged from the marks on either side.
+  seven = party.birthday(7).end - 1
+  expect [aged(6, 6), aged(7, 5)].map(age => scene.mark(0, age).from.y) == [1194.0, 1257.0]
+  expect rosa.head_top(seven).y == 1228.0 and not scene.has_mark(0, aged(7))
+  expect view.locate(crown, seven) == kit.head_top(seven)
+
+  later = stop_at(party, aged(7, 5)).end - 1
+  expect view.locate(crown, later) == kit.head_top(later)
+
+  eight = party.birthday(8).end - 1
+  expect view.locate(crown, eight) == rosa.head_top(eight)
 }

@@ -1,8 +1,8 @@
 // These tests play the finished SVG, and check that a reader could tell whose mark is whose.
-import ./family { Age, aged, first_age }
+import ./family { Age, Height, aged, first_age, last_birthday }
 import ./family_file
 import ./growing
-import ./samples { AnyFamily, Sample, between_birthdays, said, stop_at }
+import ./samples { AnyFamily, Sample, between_birthdays, person, rosa_and_kit_file, said, stop_at }
 import ./scene { Scene, showing }
 import ./viewer { Viewer }
 
@@ -58,6 +58,22 @@ fn expect_true_tags(scene: Scene) {
     heads_and_tags.sort_by(((_, tag)) => tag)
     expect heads_and_tags.map(((head, _)) => head).is_sorted()
     expect_tags_near_heads(heads_and_tags)
+  }
+}
+
+// From the first marks to the last, everyone has one tag showing, which is inside the picture and
+// clear of all the others.
+fn expect_readable_tags(scene: Scene) {
+  Scene { party, view, .. } = scene
+  edges = view.edges()
+  tags = List.filled_by(party.row.size, place => scene.tags(place))
+  for tick in party.birthday(1).measuring..party.birthday(last_birthday).end {
+    stack = tags.map(own => showing(own, tick)).sorted_by(tag => tag.lower_right.y)
+    for nth, tag in stack {
+      expect tag.upper_right.x < edges.right and tag.upper_right.y < edges.top
+      expect tag.lower_right.y > 0.0
+      if nth > 0 { expect stack[nth - 1].upper_right.y < tag.lower_right.y }
+    }
   }
 }
 
@@ -196,8 +212,9 @@ fn expect_names_on_top(scene: Scene) {
   expect last_plank is some(plank) and view.upright_texts().all(name => name > plank)
 }
 
-fn expect_true_names(scene: Scene) {
+pub fn expect_true_names(scene: Scene) {
   expect_true_tags(scene)
+  expect_readable_tags(scene)
   expect_tags_to_rest_as_measured(scene)
   expect_tags_to_agree_with_the_headline(scene)
   expect_strings_to_own_tags(scene)
@@ -217,6 +234,12 @@ test "every name leads to its own marks, in the sample families" {
 
 test "every name leads to its own ticks between birthdays" {
   expect_true_names(Scene(between_birthdays()))
+}
+
+test "thirty cousins of one height can all be read" {
+  height: Height = each(300, 1200, 2750)
+  people = List.filled_by(30, i => person("Cousin {i} with a very long name", 2000, [(7, height)]))
+  expect_readable_tags(Scene(people))
 }
 
 // Returns how high the middle of each tag hangs at seven, from the lowest up.
@@ -251,4 +274,25 @@ test "once Bo has overtaken Ann, each has their own tag by their head while Cy t
   scene = Scene(people)
   expect scene.party.row.map(child => copy child.name) == ["Ann", "Di", "Bo", "Cy"]
   expect [0, 2].map(place => showing(scene.tags(place), 35_300 / 80).tip.y) == [1610.0, 1700.0]
+}
+
+test "once the headline says eight, no tag gives a height at seven" {
+  people = family_file.parse("""
+    Nana Rosa, 1951, 2:34in 4:41in 5:44in 7:49.5in 8:51.5in 11:58in 13:62.5in 16:64in, dress
+    Grandpa Joe, 1952, 3:96 6:115 7:120.5 10:136 14:160 15:170 18:179
+    Miriam, 1979, 1:75 2:87 3:95.5 4:101 5:108 6:115 7:120.5 9:137 10:144 12:156 14:164 17:167, dress
+    Uncle Ben, 1982, 1:77 2:86 4:103 7:122 8:127 12:149 13:158 16:176 18:181
+    Kit, 2017, 1:76 2:88.5 3:97 4:103 5:109 6:114 7:119 8:125.5 9:131
+    """)
+  words = Scene(people).view.words(23_000 / 80)
+  expect words.has("eight") and not words.has("125.7 cm")
+}
+
+test "Rosa's tag says no mark at seven, and gives her height five months later" {
+  Scene { party, view, .. } = Scene(family_file.parse(rosa_and_kit_file), unit: :inches)
+  seven = view.words(party.birthday(7).end - 1)
+  expect seven.last_items(4) == ["Rosa", "no mark", "Kit", "4&#39; 0⅞&quot;"]
+
+  later = view.words(stop_at(party, aged(7, 5)).end - 1)
+  expect later.has("seven and 5 months") and later.last_items(2) == ["Rosa", "4&#39; 1½&quot;"]
 }

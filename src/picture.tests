@@ -6,42 +6,10 @@ import ./family_file
 import ./invented
 import ./samples {
   AnyFamily, between_birthdays, lowest_door, person, rosa_and_joe, rosa_and_joe_file,
-  rosa_and_kit_file, stop_at,
 }
 import ./scene { Scene }
 import ./spots { Bounds, Spot }
 import ./viewer { Viewer }
-
-// From the first marks to the last, everyone has one tag showing, which is clear of all the others.
-fn expect_readable_names(party: Party, view: Viewer) {
-  edges = view.edges()
-  tags = List.filled_by(
-    party.row.size,
-    place => party.stops.map(stop => view.get("tag-{place}-{stop.age}")),
-  )
-  for tick in party.birthday(1).measuring..party.birthday(last_birthday).end {
-    var spans = List<(F64, F64)>()
-    for own in tags {
-      [showing] = own.filter(tag => view.opacity(tag, tick) > 0.0) else panic("one tag shows")
-      [_, _, upper_right, lower_right, _] =
-        view.points(showing, tick) else panic("a tag has five corners")
-      expect upper_right.x < edges.right and upper_right.y < edges.top and lower_right.y > 0.0
-      spans.push((lower_right.y, upper_right.y))
-    }
-
-    spans.sort_by(span => span.0)
-    for i in 1..spans.size { expect spans[i - 1].1 < spans[i].0 }
-  }
-}
-
-fn expect_the_tallest_crowned(party: Party, view: Viewer) {
-  for day in party.birthdays() {
-    heads =
-      List.filled_by(party.row.size, place => view.locate(view.get("child-{place}-head"), day.end))
-    worn_at = view.locate(view.get("crown"), day.end)
-    expect heads.has(worn_at) and heads.all(head => head.y <= worn_at.y)
-  }
-}
 
 // Whoever can be seen moves without a jump, and keeps their head below the top of the doorway.
 fn expect_a_clear_passage(party: Party, stage: Stage, view: Viewer) {
@@ -109,8 +77,8 @@ fn expect_the_rules(people: [Person], seed: Int, door: Height? = none) {
   Scene { party, stage, view } = scene
   growing.expect_true_growth(scene)
   marks.expect_true_marks(scene)
-  expect_the_tallest_crowned(party, view)
-  expect_readable_names(party, view)
+  crown.expect_a_true_crown(scene)
+  names.expect_true_names(scene)
   expect_a_clear_passage(party, stage, view)
   expect_toddlers_led_in(scene)
   expect_a_closed_loop(view)
@@ -143,12 +111,6 @@ test "the rules hold for any family and any door that's high enough" (
   set_time_limit(120s)
   lowest = lowest_door(family.people()) else return
   expect_the_rules(family.people(), 7, max(door, lowest))
-}
-
-test "thirty cousins of one height can all be read" {
-  height: Height = each(300, 1200, 2750)
-  people = List.filled_by(30, i => person("Cousin {i} with a very long name", 2000, [(7, height)]))
-  expect_readable_names(Party(people), Viewer(draw(people, 7)))
 }
 
 test "heights are measured from the floor that's drawn" {
@@ -246,40 +208,6 @@ test "everyone is seven together, each in their own year" {
   expect ["six", "eight", "1956", "2018", "113.0 cm"].all(word => not words.has(word))
 }
 
-test "once the headline says eight, no tag gives a height at seven" {
-  people = family_file.parse("""
-    Nana Rosa, 1951, 2:34in 4:41in 5:44in 7:49.5in 8:51.5in 11:58in 13:62.5in 16:64in, dress
-    Grandpa Joe, 1952, 3:96 6:115 7:120.5 10:136 14:160 15:170 18:179
-    Miriam, 1979, 1:75 2:87 3:95.5 4:101 5:108 6:115 7:120.5 9:137 10:144 12:156 14:164 17:167, dress
-    Uncle Ben, 1982, 1:77 2:86 4:103 7:122 8:127 12:149 13:158 16:176 18:181
-    Kit, 2017, 1:76 2:88.5 3:97 4:103 5:109 6:114 7:119 8:125.5 9:131
-    """)
-  words = Viewer(draw(people, 7)).words(23_000 / tick_ms)
-  expect words.has("eight") and not words.has("125.7 cm")
-}
-
-test "Kit wins the crown at seven, and keeps it while Rosa passes him, until she's eight" {
-  people = family_file.parse(rosa_and_kit_file)
-  party = Party(people)
-  view = Viewer(draw(people, 7, :inches))
-  (rosa, kit, crown) = (view.get("child-0-head"), view.get("child-1-head"), view.get("crown"))
-  expect ["6y6m", "7y5m"].map(age => view.points(view.get("mark-0-{age}"), 0)[0].y)
-    == [1194.0, 1257.0]
-
-  seven = party.birthday(7).end - 1
-  expect view.locate(rosa, seven).y == 1228.0 and view.find("mark-0-7") is none
-  expect view.locate(crown, seven) == view.locate(kit, seven)
-  expect view.words(seven).last_items(4) == ["Rosa", "no mark", "Kit", "4&#39; 0⅞&quot;"]
-
-  later = stop_at(party, aged(7, 5)).end - 1
-  expect view.words(later).has("seven and 5 months")
-  expect view.words(later).last_items(2) == ["Rosa", "4&#39; 1½&quot;"]
-  expect view.locate(crown, later) == view.locate(kit, later)
-
-  eight = party.birthday(8).end - 1
-  expect view.locate(crown, eight) == view.locate(rosa, eight)
-}
-
 test "a height at an age makes the same picture, however either is written" {
   unit = each(Unit.all)
   pictures = [
@@ -290,15 +218,6 @@ test "a height at an age makes the same picture, however either is written" {
     "1951-12-31, 1959-01-03:4'0\" 1959-05-20:133.35cm",
   ].map(line => fingerprint(draw(family_file.parse("Rosa, {line}"), 7, unit)))
   expect pictures.all(other => other == pictures[0])
-}
-
-fn Viewer.words(self, tick: Int) -> List<Text> {
-  var words = List<Text>()
-  for index, element in @elements {
-    if element.tag == "text" and @opacity(index, tick) > 0.0 { words.push(element.text) }
-  }
-
-  words
 }
 
 // A walk once ended a rounding error short, which showed when a toddler's spot was on a half.

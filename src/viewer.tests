@@ -155,6 +155,11 @@ pub fn Viewer.texts(self, indexes: [Int]) -> List<Text> {
   indexes.map(index => copy @elements[index].text)
 }
 
+// Returns all the text that shows at a tick, in the order in which it's printed.
+pub fn Viewer.words(self, tick: Int) -> List<Text> {
+  @texts(@inside(0, "text").filter(text => @opacity(text, tick) > 0.0))
+}
+
 pub fn Viewer.parent(self, index: Int) -> Int {
   @elements[index].parent else panic("that's the top")
 }
