@@ -1,6 +1,6 @@
 // These tests play the finished SVG, and follow the whole of each figure out of the room and back.
 import ./family { Height, Person }
-import ./samples { AnyFamily, Sample, lowest_door, person, rosa_and_joe }
+import ./samples { AnyFamily, Sample, between_birthdays, lowest_door, person, rosa_and_joe }
 import ./scene { DrawnFigure, Scene }
 import ./spots { Spot }
 
@@ -65,6 +65,19 @@ fn expect_no_magic_in_view(frames: [Frame]) {
   }
 }
 
+// The feet can glide while the head leaps, as in a stoop that's too sudden, so it's followed too.
+fn expect_a_steady_head(scene: Scene, figure: DrawnFigure, frames: [Frame]) {
+  Scene { stage, view, .. } = scene
+  for i in 1..frames.size {
+    (before, after) = (frames[i - 1], frames[i])
+    was_in_view = F64(stage.left) < before.head_top.x < F64(stage.door_right)
+    if was_in_view and view.opacity(figure.head, before.tick) > 0.0 {
+      expect after.head_top.distance_to(before.head_top) < 80.0 + F64(stage.frame_top) / 5.0
+      expect view.opacity(figure.head, after.tick) > 0.0
+    }
+  }
+}
+
 fn expect_nobody_to_walk_backward(frames: [Frame]) {
   for i in 1..frames.size {
     (before, after) = (frames[i - 1], frames[i])
@@ -102,17 +115,34 @@ fn expect_a_stoop(stage: Stage, height: Int, frames: [Frame]) {
   expect passing is some(frame) and frame.head_top.y < 0.95 * F64(height)
 }
 
+// From behind the wall to their place in the row, each toddler has their grown self by the hand.
+fn expect_toddlers_led_in(scene: Scene) {
+  for place in 0..scene.party.row.size {
+    (toddler, leader) = (scene.child(place), scene.leader(place))
+    var tick = Finale(scene.party, scene.stage).gone + 1
+    while scene.view.opacity(leader.arm(:back), tick) == 0.0 { tick += 1 }
+    expect leader.wrist(:back, tick).x > F64(scene.stage.door_right)
+    while toddler.footing(tick) != toddler.footing(0) {
+      expect toddler.wrist(:front, tick).distance_to(leader.wrist(:back, tick)) < 3.0
+      tick += 1
+    }
+  }
+}
+
 fn sightings(frames: [Frame]) -> List<Bool> {
   var seen = frames.map(frame => frame.is_seen())
   seen.dedup()
   seen
 }
 
-fn expect_a_true_procession(scene: Scene) {
+pub fn expect_a_true_procession(scene: Scene) {
   expect_a_wall_beyond_the_door(scene)
+  expect_toddlers_led_in(scene)
   for place, person in scene.party.row {
     child = scene.follow(scene.child(place))
     leader = scene.follow(scene.leader(place))
+    expect_a_steady_head(scene, scene.child(place), child)
+    expect_a_steady_head(scene, scene.leader(place), leader)
     for frames in [child, leader] {
       expect_no_magic_in_view(frames)
       expect_nobody_to_walk_backward(frames)
@@ -137,6 +167,10 @@ test "the wall hides every change, and everyone clears the doorway, in any famil
 test "the wall hides every change, and everyone clears the doorway, in the sample families" {
   set_time_limit(120s)
   expect_a_true_procession(Scene(each(Sample.all).people()))
+}
+
+test "the procession works for a family that was measured between birthdays" {
+  expect_a_true_procession(Scene(between_birthdays()))
 }
 
 test "grown-ups duck through their own door, even where there's room to spare" {

@@ -11,41 +11,6 @@ import ./scene { Scene }
 import ./spots { Bounds, Spot }
 import ./viewer { Viewer }
 
-// Whoever can be seen moves without a jump, and keeps their head below the top of the doorway.
-fn expect_a_clear_passage(party: Party, stage: Stage, view: Viewer) {
-  for place in 0..party.row.size {
-    for name in ["child", "leader"] {
-      head = view.get("{name}-{place}-head")
-      var was_seen_at: Spot? = none
-      for tick in party.birthday(last_birthday).end..=view.ticks {
-        top = view.locate(head, tick)
-        is_seen = view.opacity(head, tick) > 0.0 and F64(stage.left) < top.x < F64(stage.door_right)
-        if is_seen and top.x >= F64(stage.door_left) { expect top.y < F64(stage.lintel) }
-        if was_seen_at is some(before) {
-          expect top.distance_to(before) < 80.0 + F64(stage.frame_top) / 5.0
-          expect view.opacity(head, tick) > 0.0
-        }
-
-        was_seen_at = if is_seen { top } else { none }
-      }
-    }
-  }
-}
-
-// From behind the wall to their place in the row, each toddler has their grown self by the hand.
-fn expect_toddlers_led_in(scene: Scene) {
-  for place in 0..scene.party.row.size {
-    (toddler, leader) = (scene.child(place), scene.leader(place))
-    var tick = Finale(scene.party, scene.stage).gone + 1
-    while scene.view.opacity(leader.arm(:back), tick) == 0.0 { tick += 1 }
-    expect leader.wrist(:back, tick).x > F64(scene.stage.door_right)
-    while toddler.footing(tick) != toddler.footing(0) {
-      expect toddler.wrist(:front, tick).distance_to(leader.wrist(:back, tick)) < 3.0
-      tick += 1
-    }
-  }
-}
-
 // Everything is still, and just the same, on each side of the moment when the loop starts again.
 fn expect_a_closed_loop(view: Viewer) {
   for element in view.elements {
@@ -55,7 +20,8 @@ fn expect_a_closed_loop(view: Viewer) {
 }
 
 // Without animation, the picture is the last moment of the seventh birthday, in every detail.
-fn expect_a_still_at_seven(party: Party, view: Viewer) {
+fn expect_a_still_at_seven(scene: Scene) {
+  Scene { party, view, .. } = scene
   still = view.still()
   for index, element in view.elements {
     animation = element.animation else continue
@@ -66,42 +32,64 @@ fn expect_a_still_at_seven(party: Party, view: Viewer) {
   expect still.words(0).has("seven") and still.flame_heights(0).count(height => height > 0.0) == 7
   for place, child in party.row {
     for mark in child.marks {
-      expect still.opacity(still.get("mark-{place}-{mark.age}"), 0)
+      expect still.opacity(scene.mark(place, mark.age).band, 0)
         == if mark.age <= aged(7) { 1.0 } else { 0.0 }
     }
   }
 }
 
-fn expect_the_rules(people: [Person], seed: Int, door: Height? = none) {
-  scene = Scene(people, seed, door: door)
-  Scene { party, stage, view } = scene
+fn expect_a_true_whole(scene: Scene) {
+  expect_a_closed_loop(scene.view)
+  expect_a_still_at_seven(scene)
+}
+
+test "the loop closes, and the still picture is at seven, in any family" (family: AnyFamily) {
+  set_time_limit(120s)
+  expect_a_true_whole(Scene(family.people()))
+}
+
+test "the loop closes, and the still picture is at seven, with stops between birthdays" {
+  expect_a_true_whole(Scene(between_birthdays()))
+}
+
+// A walk once ended a rounding error short, which showed when a toddler's spot was on a half.
+test "a toddler ends the loop on the very spot where they began" {
+  heights: List<(Height, Height)> = [
+    (900, 1840),
+    (900, 1540),
+    (500, 1580),
+    (900, 1860),
+    (500, 1890),
+    (500, 1730),
+    (900, 1690),
+  ]
+  people = List.filled_by(heights.size, i => person("Cousin {i}", 1940 + i, [
+    (1, heights[i].0),
+    (18, heights[i].1),
+  ]))
+  expect_a_closed_loop(Scene(people).view)
+}
+
+// Each subject has its checks and its own families in its own file. The seeds and the doors below
+// could upset any of them, and drawing is slow, so each picture is drawn once for them all.
+fn expect_every_rule(scene: Scene) {
   growing.expect_true_growth(scene)
   marks.expect_true_marks(scene)
   crown.expect_a_true_crown(scene)
   names.expect_true_names(scene)
-  expect_a_clear_passage(party, stage, view)
-  expect_toddlers_led_in(scene)
-  expect_a_closed_loop(view)
-  expect_a_still_at_seven(party, view)
-}
-
-test "the rules hold for any family" (family: AnyFamily) {
-  set_time_limit(120s)
-  expect_the_rules(family.people(), 7)
+  finale.expect_a_true_procession(scene)
+  expect_a_true_whole(scene)
 }
 
 test "the rules hold for invented families" {
+  set_time_limit(120s)
   seed = each(0..8)
-  expect_the_rules(invented.family_of(seed), seed)
-}
-
-test "the rules hold for a family that was measured between birthdays" {
-  expect_the_rules(between_birthdays(), 7)
+  expect_every_rule(Scene(invented.family_of(seed), seed))
 }
 
 test "the rules hold with a family's own door" {
   door: Height = each(1220, 1650, 1830, 2750)
-  expect_the_rules(rosa_and_joe(), 7, door)
+  expect_every_rule(Scene(rosa_and_joe(), door: door))
 }
 
 test "the rules hold for any family and any door that's high enough" (
@@ -110,7 +98,7 @@ test "the rules hold for any family and any door that's high enough" (
 ) {
   set_time_limit(120s)
   lowest = lowest_door(family.people()) else return
-  expect_the_rules(family.people(), 7, max(door, lowest))
+  expect_every_rule(Scene(family.people(), door: max(door, lowest)))
 }
 
 test "heights are measured from the floor that's drawn" {
@@ -218,24 +206,6 @@ test "a height at an age makes the same picture, however either is written" {
     "1951-12-31, 1959-01-03:4'0\" 1959-05-20:133.35cm",
   ].map(line => fingerprint(draw(family_file.parse("Rosa, {line}"), 7, unit)))
   expect pictures.all(other => other == pictures[0])
-}
-
-// A walk once ended a rounding error short, which showed when a toddler's spot was on a half.
-test "a toddler ends the loop on the very spot where they began" {
-  heights: List<(Height, Height)> = [
-    (900, 1840),
-    (900, 1540),
-    (500, 1580),
-    (900, 1860),
-    (500, 1890),
-    (500, 1730),
-    (900, 1690),
-  ]
-  people = List.filled_by(heights.size, i => person("Cousin {i}", 1940 + i, [
-    (1, heights[i].0),
-    (18, heights[i].1),
-  ]))
-  expect_a_closed_loop(Viewer(draw(people, 7)))
 }
 
 fn fingerprint(svg: Str) -> Text { codec.hex(sha256.sha256(svg)[..8]) }
