@@ -1,7 +1,7 @@
 // These tests play the finished SVG, and check how the figures are printed. test/colors.py looks
 // at the colors that come of it.
 import ./invented
-import ./samples { Sample }
+import ./samples { Sample, person }
 import ./scene { Scene }
 
 const multiply = "mix-blend-mode:multiply"
@@ -45,6 +45,15 @@ test "the figures' inks are multiplied with each other, and with the room" {
     expect view.elements[switch].attributes.keys() == ["opacity"]
     expect every tick in 0..view.ticks { [0.0, 1.0].has(view.opacity(switch, tick)) }
   }
+}
+
+test "partners stand back to back, each in an ink of their own" {
+  scene = Scene([person("Ann", 1950, [(7, 1250)]), person("Kit", 2010, [(7, 1190)])])
+  tick = scene.party.birthday(7).measuring
+  (ann, kit) = (scene.child(0), scene.child(1))
+  left_to_right = [kit.nose(tick), kit.head_top(tick), ann.head_top(tick), ann.nose(tick)]
+  expect left_to_right.map(spot => spot.x).is_sorted()
+  expect ann.ink() != kit.ink()
 }
 
 test "partners overlap at every birthday, so there's a new color to see" {

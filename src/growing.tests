@@ -4,8 +4,6 @@ import ./party { Stop }
 import ./samples { AnyFamily, Sample, between_birthdays, person }
 import ./scene { DrawnFigure, Scene, Side }
 import ./spots { Bounds }
-import ./viewer { Viewer }
-import ./wardrobe
 
 // From heel to hair, so that rising on tiptoe doesn't count as growing.
 fn DrawnFigure.stature(self, tick: Int) -> F64 { @head_top(tick).y - @back_heel(tick).y }
@@ -91,11 +89,6 @@ test "everyone stretches, grows smoothly and stands flat, in the sample families
 
 test "between birthdays, everyone grows smoothly and stands flat" {
   expect_true_growth(Scene(between_birthdays()))
-}
-
-test "no hairstyle stands above the top of the head" {
-  view = Viewer("<g>{wardrobe.head(each(wardrobe.Hair.all)).xml()}</g>")
-  expect Bounds.around(view.silhouette(0, 0)).top == 0.0
 }
 
 // Returns the places of those who are up on their toes while their arms are down.

@@ -1,4 +1,4 @@
-// These tests play the finished SVG, and measure a family's own doorway in it.
+// These tests play the finished SVG, and measure its floor and a family's own doorway.
 import ./family { Height, Person, aged }
 import ./samples { Sample, person, rosa_and_joe }
 import ./scene { Scene }
@@ -116,4 +116,10 @@ test "a door changes no height, mark, tag or crown" {
 fn Viewer.shape(self, id: Str, tick: Int) -> List<Spot> {
   index = @get(id)
   if @elements[index].tag == "path" { @outline(index, tick) } else { @silhouette(index, tick) }
+}
+
+test "heights are measured from the floor that's drawn" {
+  view = Scene(Sample.alone.people()).view
+  floor = view.inside(0, "path").first_where(path => view.inherited(path, "fill") == "url(#tiles)")
+  expect floor is some(tiles) and Bounds.around(view.outline(tiles, 0)).top == 0.0
 }

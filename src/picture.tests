@@ -1,14 +1,14 @@
-// These tests play the finished SVG, and check what a viewer would see.
+// These tests play the finished SVG, and check it as a whole: the loop, the still picture and the
+// bytes. Each part, such as the crown or the marks, is checked beside the code that draws it.
 import codec
 import sha256
-import ./family { Height, aged, last_birthday }
+import ./family { aged }
 import ./family_file
 import ./invented
 import ./samples {
   AnyFamily, between_birthdays, lowest_door, person, rosa_and_joe, rosa_and_joe_file,
 }
 import ./scene { Scene }
-import ./spots { Bounds, Spot }
 import ./viewer { Viewer }
 
 // Everything is still, and just the same, on each side of the moment when the loop starts again.
@@ -22,17 +22,18 @@ fn expect_a_closed_loop(view: Viewer) {
 // Without animation, the picture is the last moment of the seventh birthday, in every detail.
 fn expect_a_still_at_seven(scene: Scene) {
   Scene { party, view, .. } = scene
-  still = view.still()
+  still = Scene { ..scene, view: view.still() }
   for index, element in view.elements {
     animation = element.animation else continue
-    expect still.elements[index].numbers(animation.attribute, 0)
+    expect still.view.elements[index].numbers(animation.attribute, 0)
       == animation.at(party.birthday(7).end - 1)
   }
 
-  expect still.words(0).has("seven") and still.flame_heights(0).count(height => height > 0.0) == 7
+  expect still.view.words(0).has("seven")
+    and still.flame_heights(0).count(height => height > 0.0) == 7
   for place, child in party.row {
     for mark in child.marks {
-      expect still.opacity(scene.mark(place, mark.age).band, 0)
+      expect still.view.opacity(still.mark(place, mark.age).band, 0)
         == if mark.age <= aged(7) { 1.0 } else { 0.0 }
     }
   }
@@ -101,95 +102,15 @@ test "the rules hold for any family and any door that's high enough" (
   expect_every_rule(Scene(family.people(), door: max(door, lowest)))
 }
 
-test "heights are measured from the floor that's drawn" {
-  view = Viewer(draw([person("Ann", 1950, [(7, 1250)])], 7))
-  floor = view.inside(0, "path").first_where(path => view.inherited(path, "fill") == "url(#tiles)")
-  expect floor is some(tiles) and Bounds.around(view.outline(tiles, 0)).top == 0.0
-}
-
-test "the seed chooses the styles, and the family chooses who wears a dress" {
-  ann = Person { ..person("Ann", 1950, [(7, 1250)]), wears_dress: true }
-  people = [ann, person("Kit", 2010, [(7, 1190)])]
-  var first_heads = Set<List<Text>>()
-  for seed in 0..6 {
-    view = Viewer(draw(people, seed))
-    first_heads.add(view.shapes("child-0-head"))
-    for place, child in people {
-      shapes = view.shapes("child-{place}")
-      hairs = wardrobe.Hair.all.filter(hair => is_among(wardrobe.head(hair), shapes))
-      outfits = wardrobe.Outfit.all.filter(outfit => is_among(wardrobe.clothes(outfit), shapes))
-      expect hairs.map(hair => hair is :bob | :braid | :ponytail | :bun) == [child.wears_dress]
-      expect outfits.map(outfit => outfit is :spotted_dress | :pinafore | :pleated_dress)
-        == [child.wears_dress]
-      expect view.shapes("leader-{place}-head") == view.shapes("child-{place}-head")
-    }
-  }
-
-  expect first_heads.size > 1
-}
-
-fn Viewer.shapes(self, id: Str) -> List<Text> {
-  @inside(@get(id), "path").map(path => "{@elements[path].attribute("d")}")
-}
-
-fn is_among(block: Html, shapes: [Text]) -> Bool {
-  Viewer("<g id='block'>{block.xml()}</g>").shapes("block").all(shape => shapes.has(shape))
-}
-
 test "a name can't break the markup" {
   svg = draw([person("<b>Jo & 'Al'\u{ffff}", 1950, [(7, 1250)])], 7)
   expect svg.contains(">&lt;b&gt;Jo &amp; &#39;Al&#39;\u{fffd}</text>") and not svg.contains("<b>")
 }
 
-test "partners stand back to back, each in an ink of their own" {
-  people = [person("Ann", 1950, [(7, 1250)]), person("Kit", 2010, [(7, 1190)])]
-  view = Viewer(draw(people, 7))
-  tick = Party(people).birthday(7).measuring
-  nose = Spot(50.0, 60.0)
-  ann = view.get("child-0-head")
-  kit = view.get("child-1-head")
-  expect [
-    view.locate(kit, tick, nose),
-    view.locate(kit, tick),
-    view.locate(ann, tick),
-    view.locate(ann, tick, nose),
-  ]
-    .map(spot => spot.x)
-    .is_sorted()
-  expect view.elements[view.get("child-0")].attribute("fill")
-    != view.elements[view.get("child-1")].attribute("fill")
-}
-
-test "there's a candle for each year, and they flare at each birthday" {
-  people = [person("Ann", 1950, [(7, 1250)])]
-  view = Viewer(draw(people, 7))
-  for day in Party(people).birthdays() {
-    calm = view.flame_heights(day.marked)
-    flaring = view.flame_heights(day.growth)
-    expect calm.count(height => height > 0.0) == day.age.years()
-    expect every nth in 0..day.age.years() { flaring[nth] > 2.0 * calm[nth] }
-  }
-}
-
-test "between birthdays, no candle flares and none is added" {
-  party = Party(between_birthdays())
-  view = Viewer(draw(between_birthdays(), 7))
-  for stop in party.stops.filter(stop => not stop.age.is_birthday()) {
-    calm = view.flame_heights(party.birthday(stop.age.years()).marked)
-    expect every tick in stop.start..=stop.end { view.flame_heights(tick) == calm }
-  }
-}
-
-fn Viewer.flame_heights(self, tick: Int) -> List<F64> {
-  List.filled_by(last_birthday, nth => {
-    flame = @get("flame-{nth}")
-    @locate(flame, tick, Spot(0.0, -58.0)).y - @locate(flame, tick).y
-  })
-}
-
 test "everyone is seven together, each in their own year" {
   people = [person("Ann", 1950, [(7, 1250)]), person("Kit", 2010, [(6, 1130)])]
-  words = Viewer(draw(people, 7)).words(Party(people).birthday(7).marked)
+  Scene { party, view, .. } = Scene(people)
+  words = view.words(party.birthday(7).marked)
   expect ["Everyone is", "seven", "1957", "2017", "125.0 cm", "no mark"].all(
     word => words.has(word)
   )
@@ -210,25 +131,22 @@ test "a height at an age makes the same picture, however either is written" {
 
 fn fingerprint(svg: Str) -> Text { codec.hex(sha256.sha256(svg)[..8]) }
 
+fn fingerprint_of(family: Str) -> Text { fingerprint(draw(family_file.parse(family), 7)) }
+
 // Fingerprints change with any edit to the drawing, so only take new ones when every family's
 // picture is meant to change.
-test "a family that was only measured on birthdays keeps its picture, byte for byte" {
-  three = family_file.parse("""
+test "six families' pictures have the very bytes that were recorded for them" {
+  three = """
     Nana Rosa, 1951, 2:34in 7:49.5in 8:52.5in 16:64in, dress
     Joe, 1951, 3:96 6:+115 07:1.205e2 17:178 18:179cm
     Kit, 2017, 1:76 2:88.55
-    """)
-  expect fingerprint(draw(three, 7)) == "b9999846cdf1ad80"
-  expect fingerprint(draw(family_file.parse("Ann, 1950, 7:125"), 7)) == "db7970d205fc3ab1"
+    """
+  expect fingerprint_of(three) == "b9999846cdf1ad80"
+  expect fingerprint_of("Ann, 1950, 7:125") == "db7970d205fc3ab1"
   expect fingerprint(draw(invented.family_of(3), 3)) == "2b40f3e7c029a003"
-}
 
-// A different person decides each doorway's height.
-test "without a door, the doorway is made up as it always was, byte for byte" {
-  pictures = [
-    rosa_and_joe_file,
-    "Ann, 1950, 1:75 12y6m:210 18:160\nKit, 2010, 18:150",
-    "Ann, 1950, 1:200 18:160",
-  ].map(text => fingerprint(draw(family_file.parse(text), 7)))
-  expect pictures == ["7ac26c0e6178cdf5", "1cc6cf9b813db389", "b6e7bb141937ba0c"]
+  // The made-up doorway is decided by the shortest grown-up, the tallest child and a toddler.
+  expect fingerprint_of(rosa_and_joe_file) == "7ac26c0e6178cdf5"
+  expect fingerprint_of("Ann, 1950, 1:75 12y6m:210 18:160\nKit, 2010, 18:150") == "1cc6cf9b813db389"
+  expect fingerprint_of("Ann, 1950, 1:200 18:160") == "b6e7bb141937ba0c"
 }

@@ -1,6 +1,6 @@
-// Draws a family, and finds the parts of the picture by name, so that only this file has to know
-// how their elements are nested.
-import ./family { Age, Height, Person }
+// Draws a family, and finds the parts of the picture by name, so that the tests needn't know how
+// their elements are nested.
+import ./family { Age, Height, Person, last_birthday }
 import ./marks { Unit }
 import ./party { Party }
 import ./picture
@@ -154,4 +154,12 @@ pub fn DrawnTag.corners(self, tick: Int) -> Corners {
 pub fn showing(tags: [DrawnTag], tick: Int) -> Corners {
   [tag] = tags.filter(tag => tag.shows(tick)) else panic("one tag shows")
   tag.corners(tick)
+}
+
+// There's a flame for each birthday, carved 58 high. One that isn't lit yet has no height.
+pub fn Scene.flame_heights(self, tick: Int) -> List<F64> {
+  List.filled_by(last_birthday, nth => {
+    flame = @view.get("flame-{nth}")
+    @view.locate(flame, tick, Spot(0.0, -58.0)).y - @view.locate(flame, tick).y
+  })
 }
