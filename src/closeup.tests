@@ -5,7 +5,7 @@ import ./paths { numbers_in }
 import ./spots { Bounds, Spot }
 import ./viewer { Viewer }
 
-// Its stroke reaches out from its outline, and so may go that far past its `bounds`.
+// Its stroke reaches out from its outline, and all of it is within its `bounds`.
 data Shape { index: Int, outline: List<Spot>, reach: F64, is_filled: Bool, bounds: Bounds }
 
 // Its shapes are in the order in which they're printed.
@@ -23,11 +23,21 @@ fn shape_of(view: Viewer, index: Int, tick: Int) -> Shape {
   is_stroked = not ["", "none"].has(view.inherited(index, "stroke"))
   reach = if is_stroked { numbers_in(view.inherited(index, "stroke-width"))[0] / 2.0 } else { 0.0 }
   is_filled = view.inherited(index, "fill") != "none"
-  Shape { index, outline, reach, is_filled, bounds: Bounds.around(outline) }
+  Shape { index, outline, reach, is_filled, bounds: Bounds.around(outline).widened(reach) }
+}
+
+// Returns a close-up that's only good for these spots, and is much quicker to ask about them.
+pub fn Closeup.around(self, spots: [Spot]) -> Closeup {
+  area = Bounds.around(spots)
+  Closeup {
+    view: @view,
+    tick: @tick,
+    shapes: @shapes.filter(shape => not shape.bounds.is_clear_of(area)),
+  }
 }
 
 fn Shape.covers(self, spot: Spot) -> Bool {
-  if not (@bounds.left - @reach < spot.x < @bounds.right + @reach) { return false }
+  if not (@bounds.left < spot.x < @bounds.right) { return false }
   is_on_stroke = any i in 1..@outline.size {
     spot.distance_to_line(@outline[i - 1], @outline[i]) < @reach
   }

@@ -144,27 +144,31 @@ fn moments(scene: Scene) -> List<Int> {
 // else one whose ink is, and otherwise nothing.
 fn expect_to_see_and_point_at_marks(scene: Scene) {
   Scene { party, view, .. } = scene
-  marks = List.filled_by(party.row.size, place => scene.marks(place)).flat_map(own => copy own)
+  var marks = List<DrawnMark>()
+  for place in 0..party.row.size { marks.append(scene.marks(place)) }
   passing = ["pencil", "crown"].flat_map(id => view.inside(view.get(id), "path"))
   for tick in moments(scene) {
-    post = Closeup(view, tick)
+    whole_post = Closeup(view, tick)
     made = marks.filter(mark => view.opacity(mark.band, tick) > 0.0)
-    for spot in marks.flat_map(mark => mark.spots()) {
-      seen = post.seen(spot)
-      if seen is some(path) and passing.has(path) {
-        expect post.pointed_at(spot) is none
-        continue
-      }
+    for spots in marks.map(mark => mark.spots()) {
+      post = whole_post.around(spots)
+      for spot in spots {
+        seen = post.seen(spot)
+        if seen is some(path) and passing.has(path) {
+          expect post.pointed_at(spot) is none
+          continue
+        }
 
-      is_line = seen.map(path => view.inherited(path, "stroke")) == inks.key
-      expect is_line == made.any(mark => mark.is_within(2.0, spot))
+        is_line = seen.map(path => view.inherited(path, "stroke")) == inks.key
+        expect is_line == made.any(mark => mark.is_within(2.0, spot))
 
-      here = made.filter(mark => mark.is_within(if is_line { 2.0 } else { 8.5 }, spot))
-      answer = post.pointed_at(spot)
-      expect if here.is_empty() {
-        answer is none
-      } else {
-        here.any(mark => answer == mark.hover_text)
+        here = made.filter(mark => mark.is_within(if is_line { 2.0 } else { 8.5 }, spot))
+        answer = post.pointed_at(spot)
+        expect if here.is_empty() {
+          answer is none
+        } else {
+          here.any(mark => answer == mark.hover_text)
+        }
       }
     }
   }

@@ -40,6 +40,15 @@ pub fn Bounds.around(spots: [Spot]) -> Bounds {
   Bounds { left: xs[0], right: xs[xs.size - 1], bottom: ys[0], top: ys[ys.size - 1] }
 }
 
+pub fn Bounds.widened(self, margin: F64) -> Bounds {
+  Bounds {
+    left: @left - margin,
+    right: @right + margin,
+    bottom: @bottom - margin,
+    top: @top + margin,
+  }
+}
+
 // A spot on the very edge doesn't count.
 pub fn Bounds.holds(self, spot: Spot) -> Bool {
   @left < spot.x < @right and @bottom < spot.y < @top
