@@ -5,8 +5,8 @@ import system
 import ./family { Height, Person }
 import ./family_file
 import ./invented
-import ./marks { Unit }
 import ./picture
+import ./units { Unit }
 
 // Draws a family growing up side by side, as an animated SVG. FAMILY has a line for each person,
 // such as "Rosa, 1951, 2:86 7:123.5", with heights in centimeters. Without it, a family is

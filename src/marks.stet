@@ -4,27 +4,17 @@ import ./family { Age, Height, Person }
 import ./finale { Finale }
 import ./geometry { Point }
 import ./growing
-import ./inches
 import ./inks
 import ./motion { Timeline, Track }
 import ./party { Party, Stop }
 import ./stage { Stage, numeral_width }
+import ./units { Unit }
 
 // An age is written beside its mark only if no earlier birthday's mark is nearer than this.
 const room_for_age = 32
 
 const pencil_length = 293
 const rubbing_ticks = 24
-
-// How heights are shown.
-pub type Unit = centimeters | inches
-
-pub fn Unit.write(self, height: Height) -> Text {
-  match self {
-    :centimeters => "{height / 10}.{height % 10} cm"
-    :inches => inches.written(height)
-  }
-}
 
 // All the pencil lines are printed after all the ink, so that none is painted out.
 pub fn draw(party: Party, stage: Stage, finale: Finale, timeline: Timeline, unit: Unit) -> Html {

@@ -4,10 +4,10 @@ import ./family { Age, Person }
 import ./finale { Finale }
 import ./inks
 import ./lettering
-import ./marks { Unit }
 import ./motion { Timeline, Track }
 import ./party { Party, Stop }
 import ./stage { Stage, tag_font_size, tag_pitch }
+import ./units { Unit }
 
 const half_tag = tag_pitch / 2 - 5
 const lane_font_size = 46

@@ -9,12 +9,13 @@ import ./finale { Finale, Role }
 import ./growing
 import ./inks
 import ./kitchen
-import ./marks { Unit }
+import ./marks
 import ./motion { Timeline, Track }
 import ./names
 import ./party { Party, tick_ms }
 import ./stage { Stage, floor_depth }
 import ./trimmings
+import ./units { Unit }
 import ./wardrobe { Look }
 
 const margin = 80

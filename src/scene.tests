@@ -1,11 +1,11 @@
 // Draws a family, and finds the parts of the picture by name, so that the tests needn't know how
 // their elements are nested.
 import ./family { Age, Height, Person, last_birthday }
-import ./marks { Unit }
 import ./party { Party }
 import ./picture
 import ./spots { Spot }
 import ./stage { Stage }
+import ./units { Unit }
 import ./viewer { Viewer }
 
 // A finished picture, with the plans that it was drawn from.

@@ -6,6 +6,7 @@
 import ./family { Age, Height, Person, first_age, last_age }
 import ./lettering
 import ./party { Party }
+import ./units
 
 pub const table_height = 640
 pub const floor_depth = 130
@@ -38,7 +39,7 @@ pub data Stage {
 pub data DoorTooLow { least: Int }
 
 pub fn DoorTooLow.message(self) -> Text {
-  "that's too low for this family, who need {@least / 10}.{@least % 10} cm to get through"
+  "that's too low for this family, who need {units.in_centimeters(@least)} to get through"
 }
 
 // A grown-up who's bent double takes two thirds of their height, and a toddler with a hand in the
