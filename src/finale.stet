@@ -68,7 +68,7 @@ pub fn Finale.new(party: Party, stage: Stage) -> Finale {
     to: F64(stage.door_right) + span(grown[place]),
   })
 
-  gone = leaving.map(walk => walk.end()).max() else panic("a party has guests")
+  gone = party.greatest(place => leaving[place].end())
 
   // Whoever has farthest to go comes in first.
   roles = List.filled_by(count, place => {
@@ -89,10 +89,10 @@ pub fn Finale.new(party: Party, stage: Stage) -> Finale {
     }
   })
 
-  done = roles
-      .map(role => max(role.leading.end(), role.following.end() + release_ticks + turn_ticks))
-      .max()
-    else panic("a party has guests")
+  done = party.greatest(place => {
+    max(roles[place].leading.end(), roles[place].following.end() + release_ticks + turn_ticks)
+  })
+
   Finale { start, gone, end: done + 2, roles }
 }
 

@@ -172,6 +172,5 @@ fn pencil(party: Party, stage: Stage, finale: Finale, timeline: Timeline) -> Htm
 
 // The pencil waits just above the tallest head, where there are no marks for it to hide.
 fn hovering(party: Party, stage: Stage, stop: Stop) -> Point {
-  tallest = party.row.map(child => child.height_at(stop.age)).max() else panic("a party has guests")
-  Point(F64(stage.door_left / 2), F64(tallest + 60))
+  Point(F64(stage.door_left / 2), F64(party.tallest_at(stop.age) + 60))
 }

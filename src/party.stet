@@ -166,6 +166,41 @@ pub fn Party.birthdays(self) -> List<Stop> {
   List.filled_by(last_birthday, nth => copy @birthday(first_birthday + nth))
 }
 
+// Returns the greatest of a number that each place in the row has. The row is never empty.
+pub fn Party.greatest(self, at_place: fn(Int) -> Int) -> Int {
+  var greatest = at_place(0)
+  for place in 1..@row.size { greatest = max(greatest, at_place(place)) }
+  greatest
+}
+
+pub fn Party.tallest_at(self, age: Age) -> Int {
+  claim every child in @row { child.height_at(age) <= result }
+  claim @row.any(child => child.height_at(age) == result)
+
+  heights = @row.map(child => child.height_at(age))
+  heights[tallest(heights, none)]
+}
+
+pub fn Party.shortest_at(self, age: Age) -> Int {
+  var height = @row[0].height_at(age)
+  for child in @row[1..] { height = min(height, child.height_at(age)) }
+  height
+}
+
+// Heights may shrink, so this needn't be anyone's height at eighteen.
+pub fn Party.tallest_ever(self) -> Int {
+  claim every child in @row {
+    every age: Age { child.height_at(age) <= result }
+  }
+
+  var height = 0
+  for child in @row {
+    for age in first_age..=last_age { height = max(height, child.height_at(age)) }
+  }
+
+  height
+}
+
 // Returns the tick from which everything that's written speaks of this age.
 pub fn Stop.announcement(self) -> Int { @start + 2 }
 

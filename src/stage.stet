@@ -88,31 +88,33 @@ pub fn Stage.new(party: Party, door: Height? = none) -> Stage {
 
   claim if succeeds { result.door_right - result.door_left == 820 }
 
+  doorway = if door is some(height) { own_doorway(party, height) } else { made_up_doorway(party) }
+  lay_out(party, doorway)
+}
+
+// The frame rises at least `frame_above` over the top of the opening.
+data Doorway { lintel: Int, frame_above: Int }
+
+fn own_doorway(party: Party, height: Height) -> Doorway {
+  bent_double = (party.tallest_at(last_age) * 2).ceil_div(3)
+  least = max(bent_double, room_for_toddlers(party))
+  if height < least { fail DoorTooLow { least } }
+  Doorway { lintel: height, frame_above: beam_height + least_transom }
+}
+
+// It's meant to be too low for the grown-ups, but is never lower than the tallest can stoop.
+fn made_up_doorway(party: Party) -> Doorway {
+  for_grown_ups = max(party.shortest_at(last_age) * 88 / 100, party.tallest_ever() * 77 / 100)
+  Doorway { lintel: max(for_grown_ups, room_for_toddlers(party)), frame_above: 130 }
+}
+
+// Toddlers walk through upright, with a hand in the air.
+fn room_for_toddlers(party: Party) -> Int { party.tallest_at(first_age) * 110 / 100 }
+
+fn lay_out(party: Party, doorway: Doorway) -> Stage {
   count = party.row.size
-  var tallest = 0
-  for child in party.row {
-    for age in first_age..=last_age { tallest = max(tallest, child.height_at(age)) }
-  }
-
-  shortest_grown =
-    party.row.map(child => child.height_at(last_age)).min() else panic("a party has guests")
-  tallest_toddler =
-    party.row.map(child => child.height_at(first_age)).max() else panic("a party has guests")
-  tallest_grown =
-    party.row.map(child => child.height_at(last_age)).max() else panic("a party has guests")
-
-  // Toddlers walk through upright, with a hand in the air. Grown-ups can bend double.
-  for_toddlers = tallest_toddler * 110 / 100
-  prove every child in party.row { 100 <= child.height_at(first_age) <= tallest_toddler }
-  least = max((tallest_grown * 2).ceil_div(3), for_toddlers)
-  if door is some(height) and height < least { fail DoorTooLow { least } }
-
-  // A made-up doorway is too low for the grown-ups, but no lower than the tallest of them can
-  // stoop.
-  made_up = max(max(shortest_grown * 88 / 100, tallest * 77 / 100), for_toddlers)
-  lintel: Int = door else made_up
-  over_opening = if door is none { 130 } else { beam_height + least_transom }
-  frame_top = max(max(tallest, 1750) + 130, lintel + over_opening)
+  tallest = party.tallest_ever()
+  frame_top = max(max(tallest, 1750) + 130, doorway.lintel + doorway.frame_above)
   lane_width = max(80, 300 / count)
   door_left = lane_width * count
   door_right = door_left + doorway_width
@@ -122,8 +124,7 @@ pub fn Stage.new(party: Party, door: Height? = none) -> Stage {
   table_x = row_x - (count - 1) / 2 * pair_spacing - if count % 2 == 0 { 830 } else { 620 }
 
   // The room grows to hold the longest name, and the tallest stack of tags.
-  widest_name = party.row.map(child => lettering.width(child.name, tag_font_size)).max()
-    else panic("a party has guests")
+  widest_name = party.greatest(place => lettering.width(party.row[place].name, tag_font_size))
   tag_x = door_left + 110
   tag_width = widest_name + 330
   stack = count * tag_pitch
@@ -137,7 +138,7 @@ pub fn Stage.new(party: Party, door: Height? = none) -> Stage {
     tag_x,
     tag_width,
     right: max(door_right + post_width + 170, tag_x + tag_width + 40),
-    lintel,
+    lintel: doorway.lintel,
     frame_top,
     ceiling: max(frame_top + 700, max(tallest + stack / 2, stack) + tag_pitch),
   }
