@@ -1,4 +1,4 @@
-// The pencil, and the marks that it leaves on the doorframe.
+// The marks that the pencil leaves on the doorframe.
 import markup
 import ./family { Age, Height, Person }
 import ./finale { Finale }
@@ -13,32 +13,57 @@ import ./units { Unit }
 // An age is written beside its mark only if no earlier birthday's mark is nearer than this.
 const room_for_age = 32
 
+const fade_out_ticks = 2
 const pencil_length = 293
 const rubbing_ticks = 24
+
+// One measurement, as it's put on the post: a pencil line along a band of its child's ink.
+data PostMark {
+  child: read Person,
+  place: Int,
+  age: Age,
+  height: Height,
+  head_x: F64,  // Where the child stands to be measured.
+  left: Point,
+  right: Point,
+  start: Int,  // The tick at which the pencil is at its left end.
+}
+
+// Returns a stop's marks, in the order in which they're made.
+fn made_at(party: Party, stage: Stage, stop: Stop) -> List<PostMark> {
+  var made = List<PostMark>()
+  for nth, place in stop.measured {
+    child = party.row[place]
+    height = child.mark_at(stop.age) else panic("the plan only marks those who were measured")
+    made.push(PostMark {
+      child,
+      place,
+      age: stop.age,
+      height,
+      head_x: growing.standing(party, stage, place, stop.age).x,
+      left: Point(F64(stage.mark_start(place)), F64(height)),
+      right: Point(F64(stage.mark_end(place, stop.age)), F64(height)),
+      start: stop.mark_time(nth),
+    })
+  }
+
+  made
+}
 
 // All the pencil lines are printed after all the ink, so that none is painted out.
 pub fn draw(party: Party, stage: Stage, finale: Finale, timeline: Timeline, unit: Unit) -> Html {
   var levels = List<Html>(), bands = List<Html>(), leads = List<Html>(), lines = List<Html>()
   for stop in party.stops {
-    for nth, place in stop.measured {
-      var drawn = Track(:fade, [0.0])
-      drawn.change(stop.mark_time(nth), 1, [1.0])
-      var level = copy drawn
-      level.change(stop.end, 2, [0.0])
-      levels.push(level.play(timeline, level_line(party, stage, place, stop.age)))
-      leads.push(level.play(timeline, lead_to_string(party, stage, place, stop.age)))
+    for mark in made_at(party, stage, stop) {
+      guide_opacity = mark.opacity_until(stop.end)
+      levels.push(guide_opacity.play(timeline, mark.level_line()))
+      leads.push(guide_opacity.play(timeline, mark.lead_to_string(stage)))
 
-      rubbed = rubbed_out_at(stage, finale, measured_height(party, place, stop.age))
-      drawn.change(rubbed, 2, [0.0])
-
-      // A mark can only be pointed at from when it starts to fade in until it has faded out.
-      var there = Track(:presence, [0.0])
-      there.add(stop.mark_time(nth), [1.0])
-      there.add(rubbed + 2, [0.0])
-      ink = band(party, stage, place, stop.age, unit)
-      line = pencil_line(party, stage, place, stop.age, unit)
-      bands.push(there.play(timeline, drawn.play(timeline, ink)))
-      lines.push(there.play(timeline, drawn.play(timeline, line)))
+      rubbed = rubbed_out_at(stage, finale, mark.height)
+      mark_opacity = mark.opacity_until(rubbed)
+      pointable = mark.pointable_until(rubbed)
+      bands.push(pointable.play(timeline, mark_opacity.play(timeline, mark.band(unit))))
+      lines.push(pointable.play(timeline, mark_opacity.play(timeline, mark.pencil_line(unit))))
     }
   }
 
@@ -53,69 +78,70 @@ fn rubbed_out_at(stage: Stage, finale: Finale, height: Int) -> Int {
   finale.gone - rubbing_ticks * height / stage.frame_top + 10
 }
 
-fn measured_height(party: Party, place: Int, age: Age) -> Height {
-  party.row[place].mark_at(age) else panic("the plan only marks those who were measured")
+// Fades in as the mark is made, and starts to fade out at `end`.
+fn PostMark.opacity_until(self, end: Int) -> Track {
+  var opacity = Track(:fade, [0.0])
+  opacity.change(@start, 1, [1.0])
+  opacity.change(end, fade_out_ticks, [0.0])
+  opacity
 }
 
-// Returns the two ends of a mark.
-fn ends(party: Party, stage: Stage, place: Int, age: Age) -> (Point, Point) {
-  y = F64(measured_height(party, place, age))
-  (Point(F64(stage.mark_start(place)), y), Point(F64(stage.mark_end(place, age)), y))
+// A mark can only be pointed at from when it starts to fade in until it has faded out.
+fn PostMark.pointable_until(self, end: Int) -> Track {
+  var presence = Track(:presence, [0.0])
+  presence.add(@start, [1.0])
+  presence.add(end + fade_out_ticks, [0.0])
+  presence
 }
 
-// A mark is a pencil line along a band of its child's ink.
-fn band(party: Party, stage: Stage, place: Int, age: Age, unit: Unit) -> Html {
-  child = party.row[place]
-  height = measured_height(party, place, age)
-  (left, right) = ends(party, stage, place, age)
-  numeral: Html = if has_numeral(child, age, height) {
-    "<text x='{right.x + 23.0}' y='{10 - height}' fill='{inks.key}'>{age.years()}</text>"
+fn PostMark.ink(self) -> Text { inks.of_child(@place) }
+
+fn PostMark.band(self, unit: Unit) -> Html {
+  numeral: Html = if @has_numeral() {
+    "<text x='{@right.x + 23.0}' y='{10 - @height}' fill='{inks.key}'>{@age.years()}</text>"
   } else {
     ""
   }
 
   """
-    {hover_text(child, age, height, unit)}
-    <path id='mark-{place}-{age}' d='M{left.x} {-left.y}L{right.x} {-right.y}'
-      stroke='{inks.of_child(place)}' stroke-width='17'/>{numeral}
+    {@hover_text(unit)}
+    <path id='mark-{@place}-{@age}' d='M{@left.x} {-@left.y}L{@right.x} {-@right.y}'
+      stroke='{@ink()}' stroke-width='17'/>{numeral}
     """
 }
 
-fn pencil_line(party: Party, stage: Stage, place: Int, age: Age, unit: Unit) -> Html {
-  (left, right) = ends(party, stage, place, age)
+fn PostMark.pencil_line(self, unit: Unit) -> Html {
   """
-    {hover_text(party.row[place], age, measured_height(party, place, age), unit)}
-    <path d='M{left.x} {-left.y}L{right.x} {-right.y}' stroke='{inks.key}' stroke-width='4'/>
+    {@hover_text(unit)}
+    <path d='M{@left.x} {-@left.y}L{@right.x} {-@right.y}' stroke='{inks.key}' stroke-width='4'/>
     """
 }
 
-fn hover_text(child: Person, age: Age, height: Height, unit: Unit) -> Html {
-  year = if age.is_birthday() { ", in {child.born.year + age.years()}" } else { "" }
-  "<title>{child.name} at {age.years()}{age.and_months()}{year}: {unit.write(height)}</title>"
+fn PostMark.hover_text(self, unit: Unit) -> Html {
+  year = if @age.is_birthday() { ", in {@child.born.year + @age.years()}" } else { "" }
+  "<title>{@child.name} at {@age.years()}{@age.and_months()}{year}: {unit.write(@height)}</title>"
 }
 
-fn has_numeral(child: Person, age: Age, height: Height) -> Bool {
-  age.is_birthday() and not child.marks.any(other => {
-    other.age.is_birthday() and other.age < age and (height - other.height).abs() < room_for_age
+fn PostMark.has_numeral(self) -> Bool {
+  @age.is_birthday() and not @child.marks.any(other => {
+    other.age.is_birthday() and other.age < @age and (@height - other.height).abs() < room_for_age
   })
 }
 
 // Carries the top of a head across the room to its mark, as a book laid flat on it would.
-fn level_line(party: Party, stage: Stage, place: Int, age: Age) -> Html {
-  from = (growing.standing(party, stage, place, age).x - 70.0).round()
-  (to, _) = ends(party, stage, place, age)
+fn PostMark.level_line(self) -> Html {
+  from = (@head_x - 70.0).round()
   """
-    <path id='level-{place}-{age}' d='M{from} {-to.y}L{to.x} {-to.y}' stroke='{inks.of_child(place)}'
+    <path id='level-{@place}-{@age}' d='M{from} {-@left.y}L{@left.x} {-@left.y}' stroke='{@ink()}'
       stroke-width='8' stroke-dasharray='1 17'/>
-    <path d='M{from} {-to.y}h140' stroke='{inks.of_child(place)}' stroke-width='8'/>
+    <path d='M{from} {-@left.y}h140' stroke='{@ink()}' stroke-width='8'/>
     """
 }
 
 // Carries a mark on from past its numeral to the edge of the post, where its tag's string is tied.
-fn lead_to_string(party: Party, stage: Stage, place: Int, age: Age) -> Html {
-  (_, from) = ends(party, stage, place, age)
+fn PostMark.lead_to_string(self, stage: Stage) -> Html {
   """
-    <path d='M{from.x + F64(numeral_width)} {-from.y}H{stage.door_left}' stroke='{inks.of_child(place)}'
+    <path d='M{@right.x + F64(numeral_width)} {-@right.y}H{stage.door_left}' stroke='{@ink()}'
       stroke-width='7' stroke-dasharray='1 17' pointer-events='none'/>
     """
 }
@@ -132,11 +158,10 @@ fn pencil(party: Party, stage: Stage, finale: Finale, timeline: Timeline) -> Htm
       }
     }
 
-    for nth, place in stop.measured {
-      (left, right) = ends(party, stage, place, stop.age)
+    for nth, mark in made_at(party, stage, stop) {
       travel = if nth == 0 { 3 } else { 1 }
-      tip.change(stop.mark_time(nth) - travel, travel, left.numbers())
-      tip.add(stop.mark_time(nth) + 1, right.numbers())
+      tip.change(mark.start - travel, travel, mark.left.numbers())
+      tip.add(mark.start + 1, mark.right.numbers())
     }
 
     tip.add(stop.marked + 3, hovering(party, stage, stop).numbers())
