@@ -14,11 +14,10 @@ import ./units { Unit }
 const room_for_age = 32
 
 const fade_out_ticks = 2
-const pencil_length = 293
-const rubbing_ticks = 24
+pub const rubbing_ticks = 24
 
 // One measurement, as it's put on the post: a pencil line along a band of its child's ink.
-data PostMark {
+pub data PostMark {
   child: read Person,
   place: Int,
   age: Age,
@@ -30,7 +29,7 @@ data PostMark {
 }
 
 // Returns a stop's marks, in the order in which they're made.
-fn made_at(party: Party, stage: Stage, stop: Stop) -> List<PostMark> {
+pub fn made_at(party: Party, stage: Stage, stop: Stop) -> List<PostMark> {
   var made = List<PostMark>()
   for nth, place in stop.measured {
     child = party.row[place]
@@ -69,12 +68,11 @@ pub fn draw(party: Party, stage: Stage, finale: Finale, timeline: Timeline, unit
 
   """
     <g fill='none' stroke-linecap='round' font-size='32' text-anchor='middle'>{levels}{bands}{leads}{lines}</g>
-    {pencil(party, stage, finale, timeline)}
     """
 }
 
 // The eraser works down the whole post while the room is emptiest.
-fn rubbed_out_at(stage: Stage, finale: Finale, height: Int) -> Int {
+pub fn rubbed_out_at(stage: Stage, finale: Finale, height: Int) -> Int {
   finale.gone - rubbing_ticks * height / stage.frame_top + 10
 }
 
@@ -144,58 +142,4 @@ fn PostMark.lead_to_string(self, stage: Stage) -> Html {
     <path d='M{@right.x + F64(numeral_width)} {-@right.y}H{stage.door_left}' stroke='{@ink()}'
       stroke-width='7' stroke-dasharray='1 17' pointer-events='none'/>
     """
-}
-
-fn pencil(party: Party, stage: Stage, finale: Finale, timeline: Timeline) -> Html {
-  var tip = Track(:move, hovering(party, stage, party.birthday(1)).numbers())
-  var tilt = Track(:turn, [-14.0])
-  for stop in party.stops {
-    tip.change(stop.growth, 6, hovering(party, stage, stop).numbers())
-    if stop.on_tiptoe is not none {
-      // It wags at whoever is cheating.
-      for nth, degrees in [-40.0, 8.0, -40.0, -14.0] {
-        tilt.change(stop.measuring - 10 + 2 * nth, 2, [degrees])
-      }
-    }
-
-    for nth, mark in made_at(party, stage, stop) {
-      travel = if nth == 0 { 3 } else { 1 }
-      tip.change(mark.start - travel, travel, mark.left.numbers())
-      tip.add(mark.start + 1, mark.right.numbers())
-    }
-
-    tip.add(stop.marked + 3, hovering(party, stage, stop).numbers())
-  }
-
-  // It turns over, rubs out the marks, and keeps out of the way until the toddlers are in.
-  rubbing = rubbed_out_at(stage, finale, stage.frame_top)
-  tilt.change(rubbing - 5, 5, [-180.0])
-  for stroke in 0..rubbing_ticks / 2 {
-    height = stage.frame_top - stage.frame_top * 2 * stroke / rubbing_ticks
-    over_eraser = Point(F64(stage.door_left * (stroke % 2)), F64(height + pencil_length))
-    travel = if stroke == 0 { 5 } else { 2 }
-    tip.change(rubbing + 2 * stroke - travel, travel, over_eraser.numbers())
-  }
-
-  tip.change(
-    rubbing + rubbing_ticks,
-    6,
-    Point(F64(stage.door_left / 2), F64(stage.frame_top - 60)).numbers(),
-  )
-  tip.change(finale.end - 10, 8, hovering(party, stage, party.birthday(1)).numbers())
-  tilt.change(rubbing + rubbing_ticks, 6, [-14.0])
-
-  block: Html = """
-    <g id='pencil' stroke='{inks.key}' stroke-width='6' stroke-linejoin='round'>
-    <path d='M0 0L-20-62H20Z' fill='{inks.paper}'/><path d='M0 0L-7-22H7Z' fill='{inks.key}'/>
-    <path d='M-20-62V-250H20V-62Z' fill='{inks.gold}'/><path d='M0-62V-250' stroke-width='3'/>
-    <path d='M-20-250V-282Q0-304 20-282V-250Z' fill='{inks.red}'/>
-    </g>
-    """
-  tip.play(timeline, tilt.play(timeline, block))
-}
-
-// The pencil waits just above the tallest head, where there are no marks for it to hide.
-fn hovering(party: Party, stage: Stage, stop: Stop) -> Point {
-  Point(F64(stage.door_left / 2), F64(party.tallest_at(stop.age) + 60))
 }

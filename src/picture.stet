@@ -13,6 +13,7 @@ import ./marks
 import ./motion { Timeline, Track }
 import ./names
 import ./party { Party, tick_ms }
+import ./pencil
 import ./stage { Stage, floor_depth }
 import ./trimmings
 import ./units { Unit }
@@ -62,6 +63,7 @@ pub fn draw(people: [Person], seed: Int, unit: Unit = :centimeters, door: Height
     {cake.draw(party, stage, finale, timeline)}
     {names.lanes(party, stage)}
     {marks.draw(party, stage, finale, timeline, unit)}
+    {pencil.draw(party, stage, finale, timeline)}
     <clipPath id='this-side'><rect x='{stage.left}' y='{y}' width='{stage.door_right - stage.left}' height='{height}'/></clipPath>
     <g clip-path='url(#this-side)' style='mix-blend-mode:multiply' pointer-events='none'>{figures}</g>
     {crown.draw(party, stage, finale, poses, timeline)}
