@@ -96,6 +96,10 @@ pub fn Finale.new(party: Party, stage: Stage) -> Finale {
   Finale { start, gone, end: done + 2, roles }
 }
 
+// Returns the tick from which the headline and the years speak of the toddlers, who are on their
+// way in.
+pub fn Finale.toddlers_announced(self) -> Int { @gone + 12 }
+
 // No part of a walking figure is farther than this from its x.
 fn span(pose: Pose) -> F64 { 0.48 * pose.height }
 

@@ -1,8 +1,8 @@
 // How each child stands, grows and stretches from one stop to the next.
 import ./body { Pose }
 import ./family { Age, first_age, last_age, typical_twelfths }
-import ./geometry { eased, mix, progress, swell }
-import ./party { Party, growth_ticks }
+import ./geometry { mix, progress, swell }
+import ./party { Party, stretch_ticks }
 import ./stage { Stage, facing }
 
 // Returns the pose in which a child is measured.
@@ -15,8 +15,8 @@ pub fn pose(party: Party, stage: Stage, place: Int, tick: Int) -> Pose {
   stop = party.stops.get(nth) else return standing(party, stage, place, first_age)
   before = standing(party, stage, place, party.stops.get(nth - 1)?.age else first_age)
   after = standing(party, stage, place, stop.age)
-  stretched = progress(tick, stop.growth, growth_ticks)
-  grown = eased(stretched * 1.3)
+  stretched = progress(tick, stop.growth, stretch_ticks)
+  grown = stop.part_grown(tick)
   upright = in_row(
     stage,
     place,
@@ -27,7 +27,7 @@ pub fn pose(party: Party, stage: Stage, place: Int, tick: Int) -> Pose {
   if not stop.age.is_birthday() { return upright }
 
   // A child on tiptoe is always flat again by the time that the pencil starts.
-  waiting = stop.growth + growth_ticks
+  waiting = stop.growth + stretch_ticks
   cheating = if stop.on_tiptoe == place {
     swell(progress(tick, waiting, stop.measuring - waiting))
   } else {

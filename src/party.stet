@@ -1,11 +1,16 @@
 // Decides who stands with whom, who wins the crown, and when each part of a stop happens.
 import ./family { Age, Person, Years, aged, first_age, first_birthday, last_age, last_birthday }
+import ./geometry { eased, progress }
 
 // All times are counted in ticks from the start of the loop.
 pub const tick_ms = 80
-pub const growth_ticks = 10
+pub const stretch_ticks = 10
 pub const ticks_per_mark = 2
 pub const hop_ticks = 6
+
+// Growing starts with the stretch, but goes this much faster, so it's over before the arms are
+// down.
+const growing_pace = 1.3
 
 const opening_ticks = 10
 const flare_ticks = 3
@@ -204,8 +209,16 @@ pub fn Party.tallest_ever(self) -> Int {
 // Returns the tick from which everything that's written speaks of this age.
 pub fn Stop.announcement(self) -> Int { @start + 2 }
 
-// Returns the tick by which everyone has grown to this age's height, though they may still stretch.
-pub fn Stop.grown(self) -> Int { @growth + growth_ticks - 2 }
+// Returns how much of the growing to this age is done at a tick, from 0 to 1.
+pub fn Stop.part_grown(self, tick: Int) -> F64 {
+  eased(progress(tick, @growth, stretch_ticks) * growing_pace)
+}
+
+// Returns the first tick at which `part_grown` is 1, though everyone may still be stretching. The
+// tags trade places then, so they'd hang by the wrong heads if the two disagreed.
+pub fn Stop.grown(self) -> Int {
+  @growth + (F64(stretch_ticks) / growing_pace).ceil().to_int_clamped()
+}
 
 // Returns the tick at which the pencil starts the nth mark of this stop.
 pub fn Stop.mark_time(self, nth: Int) -> Int { @measuring + nth * ticks_per_mark }
@@ -248,7 +261,7 @@ fn plan(row: [Person], age: Age, previous: Stop?) -> Stop {
 
   start = previous?.end else opening_ticks
   growth = start + flare_ticks
-  measuring = growth + growth_ticks + if on_tiptoe is none { 0 } else { tiptoe_ticks }
+  measuring = growth + stretch_ticks + if on_tiptoe is none { 0 } else { tiptoe_ticks }
   marked = measuring + measured.size * ticks_per_mark
   end = marked + lingering_ticks(age)
   Stop { age, start, growth, measuring, marked, end, measured, crowned, on_tiptoe }

@@ -78,6 +78,13 @@ test "the party stops at every birthday, and wherever else anyone was measured" 
     == "1 1y1m 2 3 4 5 6 6y11m 7 7y1m 7y5m 8 8y11m 9 10 11 12 12y6m 13 14 15 16 17 17y11m 18"
 }
 
+test "growing ends at the very tick when the tags trade places" {
+  for stop in Party(between_birthdays()).stops {
+    expect stop.part_grown(stop.growth) == 0.0 and stop.part_grown(stop.grown() - 1) < 1.0
+    expect stop.part_grown(stop.grown()) == 1.0 and stop.grown() <= stop.measuring
+  }
+}
+
 test "the crown waits for a birthday, though its wearer is overtaken" {
   party = Party(between_birthdays())
   stops = party.stops.filter(stop => aged(7) <= stop.age <= aged(8))

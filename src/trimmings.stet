@@ -40,7 +40,7 @@ pub fn headline(party: Party, stage: Stage, finale: Finale, timeline: Timeline) 
   })
 
   cues.push(Cue { tick: finale.start, words: "grown" })
-  cues.push(Cue { tick: finale.gone + 12, words: "small" })
+  cues.push(Cue { tick: finale.toddlers_announced(), words: "small" })
 
   // The age starts one and a half ems past the middle of the wall, and has to end in the room.
   widest = cues.map(cue => lettering.width(cue.words, 100)).max() else panic("there are cues")
@@ -69,7 +69,7 @@ pub fn captions(party: Party, stage: Stage, finale: Finale, timeline: Timeline) 
     var cues = party.birthdays()
       .map(day => Cue { tick: day.announcement(), words: "{child.born.year + day.age.years()}" })
 
-    cues.push(Cue { tick: finale.gone + 12, words: "born {child.born.year}" })
+    cues.push(Cue { tick: finale.toddlers_announced(), words: "born {child.born.year}" })
     faces_right = facing(place) > 0.0
     """
       <g transform='translate({stage.pair_x(place) + if faces_right { 24 } else { -24 }} {baseline})'
