@@ -1,15 +1,11 @@
 #!/usr/bin/env python3
 """Has Chromium paint the built program's picture, and looks at the blended inks and the wall."""
-import os, re, shutil, struct, subprocess, sys, zlib
+import re, struct, zlib
+from harness import picture_of, screenshot, skip_without_chromium
 
-if not shutil.which("chromium"):
-    open(os.environ["SKIP_FILE"], "w").write("Chromium isn't installed")
-    sys.exit(0)
+skip_without_chromium()
 
-svg = subprocess.run(
-    [os.environ["PROGRAM"], "-"], input=b"Rosa, 1951, 7:123.5, dress\nKit, 2016, 7:119\n",
-    stdout=subprocess.PIPE, check=True,
-).stdout.decode()
+svg = picture_of("Rosa, 1951, 7:123.5, dress\nKit, 2016, 7:119\n")
 WIDTH, HEIGHT = 900, 800
 PAPER, PASSAGE = "#f7eed8", "#fbe6a8"
 rosa, kit = (re.search(f"id='child-{place}' fill='(#\\w+)'", svg).group(1) for place in (0, 1))
@@ -45,24 +41,14 @@ def pixels_of(png):
 
 def painted_when(condition):
     """Paints the first moment at which a condition in JavaScript holds."""
-    with open("page.html", "w", encoding="utf-8") as page:
-        page.write(f"""<meta charset=utf-8><style>svg {{ width: {WIDTH}px }}</style>
-          <body style='margin:0'>{svg}<script>
-          const svg = document.querySelector('svg');
-          const x = id => svg.getCTM().inverse().multiply(svg.getElementById(id).getCTM()).e;
-          const shows = id => getComputedStyle(svg.getElementById(id).parentNode).opacity == 1;
-          onload = () => setTimeout(() => {{
-            svg.pauseAnimations();
-            for (let tick = 0; tick < 2000 && !({condition}); tick++) svg.setCurrentTime(tick * 0.08);
-          }})</script>""")
-    # The page holds nothing but this test's own picture, and Chromium's sandbox can't start as root.
-    subprocess.run(
-        ["chromium", "--headless", "--no-sandbox", "--user-data-dir=profile", "--virtual-time-budget=1000",
-         "--force-color-profile=srgb", "--hide-scrollbars", f"--window-size={WIDTH},{HEIGHT}",
-         "--screenshot=shot.png", "page.html"],
-        capture_output=True, check=True, timeout=120,
-    )
-    return pixels_of(open("shot.png", "rb").read())
+    script = f"""
+      const svg = document.querySelector('svg');
+      const x = id => svg.getCTM().inverse().multiply(svg.getElementById(id).getCTM()).e;
+      const shows = id => getComputedStyle(svg.getElementById(id).parentNode).opacity == 1;
+      svg.pauseAnimations();
+      for (let tick = 0; tick < 2000 && !({condition}); tick++) svg.setCurrentTime(tick * 0.08);
+    """
+    return pixels_of(screenshot(script, f"<style>svg {{ width: {WIDTH}px }}</style>{svg}", WIDTH, HEIGHT))
 
 
 def printed_in(pixels, *inks):

@@ -1,41 +1,25 @@
 #!/usr/bin/env python3
 """Has Chromium set odd names in its real fonts, and checks that each copy keeps to its own room."""
-import html, json, os, re, shutil, subprocess, sys, unicodedata
+import re, unicodedata
+from harness import evaluated, picture_of, skip_without_chromium
 
-if not shutil.which("chromium"):
-    open(os.environ["SKIP_FILE"], "w").write("Chromium isn't installed")
-    sys.exit(0)
-
-
-def evaluated(expression, body=""):
-    """Returns the value of some JavaScript in a page."""
-    with open("page.html", "w", encoding="utf-8") as page:
-        page.write(f"<meta charset=utf-8><body>{body}<script>document.body.textContent = JSON.stringify({expression})</script>")
-    # The page holds nothing but this test's own pictures, and Chromium's sandbox can't start as root.
-    dom = subprocess.run(
-        ["chromium", "--headless", "--no-sandbox", "--user-data-dir=profile", "--dump-dom", "page.html"],
-        capture_output=True, check=True, timeout=120,
-    ).stdout.decode()
-    return json.loads(html.unescape(re.search(r"<body>(.*)</body>", dom, re.S).group(1)))
+skip_without_chromium()
 
 
 def still_picture(name):
     """Draws someone alone, so that no longer name can make their tag wider."""
-    svg = subprocess.run(
-        [os.environ["PROGRAM"], "-"], input=f"{name}, 1950, 1:75 7:128.8".encode(),
-        stdout=subprocess.PIPE, check=True,
-    ).stdout.decode()
-    return re.sub("<animate[^>]*>", "", svg)
+    return re.sub("<animate[^>]*>", "", picture_of(f"{name}, 1950, 1:75 7:128.8"))
 
 
 def widest_of_each_kind():
     """Returns the widest character of each category, and for letters, of each script too."""
     codes = [*range(0x21, 0x3400), *range(0xA000, 0xAC10), *range(0xF900, 0xFFFD), *range(0x1D400, 0x1FB00)]
     chars = [c for c in map(chr, codes) if unicodedata.category(c)[0] in "LMNPS" and c != ","]
-    widths = evaluated(f"""(pen => {{
+    widths = evaluated(f"""
+      const pen = document.createElement('canvas').getContext('2d');
       pen.font = 'bold 100px Georgia, Liberation Serif, serif';
       return {list(map(ord, chars))}.map(code => pen.measureText('a' + String.fromCodePoint(code)).width);
-    }})(document.createElement('canvas').getContext('2d'))""")
+    """)
     widest = {}
     for _, char in sorted(zip(widths, chars)):
         category = unicodedata.category(char)
@@ -44,7 +28,7 @@ def widest_of_each_kind():
     return list(widest.values())
 
 
-MEASURE = """[...document.querySelectorAll('svg')].map(svg => {
+MEASURE = """return [...document.querySelectorAll('svg')].map(svg => {
   const end = text => text.getBBox().x + text.getBBox().width;
   const [tag, reading] = svg.querySelector('#tag-0-7').parentNode.querySelectorAll('text');
   return {

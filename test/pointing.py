@@ -1,10 +1,8 @@
 #!/usr/bin/env python3
 """Points at the marks in Chromium, all round the loop, and reads the hover text that it would show."""
-import html, json, os, re, shutil, subprocess, sys
+from harness import evaluated, picture_of, skip_without_chromium
 
-if not shutil.which("chromium"):
-    open(os.environ["SKIP_FILE"], "w").write("Chromium isn't installed")
-    sys.exit(0)
+skip_without_chromium()
 
 # A millimeter is four pixels, since Chromium may round the pointer's place to a pixel.
 POINT = """
@@ -39,7 +37,7 @@ for (let time = 0.04; time < svg.querySelector('animate').getSimpleDuration(); t
     if (answer) answered.add(answer);
   }
 }
-document.body.textContent = JSON.stringify({wrong, silent: marks.map(mark => mark.words).filter(words => !answered.has(words))});
+return {wrong, silent: marks.map(mark => mark.words).filter(words => !answered.has(words))};
 """
 
 FAMILIES = [
@@ -48,19 +46,6 @@ FAMILIES = [
     "Ann, 1950, 1:76.2 7:120 7y1m:120.6 7y2m:120.7\nBo, 1980, 1:76 7y1m:120\nCy, 2015, 1:76.1 7:120.5 8:120.6",
 ]
 for family in FAMILIES:
-    svg = subprocess.run(
-        [os.environ["PROGRAM"], "-"], input=family.encode(), stdout=subprocess.PIPE, check=True
-    ).stdout.decode()
-    with open("page.html", "w", encoding="utf-8") as page:
-        # The animation's clock only starts once the page has loaded.
-        page.write(f"<meta charset=utf-8><body>{svg}<script>onload = () => setTimeout(() => {{{POINT}}})</script>")
-
-    # The page holds nothing but this test's own picture, and Chromium's sandbox can't start as root.
-    dom = subprocess.run(
-        ["chromium", "--headless", "--no-sandbox", "--user-data-dir=profile", "--virtual-time-budget=1000",
-         "--dump-dom", "page.html"],
-        capture_output=True, check=True, timeout=120,
-    ).stdout.decode()
-    found = json.loads(html.unescape(re.search(r"<body>(.*)</body>", dom, re.S).group(1)))
+    found = evaluated(POINT, picture_of(family))
     assert not found["wrong"], f"{len(found['wrong'])} wrong answers for {family!r}, like {found['wrong'][0]}"
     assert not found["silent"], found["silent"]

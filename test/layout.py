@@ -1,7 +1,7 @@
 #!/usr/bin/env python3
-"""Plays the built program's picture in Chromium, and measures the real hair and the real lettering."""
-import html, json, os, re, shutil, subprocess, sys
+"""Has Chromium lay out a crowded picture, and measures its heads, marks, tags, headline and names."""
 from xml.dom import minidom
+from harness import evaluated, picture_of, skip_without_chromium
 
 # There are enough people for every hairstyle, and their marks crowd.
 NAMES = ["Rosa", "WILHELMINA MAMMAW", "Zoë & <Jo>", "花子", "Женя", "Al", "Jean-Baptiste O'Hara",
@@ -14,14 +14,10 @@ family = "".join(
     + (", dress\n" if i < 4 else "\n")
     for i, name in enumerate(NAMES)
 )
-svg = subprocess.run(
-    [os.environ["PROGRAM"], "-"], input=family.encode(), stdout=subprocess.PIPE, check=True
-).stdout.decode()
+svg = picture_of(family)
 minidom.parseString(svg)
 
-if not shutil.which("chromium"):
-    open(os.environ["SKIP_FILE"], "w").write("Chromium isn't installed")
-    sys.exit(0)
+skip_without_chromium()
 
 MEASURE = """
 const svg = document.querySelector('svg'), found = [];
@@ -55,19 +51,9 @@ const captions = [...svg.querySelectorAll('g[text-anchor][transform]')].map(capt
 const room = box(svg.querySelector('[fill="url(#flecks)"]'));
 const headlines = [...svg.querySelectorAll('text')].filter(text => /^Everyone| months$/.test(text.textContent)).map(box);
 const bottom = -svg.viewBox.baseVal.y - svg.viewBox.baseVal.height;
-document.body.textContent = JSON.stringify({found, lanes, captions, bottom, room, headlines});
+return {found, lanes, captions, bottom, room, headlines};
 """
-with open("page.html", "w", encoding="utf-8") as page:
-    # The animation's clock only starts once the page has loaded.
-    page.write(f"<meta charset=utf-8><body>{svg}<script>onload = () => setTimeout(() => {{{MEASURE}}})</script>")
-
-# The page holds nothing but this test's own picture, and Chromium's sandbox can't start as root.
-dom = subprocess.run(
-    ["chromium", "--headless", "--no-sandbox", "--user-data-dir=profile", "--virtual-time-budget=1000",
-     "--dump-dom", "page.html"],
-    capture_output=True, check=True, timeout=120,
-).stdout.decode()
-measured = json.loads(html.unescape(re.search(r"<body>(.*)</body>", dom, re.S).group(1)))
+measured = evaluated(MEASURE, svg)
 found, lanes, captions = measured["found"], measured["lanes"], measured["captions"]
 
 assert len(found) == len(NAMES) * len(AGES), len(found)
