@@ -27,52 +27,50 @@ None.
     answer before it's made, once it's rubbed out, or from behind the pencil or the crown.
 
 ## Other rules
-- Ages are whole months, from exactly 1 to exactly 18, and a height at any other age is refused. So
-  is a second mark at one age, however it's written.
+These are the ones that neither SPEC.md nor README.md gives.
+
+### Reading a family
 - People turn a month older on their birth's day of each month, or on the last day of a month that's
-  too short. A dated mark takes its age from the nearest such day, the earlier in a tie. It needs a
-  birth date, and a day that doesn't exist is refused.
+  too short. A dated mark takes its age from the nearest such day, the earlier in a tie. A day that
+  doesn't exist is refused.
 - Feet are whole, and inches after them are under 12. `ft` goes with `in`, and `'` with `"`. A
   fraction comes after whole inches and a hyphen, and is below one.
-- Between birthdays, the typical child's curve runs straight, month by month. Missed ages are bridged
-  from the nearest marks on either side, of any kind. The rule for a forgotten unit uses this curve.
-- Before their first mark and after their last, people follow the typical child's curve, in
-  proportion to the nearest mark, and get no marks.
-- The party stops, in order, at each age between birthdays at which anyone was measured. Everyone
-  grows to it and stands flat, with no flare, stretch or tiptoe, and the years under the feet stay.
+- Heights are rounded to the millimeter, halves up, and are shown in centimeters without `--inches`.
+- The refusal of a birth, an age, a date, a height or a door quotes the whole word as it was typed,
+  with any control characters escaped, and gives its line if it has one. For a repeated age, however
+  it's written, that's the second word. A comma ends a word, so of `7:120,5` it's the `5` that's quoted.
+- An invented family has four to six people. Grandmother wins the crown at seven, at least 5 cm
+  taller than her grandson, and the crown changes heads at least six times.
+- The same family and seed always make the same picture.
+
+### The party
+- The typical child's curve runs straight between birthdays, for guessed heights and for the rule on
+  a forgotten unit alike.
+- Birth dates decide who's eldest, and a bare year counts as 1 January. An odd one out stands alone at
+  the end of the row.
+- In a tie, the crown stays with its wearer if they're in it, and otherwise goes to whoever stands
+  nearest the doorframe. Tiptoe never affects a mark or the crown.
+- At a stop between birthdays, everyone grows and stands flat, with no flare or stretch, and the years
+  under the feet stay.
 - The headline there says "Everyone is seven and 5 months", or "and 1 month". If the longest one
   wouldn't fit in the picture, the headline is smaller all round the loop.
-- A tick between birthdays is shorter than a birthday's, and has no numeral. Its hover text is like
-  "Rosa at 7 and 5 months: 125.7 cm".
+- The still picture has just the marks that were made by the seventh birthday.
+
+### Marks
 - A mark is a pencil line, 4 mm thick, along a band of its child's ink.
-- Pointing at a pencil line gives its own age and height, or either's where lines run together. Away
-  from the lines, a mark's ink and numeral give it too. A mark answers through anyone who walks past.
-- Between birthdays, those who were measured show their heights for at least 0.8 seconds, and the
-  others' tags have only names.
-- The still picture is the seventh birthday, with the marks made by then.
-- A guessed height can win the crown, even from a measured one.
-- There's no largest family.
-- The eldest stands back to back with the youngest, nearest the doorframe, then the next eldest with
-  the next youngest, and so on. An odd one out stands alone at the end. Birth dates decide who's
-  eldest, and a bare year counts as 1 January.
-- The crown hops once a birthday's marks are made. Until then, last year's winner keeps it, even if
-  they're overtaken between birthdays.
-- In a tie, the crown stays with its wearer if they're in it, and otherwise goes to whoever stands
-  nearest the doorframe.
-- Every third year, a runner-up within 3 cm of the crown tries tiptoe. It never affects a mark or
-  the crown.
-- A crowd of tags spreads evenly both ways: the tag that's moved furthest up goes as far as the one
-  that's moved furthest down.
+- Where pencil lines run together, pointing gives either's age and height. Away from the lines, a
+  mark's ink and numeral answer too, and they all answer through anyone who walks past.
+- An age isn't written beside a birthday's mark that's very close to an earlier birthday's of the
+  same child's. A tick between birthdays never crowds it out.
+
+### Tags and names
+- A crowd of tags spreads evenly both ways, unless the floor stops it: the tag that's moved furthest
+  up goes as far as the one that's moved furthest down.
 - As the children grow, the tags slide in their old order, and trade places at once at the end.
-- On a missed birthday, a child's tag says "no mark", and no height is shown.
+- A tag gives the height that was measured, or "no mark" on a missed birthday, for at least 0.8
+  seconds. Between birthdays, the tags of those who weren't measured have only names.
 - When the headline moves on, even to "grown", the tags keep their names, but their heights and
   "no mark" are blank until the next measuring.
-- Heights are rounded to the millimeter, halves up. They're shown in centimeters, or with `--inches`
-  to the nearest eighth of an inch, as `4' 0⅞"`. One that's accepted is drawn as it's given, even if
-  it's less than an earlier one.
-- The refusal of a birth, an age, a date or a height gives its line, and quotes the whole word as it
-  was typed, with any control characters escaped. For a repeated age, that's the second word. A comma
-  ends a word, so of `7:120,5` it's the `5` that's quoted.
 - A tag always has the whole name. The copy up the post may be shortened.
 - Under the feet, a name that doesn't fit at the smallest size is broken onto two lines, at a space,
   with as many words as fit on the first. Only a line that still doesn't fit is shortened. The
@@ -82,23 +80,18 @@ None.
   name.
 - A name is stretched or squeezed to fit its room if it has symbols, or a script other than Latin,
   Greek, Cyrillic, Hebrew, Chinese, Japanese or Korean. So is one with a rare letter of those.
-- An age isn't written beside a birthday's mark that's very close to an earlier birthday's of the
-  same child's. A tick between birthdays never crowds it out.
-- Every grown-up ducks through the doorway, even where there's room to spare. It's always high enough
-  for the toddlers to walk through upright, even in a family whose heights shrink.
-- A `--door` is too low if it's under two thirds of anyone's height at eighteen, which is how they
-  stand bent double, or under 110% of anyone's at one, who has a hand in the air. Guessed heights
-  count, and heights at other ages don't.
-- A door's height needs no unit, however low it is. Its refusal quotes the word as it was typed, with
-  any control characters escaped, and gives heights in centimeters, even with `--inches`.
-- With `--door`, the opening keeps its width, and the frame rises to leave at least 24 cm of transom
-  above the beam. The headline and the garlands go up with it.
-- An invented family has four to six people. Grandmother wins the crown at seven, at least 5 cm
-  taller than her grandson, and the crown changes heads at least six times.
-- The same family and seed always make the same picture.
+
+### The doorway
+- Any doorway is high enough for the toddlers to walk through upright, even in a family whose heights
+  shrink.
+- A door's height needs no unit, however low it is. Its refusal gives heights in centimeters, even
+  with `--inches`.
+- With `--door`, the opening is as wide as a made-up one, and the frame rises to leave at least 24 cm
+  of transom above the beam. The headline and the garlands go up with it. A door changes no height,
+  mark, tag or crown.
+
+### Saving
 - The picture is never saved or printed into the family's file, even if that's standard input or
-  standard output. A pipe hides which file it came from, and a shell's `>` empties the file before
-  the program starts. If the two can't be compared, printing goes ahead, and `-o` is refused.
-- `-o /dev/stdout` is printing, and so is `/dev/stderr`, by those names or as descriptors 1 and 2 in
-  `/dev/fd` and `/proc/self/fd`. So it can add to a file that isn't a picture after a shell's `>>`,
-  or write over one after `1<>`, as printing can.
+  standard output. If the two can't be compared, printing goes ahead, and `-o` is refused.
+- `-o /dev/stderr` counts as printing, as `/dev/stdout` does, and so do descriptors 1 and 2 in
+  `/dev/fd` and `/proc/self/fd`.
